@@ -1,0 +1,16 @@
+# Notes
+
+## Open questions
+- **May old material be requested during a take?** SPEC.md says both "between takes" and "never use capacity reserved for the live take". Here the sender names each take's reserve, and only what's left over is used. A sender that reserves its whole link is asked for nothing until the take ends.
+- **What is an "edited passage"?** Here it's a named series of cuts from one or more takes, joined by crossfades. "Both sides" of a crossfade are the take that fades out and the take that fades in.
+- **Which takes are "kept"?** Here, everything that the producer hasn't rejected. What no passage uses is collected last.
+- **Can a rejection be taken back?** Not here, since the sender may already have erased the material.
+
+## Rules that must always hold
+1. Fetching old material never takes capacity that's reserved for the live take.
+2. A passage is called finished only when every sample in it is exact, on both sides of each crossfade.
+3. The sender is only told to erase what's safe on the studio's disk, or what the producer rejected.
+4. Nothing that a listed passage needs is ever rejected.
+5. Audio that's exact stays exactly as it was sung, whatever arrives later.
+6. Everything that's kept becomes exact in the end, and the producer's list comes first.
+7. Only the sender can supply audio, and only the producer can choose, reject or hear it.
