@@ -1,0 +1,22 @@
+// The units that audio is measured in. A sample has 24 bits, a frame has one sample for each
+// channel, and a block is the samples that travel and are stored together.
+
+pub const sample_bits = 24
+pub const block_samples = 384  // A whole block fits in one datagram.
+
+// A take can last over two hours in mono at 48 kHz.
+pub const max_blocks = 1 << 20
+pub const max_frames = max_blocks * block_samples
+
+pub type TakeId = Int where 1 <= it <= 9999
+pub type Frames = Int where 0 <= it <= max_frames
+pub type SampleRate = Int where 8000 <= it <= 192_000
+pub type Channels = Int where 1 <= it <= 2
+pub type LayerBits = Int where 1 <= it < sample_bits
+
+// `live_bits` is how many of each sample's upper bits are sent live.
+pub data Format { rate: SampleRate, channels: Channels, live_bits: LayerBits }
+
+pub fn Format.block_frames(self) -> Int {
+  if @channels == 1 { block_samples } else { block_samples / 2 }
+}

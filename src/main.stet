@@ -1,0 +1,41 @@
+// studio --listen HOST:PORT [--data FOLDER]
+//
+// Receives a rough live recording over UDP, and then collects the rest of it until it's exact.
+// PROTOCOL.md describes the datagrams.
+import cli
+import error
+import net
+import serving
+import system
+import tasks
+import server/saved_state
+import ./server
+import ./state { database }
+
+data Options is cli.Cli {
+  listen: net.Address,  // where the sender and the producer send their datagrams
+  data: cli.File?,      // the folder that holds the recordings (data by default)
+}
+
+fn serve_until_stopped(address: net.Address) {
+  socket = net.listen_udp(address.host, address.port)
+  Console.line("listening on {address.line_with_port(Int(address.port))}")
+  was_told_to_stop = tasks.cancel_when(
+    () => {
+      server.serve(socket)
+      tasks.is_canceled()
+    },
+    () => { _ = Signal.wait_for_term() },
+  )
+  if not was_told_to_stop { fail error.other("the socket failed") }
+}
+
+fn main() {
+  system.private_file_modes()  // so that this machine's other users can't read the recordings
+  options = cli.read<Options>("studio")
+  folder: Path = options.data?.path() else "data"
+  _serving = serving.begin()
+  with saved_state.Store = database.open_in(folder) {
+    database.upkeep().run(() => serve_until_stopped(options.listen))
+  }
+}

@@ -1,0 +1,32 @@
+// Parses the requests that PROTOCOL.md describes.
+import ./audio { Channels, Format, Frames, LayerBits, SampleRate, TakeId }
+import ./link { Rate }
+
+// A request that changes what's saved.
+pub type Command =
+  | begin(take_id: TakeId, format: Format, reserve: Rate)
+  | end(take_id: TakeId, length: Frames)
+
+pub type Request = command(Command)
+
+pub fn parse(body: [u8]) -> Request? {
+  match (try body.utf8()).words().list() {
+    ["begin", id, rate, channels, live_bits, reserve] => {
+      format = Format {
+        rate: try SampleRate.of(try number(rate)),
+        channels: try Channels.of(try number(channels)),
+        live_bits: try LayerBits.of(try number(live_bits)),
+      }
+
+      :command(:begin(try parse_take_id(id), format, try Rate.of(try number(reserve))))
+    }
+    ["end", id, length] => :command(:end(try parse_take_id(id), try parse_frames(length)))
+    else => none
+  }
+}
+
+fn number(word: Str) -> Int? { word.parse_digits(10) }
+
+fn parse_take_id(word: Str) -> TakeId? { TakeId.of(try number(word)) }
+
+fn parse_frames(word: Str) -> Frames? { Frames.of(try number(word)) }
