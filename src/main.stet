@@ -1,4 +1,4 @@
-// studio --listen HOST:PORT [--data FOLDER]
+// SENDER_KEY=… PRODUCER_KEY=… studio --listen HOST:PORT [--data FOLDER]
 //
 // Receives a rough live recording over UDP, and then collects the rest of it until it's exact.
 // PROTOCOL.md describes the datagrams.
@@ -9,6 +9,7 @@ import serving
 import system
 import tasks
 import server/saved_state
+import ./envelope { Keyring }
 import ./server
 import ./state { database }
 
@@ -17,12 +18,12 @@ data Options is cli.Cli {
   data: cli.File?,      // the folder that holds the recordings (data by default)
 }
 
-fn serve_until_stopped(address: net.Address) {
+fn serve_until_stopped(address: net.Address, keyring: Keyring) {
   socket = net.listen_udp(address.host, address.port)
   Console.line("listening on {address.line_with_port(Int(address.port))}")
   was_told_to_stop = tasks.cancel_when(
     () => {
-      server.serve(socket)
+      server.serve(socket, keyring)
       tasks.is_canceled()
     },
     () => { _ = Signal.wait_for_term() },
@@ -33,9 +34,10 @@ fn serve_until_stopped(address: net.Address) {
 fn main() {
   system.private_file_modes()  // so that this machine's other users can't read the recordings
   options = cli.read<Options>("studio")
+  keyring = Keyring.from_settings()
   folder: Path = options.data?.path() else "data"
   _serving = serving.begin()
   with saved_state.Store = database.open_in(folder) {
-    database.upkeep().run(() => serve_until_stopped(options.listen))
+    database.upkeep().run(() => serve_until_stopped(options.listen, keyring))
   }
 }

@@ -1,52 +1,114 @@
 // These tests run the real main on a simulated network, disk and clock.
-import server/scenarios { checkpoint, power_loss, send_sigterm, start, udp_connect_to, write_bytes }
+import server/scenarios { checkpoint, kill, power_loss, run_command, send_sigterm, start }
+import ./clients { producer_key, sender_key }
 
 with scenarios
 
 fn with_server(scene: fn()) {
-  scenarios.run(main, settings: ["--listen", "127.0.0.1:8090"], scene)
-}
-
-fn ask(request: Str) -> Text {
-  udp_connect_to("sender", 8090)
-  write_bytes("sender", request, 1s).bytes().utf8_lossy()
+  scenarios.run(
+    main,
+    settings: [
+      "SENDER_KEY={sender_key}",
+      "PRODUCER_KEY={producer_key}",
+      "--listen",
+      "127.0.0.1:8090",
+    ],
+    scene,
+  )
 }
 
 test "one take is live at a time, even across a power failure" {
   with_server(() => {
-    expect ask("begin 1 48000 1 12 100000") == "ok"
+    var sender = clients.sender()
+    expect sender.ask("begin 1 48000 1 12 100000") == "ok"
     power_loss()
     start([])
-    expect ask("begin 2 48000 1 12 100000") == "refused still_live"
-    expect ask("end 1 1000") == "ok"
-    expect ask("begin 2 48000 1 12 100000") == "ok"
+    expect sender.ask("begin 2 48000 1 12 100000") == "refused still_live"
+    expect sender.ask("end 1 1000") == "ok"
+    expect sender.ask("begin 2 48000 1 12 100000") == "ok"
   })
 }
 
 test "a request can be repeated, but a take's number can't be used again" {
   with_server(() => {
-    for _ in 0..2 { expect ask("begin 1 48000 1 12 100000") == "ok" }
-    expect ask("begin 1 44100 1 12 100000") == "refused take_exists"
-    for _ in 0..2 { expect ask("end 1 1000") == "ok" }
-    expect ask("end 1 999") == "refused wrong_length"
-    expect ask("end 2 1000") == "refused no_such_take"
-    expect ask("begin 1 48000 1 12 100000") == "refused take_exists"
+    var sender = clients.sender()
+    for _ in 0..2 { expect sender.ask("begin 1 48000 1 12 100000") == "ok" }
+    expect sender.ask("begin 1 44100 1 12 100000") == "refused take_exists"
+    for _ in 0..2 { expect sender.ask("end 1 1000") == "ok" }
+    expect sender.ask("end 1 999") == "refused wrong_length"
+    expect sender.ask("end 2 1000") == "refused no_such_take"
+    expect sender.ask("begin 1 48000 1 12 100000") == "refused take_exists"
   })
 }
 
 test "a number that's out of range is refused" {
   with_server(() => {
+    var sender = clients.sender()
     for request in ["begin 0 48000 1 12 100000", "begin 1 48000 1 24 900000", "end 1 -1", "sing"] {
-      expect ask(request) == "refused malformed"
+      expect sender.ask(request) == "refused malformed"
     }
   })
 }
 
 test "the server stops promptly when it's told to" {
   with_server(() => {
-    expect ask("begin 1 48000 1 12 100000") == "ok"
+    var sender = clients.sender()
+    expect sender.ask("begin 1 48000 1 12 100000") == "ok"
     since = checkpoint()
     send_sigterm()
     expect since.exit_codes() == [0] and checkpoint().at - since.at < 1000
+  })
+}
+
+// ## Who may do what
+
+test "a datagram that isn't properly signed gets no reply" {
+  with_server(() => {
+    var sender = clients.sender()
+    expect sender.ask("begin 1 48000 1 12 100000") == "ok"
+    datagram = sender.seal("end 1 1000")
+    for at in 0..datagram.size {
+      var forged = copy datagram
+      forged[at] ^= 3  // In the first byte, this turns S into P.
+      expect sender.exchange(forged).is_empty()
+      expect sender.exchange(datagram[..at]).is_empty()
+    }
+
+    expect sender.ask("begin 2 48000 1 12 100000") == "refused still_live"
+  })
+}
+
+test "a request that's overtaken, repeated or from before a restart does nothing" {
+  with_server(() => {
+    var sender = clients.sender()
+    expect sender.ask("end 1 1000") == "refused no_such_take"
+    overtaken = sender.seal("end 1 1000")
+    repeated = sender.seal("end 1 1000")
+    expect sender.exchange(repeated).contains("refused no_such_take")
+    expect sender.ask("begin 1 48000 1 12 100000") == "ok"
+    for stale in [overtaken, repeated] { expect sender.exchange(stale).size == 33 }
+
+    unsent = sender.seal("end 1 1000")
+    kill()
+    start([])
+    expect sender.exchange(unsent).size == 33
+    expect sender.ask("begin 2 48000 1 12 100000") == "refused still_live"
+  })
+}
+
+test "neither role can make the other's requests" {
+  with_server(() => {
+    var producer = clients.producer()
+    for request in ["begin 1 48000 1 12 100000", "end 1 9"] {
+      expect producer.ask(request) == "refused not_allowed"
+    }
+  })
+}
+
+test "the server doesn't start with a key that's missing, short or shared" {
+  keys = ["SENDER_KEY={sender_key}", "PRODUCER_KEY={each("", "short", sender_key)}"]
+  scenarios.run(main, autostart: false, settings: [keys[0], keys[1]], () => {
+    run = run_command("--listen 127.0.0.1:8090")
+    expect run.exit_code == 2 and run.stderr.contains("PRODUCER_KEY")
   })
 }

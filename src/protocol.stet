@@ -1,5 +1,6 @@
 // Parses the requests that PROTOCOL.md describes.
 import ./audio { Channels, Format, Frames, LayerBits, SampleRate, TakeId }
+import ./envelope { Role }
 import ./link { Rate }
 
 // A request that changes what's saved.
@@ -8,6 +9,13 @@ pub type Command =
   | end(take_id: TakeId, length: Frames)
 
 pub type Request = command(Command)
+
+// Who may make this request.
+pub fn Request.role(self) -> Role {
+  match self {
+    :command(:begin(_, _, _) | :end(_, _)) => :sender
+  }
+}
 
 pub fn parse(body: [u8]) -> Request? {
   match (try body.utf8()).words().list() {

@@ -1,6 +1,7 @@
 // Why a request wasn't carried out. The reply gives the case's name.
 pub type Refusal =
-  | malformed  // It isn't a request, or a number is out of range.
+  | malformed    // It isn't a request, or a number is out of range.
+  | not_allowed  // That request is the other role's.
   | no_such_take
   | take_exists   // That number belongs to a different take.
   | still_live    // A take has to end first.

@@ -1,0 +1,29 @@
+# The protocol
+There are two roles, the *sender* at the singer's end and the *producer*. Both send UDP datagrams of at most 1,232 bytes to the server, which only ever answers, so either can be behind a NAT or change its address.
+
+## The envelope
+| Bytes | Field |
+|-|-|
+| 1 | `S` from the sender, `P` from the producer, or `R` in a reply |
+| 8 | epoch, big-endian |
+| 8 | sequence number, big-endian |
+| any | body |
+| 16 | tag: the start of the HMAC-SHA-256 of all the above, under the role's key. For a reply, it's of all the above followed by the request's tag |
+
+A datagram with a wrong tag is ignored. Nothing is encrypted.
+
+A request needs the server's epoch, which changes at each start, and a higher sequence number than its role has used. Otherwise it's *stale*: it isn't carried out, and its reply has an empty body. Every reply carries the epoch and the role's highest sequence number. So a client starts with zeros, and after an empty reply it adopts both, adds one and asks again.
+
+If no reply comes, ask again with a new sequence number. Every request is safe to repeat.
+
+## Requests
+A body is words and decimal numbers, separated by spaces. A reply's first line is one of these:
+- `ok`. Any change is on disk. If there's more to say, it follows a newline.
+- `refused REASON`. Nothing changed. src/refusal.stet explains the reasons.
+- `down`. The disk is full or failing, and a change may or may not have been saved. Try again later.
+
+### The sender's
+| Request | Meaning |
+|-|-|
+| `begin TAKE RATE CHANNELS LIVE_BITS RESERVE` | Starts a take. The sender numbers them, from 1 to 9999, and one is live at a time. RATE is 8000 to 192000, CHANNELS is 1 or 2, and LIVE_BITS is 1 to 23. RESERVE is the bytes a second to set aside for it. |
+| `end TAKE FRAMES` | Ends a take, and gives its length. |
