@@ -1,0 +1,113 @@
+// Sets of frames or blocks, kept as runs, so that a take that's all exact is one entry however
+// long it is.
+import server/store
+
+pub type Position = Int where 0 <= it <= 1 << 40
+
+// From `start` up to but not including `end`. It's empty unless `start` is less.
+pub data Span { start: Position, end: Position }
+
+pub fn Span.at(position: Position) -> Span { Span { start: position, end: position + 1 } }
+
+pub fn Span.to_word(self) -> Text { "{@start}-{@end}" }
+
+pub type Spans { pub readonly runs: List<Span> = [] }
+  // The runs are in order, and no two touch.
+  claim every run in @runs { run.start < run.end }
+  claim every i in 1..@runs.size { @runs[i - 1].end < @runs[i].start }
+
+pub Spans is store.Row
+
+pub fn Spans.new() -> Spans { Spans {} }
+
+pub spec fn Spans.holds(self, position: Int) -> Bool {
+  any run in @runs { run.start <= position < run.end }
+}
+
+proof fn all_in_order(runs: [Span]) {
+  require every run in runs { run.start < run.end }
+  require every i in 1..runs.size { runs[i - 1].end < runs[i].start }
+  claim every i in 0..runs.size {
+    every j in i + 1..runs.size { runs[i].end < runs[j].start }
+  }
+
+  if runs.size > 1 { all_in_order(runs[..runs.size - 1]) }
+}
+
+// The number of runs that lie wholly before `position`.
+fn Spans.count_ended_by(self, position: Int) -> Size {
+  claim result <= @runs.size
+  claim every i in 0..@runs.size { (i < result) == (@runs[i].end <= position) }
+
+  proof all_in_order(@runs)
+  @runs.partition_point(run => run.end <= position)
+}
+
+fn Spans.count_started_before(self, position: Int) -> Size {
+  claim result <= @runs.size
+  claim every i in 0..@runs.size { (i < result) == (@runs[i].start < position) }
+
+  proof all_in_order(@runs)
+  @runs.partition_point(run => run.start < position)
+}
+
+// The first position from `from` on that isn't in the set.
+pub fn Spans.next_gap(self, from: Position) -> Position {
+  claim result >= from and not @holds(result)
+  claim every position in from..result { @holds(position) }
+
+  proof all_in_order(@runs)
+  if @runs.get(@count_ended_by(from)) is some(run) and run.start <= from { run.end } else { from }
+}
+
+pub fn Spans.covers(self, span: Span) -> Bool {
+  claim result == every position in span.start..span.end { @holds(position) }
+
+  @next_gap(span.start) >= span.end
+}
+
+pub fn Spans.overlaps(self, span: Span) -> Bool {
+  claim result == any position in span.start..span.end { @holds(position) }
+
+  proof all_in_order(@runs)
+  run = @runs.get(@count_ended_by(span.start)) else return false
+  first_held = max(run.start, span.start)
+  prove @holds(first_held)
+  first_held < span.end
+}
+
+pub fn Spans.count(self) -> Int { @runs.sum(run => run.end - run.start) }
+
+pub fn Spans.add(edit self, span: Span) {
+  claim every position: Int {
+    @holds(position) == ((old self).holds(position) or span.start <= position < span.end)
+  }
+
+  if span.start >= span.end { return }
+  proof all_in_order(@runs)
+
+  // The runs from `first` up to `after` touch the span, and merge with it.
+  first = @count_ended_by(span.start - 1)
+  after = @count_started_before(span.end + 1)
+  merged = if first == after {
+    span
+  } else {
+    Span { start: min(span.start, @runs[first].start), end: max(span.end, @runs[after - 1].end) }
+  }
+
+  @runs.remove_range(first, after)
+  @runs.insert(first, merged)
+}
+
+pub fn Spans.remove(edit self, position: Position) {
+  claim every other: Int {
+    @holds(other) == ((old self).holds(other) and other != position)
+  }
+
+  proof all_in_order(@runs)
+  at = @count_ended_by(position)
+  if at == @runs.size or @runs[at].start > position { return }
+  run = @runs.remove(at)
+  @add(Span { start: run.start, end: position })
+  @add(Span { start: position + 1, end: run.end })
+}

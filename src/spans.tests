@@ -1,0 +1,32 @@
+const size = 24
+
+type Small = Int where 0 <= it < size
+type Step = add(Small, Small) | remove(Small)
+
+test "a set of spans agrees with a list of flags" (steps: List<Step>, start: Small, end: Small) {
+  var set = Spans(), flags = List.filled(size, false)
+  for step in steps {
+    match step {
+      :add(from, to) => {
+        set.add(Span { start: from, end: to })
+        for at in from..to { flags[at] = true }
+      }
+      :remove(at) => {
+        set.remove(at)
+        flags[at] = false
+      }
+    }
+
+    inside = flags[start..max(start, end)]
+    expect set.covers(Span { start, end }) == not inside.has(false)
+    expect set.overlaps(Span { start, end }) == inside.has(true)
+    expect flags[start..].find(false) == set.next_gap(start) - start
+    expect set.count() == flags.count(flag => flag)
+  }
+}
+
+test "runs that touch become one" {
+  var set = Spans()
+  for position in [5, 3, 4] { set.add(Span.at(position)) }
+  expect set.runs == [Span { start: 3, end: 6 }]
+}
