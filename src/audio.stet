@@ -14,9 +14,22 @@ pub type SampleRate = Int where 8000 <= it <= 192_000
 pub type Channels = Int where 1 <= it <= 2
 pub type LayerBits = Int where 1 <= it < sample_bits
 
+// Each sample is split into its upper bits, which are sent live, and its lower bits.
+pub type Layer = upper | lower
+
 // `live_bits` is how many of each sample's upper bits are sent live.
 pub data Format { rate: SampleRate, channels: Channels, live_bits: LayerBits }
 
 pub fn Format.block_frames(self) -> Int {
   if @channels == 1 { block_samples } else { block_samples / 2 }
 }
+
+pub fn Format.bits_in(self, layer: Layer) -> LayerBits {
+  match layer {
+    :upper => @live_bits
+    :lower => sample_bits - @live_bits
+  }
+}
+
+// The bytes that one layer of a block takes.
+pub fn Format.layer_size(self, layer: Layer) -> Int { block_samples / 8 * @bits_in(layer) }

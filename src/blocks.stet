@@ -1,0 +1,64 @@
+// Puts a block of samples back together from its two layers of bits.
+import crc
+import cursor/bits
+import ./audio { Format, Layer, block_samples, sample_bits }
+
+const sample_size = sample_bits / 8
+
+// A block's samples as a WAV file has them: three bytes each, with the lowest first.
+pub type Pcm = List<u8> where it.size == block_samples * sample_size
+
+// One layer of a block. The checksum is of the whole block, as the sender recorded it.
+pub data Half { layer: Layer, checksum: u32, packed: List<u8> }
+
+pub type Block = partial(Half) | exact(Pcm)
+
+// What to keep when `arrived` comes for a block of which the studio has `held`. If the two layers
+// don't match their checksum, either may be wrong. Keeping the newer one gets the older one
+// requested again, so both are replaced in turn.
+pub fn combine(format: Format, held: Half, take arrived: Half) -> Block {
+  // A block is exact only with both layers, and only if it matches the checksum sent with each.
+  claim match result {
+    :exact(pcm) => held.layer != old arrived.layer
+      and crc.crc32(0, pcm) == held.checksum
+      and held.checksum == old arrived.checksum
+    :partial(half) => half == old arrived
+  }
+
+  if held.layer == arrived.layer or held.checksum != arrived.checksum { return :partial(arrived) }
+  first = held.unpack(format)
+  second = arrived.unpack(format)
+  pcm = to_pcm(List.filled_by(block_samples, at => first[at] | second[at]))
+  if crc.crc32(0, pcm) == held.checksum { :exact(pcm) } else { :partial(arrived) }
+}
+
+// The block as it sounds with only this layer, and zeros in place of the other.
+pub fn Half.rough_pcm(self, format: Format) -> List<u8> { to_pcm(@unpack(format)) }
+
+// Returns this layer's bits of each sample, in their places among the 24.
+fn Half.unpack(self, format: Format) -> List<Int> {
+  shift = match @layer {
+    :upper => format.bits_in(:lower)
+    :lower => 0
+  }
+
+  var reader = bits.reader(@packed), words = List<Int>()
+  for _ in 0..block_samples {
+    word = reader.unsigned(format.bits_in(@layer)) catch _ {
+      panic("a layer's size is checked when it arrives")
+    }
+
+    words.push(word << shift)
+  }
+
+  words
+}
+
+// Keeps the low 24 bits of each number, so it may be a sample or its two's complement.
+pub fn to_pcm(samples: [Int]) -> List<u8> {
+  claim result.size == samples.size * sample_size
+
+  var pcm = List<u8>()
+  for sample in samples { pcm.extend(u32.wrap(sample).le_bytes()[..sample_size]) }
+  pcm
+}
