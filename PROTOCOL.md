@@ -16,6 +16,18 @@ A request needs the server's epoch, which changes at each start, and a higher se
 
 If no reply comes, ask again with a new sequence number. Every request is safe to repeat.
 
+## Audio
+A sample is 24 bits in two's complement, and a *frame* has one for each channel. A take is divided into *blocks* of 384 samples, with its channels interleaved and its last block padded with zeros. Blocks and frames count from 0, and a take has at most 1,048,576 blocks, which is 2 h 19 min in mono at 48 kHz.
+
+A block has two *layers*. `upper` is the top LIVE_BITS of each sample, and `lower` is the rest. One layer of one block is a *piece*, which the sender sends as this body:
+
+    LAYER TAKE BLOCK CHECKSUM
+    the layer's bits, packed with the highest first
+
+CHECKSUM is the CRC-32 of the whole block as a WAV file has it, with three bytes for each sample and the lowest first. A block is *exact* once both layers are stored and together match it. If they don't match, the server keeps the newer one.
+
+A piece gets no reply. It needs the right epoch, but any sequence number will do.
+
 ## Requests
 A body is words and decimal numbers, separated by spaces. A reply's first line is one of these:
 - `ok`. Any change is on disk. If there's more to say, it follows a newline.
@@ -27,3 +39,8 @@ A body is words and decimal numbers, separated by spaces. A reply's first line i
 |-|-|
 | `begin TAKE RATE CHANNELS LIVE_BITS RESERVE` | Starts a take. The sender numbers them, from 1 to 9999, and one is live at a time. RATE is 8000 to 192000, CHANNELS is 1 or 2, and LIVE_BITS is 1 to 23. RESERVE is the bytes a second to set aside for it. |
 | `end TAKE FRAMES` | Ends a take, and gives its length. |
+
+### The producer's
+| Request | Meaning |
+|-|-|
+| `listen TAKE BLOCK` | Gets the best that the studio has of a block, even during the take. The reply has a line that says `missing`, `rough` or `exact`, and then the samples as a WAV file has them. |

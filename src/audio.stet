@@ -9,6 +9,7 @@ pub const max_blocks = 1 << 20
 pub const max_frames = max_blocks * block_samples
 
 pub type TakeId = Int where 1 <= it <= 9999
+pub type BlockNumber = Int where 0 <= it < max_blocks
 pub type Frames = Int where 0 <= it <= max_frames
 pub type SampleRate = Int where 8000 <= it <= 192_000
 pub type Channels = Int where 1 <= it <= 2

@@ -1,7 +1,7 @@
 // Puts a block of samples back together from its two layers of bits.
 import crc
 import cursor/bits
-import ./audio { Format, Layer, block_samples, sample_bits }
+import ./audio { BlockNumber, Format, Layer, TakeId, block_samples, sample_bits }
 
 const sample_size = sample_bits / 8
 
@@ -10,6 +10,9 @@ pub type Pcm = List<u8> where it.size == block_samples * sample_size
 
 // One layer of a block. The checksum is of the whole block, as the sender recorded it.
 pub data Half { layer: Layer, checksum: u32, packed: List<u8> }
+
+// What one datagram of audio carries.
+pub data Piece { take_id: TakeId, block: BlockNumber, half: Half }
 
 pub type Block = partial(Half) | exact(Pcm)
 

@@ -1,6 +1,7 @@
 // A sender and a producer for scenes. They follow PROTOCOL.md, and share no code with the server.
 import sha256
 import server/scenarios { udp_connect_to, write_bytes }
+import ./singer
 
 pub const sender_key = "the-sender's-own-key"
 pub const producer_key = "the-producer's-own-key"
@@ -46,3 +47,12 @@ fn Client.is_reply_to(self, request: [u8], reply: [u8]) -> Bool {
 }
 
 pub fn Client.ask(edit self, request: Str) -> Text { @ask_for_bytes(request).utf8_lossy() }
+
+// Sends audio, which gets no reply, and allows time for it to be saved.
+pub fn Client.send(edit self, body: [u8]) { _ = @exchange(@seal(body), timeout: 30ms) }
+
+pub fn Client.sing(edit self, layer: Str, take_id: Int, blocks: [Int]) {
+  for block in blocks {
+    @send(singer.piece(layer, take_id, block, singer.samples(take_id, block)))
+  }
+}

@@ -9,6 +9,7 @@ import serving
 import system
 import tasks
 import server/saved_state
+import server/saved_state_disk
 import ./envelope { Keyring }
 import ./server
 import ./state { database }
@@ -37,7 +38,7 @@ fn main() {
   keyring = Keyring.from_settings()
   folder: Path = options.data?.path() else "data"
   _serving = serving.begin()
-  with saved_state.Store = database.open_in(folder) {
+  with saved_state.Store = saved_state_disk.open_in(database, folder) {
     database.upkeep().run(() => serve_until_stopped(options.listen, keyring))
   }
 }

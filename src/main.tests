@@ -1,6 +1,7 @@
 // These tests run the real main on a simulated network, disk and clock.
-import server/scenarios { checkpoint, kill, power_loss, run_command, send_sigterm, start }
+import server/scenarios { checkpoint, kill, power_loss, run_command, send_sigterm, start, wait }
 import ./clients { producer_key, sender_key }
+import ./singer
 
 with scenarios
 
@@ -60,6 +61,56 @@ test "the server stops promptly when it's told to" {
   })
 }
 
+// ## Audio
+
+fn exact_reply(take_id: Int, block: Int) -> List<u8> {
+  concat(["ok\nexact\n", singer.pcm(singer.samples(take_id, block))])
+}
+
+test "a block is missing, then rough, and then exact" {
+  with_server(() => {
+    var sender = clients.sender(), producer = clients.producer()
+    expect sender.ask("begin 1 48000 1 12 100000") == "ok"
+    expect producer.ask("listen 1 0") == "ok\nmissing\n"
+
+    sender.sing("upper", 1, [0])
+    rough = singer.samples(1, 0).map(sample => sample.floor_div(4096) * 4096)
+    expect producer.ask_for_bytes("listen 1 0") == concat(["ok\nrough\n", singer.pcm(rough)])
+
+    wait(72h)  // The server's tasks have to outlast a quiet weekend.
+    sender.sing("lower", 1, [0])
+    expect producer.ask_for_bytes("listen 1 0") == exact_reply(1, 0)
+  })
+}
+
+test "exact audio isn't replaced by anything that comes later" {
+  with_server(() => {
+    var sender = clients.sender(), producer = clients.producer()
+    expect sender.ask("begin 1 48000 1 12 100000") == "ok"
+    for layer in ["lower", "upper"] { sender.sing(layer, 1, [0]) }
+    for layer in ["upper", "lower"] { sender.send(singer.piece(layer, 1, 0, singer.samples(7, 7))) }
+    expect producer.ask_for_bytes("listen 1 0") == exact_reply(1, 0)
+  })
+}
+
+test "audio has to fit its take, and a take its audio" {
+  with_server(() => {
+    var sender = clients.sender(), producer = clients.producer()
+    since = checkpoint()
+    expect sender.ask("begin 1 48000 1 12 100000") == "ok"
+    sender.sing("upper", 1, [2])
+    expect sender.ask("end 1 768") == "refused wrong_length"
+    expect sender.ask("end 1 769") == "ok"
+
+    sender.sing("upper", 1, [3])
+    sender.sing("upper", 2, [0])
+    sender.send("upper 1 0 0\ntoo short")
+    for reason in ["past_the_end", "no_such_take", "wrong_size"] { expect since.was_logged(reason) }
+    expect producer.ask("listen 1 0") == "ok\nmissing\n"
+    expect producer.ask("listen 1 3") == "refused past_the_end"
+  })
+}
+
 // ## Who may do what
 
 test "a datagram that isn't properly signed gets no reply" {
@@ -93,6 +144,19 @@ test "a request that's overtaken, repeated or from before a restart does nothing
     start([])
     expect sender.exchange(unsent).size == 33
     expect sender.ask("begin 2 48000 1 12 100000") == "refused still_live"
+  })
+}
+
+test "audio counts only if the sender signed it in this run of the server" {
+  with_server(() => {
+    var sender = clients.sender(), producer = clients.producer()
+    expect sender.ask("begin 1 48000 1 12 100000") == "ok"
+    expect producer.ask("listen 1 0") == "ok\nmissing\n"
+    producer.sing("upper", 1, [0])
+    kill()
+    start([])
+    sender.sing("upper", 1, [0])
+    expect producer.ask("listen 1 0") == "ok\nmissing\n"
   })
 }
 

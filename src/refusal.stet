@@ -6,3 +6,5 @@ pub type Refusal =
   | take_exists   // That number belongs to a different take.
   | still_live    // A take has to end first.
   | wrong_length  // The take can't have that many frames.
+  | past_the_end  // The take isn't that long.
+  | wrong_size    // A piece has too many or too few bytes for its take's format.

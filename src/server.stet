@@ -1,63 +1,95 @@
-// Receives datagrams, carries out their requests one at a time, and sends the replies.
-import error
+// Three tasks serve the socket. One receives datagrams and never waits for anything else, one saves
+// the audio in batches, and one answers requests in turn.
 import net
+import queue
+import tasks
 import server/rules
+import ./blocks { Piece }
 import ./envelope { Keyring, ReplayFilter, Signed }
 import ./link
-import ./protocol { Command }
-import ./refusal { Refusal }
-import ./state { database, State }
+import ./protocol
+import ./requests
+import ./state { database }
 
-type Server { socket: read net.Socket, keyring: read Keyring, filter: ReplayFilter }
+// When a queue is full its datagrams are dropped, which the protocol treats like any other loss.
+const max_queued_pieces = 8192
+const max_queued_requests = 1024
+
+// Audio gathers for this long between saves, so that a live take doesn't sync for every packet.
+const save_interval = 20ms
+
+type Asked { peer: net.Peer, signed: Signed }
 
 // Returns when it's canceled, or if the socket fails.
 pub fn serve(socket: net.Socket, keyring: Keyring) {
   epoch = Random.bytes(8).be64(0) else panic("eight bytes make a u64")
-  var server = Server { socket, keyring, filter: ReplayFilter(epoch) }
+  queue.Queue<Piece>.new(max_queued_pieces).with_handle(pieces => {
+    queue.Queue<Asked>.new(max_queued_requests).with_handle(asked => {
+      tasks.cancel_when(
+        () => receive(socket, keyring, epoch, pieces, asked),
+        () => {
+          _ = tasks.all(() => save(pieces), () => answer(socket, keyring, epoch, asked))
+        },
+      )
+    })
+  })
+}
+
+fn receive(
+  socket: net.Socket,
+  keyring: Keyring,
+  epoch: u64,
+  pieces: fn(take queue.Request<Piece>) -> queue.Response<Piece>,
+  asked: fn(take queue.Request<Asked>) -> queue.Response<Asked>,
+) {
   loop {
     var datagram = List<u8>()
-    match Udp.receive(socket, edit datagram, link.max_datagram_size) {
-      :ok(_, peer) => if keyring.open(datagram) is some(signed) { server.answer(peer, signed) }
-      :refused | :timed_out => {}
+    peer = match Udp.receive(socket, edit datagram, link.max_datagram_size) {
+      :ok(_, from) => from
+      :refused | :timed_out => continue
       :closed | :canceled | :malformed => return
     }
-  }
-}
 
-fn Server.answer(edit self, peer: net.Peer, signed: Signed) {
-  // The reply to a stale request has no body, so a replay can't be used to flood anyone.
-  body = if @filter.admit(signed.role, signed.stamp) { reply_to(signed) } else { List<u8>() }
-
-  // A client whose reply is lost asks again.
-  _ = Udp.reply(@socket, peer, @keyring.seal_reply(signed, @filter.latest(signed.role), body))
-}
-
-fn reply_to(signed: Signed) -> List<u8> {
-  carry_out(signed) catch e {
-    match e {
-      Refusal(reason) => "refused {reason.name}".into_bytes()
-      error.Error(failure) => {
-        Log.line("the store failed: {failure}")
-        copy "down".bytes
-      }
+    signed = keyring.open(datagram) else continue
+    if signed.role is :sender and protocol.parse_piece(signed.body) is some(piece) {
+      // Audio may come twice or out of order, so its sequence number doesn't matter.
+      if signed.stamp.epoch == epoch { _ = queue.try_put(pieces, piece) }
+    } else {
+      _ = queue.try_put(asked, Asked { peer, signed })
     }
   }
 }
 
-fn carry_out(signed: Signed) -> List<u8> {
-  request = protocol.parse(signed.body) else fail Refusal.malformed
-  if request.role() != signed.role { fail Refusal.not_allowed }
-  match request {
-    :command(command) => {
-      database.change(rules.no_caller(), (state, _) => apply(edit state, command))
-      copy "ok".bytes
-    }
+fn save(pieces: fn(take queue.Request<Piece>) -> queue.Response<Piece>) {
+  while queue.pop_many(pieces, max_queued_pieces) is :ok(batch) {
+    save_batch(batch) catch e { Log.line("couldn't save {batch.size} pieces: {e}") }
+    _ = tasks.sleep(save_interval)
   }
 }
 
-fn apply(edit state: State, command: Command) {
-  match command {
-    :begin(take_id, format, reserve) => state.begin_take(take_id, format, reserve)
-    :end(take_id, length) => state.end_take(take_id, length)
+fn save_batch(batch: [Piece]) {
+  refusals = database.change(rules.no_caller(), (state, _) => state.receive_all(batch))
+  if refusals.first() is some(reason) {
+    Log.line("dropped {refusals.size} pieces, the first for {reason.name}")
+  }
+}
+
+fn answer(
+  socket: net.Socket,
+  keyring: Keyring,
+  epoch: u64,
+  asked: fn(take queue.Request<Asked>) -> queue.Response<Asked>,
+) {
+  var filter = ReplayFilter(epoch)
+  while queue.pop(asked) is :ok(Asked { peer, signed }) {
+    // The reply to a stale request has no body, so a replay can't be used to flood anyone.
+    body = if filter.admit(signed.role, signed.stamp) {
+      requests.reply_to(signed)
+    } else {
+      List<u8>()
+    }
+
+    // A client whose reply is lost asks again.
+    _ = Udp.reply(socket, peer, keyring.seal_reply(signed, filter.latest(signed.role), body))
   }
 }

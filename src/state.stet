@@ -2,7 +2,8 @@
 // when its reply is lost, so making any change twice is the same as making it once.
 import server/saved_state
 import server/store
-import ./audio { Format, Frames, TakeId }
+import ./audio { BlockNumber, Format, Frames, TakeId }
+import ./blocks { Block, Piece }
 import ./link { Rate }
 import ./refusal { Refusal }
 import ./takes { Take }
@@ -12,14 +13,38 @@ pub data Live { take_id: TakeId, reserve: Rate }
 
 pub type State {
   pub readonly takes: store.Table<TakeId, Take> = store.Table(),
+  pub readonly blocks: store.Table<(TakeId, BlockNumber), Block, store.OnDisk> = store.Table(),
   pub readonly live: Live? = none,
 }
 
 pub State is store.Tables
 
 pub State is saved_state.Stored {
-  fn rules(_before: State, _after: State, edit _tx: saved_state.Tx) {}
+  fn rules(before: State, after: State, edit tx: saved_state.Tx) {
+    exact_is_final = after.blocks.all_old_rows(before.blocks, block => block is :partial(_))
+    kept_exact_is_final = tx.keeps_rule("exact audio is never changed or removed", exact_is_final)
+    proved require kept_exact_is_final
+
+    if not tx.skips_proof {
+      proved require if before.is_truthful() { after.is_truthful() }
+    }
+  }
 }
+
+pub spec fn State.stores_exact(self, take_id: TakeId, block: BlockNumber) -> Bool {
+  @blocks.row((take_id, block)) is some(:exact(_))
+}
+
+// Every block that a take lists as exact really is stored whole.
+pub spec fn State.is_truthful(self) -> Bool {
+  every take_id: TakeId, block: BlockNumber {
+    if @takes.row(take_id) is some(recording) and recording.exact.holds(block) {
+      @stores_exact(take_id, block)
+    }
+  }
+}
+
+pub proof fn new_state_is_truthful() { claim State {}.is_truthful() }
 
 pub const database = saved_state.Database<State>.new()
 
@@ -42,4 +67,51 @@ pub fn State.begin_take(edit self, take_id: TakeId, format: Format, reserve: Rat
 pub fn State.end_take(edit self, take_id: TakeId, length: Frames) {
   if not @takes.update(take_id, recording => recording.end(length)) { fail Refusal.no_such_take }
   if @live?.take_id == take_id { @live = none }
+}
+
+// ## Audio
+
+spec fn State.keeps_exact_audio_of(self, earlier: State) -> Bool {
+  every key: (TakeId, BlockNumber) {
+    if earlier.blocks.row(key) is some(:exact(_)) { @blocks.row(key) == earlier.blocks.row(key) }
+  }
+}
+
+// Stores pieces, whether they came live or were requested. Returns why any were left out.
+pub fn State.receive_all(edit self, pieces: [Piece]) -> List<Refusal> {
+  claim @keeps_exact_audio_of(old self)
+  claim if (old self).is_truthful() { @is_truthful() }
+
+  var refusals = List<Refusal>()
+  for piece in pieces {
+    invariant @keeps_exact_audio_of(old self)
+    invariant if (old self).is_truthful() { @is_truthful() }
+
+    @receive(piece) catch reason { refusals.push(reason) }
+  }
+
+  refusals
+}
+
+fn State.receive(edit self, piece: Piece) {
+  var recording = @takes.get(piece.take_id) else fail Refusal.no_such_take
+  if piece.block >= recording.block_limit() { fail Refusal.past_the_end }
+  if piece.half.packed.size != recording.format.layer_size(piece.half.layer) {
+    fail Refusal.wrong_size
+  }
+
+  key = (piece.take_id, piece.block)
+  block = match @blocks.get(key) {
+    none => Block.partial(piece.half)
+    some(:partial(held)) => blocks.combine(recording.format, held, piece.half)
+    some(:exact(_)) => return
+  }
+
+  match block {
+    :partial(half) => recording.mark_partial(piece.block, half.layer)
+    :exact(_) => recording.mark_exact(piece.block)
+  }
+
+  @blocks.put(key, block)
+  @takes.put(piece.take_id, recording)
 }

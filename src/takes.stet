@@ -1,19 +1,54 @@
 // One take, and what the studio knows about it.
 import server/store
-import ./audio { Format, Frames }
+import ./audio { BlockNumber, Format, Frames, Layer }
 import ./refusal { Refusal }
+import ./spans { Span, Spans }
 
 pub type Take {
   pub readonly format: Format,
   pub readonly length: Frames? = none,  // This is none while the take is live.
+  pub readonly exact: Spans = Spans(),  // the blocks that are stored whole
+  upper: Spans = Spans(),               // the blocks whose upper bits are stored
+  lower: Spans = Spans(),
 }
 
 pub Take is store.Row
 
 pub fn Take.new(format: Format) -> Take { Take { format } }
 
+// How many blocks the take has, or may yet have if it's live.
+pub fn Take.block_limit(self) -> Int {
+  if @length is some(frames) { frames.ceil_div(@format.block_frames()) } else { audio.max_blocks }
+}
+
 pub fn Take.end(edit self, length: Frames) {
   if @length is some(known) and known != length { fail Refusal.wrong_length }
-  if length > audio.max_blocks * @format.block_frames() { fail Refusal.wrong_length }
+  beyond = Span { start: length.ceil_div(@format.block_frames()), end: audio.max_blocks }
+  if beyond.start > beyond.end or @upper.overlaps(beyond) or @lower.overlaps(beyond) {
+    fail Refusal.wrong_length
+  }
+
   @length = length
+}
+
+// ## What has arrived
+
+pub fn Take.mark_exact(edit self, block: BlockNumber) {
+  @upper.add(Span.at(block))
+  @lower.add(Span.at(block))
+  @exact.add(Span.at(block))
+}
+
+// Records that `layer` is now the only one stored for the block.
+pub fn Take.mark_partial(edit self, block: BlockNumber, layer: Layer) {
+  match layer {
+    :upper => {
+      @upper.add(Span.at(block))
+      @lower.remove(block)
+    }
+    :lower => {
+      @lower.add(Span.at(block))
+      @upper.remove(block)
+    }
+  }
 }
