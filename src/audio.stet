@@ -1,5 +1,6 @@
 // The units that audio is measured in. A sample has 24 bits, a frame has one sample for each
 // channel, and a block is the samples that travel and are stored together.
+import ./spans { Span }
 
 pub const sample_bits = 24
 pub const block_samples = 384  // A whole block fits in one datagram.
@@ -34,3 +35,8 @@ pub fn Format.bits_in(self, layer: Layer) -> LayerBits {
 
 // The bytes that one layer of a block takes.
 pub fn Format.layer_size(self, layer: Layer) -> Int { block_samples / 8 * @bits_in(layer) }
+
+// The blocks that hold any of these frames.
+pub fn Format.blocks_touching(self, frames: Span) -> Span {
+  Span { start: frames.start / @block_frames(), end: frames.end.ceil_div(@block_frames()) }
+}

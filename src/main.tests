@@ -1,6 +1,6 @@
 // These tests run the real main on a simulated network, disk and clock.
 import server/scenarios { checkpoint, kill, power_loss, run_command, send_sigterm, start, wait }
-import ./clients { producer_key, sender_key }
+import ./clients { Client, producer_key, sender_key }
 import ./singer
 
 with scenarios
@@ -108,6 +108,82 @@ test "audio has to fit its take, and a take its audio" {
     for reason in ["past_the_end", "no_such_take", "wrong_size"] { expect since.was_logged(reason) }
     expect producer.ask("listen 1 0") == "ok\nmissing\n"
     expect producer.ask("listen 1 3") == "refused past_the_end"
+  })
+}
+
+// ## Passages
+
+// Records a mono take of four blocks, whose upper bits all arrive.
+fn record(edit sender: Client, take_id: Int) {
+  expect sender.ask("begin {take_id} 48000 1 12 100000") == "ok"
+  sender.sing("upper", take_id, [0, 1, 2, 3])
+  expect sender.ask("end {take_id} 1500") == "ok"
+}
+
+test "a passage is finished only when both sides of its crossfade are exact" {
+  with_server(() => {
+    var sender = clients.sender(), producer = clients.producer()
+    since = checkpoint()
+    for take_id in [1, 2] { record(edit sender, take_id) }
+    sender.sing("lower", 1, [0, 1])
+    sender.sing("lower", 2, [2, 3])
+    expect producer.ask("passage verse 5 1:0-768 2:768-1500") == "ok"
+    expect producer.ask("report") == "ok\nverse finished 5 1 48000 1 1500\n"
+
+    // Even the shortest crossfade reaches into one more block of each take.
+    for _ in 0..2 {
+      expect producer.ask("passage verse 5 1:0-768 ~1 2:768-1500") == "ok"
+    }
+
+    for (take_id, block) in each([(1, 2), (2, 1)], [(2, 1), (1, 2)]) {
+      wait(2s)
+      expect producer.ask("report") == "ok\nverse collecting 5 2 48000 1 1500\n"
+      expect not since.output().contains("revision 2")
+      sender.sing("lower", take_id, [block])
+    }
+
+    expect producer.ask("report") == "ok\nverse finished 5 2 48000 1 1500\n"
+    wait(5s)
+    expect since.output().count("finished: verse, revision 2\n") == 1
+
+    for _ in 0..2 { expect producer.ask("drop verse") == "ok" }
+    expect producer.ask("report") == "ok"
+  })
+}
+
+test "a passage that can't be played is refused" {
+  with_server(() => {
+    var sender = clients.sender(), producer = clients.producer()
+    record(edit sender, 1)
+    for request in [
+      "begin 2 44100 1 12 100000",
+      "end 2 900",
+      "begin 3 48000 2 4 100000",
+      "end 3 900",
+      "begin 4 48000 1 12 100000",
+    ] {
+      expect sender.ask(request) == "ok"
+    }
+
+    for (cuts, reason) in [
+      ("", "bad_cut"),
+      ("~5 1:10-20", "bad_cut"),
+      ("1:0-100 ~11 1:10-100", "bad_cut"),
+      ("1:0-100 ~6 1:50-60 ~5 1:100-200", "bad_cut"),
+      ("1:0-1501", "past_the_end"),
+      ("1:0-1500 ~1 1:10-20", "past_the_end"),
+      ("1:0-10 2:0-10", "mixed_formats"),
+      ("1:0-10 3:0-10", "mixed_formats"),
+      ("4:0-10", "still_live"),
+      ("1:0-10 5:0-10", "no_such_take"),
+      ("1:10-10", "malformed"),
+      ("1:0-10 ~1", "malformed"),
+    ] {
+      expect producer.ask("passage verse 1 {cuts}") == "refused {reason}"
+    }
+
+    expect producer.ask("passage verse 1{" 1:0-1".repeat(33)}") == "refused too_many"
+    expect producer.ask("report") == "ok"
   })
 }
 

@@ -3,13 +3,16 @@ import ./audio { BlockNumber, Channels, Format, Frames, Layer, LayerBits, Sample
 import ./blocks { Half, Piece }
 import ./envelope { Role }
 import ./link { Rate }
+import ./passages { Cut, Name, Priority }
 
 // A request that changes what's saved.
 pub type Command =
   | begin(take_id: TakeId, format: Format, reserve: Rate)
   | end(take_id: TakeId, length: Frames)
+  | passage(name: Name, priority: Priority, cuts: List<Cut>)
+  | drop(name: Name)
 
-pub type Query = | listen(take_id: TakeId, block: BlockNumber)
+pub type Query = listen(take_id: TakeId, block: BlockNumber) | report(after: Text)
 
 pub type Request = command(Command) | query(Query)
 
@@ -17,12 +20,14 @@ pub type Request = command(Command) | query(Query)
 pub fn Request.role(self) -> Role {
   match self {
     :command(:begin(_, _, _) | :end(_, _)) => :sender
-    :query(:listen(_, _)) => :producer
+    :command(:passage(_, _, _) | :drop(_)) => :producer
+    :query(:listen(_, _) | :report(_)) => :producer
   }
 }
 
 pub fn parse(body: [u8]) -> Request? {
-  match (try body.utf8()).words().list() {
+  words = (try body.utf8()).words().list()
+  match words {
     ["begin", id, rate, channels, live_bits, reserve] => {
       format = Format {
         rate: try SampleRate.of(try number(rate)),
@@ -33,6 +38,12 @@ pub fn parse(body: [u8]) -> Request? {
       :command(:begin(try parse_take_id(id), format, try Rate.of(try number(reserve))))
     }
     ["end", id, length] => :command(:end(try parse_take_id(id), try parse_frames(length)))
+    ["passage", name, priority, ..] => :command(
+      :passage(try Name.of(name), try Priority.of(try number(priority)), try parse_cuts(words[3..]))
+    )
+    ["drop", name] => :command(:drop(try Name.of(name)))
+    ["report"] => :query(:report(""))
+    ["report", after] => :query(:report(after))
     ["listen", id, block] => :query(:listen(try parse_take_id(id), try parse_block(block)))
     else => none
   }
@@ -48,6 +59,31 @@ pub fn parse_piece(body: [u8]) -> Piece? {
   }
 
   Piece { take_id: try parse_take_id(id), block: try parse_block(block), half }
+}
+
+// Parses words such as `1:0-9600 ~240 2:9600-48000`, where ~240 is a crossfade.
+fn parse_cuts(words: [Str]) -> List<Cut>? {
+  var cuts = List<Cut>(), fade: Frames? = none
+  for word in words {
+    if fade is none and word.strip_prefix("~") is some(digits) {
+      fade = try parse_frames(digits)
+      continue
+    }
+
+    (id, range) = word.cut(':')
+    (start, end) = try parse_range(try range)
+    cuts.push(Cut { take_id: try parse_take_id(id), start, end, fade: fade.take() else 0 })
+  }
+
+  if fade is none { cuts } else { none }
+}
+
+// Parses START-END, which can't be empty.
+fn parse_range(word: Str) -> (Frames, Frames)? {
+  (first, second) = word.cut('-')
+  start = try parse_frames(first)
+  end = try parse_frames(try second)
+  if start < end { (start, end) } else { none }
 }
 
 fn number(word: Str) -> Int? { word.parse_digits(10) }

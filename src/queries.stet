@@ -2,11 +2,15 @@
 import ./audio { BlockNumber, TakeId }
 import ./protocol { Query }
 import ./refusal { Refusal }
-import ./state { State }
+import ./state { Listing, State }
+
+// This many of the longest possible lines fit in a datagram.
+const passages_per_reply = 12
 
 pub fn run(state: State, query: Query) -> List<u8> {
   match query {
     :listen(take_id, block) => listen(state, take_id, block)
+    :report(after) => report(state, after).into_bytes()
   }
 }
 
@@ -19,4 +23,16 @@ fn listen(state: State, take_id: TakeId, block: BlockNumber) -> List<u8> {
       concat(["rough\n", half.rough_pcm(recording.format)])
     some(:partial(_)) | none => copy "missing\n".bytes
   }
+}
+
+fn report(state: State, after: Str) -> Text {
+  page = state.list.all().after(after).limit(passages_per_reply)
+  page.map(row => report_line(state, row.key(), row.value())).join("")
+}
+
+fn report_line(state: State, name: Str, listing: Listing) -> Text {
+  Listing { passage, priority, revision } = listing
+  progress = if state.is_finished(passage) { "finished" } else { "collecting" }
+  format = state.with_take(passage.cuts[0].take_id, recording => recording.format)
+  "{name} {progress} {priority} {revision} {format.rate} {format.channels} {passage.length()}\n"
 }

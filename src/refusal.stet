@@ -8,3 +8,7 @@ pub type Refusal =
   | wrong_length  // The take can't have that many frames.
   | past_the_end  // The take isn't that long.
   | wrong_size    // A piece has too many or too few bytes for its take's format.
+  | no_such_passage
+  | bad_cut        // A cut is empty, or has no room for its crossfades.
+  | mixed_formats  // A passage's takes differ in their sample rate or channels.
+  | too_many       // There would be too many passages, or cuts in one.

@@ -4,6 +4,7 @@ import error
 import server/rules
 import server/store
 import ./envelope { Signed }
+import ./passages { Passage }
 import ./protocol { Command }
 import ./queries
 import ./refusal { Refusal }
@@ -40,5 +41,7 @@ fn apply(edit state: State, command: Command) {
   match command {
     :begin(take_id, format, reserve) => state.begin_take(take_id, format, reserve)
     :end(take_id, length) => state.end_take(take_id, length)
+    :passage(name, priority, cuts) => state.list_passage(name, priority, Passage(cuts))
+    :drop(name) => state.drop_passage(name)
   }
 }

@@ -1,5 +1,5 @@
-// Three tasks serve the socket. One receives datagrams and never waits for anything else, one saves
-// the audio in batches, and one answers requests in turn.
+// Four tasks serve the socket. One receives datagrams and never waits for anything else, one saves
+// the audio in batches, one answers requests in turn, and one announces finished passages.
 import net
 import queue
 import tasks
@@ -17,6 +17,7 @@ const max_queued_requests = 1024
 
 // Audio gathers for this long between saves, so that a live take doesn't sync for every packet.
 const save_interval = 20ms
+const announce_interval = 1s
 
 type Asked { peer: net.Peer, signed: Signed }
 
@@ -28,7 +29,11 @@ pub fn serve(socket: net.Socket, keyring: Keyring) {
       tasks.cancel_when(
         () => receive(socket, keyring, epoch, pieces, asked),
         () => {
-          _ = tasks.all(() => save(pieces), () => answer(socket, keyring, epoch, asked))
+          _ = tasks.all(
+            () => save(pieces),
+            () => answer(socket, keyring, epoch, asked),
+            announce_finished,
+          )
         },
       )
     })
@@ -91,5 +96,24 @@ fn answer(
 
     // A client whose reply is lost asks again.
     _ = Udp.reply(socket, peer, keyring.seal_reply(signed, filter.latest(signed.role), body))
+  }
+}
+
+// Prints a line for each revision of a passage, once all of it is on disk.
+fn announce_finished() {
+  var announced = Set<Int>()
+  while tasks.sleep(announce_interval) is :woke {
+    state = database.state()
+    var finished = Set<Int>()
+    for (name, listing) in state.list.all().to_list() {
+      if not announced.has(listing.revision) {
+        if not state.is_finished(listing.passage) { continue }
+        Console.line("finished: {name}, revision {listing.revision}")
+      }
+
+      finished.add(listing.revision)
+    }
+
+    announced = finished
   }
 }

@@ -5,16 +5,24 @@ import server/store
 import ./audio { BlockNumber, Format, Frames, TakeId }
 import ./blocks { Block, Piece }
 import ./link { Rate }
+import ./passages { Name, Passage, Priority }
 import ./refusal { Refusal }
 import ./takes { Take }
 
+const max_passages = 256
+
 // The take that's being sung, and how much of the sender's link is set aside for it.
 pub data Live { take_id: TakeId, reserve: Rate }
+
+// An entry in the producer's list. Its revision changes whenever its cuts do, and is never reused.
+pub data Listing { passage: Passage, priority: Priority, revision: Int }
 
 pub type State {
   pub readonly takes: store.Table<TakeId, Take> = store.Table(),
   pub readonly blocks: store.Table<(TakeId, BlockNumber), Block, store.OnDisk> = store.Table(),
   pub readonly live: Live? = none,
+  pub readonly list: store.Table<Name, Listing> = store.Table(),
+  last_revision: Int = 0,
 }
 
 pub State is store.Tables
@@ -31,13 +39,13 @@ pub State is saved_state.Stored {
   }
 }
 
-pub spec fn State.stores_exact(self, take_id: TakeId, block: BlockNumber) -> Bool {
-  @blocks.row((take_id, block)) is some(:exact(_))
+pub spec fn State.stores_exact(self, take_id: TakeId, block: Int) -> Bool {
+  0 <= block < audio.max_blocks and @blocks.row((take_id, block)) is some(:exact(_))
 }
 
 // Every block that a take lists as exact really is stored whole.
 pub spec fn State.is_truthful(self) -> Bool {
-  every take_id: TakeId, block: BlockNumber {
+  every take_id: TakeId, block: Int {
     if @takes.row(take_id) is some(recording) and recording.exact.holds(block) {
       @stores_exact(take_id, block)
     }
@@ -51,6 +59,11 @@ pub const database = saved_state.Database<State>.new()
 pub fn State.new() -> State { State {} }
 
 // ## Takes
+
+// Looks at a take that's known to exist, without copying it.
+pub inline fn State.with_take<T: Owned>(self, take_id: TakeId, look: fn(Take) -> T) -> T {
+  @takes.read(take_id, look) else panic("a take is never removed")
+}
 
 pub fn State.begin_take(edit self, take_id: TakeId, format: Format, reserve: Rate) {
   live = Live { take_id, reserve }
@@ -114,4 +127,54 @@ fn State.receive(edit self, piece: Piece) {
 
   @blocks.put(key, block)
   @takes.put(piece.take_id, recording)
+}
+
+// ## The producer's list
+
+// Adds a passage, or replaces the one with that name.
+pub fn State.list_passage(edit self, name: Name, priority: Priority, passage: Passage) {
+  @check_playable(passage)
+  listed = @list.get(name)
+  if listed is none and @list.size() >= max_passages { fail Refusal.too_many }
+  revision = if listed is some(earlier) and earlier.passage == passage {
+    earlier.revision
+  } else {
+    @last_revision += 1
+    @last_revision
+  }
+
+  @list.put(name, Listing { passage, priority, revision })
+}
+
+fn State.check_playable(self, passage: Passage) {
+  first = @takes.get(passage.cuts[0].take_id) else fail Refusal.no_such_take
+  for excerpt in passage.excerpts() {
+    recording = @takes.get(excerpt.take_id) else fail Refusal.no_such_take
+    recording.check_has_frames(excerpt.frames)
+    if recording.format.rate != first.format.rate
+        or recording.format.channels != first.format.channels {
+      fail Refusal.mixed_formats
+    }
+  }
+}
+
+pub fn State.drop_passage(edit self, name: Name) { @list.remove(name) }
+
+// Whether the block that has this frame is on disk, whole.
+pub spec fn State.stores_frame(self, take_id: TakeId, frame: Int) -> Bool {
+  @takes.row(take_id) is some(recording)
+    and @stores_exact(take_id, frame * recording.format.channels / audio.block_samples)
+}
+
+pub fn State.is_finished(self, passage: Passage) -> Bool {
+  // **Finished means exact.** The studio has every sample of it, on both sides of each crossfade.
+  claim if result and @is_truthful() {
+    every take_id: TakeId, frame: Int {
+      if passage.includes(take_id, frame) { @stores_frame(take_id, frame) }
+    }
+  }
+
+  passage.excerpts().all(excerpt => {
+    @with_take(excerpt.take_id, recording => recording.is_exact_in(excerpt.frames))
+  })
 }

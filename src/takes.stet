@@ -31,6 +31,11 @@ pub fn Take.end(edit self, length: Frames) {
   @length = length
 }
 
+pub fn Take.check_has_frames(self, frames: Span) {
+  length = @length else fail Refusal.still_live
+  if frames.end > length { fail Refusal.past_the_end }
+}
+
 // ## What has arrived
 
 pub fn Take.mark_exact(edit self, block: BlockNumber) {
@@ -51,4 +56,8 @@ pub fn Take.mark_partial(edit self, block: BlockNumber, layer: Layer) {
       @upper.remove(block)
     }
   }
+}
+
+pub fn Take.is_exact_in(self, frames: Span) -> Bool {
+  @exact.covers(@format.blocks_touching(frames))
 }
