@@ -39,6 +39,7 @@ A body is words and decimal numbers, separated by spaces. A reply's first line i
 |-|-|
 | `begin TAKE RATE CHANNELS LIVE_BITS RESERVE` | Starts a take. The sender numbers them, from 1 to 9999, and one is live at a time. RATE is 8000 to 192000, CHANNELS is 1 or 2, and LIVE_BITS is 1 to 23. RESERVE is the bytes a second to set aside for it. |
 | `end TAKE FRAMES` | Ends a take, and gives its length. |
+| `erasable TAKE BLOCK` | Lists the next 64 runs of blocks that the sender may erase, as lines of `START-END`, from the first that ends after BLOCK. Each of those blocks is exact and on disk, or has had every frame rejected. The permission is never withdrawn. |
 
 ### The producer's
 | Request | Meaning |
@@ -46,6 +47,7 @@ A body is words and decimal numbers, separated by spaces. A reply's first line i
 | `listen TAKE BLOCK` | Gets the best that the studio has of a block, even during the take. The reply has a line that says `missing`, `rough` or `exact`, and then the samples as a WAV file has them. |
 | `passage NAME PRIORITY CUTS` | Adds a passage to the list, or replaces it. NAME is up to 32 visible ASCII characters. PRIORITY is 0 to 9999, and lower numbers are collected first. The list holds 256 passages. |
 | `drop NAME` | Takes a passage off the list. That doesn't reject its material. |
+| `reject TAKE START-END` | Gives up frames of an ended take for good. It's refused if a listed passage needs any of them, and no later passage can use them. A take can have 1,024 separate runs of rejected frames. |
 | `report [AFTER]` | Lists the next 12 passages by name, as lines of `NAME PROGRESS PRIORITY REVISION RATE CHANNELS FRAMES`. PROGRESS is `collecting` or `finished`. REVISION changes when the cuts do. |
 
 CUTS is up to 32 words of the form `TAKE:START-END`, in frames of takes that have ended and have the same rate and channels. No range includes its END. A word `~N` between two cuts is a crossfade that reaches N frames to each side of their join. So `1:0-9600 ~240 2:9600-48000` needs take 1 up to frame 9840, and take 2 from frame 9360.

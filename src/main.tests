@@ -1,5 +1,7 @@
 // These tests run the real main on a simulated network, disk and clock.
-import server/scenarios { checkpoint, kill, power_loss, run_command, send_sigterm, start, wait }
+import server/scenarios {
+  checkpoint, kill, power_loss, run_command, send_sigterm, set_disk_fault, start, wait,
+}
 import ./clients { Client, producer_key, sender_key }
 import ./singer
 
@@ -184,6 +186,106 @@ test "a passage that can't be played is refused" {
 
     expect producer.ask("passage verse 1{" 1:0-1".repeat(33)}") == "refused too_many"
     expect producer.ask("report") == "ok"
+  })
+}
+
+// ## Rejecting and erasing
+
+test "the sender may erase only blocks that are exact or wholly rejected" {
+  with_server(() => {
+    var sender = clients.sender(), producer = clients.producer()
+    record(edit sender, 1)
+    expect sender.ask("erasable 1 0") == "ok"
+    sender.sing("lower", 1, [0])
+    expect sender.ask("erasable 1 0") == "ok\n0-1\n"
+
+    expect producer.ask("reject 1 385-1499") == "ok"
+    expect sender.ask("erasable 1 0") == "ok\n0-1\n2-3\n"
+    expect producer.ask("reject 1 1499-1500") == "ok"
+    expect sender.ask("erasable 1 1") == "ok\n2-4\n"
+    expect producer.ask("reject 1 384-385") == "ok"
+    expect sender.ask("erasable 1 0") == "ok\n0-4\n"
+  })
+}
+
+test "a passage and a rejection never share a frame, even in a crossfade" {
+  with_server(() => {
+    var sender = clients.sender(), producer = clients.producer()
+    for take_id in [1, 2] { record(edit sender, take_id) }
+    expect producer.ask("passage verse 1 1:0-700 ~50 2:700-1500") == "ok"
+    for range in ["1 749-1500", "2 0-651"] {
+      expect producer.ask("reject {range}") == "refused in_use"
+    }
+
+    for range in ["1 750-1500", "2 0-650"] { expect producer.ask("reject {range}") == "ok" }
+    expect producer.ask("passage verse 1 1:0-700 ~51 2:700-1500") == "refused rejected"
+    expect producer.ask("reject 1 750-1501") == "refused past_the_end"
+
+    // Dropping a passage doesn't reject it.
+    expect producer.ask("drop verse") == "ok"
+    expect sender.ask("erasable 1 0") == "ok\n2-4\n"
+  })
+}
+
+test "when one producer lists what another rejects, just one of them succeeds" {
+  with_server(() => {
+    var sender = clients.sender()
+    record(edit sender, 1)
+    requests = ["passage verse 1 1:0-1500", "reject 1 0-1500"]
+    replies = simulate(only: [], () => tasks.map_index(2, at => {
+      var producer = clients.producer("producer-{at}")
+      producer.ask(requests[at])
+    }))
+
+    erasable = sender.ask("erasable 1 0")
+    expect (replies == ["ok", "refused in_use"] and erasable == "ok")
+      or (replies == ["refused rejected", "ok"] and erasable == "ok\n0-4\n")
+  })
+}
+
+test "audio that couldn't be saved isn't erasable" {
+  with_server(() => {
+    var sender = clients.sender(), producer = clients.producer()
+    record(edit sender, 1)
+    set_disk_fault(:full)
+    sender.sing("lower", 1, [0])
+    expect producer.ask("reject 1 0-1500") == "down"
+    expect sender.ask("erasable 1 0") == "ok"
+
+    set_disk_fault(:ok)
+    wait(10s)
+    sender.sing("lower", 1, [0])
+    expect sender.ask("erasable 1 0") == "ok\n0-1\n"
+  })
+}
+
+test "audio isn't erasable until the disk has synced it" {
+  with_server(() => {
+    var sender = clients.sender()
+    record(edit sender, 1)
+    set_disk_fault(:slow(2s))
+    sender.sing("lower", 1, [0])
+    expect sender.ask("erasable 1 0") == "ok"
+    wait(10s)
+    expect sender.ask("erasable 1 0") == "ok\n0-1\n"
+  })
+}
+
+test "whatever fails, audio that was called erasable or finished is on the disk" {
+  with_server(() => {
+    var sender = clients.sender(), producer = clients.producer()
+    record(edit sender, 1)
+    expect producer.ask("passage word 1 1:0-384") == "ok"
+    (erasable, report) = simulate(() => {
+      sender.sing("lower", 1, [0])
+      (sender.ask("erasable 1 0"), producer.ask("report"))
+    })
+
+    power_loss()
+    start([])
+    if erasable.contains("0-1") or report.contains("finished") {
+      expect producer.ask_for_bytes("listen 1 0") == exact_reply(1, 0)
+    }
   })
 }
 

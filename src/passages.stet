@@ -20,7 +20,10 @@ pub data Excerpt { take_id: TakeId, frames: Span }
 
 pub type Passage { pub readonly cuts: List<Cut> }
   claim 1 <= @cuts.size <= max_cuts
-  claim every at in 0..@cuts.size { fits_its_fades(@cuts, at) }
+  claim every cut in @cuts {
+    cut.fade <= cut.start < cut.end and cut.fade <= cut.end - cut.start
+  }
+  claim every at in 1..@cuts.size { @cuts[at].fade <= @cuts[at - 1].end - @cuts[at - 1].start }
 
 pub Passage is store.Row
 
@@ -74,6 +77,17 @@ pub fn Passage.excerpts(self) -> List<Excerpt> {
     cut = @cuts[at]
     frames = Span { start: cut.start - cut.fade, end: cut.end + fade_after(@cuts, at) }
     Excerpt { take_id: cut.take_id, frames }
+  })
+}
+
+pub fn Passage.needs_any(self, take_id: TakeId, frames: Span) -> Bool {
+  claim if not result {
+    every frame in frames.start..frames.end { not @includes(take_id, frame) }
+  }
+
+  @excerpts().any(excerpt => {
+    excerpt.take_id == take_id
+      and max(excerpt.frames.start, frames.start) < min(excerpt.frames.end, frames.end)
   })
 }
 

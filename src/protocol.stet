@@ -4,6 +4,7 @@ import ./blocks { Half, Piece }
 import ./envelope { Role }
 import ./link { Rate }
 import ./passages { Cut, Name, Priority }
+import ./spans { Span }
 
 // A request that changes what's saved.
 pub type Command =
@@ -11,8 +12,12 @@ pub type Command =
   | end(take_id: TakeId, length: Frames)
   | passage(name: Name, priority: Priority, cuts: List<Cut>)
   | drop(name: Name)
+  | reject(take_id: TakeId, frames: Span)
 
-pub type Query = listen(take_id: TakeId, block: BlockNumber) | report(after: Text)
+pub type Query =
+  | listen(take_id: TakeId, block: BlockNumber)
+  | report(after: Text)
+  | erasable(take_id: TakeId, from: BlockNumber)
 
 pub type Request = command(Command) | query(Query)
 
@@ -20,7 +25,8 @@ pub type Request = command(Command) | query(Query)
 pub fn Request.role(self) -> Role {
   match self {
     :command(:begin(_, _, _) | :end(_, _)) => :sender
-    :command(:passage(_, _, _) | :drop(_)) => :producer
+    :query(:erasable(_, _)) => :sender
+    :command(:passage(_, _, _) | :drop(_) | :reject(_, _)) => :producer
     :query(:listen(_, _) | :report(_)) => :producer
   }
 }
@@ -42,6 +48,11 @@ pub fn parse(body: [u8]) -> Request? {
       :passage(try Name.of(name), try Priority.of(try number(priority)), try parse_cuts(words[3..]))
     )
     ["drop", name] => :command(:drop(try Name.of(name)))
+    ["reject", id, range] => {
+      (start, end) = try parse_range(range)
+      :command(:reject(try parse_take_id(id), Span { start, end }))
+    }
+    ["erasable", id, from] => :query(:erasable(try parse_take_id(id), try parse_block(from)))
     ["report"] => :query(:report(""))
     ["report", after] => :query(:report(after))
     ["listen", id, block] => :query(:listen(try parse_take_id(id), try parse_block(block)))

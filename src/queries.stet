@@ -6,10 +6,12 @@ import ./state { Listing, State }
 
 // This many of the longest possible lines fit in a datagram.
 const passages_per_reply = 12
+const erasable_runs_per_reply = 64
 
 pub fn run(state: State, query: Query) -> List<u8> {
   match query {
     :listen(take_id, block) => listen(state, take_id, block)
+    :erasable(take_id, from) => erasable(state, take_id, from).into_bytes()
     :report(after) => report(state, after).into_bytes()
   }
 }
@@ -25,6 +27,11 @@ fn listen(state: State, take_id: TakeId, block: BlockNumber) -> List<u8> {
   }
 }
 
+fn erasable(state: State, take_id: TakeId, from: BlockNumber) -> Text {
+  runs = state.erasable(take_id).runs.filter(blocks => blocks.end > from)
+  runs.first_items(erasable_runs_per_reply).map(blocks => "{blocks.to_word()}\n").join("")
+}
+
 fn report(state: State, after: Str) -> Text {
   page = state.list.all().after(after).limit(passages_per_reply)
   page.map(row => report_line(state, row.key(), row.value())).join("")
@@ -33,6 +40,6 @@ fn report(state: State, after: Str) -> Text {
 fn report_line(state: State, name: Str, listing: Listing) -> Text {
   Listing { passage, priority, revision } = listing
   progress = if state.is_finished(passage) { "finished" } else { "collecting" }
-  format = state.with_take(passage.cuts[0].take_id, recording => recording.format)
+  format = state.format_of(passage.cuts[0].take_id)
   "{name} {progress} {priority} {revision} {format.rate} {format.channels} {passage.length()}\n"
 }

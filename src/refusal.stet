@@ -11,4 +11,6 @@ pub type Refusal =
   | no_such_passage
   | bad_cut        // A cut is empty, or has no room for its crossfades.
   | mixed_formats  // A passage's takes differ in their sample rate or channels.
-  | too_many       // There would be too many passages, or cuts in one.
+  | too_many       // There would be too many passages, cuts in one, or rejections in a take.
+  | in_use         // A listed passage needs some of those frames.
+  | rejected       // The passage needs frames that have been rejected.

@@ -43,5 +43,6 @@ fn apply(edit state: State, command: Command) {
     :end(take_id, length) => state.end_take(take_id, length)
     :passage(name, priority, cuts) => state.list_passage(name, priority, Passage(cuts))
     :drop(name) => state.drop_passage(name)
+    :reject(take_id, frames) => state.reject(take_id, frames)
   }
 }

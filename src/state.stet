@@ -7,6 +7,7 @@ import ./blocks { Block, Piece }
 import ./link { Rate }
 import ./passages { Name, Passage, Priority }
 import ./refusal { Refusal }
+import ./spans { Span, Spans }
 import ./takes { Take }
 
 const max_passages = 256
@@ -21,7 +22,7 @@ pub type State {
   pub readonly takes: store.Table<TakeId, Take> = store.Table(),
   pub readonly blocks: store.Table<(TakeId, BlockNumber), Block, store.OnDisk> = store.Table(),
   pub readonly live: Live? = none,
-  pub readonly list: store.Table<Name, Listing> = store.Table(),
+  pub readonly list: store.Table<Text, Listing> = store.Table(),
   last_revision: Int = 0,
 }
 
@@ -35,6 +36,7 @@ pub State is saved_state.Stored {
 
     if not tx.skips_proof {
       proved require if before.is_truthful() { after.is_truthful() }
+      proved require if before.keeps_listed_audio() { after.keeps_listed_audio() }
     }
   }
 }
@@ -52,7 +54,26 @@ pub spec fn State.is_truthful(self) -> Bool {
   }
 }
 
-pub proof fn new_state_is_truthful() { claim State {}.is_truthful() }
+// Nothing that a listed passage needs is rejected, or lies outside its take.
+pub spec fn State.keeps_listed_audio(self) -> Bool {
+  every name: Text {
+    if @list.row(name) is some(listing) { @keeps_all_of(listing.passage) }
+  }
+}
+
+pub spec fn State.keeps_all_of(self, passage: Passage) -> Bool {
+  every take_id: TakeId, frame: Int {
+    if passage.includes(take_id, frame) { @keeps_frame(take_id, frame) }
+  }
+}
+
+pub spec fn State.keeps_frame(self, take_id: TakeId, frame: Int) -> Bool {
+  @takes.row(take_id) is some(recording) and recording.length is not none and recording.keeps(frame)
+}
+
+pub proof fn new_state_is_valid() {
+  claim State {}.is_truthful() and State {}.keeps_listed_audio()
+}
 
 pub const database = saved_state.Database<State>.new()
 
@@ -65,7 +86,13 @@ pub inline fn State.with_take<T: Owned>(self, take_id: TakeId, look: fn(Take) ->
   @takes.read(take_id, look) else panic("a take is never removed")
 }
 
+pub fn State.format_of(self, take_id: TakeId) -> Format {
+  @with_take(take_id, recording => recording.format)
+}
+
 pub fn State.begin_take(edit self, take_id: TakeId, format: Format, reserve: Rate) {
+  claim if succeeds and (old self).keeps_listed_audio() { @keeps_listed_audio() }
+
   live = Live { take_id, reserve }
   if @takes.get(take_id) is some(known) {
     if @live == live and known.format == format { return }
@@ -78,6 +105,8 @@ pub fn State.begin_take(edit self, take_id: TakeId, format: Format, reserve: Rat
 }
 
 pub fn State.end_take(edit self, take_id: TakeId, length: Frames) {
+  claim if succeeds and (old self).keeps_listed_audio() { @keeps_listed_audio() }
+
   if not @takes.update(take_id, recording => recording.end(length)) { fail Refusal.no_such_take }
   if @live?.take_id == take_id { @live = none }
 }
@@ -94,11 +123,13 @@ spec fn State.keeps_exact_audio_of(self, earlier: State) -> Bool {
 pub fn State.receive_all(edit self, pieces: [Piece]) -> List<Refusal> {
   claim @keeps_exact_audio_of(old self)
   claim if (old self).is_truthful() { @is_truthful() }
+  claim if (old self).keeps_listed_audio() { @keeps_listed_audio() }
 
   var refusals = List<Refusal>()
   for piece in pieces {
     invariant @keeps_exact_audio_of(old self)
     invariant if (old self).is_truthful() { @is_truthful() }
+    invariant if (old self).keeps_listed_audio() { @keeps_listed_audio() }
 
     @receive(piece) catch reason { refusals.push(reason) }
   }
@@ -133,7 +164,10 @@ fn State.receive(edit self, piece: Piece) {
 
 // Adds a passage, or replaces the one with that name.
 pub fn State.list_passage(edit self, name: Name, priority: Priority, passage: Passage) {
-  @check_playable(passage)
+  claim if succeeds and (old self).keeps_listed_audio() { @keeps_listed_audio() }
+
+  @check_kept(passage)
+  if not @has_one_format(passage) { fail Refusal.mixed_formats }
   listed = @list.get(name)
   if listed is none and @list.size() >= max_passages { fail Refusal.too_many }
   revision = if listed is some(earlier) and earlier.passage == passage {
@@ -144,21 +178,34 @@ pub fn State.list_passage(edit self, name: Name, priority: Priority, passage: Pa
   }
 
   @list.put(name, Listing { passage, priority, revision })
+  prove @keeps_all_of(passage)
 }
 
-fn State.check_playable(self, passage: Passage) {
-  first = @takes.get(passage.cuts[0].take_id) else fail Refusal.no_such_take
-  for excerpt in passage.excerpts() {
+fn State.check_kept(self, passage: Passage) {
+  claim if succeeds { @keeps_all_of(passage) }
+
+  excerpts = passage.excerpts()
+  for at, excerpt in excerpts {
+    invariant every done in excerpts[..at] {
+      every frame in done.frames.start..done.frames.end { @keeps_frame(done.take_id, frame) }
+    }
+
     recording = @takes.get(excerpt.take_id) else fail Refusal.no_such_take
     recording.check_has_frames(excerpt.frames)
-    if recording.format.rate != first.format.rate
-        or recording.format.channels != first.format.channels {
-      fail Refusal.mixed_formats
-    }
+    if recording.rejected.overlaps(excerpt.frames) { fail Refusal.rejected }
   }
 }
 
-pub fn State.drop_passage(edit self, name: Name) { @list.remove(name) }
+fn State.has_one_format(self, passage: Passage) -> Bool {
+  formats = passage.cuts.map(cut => @format_of(cut.take_id))
+  formats.all(format => format.rate == formats[0].rate and format.channels == formats[0].channels)
+}
+
+pub fn State.drop_passage(edit self, name: Name) {
+  claim if (old self).keeps_listed_audio() { @keeps_listed_audio() }
+
+  @list.remove(name)
+}
 
 // Whether the block that has this frame is on disk, whole.
 pub spec fn State.stores_frame(self, take_id: TakeId, frame: Int) -> Bool {
@@ -177,4 +224,38 @@ pub fn State.is_finished(self, passage: Passage) -> Bool {
   passage.excerpts().all(excerpt => {
     @with_take(excerpt.take_id, recording => recording.is_exact_in(excerpt.frames))
   })
+}
+
+// ## Rejecting and erasing
+
+pub fn State.reject(edit self, take_id: TakeId, frames: Span) {
+  claim if succeeds and (old self).keeps_listed_audio() { @keeps_listed_audio() }
+
+  if @is_needed(take_id, frames) { fail Refusal.in_use }
+  if not @takes.update(take_id, recording => recording.reject(frames)) { fail Refusal.no_such_take }
+}
+
+fn State.is_needed(self, take_id: TakeId, frames: Span) -> Bool {
+  claim every name: Text {
+    if not result and @list.row(name) is some(listing) {
+      every frame in frames.start..frames.end { not listing.passage.includes(take_id, frame) }
+    }
+  }
+
+  @list.all().values().any(listing => listing.passage.needs_any(take_id, frames))
+}
+
+// The blocks of a take that the sender may erase.
+pub fn State.erasable(self, take_id: TakeId) -> Spans {
+  // **Erasure.** Every frame in those blocks is stored, unless the producer has rejected it.
+  claim if succeeds and @is_truthful() and @takes.row(take_id) is some(found) {
+    every frame: Int {
+      if result.holds(frame * found.format.channels / audio.block_samples) and found.keeps(frame) {
+        @stores_frame(take_id, frame)
+      }
+    }
+  }
+
+  recording = @takes.get(take_id) else fail Refusal.no_such_take
+  recording.erasable()
 }

@@ -4,11 +4,14 @@ import ./audio { BlockNumber, Format, Frames, Layer }
 import ./refusal { Refusal }
 import ./spans { Span, Spans }
 
+const max_rejected_runs = 1024
+
 pub type Take {
   pub readonly format: Format,
-  pub readonly length: Frames? = none,  // This is none while the take is live.
-  pub readonly exact: Spans = Spans(),  // the blocks that are stored whole
-  upper: Spans = Spans(),               // the blocks whose upper bits are stored
+  pub readonly length: Frames? = none,     // This is none while the take is live.
+  pub readonly exact: Spans = Spans(),     // the blocks that are stored whole
+  pub readonly rejected: Spans = Spans(),  // the frames that the producer has given up
+  upper: Spans = Spans(),                  // the blocks whose upper bits are stored
   lower: Spans = Spans(),
 }
 
@@ -60,4 +63,48 @@ pub fn Take.mark_partial(edit self, block: BlockNumber, layer: Layer) {
 
 pub fn Take.is_exact_in(self, frames: Span) -> Bool {
   @exact.covers(@format.blocks_touching(frames))
+}
+
+// ## Rejecting and erasing
+
+// Whether the frame is part of the take, and the producer hasn't given it up.
+pub spec fn Take.keeps(self, frame: Int) -> Bool {
+  frame >= 0 and not @rejected.holds(frame) and (@length is none or frame < (@length else 0))
+}
+
+pub fn Take.reject(edit self, frames: Span) {
+  // Just the frames that were named are given up.
+  claim if succeeds {
+    every frame: Int {
+      @keeps(frame) == ((old self).keeps(frame) and not (frames.start <= frame < frames.end))
+    }
+  }
+
+  @check_has_frames(frames)
+  @rejected.add(frames)
+  if @rejected.runs.size > max_rejected_runs { fail Refusal.too_many }
+}
+
+// The blocks that the sender needn't keep. It can only send whole blocks, so one that's partly
+// rejected has to stay until it's exact.
+pub fn Take.erasable(self) -> Spans {
+  claim every frame: Int {
+    block = frame / @format.block_frames()
+    if result.holds(block) and @keeps(frame) { @exact.holds(block) }
+  }
+
+  claim every block: Int {
+    if @exact.holds(block) { result.holds(block) }
+  }
+
+  var erasable = @exact
+  for frames in @rejected.runs { erasable.add(@blocks_within(frames)) }
+  erasable
+}
+
+// The blocks that have no frames but these. The padding in the last block doesn't count.
+fn Take.blocks_within(self, frames: Span) -> Span {
+  size = @format.block_frames()
+  end = if @length == frames.end { frames.end.ceil_div(size) } else { frames.end / size }
+  Span { start: frames.start.ceil_div(size), end }
 }
