@@ -28,6 +28,11 @@ CHECKSUM is the CRC-32 of the whole block as a WAV file has it, with three bytes
 
 A piece gets no reply. It needs the right epoch, but any sequence number will do.
 
+## Capacity
+Rates are in bytes a second, on the sender's uplink. A piece counts as its packed bits and 111 bytes more, which covers its first line, the envelope, UDP and IPv6.
+
+Between takes, the *reserve* is 4,000, which is for up to 30 of the sender's requests a second. A take names its own reserve, which has to cover that and its live stream too. For mono at 48 kHz with 12 live bits, that's at least 89,875. It holds until `end`, however long the sender is silent, and across a restart.
+
 ## Requests
 A body is words and decimal numbers, separated by spaces. A reply's first line is one of these:
 - `ok`. Any change is on disk. If there's more to say, it follows a newline.

@@ -44,6 +44,14 @@ test "a request can be repeated, but a take's number can't be used again" {
   })
 }
 
+test "a take has to reserve enough for its live stream" {
+  with_server(() => {
+    var sender = clients.sender()
+    expect sender.ask("begin 1 48000 1 12 89874") == "refused reserve_too_small"
+    expect sender.ask("begin 1 48000 1 12 89875") == "ok"
+  })
+}
+
 test "a number that's out of range is refused" {
   with_server(() => {
     var sender = clients.sender()

@@ -3,11 +3,12 @@ pub type Refusal =
   | malformed    // It isn't a request, or a number is out of range.
   | not_allowed  // That request is the other role's.
   | no_such_take
-  | take_exists   // That number belongs to a different take.
-  | still_live    // A take has to end first.
-  | wrong_length  // The take can't have that many frames.
-  | past_the_end  // The take isn't that long.
-  | wrong_size    // A piece has too many or too few bytes for its take's format.
+  | take_exists        // That number belongs to a different take.
+  | reserve_too_small  // The take's live stream wouldn't fit in its reserve.
+  | still_live         // A take has to end first.
+  | wrong_length       // The take can't have that many frames.
+  | past_the_end       // The take isn't that long.
+  | wrong_size         // A piece has too many or too few bytes for its take's format.
   | no_such_passage
   | bad_cut        // A cut is empty, or has no room for its crossfades.
   | mixed_formats  // A passage's takes differ in their sample rate or channels.

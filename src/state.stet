@@ -93,6 +93,7 @@ pub fn State.format_of(self, take_id: TakeId) -> Format {
 pub fn State.begin_take(edit self, take_id: TakeId, format: Format, reserve: Rate) {
   claim if succeeds and (old self).keeps_listed_audio() { @keeps_listed_audio() }
 
+  if reserve < link.least_reserve(format) { fail Refusal.reserve_too_small }
   live = Live { take_id, reserve }
   if @takes.get(take_id) is some(known) {
     if @live == live and known.format == format { return }
@@ -110,6 +111,9 @@ pub fn State.end_take(edit self, take_id: TakeId, length: Frames) {
   if not @takes.update(take_id, recording => recording.end(length)) { fail Refusal.no_such_take }
   if @live?.take_id == take_id { @live = none }
 }
+
+// How much of the sender's link old material mustn't use.
+pub fn State.reserve(self) -> Rate { @live?.reserve else link.control_rate }
 
 // ## Audio
 
