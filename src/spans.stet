@@ -76,6 +76,19 @@ pub fn Spans.overlaps(self, span: Span) -> Bool {
   first_held < span.end
 }
 
+// The parts of `span` that aren't in the set, in order.
+pub fn Spans.gaps_in(self, span: Span) -> List<Span> {
+  var gaps = List<Span>(), start = span.start
+  for run in @runs[@count_ended_by(span.start)..] {
+    if run.start >= span.end { break }
+    if start < run.start { gaps.push(Span { start, end: run.start }) }
+    start = run.end
+  }
+
+  if start < span.end { gaps.push(Span { start, end: span.end }) }
+  gaps
+}
+
 pub fn Spans.count(self) -> Int { @runs.sum(run => run.end - run.start) }
 
 pub fn Spans.add(edit self, span: Span) {

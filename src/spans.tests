@@ -21,6 +21,11 @@ test "a set of spans agrees with a list of flags" (steps: List<Step>, start: Sma
     expect set.covers(Span { start, end }) == not inside.has(false)
     expect set.overlaps(Span { start, end }) == inside.has(true)
     expect flags[start..].find(false) == set.next_gap(start) - start
+    gaps = set.gaps_in(Span { start, end })
+    for at, flag in flags {
+      expect gaps.any(gap => gap.start <= at < gap.end) == (start <= at < end and not flag)
+    }
+
     expect set.count() == flags.count(flag => flag)
   }
 }

@@ -65,6 +65,22 @@ pub fn Take.is_exact_in(self, frames: Span) -> Bool {
   @exact.covers(@format.blocks_touching(frames))
 }
 
+// ## What's missing
+
+// The stretches that are kept, but aren't exact throughout. A live take has none, since it isn't
+// old material yet.
+pub fn Take.unfinished_frames(self) -> List<Span> {
+  length = @length else return []
+  @rejected.gaps_in(Span { start: 0, end: length }).filter(frames => not @is_exact_in(frames))
+}
+
+pub fn Take.to_request(self, layer: Layer, blocks: Span) -> List<Span> {
+  match layer {
+    :upper => @upper.gaps_in(blocks)
+    :lower => @lower.gaps_in(blocks)
+  }
+}
+
 // ## Rejecting and erasing
 
 // Whether the frame is part of the take, and the producer hasn't given it up.

@@ -1,0 +1,71 @@
+// Decides which old material to ask for next.
+import ./audio { Layer, TakeId }
+import ./passages { Excerpt }
+import ./spans { Span, Spans }
+import ./state { State }
+
+const max_runs = 40  // This many fit in one reply.
+
+// One layer of some consecutive blocks.
+pub data Run { take_id: TakeId, layer: Layer, blocks: Span }
+
+pub fn Run.to_line(self) -> Text { "{@layer.name} {@take_id} {@blocks.to_word()}\n" }
+
+type Plan {
+  runs: List<Run> = [],
+  covered: Map<(TakeId, Layer), Spans> = Map(),  // what's been requested or looked through already
+}
+
+// The most urgent material that's missing, apart from what's already `awaited`. The listed passages
+// come first, by priority and then by name, and after them all that hasn't been rejected.
+pub fn most_wanted(state: State, awaited: [Run]) -> List<Run> {
+  var plan = Plan {}
+  for run in awaited { _ = plan.cover(run) }
+
+  for listing in state.list.all().values().sorted_by(listing => listing.priority) {
+    plan.add_missing(state, listing.passage.excerpts())
+  }
+
+  plan.add_missing(
+    state,
+    state.takes.all().keys().flat_map(take_id => kept_excerpts(state, take_id)),
+  )
+  plan.runs
+}
+
+// Leaves out what's exact, which is nearly everything late in a session.
+fn kept_excerpts(state: State, take_id: TakeId) -> List<Excerpt> {
+  state
+    .with_take(take_id, recording => recording.unfinished_frames())
+    .map(frames => Excerpt { take_id, frames })
+}
+
+fn Plan.add_missing(edit self, state: State, excerpts: [Excerpt]) {
+  // A dropout is worse to hear than missing detail, so the upper bits come first.
+  for layer in [Layer.upper, Layer.lower] {
+    for excerpt in excerpts {
+      if @runs.size >= max_runs { return }
+      take_id = excerpt.take_id
+      needed = Run {
+        take_id,
+        layer,
+        blocks: state.format_of(take_id).blocks_touching(excerpt.frames),
+      }
+
+      for unseen in @cover(needed) {
+        for blocks in state.with_take(take_id, recording => recording.to_request(layer, unseen)) {
+          if @runs.size >= max_runs { return }
+          @runs.push(Run { take_id, layer, blocks })
+        }
+      }
+    }
+  }
+}
+
+// Returns the parts of the run that weren't covered before.
+fn Plan.cover(edit self, run: Run) -> List<Span> {
+  edit covered = @covered.get_or_insert((run.take_id, run.layer), Spans())
+  unseen = covered.gaps_in(run.blocks)
+  covered.add(run.blocks)
+  unseen
+}
