@@ -33,6 +33,13 @@ Rates are in bytes a second, on the sender's uplink. A piece counts as its packe
 
 Between takes, the *reserve* is 4,000, which is for up to 30 of the sender's requests a second. A take names its own reserve, which has to cover that and its live stream too. For mono at 48 kHz with 12 live bits, that's at least 89,875. It holds until `end`, however long the sender is silent, and across a restart.
 
+Each poll earns the capacity beyond the reserve, for the time since the last poll, and the server requests only as many pieces as have been earned. It saves up at most 100 ms and one packet, and starts from nothing when the reserve changes. A piece that hasn't come after a second is requested again.
+
+So a sender should:
+- poll every 50 to 100 ms, during takes too, which also tells it of a new epoch
+- send the pieces that are requested, and always put a live piece ahead of them
+- drop all earlier requests when it sends `begin`, and wait for `ok` before it polls again or sends the take
+
 ## Requests
 A body is words and decimal numbers, separated by spaces. A reply's first line is one of these:
 - `ok`. Any change is on disk. If there's more to say, it follows a newline.
@@ -44,6 +51,7 @@ A body is words and decimal numbers, separated by spaces. A reply's first line i
 |-|-|
 | `begin TAKE RATE CHANNELS LIVE_BITS RESERVE` | Starts a take. The sender numbers them, from 1 to 9999, and one is live at a time. RATE is 8000 to 192000, CHANNELS is 1 or 2, and LIVE_BITS is 1 to 23. RESERVE is the bytes a second to set aside for it. |
 | `end TAKE FRAMES` | Ends a take, and gives its length. |
+| `poll CAPACITY` | Asks what to send, and says what the link can carry now, up to 125,000,000. The reply has up to 40 lines of `LAYER TAKE START-END`, in blocks, with the most urgent first. |
 | `erasable TAKE BLOCK` | Lists the next 64 runs of blocks that the sender may erase, as lines of `START-END`, from the first that ends after BLOCK. Each of those blocks is exact and on disk, or has had every frame rejected. The permission is never withdrawn. |
 
 ### The producer's

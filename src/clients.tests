@@ -56,3 +56,18 @@ pub fn Client.sing(edit self, layer: Str, take_id: Int, blocks: [Int]) {
     @send(singer.piece(layer, take_id, block, singer.samples(take_id, block)))
   }
 }
+
+// Polls, and returns each piece that's requested, as its layer, take and block.
+pub fn Client.poll(edit self, capacity: Int) -> List<(Text, Int, Int)> {
+  reply = @ask("poll {capacity}")
+  var pieces = List<(Text, Int, Int)>()
+  for line in (reply.strip_prefix("ok\n") else "").lines() {
+    words = line.replace("-", " ")
+    [layer, take_id, start, end] = words.words().list()[..] else panic("a run has three words")
+    for block in number(start)..number(end) { pieces.push((layer, number(take_id), block)) }
+  }
+
+  pieces
+}
+
+fn number(word: Str) -> Int { word.to_int() else panic("it isn't a number") }

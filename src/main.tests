@@ -297,6 +297,109 @@ test "whatever fails, audio that was called erasable or finished is on the disk"
   })
 }
 
+// ## Collecting
+
+test "gaps and detail are requested in the producer's order, and again if they don't come" {
+  with_server(() => {
+    var sender = clients.sender(), producer = clients.producer()
+    record(edit sender, 1)
+    expect sender.ask("begin 2 48000 1 12 100000") == "ok"
+    sender.sing("upper", 2, [1, 3])
+    expect sender.ask("end 2 1500") == "ok"
+    for request in ["passage a 2 1:0-10", "passage b 1 2:768-1500", "reject 1 768-1500"] {
+      expect producer.ask(request) == "ok"
+    }
+
+    expect sender.ask("poll 100000") == "ok"  // Nothing has been earned yet.
+    wait(100ms)
+    expect sender.ask("poll 100000").lines() == [
+      "ok", "upper 2 2-3", "lower 2 2-4", "lower 1 0-1", "upper 2 0-1", "lower 1 1-2",
+      "lower 2 0-2",
+    ]
+
+    sender.sing("lower", 2, [0, 1, 2, 3])
+    expect sender.ask("poll 100000") == "ok"
+    wait(1s)
+    expect sender.ask("poll 100000") == "ok\nupper 2 2-3\nlower 1 0-1\nupper 2 0-1\nlower 1 1-2\n"
+  })
+}
+
+// Polls for two seconds, and expects the requests to come to `rate`, less a part of a piece.
+fn expect_requests_at(edit sender: Client, capacity: Int, rate: Int) {
+  // An exchange takes simulated time too, and the server sees each poll somewhere within it.
+  before_first = checkpoint().at
+  var pieces = sender.poll(capacity).size
+  after_first = checkpoint().at
+  var before_last = after_first
+  for _ in 0..40 {
+    wait(50ms)
+    before_last = checkpoint().at
+    pieces += sender.poll(capacity).size
+  }
+
+  piece_cost = 576 + 111
+  expect pieces * piece_cost * 1000 <= rate * (checkpoint().at - before_first)
+  expect (pieces + 1) * piece_cost * 1000 > rate * (before_last - after_first)
+}
+
+test "old material fills the spare capacity but never the reserve, even after a restart" {
+  with_server(() => {
+    var sender = clients.sender()
+    for request in ["begin 1 48000 1 12 100000", "end 1 4800000"] {
+      expect sender.ask(request) == "ok"
+    }
+
+    expect_requests_at(edit sender, capacity: 110_000, rate: 106_000)
+
+    wait(10s)
+    expect sender.ask("begin 2 48000 1 12 100000") == "ok"
+    expect_requests_at(edit sender, capacity: 110_000, rate: 10_000)
+    expect_requests_at(edit sender, capacity: each(100_000, 50_000), rate: 0)
+
+    kill()
+    start([])
+    expect_requests_at(edit sender, capacity: 110_000, rate: 10_000)
+  })
+}
+
+// Polls once a second, and sends what's requested.
+fn deliver(edit sender: Client, seconds: Int) {
+  for _ in 0..seconds {
+    for (layer, take_id, block) in sender.poll(100_000) { sender.sing(layer, take_id, [block]) }
+    wait(1s)
+  }
+}
+
+test "a layer that doesn't match its checksum is replaced" {
+  with_server(() => {
+    var sender = clients.sender(), producer = clients.producer()
+    record(edit sender, 1)
+    var wrong = singer.piece(each("upper", "lower"), 1, 0, singer.samples(1, 0))
+    wrong[100] ^= 1
+    sender.send(wrong)
+    expect sender.ask("erasable 1 0") == "ok"
+
+    deliver(edit sender, seconds: 4)
+    expect producer.ask_for_bytes("listen 1 0") == exact_reply(1, 0)
+  })
+}
+
+test "whatever fails, a kept take becomes exact in the end" {
+  with_server(() => {
+    var sender = clients.sender(), producer = clients.producer()
+    for request in ["begin 1 48000 1 12 100000", "end 1 400"] { expect sender.ask(request) == "ok" }
+    simulate(() => deliver(edit sender, seconds: 2))
+
+    deliver(edit sender, seconds: 4)
+    expect sender.ask("erasable 1 0") == "ok\n0-2\n"
+    power_loss()
+    start([])
+    for block in 0..2 {
+      expect producer.ask_for_bytes("listen 1 {block}") == exact_reply(1, block)
+    }
+  })
+}
+
 // ## Who may do what
 
 test "a datagram that isn't properly signed gets no reply" {

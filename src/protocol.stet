@@ -19,13 +19,13 @@ pub type Query =
   | report(after: Text)
   | erasable(take_id: TakeId, from: BlockNumber)
 
-pub type Request = command(Command) | query(Query)
+pub type Request = command(Command) | query(Query) | poll(capacity: Rate)
 
 // Who may make this request.
 pub fn Request.role(self) -> Role {
   match self {
     :command(:begin(_, _, _) | :end(_, _)) => :sender
-    :query(:erasable(_, _)) => :sender
+    :poll(_) | :query(:erasable(_, _)) => :sender
     :command(:passage(_, _, _) | :drop(_) | :reject(_, _)) => :producer
     :query(:listen(_, _) | :report(_)) => :producer
   }
@@ -44,6 +44,7 @@ pub fn parse(body: [u8]) -> Request? {
       :command(:begin(try parse_take_id(id), format, try Rate.of(try number(reserve))))
     }
     ["end", id, length] => :command(:end(try parse_take_id(id), try parse_frames(length)))
+    ["poll", capacity] => :poll(try Rate.of(try number(capacity)))
     ["passage", name, priority, ..] => :command(
       :passage(try Name.of(name), try Priority.of(try number(priority)), try parse_cuts(words[3..]))
     )

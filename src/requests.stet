@@ -3,6 +3,7 @@
 import error
 import server/rules
 import server/store
+import ./collector { Collector }
 import ./envelope { Signed }
 import ./passages { Passage }
 import ./protocol { Command }
@@ -10,9 +11,15 @@ import ./queries
 import ./refusal { Refusal }
 import ./state { database, State }
 
+pub type Responder { collector: Collector, started: MonotonicTime }
+
+pub fn Responder.new() -> Responder {
+  Responder { collector: Collector(), started: Clock.monotonic() }
+}
+
 // Returns the body of the reply.
-pub fn reply_to(signed: Signed) -> List<u8> {
-  details = carry_out(signed) catch e {
+pub fn Responder.reply_to(edit self, signed: Signed) -> List<u8> {
+  details = @carry_out(signed) catch e {
     match e {
       Refusal(reason) => return "refused {reason.name}".into_bytes()
       error.Error(failure) => {
@@ -25,7 +32,7 @@ pub fn reply_to(signed: Signed) -> List<u8> {
   if details.is_empty() { copy "ok".bytes } else { concat(["ok\n", details]) }
 }
 
-fn carry_out(signed: Signed) -> List<u8> {
+fn Responder.carry_out(edit self, signed: Signed) -> List<u8> {
   request = protocol.parse(signed.body) else fail Refusal.malformed
   if request.role() != signed.role { fail Refusal.not_allowed }
   match request {
@@ -34,6 +41,10 @@ fn carry_out(signed: Signed) -> List<u8> {
       []
     }
     :query(query) => store.read_state(database.state(), state => queries.run(state, query))
+    :poll(capacity) => {
+      runs = @collector.poll(database.state(), capacity, (Clock.monotonic() - @started).ms())
+      runs.map(run => run.to_line()).join("").into_bytes()
+    }
   }
 }
 

@@ -8,7 +8,7 @@ import ./blocks { Piece }
 import ./envelope { Keyring, ReplayFilter, Signed }
 import ./link
 import ./protocol
-import ./requests
+import ./requests { Responder }
 import ./state { database }
 
 // When a queue is full its datagrams are dropped, which the protocol treats like any other loss.
@@ -79,17 +79,18 @@ fn save_batch(batch: [Piece]) {
   }
 }
 
+// Requests take turns, so no poll is answered while a take is halfway through beginning.
 fn answer(
   socket: net.Socket,
   keyring: Keyring,
   epoch: u64,
   asked: fn(take queue.Request<Asked>) -> queue.Response<Asked>,
 ) {
-  var filter = ReplayFilter(epoch)
+  var filter = ReplayFilter(epoch), responder = Responder()
   while queue.pop(asked) is :ok(Asked { peer, signed }) {
     // The reply to a stale request has no body, so a replay can't be used to flood anyone.
     body = if filter.admit(signed.role, signed.stamp) {
-      requests.reply_to(signed)
+      responder.reply_to(signed)
     } else {
       List<u8>()
     }

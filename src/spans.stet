@@ -9,6 +9,8 @@ pub data Span { start: Position, end: Position }
 
 pub fn Span.at(position: Position) -> Span { Span { start: position, end: position + 1 } }
 
+pub fn Span.size(self) -> Size { max(@end - @start, 0) }
+
 pub fn Span.to_word(self) -> Text { "{@start}-{@end}" }
 
 pub type Spans { pub readonly runs: List<Span> = [] }

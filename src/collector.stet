@@ -1,0 +1,73 @@
+// Answers the sender's polls with as much of the most wanted material as the link can spare.
+// Nothing here is saved. After a restart, whatever is still missing is simply requested again.
+import ./allowance { Allowance, Milliseconds }
+import ./link { Rate }
+import ./plan { Run }
+import ./spans { Span }
+import ./state { State }
+
+const retry_ms = 1000  // A piece that hasn't come in this time is requested again.
+
+data Awaited { run: Run, since: Milliseconds }
+
+pub type Collector { pub readonly allowance: Allowance = Allowance(), awaited: List<Awaited> = [] }
+
+pub fn Collector.new() -> Collector { Collector {} }
+
+// The bytes that the sender puts on its link to deliver a run, as PROTOCOL.md counts them.
+pub spec fn bytes_to_send(state: State, run: Run) -> Int {
+  recording = state.takes.row(run.take_id) else return 0
+  bits = if run.layer is :upper {
+    recording.format.live_bits
+  } else {
+    24 - recording.format.live_bits
+  }
+
+  (run.blocks.end - run.blocks.start) * (48 * bits + 111)
+}
+
+pub fn Collector.poll(edit self, state: State, capacity: Rate, now: Milliseconds) -> List<Run> {
+  require now >= @allowance.earned_until
+
+  // **The reserve.** Every byte that's requested is paid for out of capacity beyond the reserve.
+  spec reserve = if state.live is some(live) { live.reserve } else { 4000 }
+  claim result.sum(run => bytes_to_send(state, run)) * 1000 + @allowance.credit
+    == (old @allowance).limit(now, capacity, reserve)
+  claim @allowance.earned_until == now and @allowance.reserve == reserve
+
+  // A singer who needs the whole link is left alone.
+  claim if state.live is some(live) and live.reserve >= capacity { result.is_empty() }
+
+  @allowance.earn(now, capacity, state.reserve())
+  @awaited.retain(awaited => now - awaited.since < retry_ms)
+  wanted = plan.most_wanted(state, @awaited.map(awaited => awaited.run))
+  requested = pay_for(edit @allowance, state, wanted)
+  @awaited.append(requested.map(run => Awaited { run, since: now }))
+  requested
+}
+
+// Returns as much of the start of `wanted` as the allowance covers.
+fn pay_for(edit allowance: Allowance, state: State, wanted: [Run]) -> List<Run> {
+  claim result.sum(run => bytes_to_send(state, run)) * 1000 + allowance.credit
+    == old allowance.credit
+  claim if old allowance.credit == 0 { result.is_empty() }
+
+  var paid = List<Run>()
+  for run in wanted {
+    invariant paid.sum(each => bytes_to_send(state, each)) * 1000 + allowance.credit
+      == old allowance.credit
+    invariant if old allowance.credit == 0 { paid.is_empty() }
+
+    Span { start, end } = run.blocks
+    count =
+      allowance.spend(run.blocks.size(), link.piece_cost(state.format_of(run.take_id), run.layer))
+    if count > 0 {
+      paid.push(Run { ..run, blocks: Span { start, end: start + count } })
+    }
+
+    // Going on to a cheaper piece could keep this one from ever being affordable.
+    if start + count < end { break }
+  }
+
+  paid
+}
