@@ -52,6 +52,8 @@ A body is words and decimal numbers, separated by spaces. A reply's first line i
 | `begin TAKE RATE CHANNELS LIVE_BITS RESERVE` | Starts a take. The sender numbers them, from 1 to 9999, and one is live at a time. RATE is 8000 to 192000, CHANNELS is 1 or 2, and LIVE_BITS is 1 to 23. RESERVE is the bytes a second to set aside for it. |
 | `end TAKE FRAMES` | Ends a take, and gives its length. |
 | `poll CAPACITY` | Asks what to send, and says what the link can carry now, up to 125,000,000. The reply has up to 40 lines of `LAYER TAKE START-END`, in blocks, with the most urgent first. |
+| `lost TAKE START-END` | Says that the sender can't supply those blocks, as when its copy no longer matches its checksum. They aren't requested again. |
+| `found TAKE` | Withdraws every `lost` for that take. |
 | `erasable TAKE BLOCK` | Lists the next 64 runs of blocks that the sender may erase, as lines of `START-END`, from the first that ends after BLOCK. Each of those blocks is exact and on disk, or has had every frame rejected. The permission is never withdrawn. |
 
 ### The producer's
@@ -61,6 +63,11 @@ A body is words and decimal numbers, separated by spaces. A reply's first line i
 | `passage NAME PRIORITY CUTS` | Adds a passage to the list, or replaces it. NAME is up to 32 visible ASCII characters. PRIORITY is 0 to 9999, and lower numbers are collected first. The list holds 256 passages. |
 | `drop NAME` | Takes a passage off the list. That doesn't reject its material. |
 | `reject TAKE START-END` | Gives up frames of an ended take for good. It's refused if a listed passage needs any of them, and no later passage can use them. A take can have 1,024 separate runs of rejected frames. |
-| `report [AFTER]` | Lists the next 12 passages by name, as lines of `NAME PROGRESS PRIORITY REVISION RATE CHANNELS FRAMES`. PROGRESS is `collecting` or `finished`. REVISION changes when the cuts do. |
+| `report [AFTER]` | Lists the next 12 passages by name, as lines of `NAME PROGRESS PRIORITY REVISION RATE CHANNELS FRAMES`. PROGRESS is `collecting`, `finished`, or `stuck` if the sender has lost something that it needs. REVISION changes when the cuts do. |
 
 CUTS is up to 32 words of the form `TAKE:START-END`, in frames of takes that have ended and have the same rate and channels. No range includes its END. A word `~N` between two cuts is a crossfade that reaches N frames to each side of their join. So `1:0-9600 ~240 2:9600-48000` needs take 1 up to frame 9840, and take 2 from frame 9360.
+
+### For both
+| Request | Meaning |
+|-|-|
+| `takes [AFTER]` | Lists the next 20 takes, as lines of `TAKE PROGRESS RATE CHANNELS LIVE_BITS FRAMES AUDIBLE EXACT`. PROGRESS is `live`, `collecting`, `stuck`, or `finished` once every frame is exact or rejected. For a live take, FRAMES is how far it has got. AUDIBLE counts the blocks that have their upper bits, and EXACT those that are exact. |

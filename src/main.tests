@@ -384,6 +384,39 @@ test "a layer that doesn't match its checksum is replaced" {
   })
 }
 
+test "what the sender has lost is reported, and doesn't hold up the rest" {
+  with_server(() => {
+    var sender = clients.sender(), producer = clients.producer()
+    record(edit sender, 1)
+    for request in ["passage a 1 1:0-385", "passage b 2 1:0-384"] {
+      expect producer.ask(request) == "ok"
+    }
+
+    expect sender.ask("lost 1 1-5") == "refused past_the_end"
+    expect sender.ask("lost 1 1-2") == "ok"
+    deliver(edit sender, seconds: 3)
+    expect producer.ask("report") == "ok\na stuck 1 1 48000 1 385\nb finished 2 2 48000 1 384\n"
+    expect producer.ask("takes") == "ok\n1 stuck 48000 1 12 1500 4 3\n"
+    expect sender.ask("erasable 1 0") == "ok\n0-1\n2-4\n"
+
+    expect sender.ask("found 1") == "ok"
+    deliver(edit sender, seconds: 2)
+    expect producer.ask("takes") == "ok\n1 finished 48000 1 12 1500 4 4\n"
+  })
+}
+
+test "either role can see how far each take has got" {
+  with_server(() => {
+    var sender = clients.sender(), producer = clients.producer()
+    record(edit sender, 1)
+    expect sender.ask("begin 2 48000 2 12 200000") == "ok"
+    sender.sing("upper", 2, [0, 4])
+    expect producer.ask("takes")
+      == "ok\n1 collecting 48000 1 12 1500 4 0\n2 live 48000 2 12 960 2 0\n"
+    expect sender.ask("takes 1") == "ok\n2 live 48000 2 12 960 2 0\n"
+  })
+}
+
 test "whatever fails, a kept take becomes exact in the end" {
   with_server(() => {
     var sender = clients.sender(), producer = clients.producer()

@@ -10,24 +10,27 @@ import ./spans { Span }
 pub type Command =
   | begin(take_id: TakeId, format: Format, reserve: Rate)
   | end(take_id: TakeId, length: Frames)
+  | lost(take_id: TakeId, blocks: Span)
+  | found(take_id: TakeId)
   | passage(name: Name, priority: Priority, cuts: List<Cut>)
   | drop(name: Name)
   | reject(take_id: TakeId, frames: Span)
 
 pub type Query =
   | listen(take_id: TakeId, block: BlockNumber)
+  | takes(after: Int)
   | report(after: Text)
   | erasable(take_id: TakeId, from: BlockNumber)
 
 pub type Request = command(Command) | query(Query) | poll(capacity: Rate)
 
-// Who may make this request.
-pub fn Request.role(self) -> Role {
+pub fn Request.is_open_to(self, role: Role) -> Bool {
   match self {
-    :command(:begin(_, _, _) | :end(_, _)) => :sender
-    :poll(_) | :query(:erasable(_, _)) => :sender
-    :command(:passage(_, _, _) | :drop(_) | :reject(_, _)) => :producer
-    :query(:listen(_, _) | :report(_)) => :producer
+    :command(:begin(_, _, _) | :end(_, _) | :lost(_, _) | :found(_)) => role is :sender
+    :poll(_) | :query(:erasable(_, _)) => role is :sender
+    :command(:passage(_, _, _) | :drop(_) | :reject(_, _)) => role is :producer
+    :query(:listen(_, _) | :report(_)) => role is :producer
+    :query(:takes(_)) => true
   }
 }
 
@@ -44,6 +47,11 @@ pub fn parse(body: [u8]) -> Request? {
       :command(:begin(try parse_take_id(id), format, try Rate.of(try number(reserve))))
     }
     ["end", id, length] => :command(:end(try parse_take_id(id), try parse_frames(length)))
+    ["lost", id, range] => {
+      (start, end) = try parse_range(range)
+      :command(:lost(try parse_take_id(id), Span { start, end }))
+    }
+    ["found", id] => :command(:found(try parse_take_id(id)))
     ["poll", capacity] => :poll(try Rate.of(try number(capacity)))
     ["passage", name, priority, ..] => :command(
       :passage(try Name.of(name), try Priority.of(try number(priority)), try parse_cuts(words[3..]))
@@ -54,6 +62,8 @@ pub fn parse(body: [u8]) -> Request? {
       :command(:reject(try parse_take_id(id), Span { start, end }))
     }
     ["erasable", id, from] => :query(:erasable(try parse_take_id(id), try parse_block(from)))
+    ["takes"] => :query(:takes(0))
+    ["takes", after] => :query(:takes(try number(after)))
     ["report"] => :query(:report(""))
     ["report", after] => :query(:report(after))
     ["listen", id, block] => :query(:listen(try parse_take_id(id), try parse_block(block)))

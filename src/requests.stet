@@ -34,7 +34,7 @@ pub fn Responder.reply_to(edit self, signed: Signed) -> List<u8> {
 
 fn Responder.carry_out(edit self, signed: Signed) -> List<u8> {
   request = protocol.parse(signed.body) else fail Refusal.malformed
-  if request.role() != signed.role { fail Refusal.not_allowed }
+  if not request.is_open_to(signed.role) { fail Refusal.not_allowed }
   match request {
     :command(command) => {
       database.change(rules.no_caller(), (state, _) => apply(edit state, command))
@@ -52,6 +52,8 @@ fn apply(edit state: State, command: Command) {
   match command {
     :begin(take_id, format, reserve) => state.begin_take(take_id, format, reserve)
     :end(take_id, length) => state.end_take(take_id, length)
+    :lost(take_id, blocks) => state.mark_lost(take_id, blocks)
+    :found(take_id) => state.mark_found(take_id)
     :passage(name, priority, cuts) => state.list_passage(name, priority, Passage(cuts))
     :drop(name) => state.drop_passage(name)
     :reject(take_id, frames) => state.reject(take_id, frames)

@@ -91,6 +91,9 @@ pub fn Spans.gaps_in(self, span: Span) -> List<Span> {
   gaps
 }
 
+// Where the last run ends, or 0 if there are none.
+pub fn Spans.end(self) -> Position { @runs.last()?.end else 0 }
+
 pub fn Spans.count(self) -> Int { @runs.sum(run => run.end - run.start) }
 
 pub fn Spans.add(edit self, span: Span) {

@@ -112,6 +112,20 @@ pub fn State.end_take(edit self, take_id: TakeId, length: Frames) {
   if @live?.take_id == take_id { @live = none }
 }
 
+pub fn State.mark_lost(edit self, take_id: TakeId, lost: Span) {
+  claim if succeeds and (old self).keeps_listed_audio() { @keeps_listed_audio() }
+
+  if not @takes.update(take_id, recording => recording.mark_lost(lost)) {
+    fail Refusal.no_such_take
+  }
+}
+
+pub fn State.mark_found(edit self, take_id: TakeId) {
+  claim if succeeds and (old self).keeps_listed_audio() { @keeps_listed_audio() }
+
+  if not @takes.update(take_id, recording => recording.mark_found()) { fail Refusal.no_such_take }
+}
+
 // How much of the sender's link old material mustn't use.
 pub fn State.reserve(self) -> Rate { @live?.reserve else link.control_rate }
 
@@ -227,6 +241,12 @@ pub fn State.is_finished(self, passage: Passage) -> Bool {
 
   passage.excerpts().all(excerpt => {
     @with_take(excerpt.take_id, recording => recording.is_exact_in(excerpt.frames))
+  })
+}
+
+pub fn State.is_stuck(self, passage: Passage) -> Bool {
+  passage.excerpts().any(excerpt => {
+    @with_take(excerpt.take_id, recording => recording.is_stuck_in(excerpt.frames))
   })
 }
 

@@ -11,8 +11,9 @@ pub type Take {
   pub readonly length: Frames? = none,     // This is none while the take is live.
   pub readonly exact: Spans = Spans(),     // the blocks that are stored whole
   pub readonly rejected: Spans = Spans(),  // the frames that the producer has given up
-  upper: Spans = Spans(),                  // the blocks whose upper bits are stored
+  pub readonly upper: Spans = Spans(),     // the blocks whose upper bits are stored
   lower: Spans = Spans(),
+  lost: Spans = Spans(),  // the blocks that the sender says it can't supply
 }
 
 pub Take is store.Row
@@ -24,13 +25,13 @@ pub fn Take.block_limit(self) -> Int {
   if @length is some(frames) { frames.ceil_div(@format.block_frames()) } else { audio.max_blocks }
 }
 
+// How many blocks there are up to the last one of which anything has arrived.
+pub fn Take.blocks_so_far(self) -> Int { max(@upper.end(), @lower.end()) }
+
 pub fn Take.end(edit self, length: Frames) {
   if @length is some(known) and known != length { fail Refusal.wrong_length }
-  beyond = Span { start: length.ceil_div(@format.block_frames()), end: audio.max_blocks }
-  if beyond.start > beyond.end or @upper.overlaps(beyond) or @lower.overlaps(beyond) {
-    fail Refusal.wrong_length
-  }
-
+  blocks = length.ceil_div(@format.block_frames())
+  if blocks < @blocks_so_far() or blocks > audio.max_blocks { fail Refusal.wrong_length }
   @length = length
 }
 
@@ -74,11 +75,27 @@ pub fn Take.unfinished_frames(self) -> List<Span> {
   @rejected.gaps_in(Span { start: 0, end: length }).filter(frames => not @is_exact_in(frames))
 }
 
+// Lost blocks are left out, or asking for them over and over could take all the spare capacity.
 pub fn Take.to_request(self, layer: Layer, blocks: Span) -> List<Span> {
-  match layer {
+  missing = match layer {
     :upper => @upper.gaps_in(blocks)
     :lower => @lower.gaps_in(blocks)
   }
+
+  missing.flat_map(gap => @lost.gaps_in(gap))
+}
+
+pub fn Take.mark_lost(edit self, blocks: Span) {
+  if blocks.end > @block_limit() { fail Refusal.past_the_end }
+  @lost.add(blocks)
+}
+
+pub fn Take.mark_found(edit self) { @lost = Spans() }
+
+// Whether some of these frames can't become exact, because the sender has lost them.
+pub fn Take.is_stuck_in(self, frames: Span) -> Bool {
+  blocks = @format.blocks_touching(frames)
+  @lost.overlaps(blocks) and @exact.gaps_in(blocks).any(gap => @lost.overlaps(gap))
 }
 
 // ## Rejecting and erasing
