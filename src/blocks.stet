@@ -5,6 +5,8 @@ import ./audio { BlockNumber, Format, Layer, TakeId, block_samples, sample_bits 
 
 const sample_size = sample_bits / 8
 
+pub type Sample = Int where -(1 << 23) <= it < 1 << 23
+
 // A block's samples as a WAV file has them: three bytes each, with the lowest first.
 pub type Pcm = List<u8> where it.size == block_samples * sample_size
 
@@ -64,4 +66,11 @@ pub fn to_pcm(samples: [Int]) -> List<u8> {
   var pcm = List<u8>()
   for sample in samples { pcm.extend(u32.wrap(sample).le_bytes()[..sample_size]) }
   pcm
+}
+
+pub fn sample_at(pcm: Pcm, index: Int) -> Sample {
+  require 0 <= index < block_samples
+
+  at = index * sample_size
+  Int(i8.wrap(pcm[at + 2])) * 65_536 + Int(pcm[at + 1]) * 256 + pcm[at]
 }

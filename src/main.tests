@@ -433,6 +433,48 @@ test "whatever fails, a kept take becomes exact in the end" {
   })
 }
 
+// ## Masters
+
+test "a master is the exact cuts, blended across each crossfade" {
+  with_server(() => {
+    var sender = clients.sender(), producer = clients.producer()
+    channels = each(1, 2)
+    for take_id in [1, 2] {
+      expect sender.ask("begin {take_id} 48000 {channels} 12 200000") == "ok"
+      expect sender.ask("end {take_id} 700") == "ok"
+    }
+
+    expect producer.ask("passage verse 1 1:100-380 ~20 2:390-600 1:5-15") == "ok"
+    expect producer.ask("master verse 1 0") == "refused unfinished"
+    deliver(edit sender, seconds: 3)
+
+    first = [0, 1, 2, 3].flat_map(block => singer.samples(1, block))
+    second = [0, 1, 2, 3].flat_map(block => singer.samples(2, block))
+    fade = List.filled_by(40 * channels, at => {
+      gain = 2 * (at / channels) + 1  // in 80ths
+      sum = first[360 * channels + at] * (80 - gain) + second[370 * channels + at] * gain
+      (sum + 40).floor_div(80)
+    })
+
+    expected = singer.pcm(
+      first[100 * channels..360 * channels]
+        + fade
+        + second[410 * channels..600 * channels]
+        + first[5 * channels..15 * channels]
+    )
+    for at, part in expected.chunks(1152).list() {
+      expect producer.ask_for_bytes("master verse 1 {at * 384 / channels}")
+        == concat(["ok\n", part])
+    }
+
+    expect producer.ask("master verse 1 500") == "refused past_the_end"
+    expect producer.ask("drop verse") == "ok"
+    expect producer.ask("master verse 1 0") == "refused no_such_passage"
+    expect producer.ask("passage verse 1 1:0-10") == "ok"
+    expect producer.ask("master verse 1 0") == "refused changed"
+  })
+}
+
 // ## Who may do what
 
 test "a datagram that isn't properly signed gets no reply" {
@@ -484,9 +526,22 @@ test "audio counts only if the sender signed it in this run of the server" {
 
 test "neither role can make the other's requests" {
   with_server(() => {
-    var producer = clients.producer()
-    for request in ["begin 1 48000 1 12 100000", "end 1 9"] {
+    var sender = clients.sender(), producer = clients.producer()
+    for request in [
+      "begin 1 48000 1 12 100000",
+      "end 1 9",
+      "poll 9",
+      "lost 1 0-1",
+      "found 1",
+      "erasable 1 0",
+    ] {
       expect producer.ask(request) == "refused not_allowed"
+    }
+
+    for request in [
+      "passage a 1 1:0-1", "drop a", "reject 1 0-1", "listen 1 0", "report", "master a 1 0",
+    ] {
+      expect sender.ask(request) == "refused not_allowed"
     }
   })
 }

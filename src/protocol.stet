@@ -4,7 +4,7 @@ import ./blocks { Half, Piece }
 import ./envelope { Role }
 import ./link { Rate }
 import ./passages { Cut, Name, Priority }
-import ./spans { Span }
+import ./spans { Position, Span }
 
 // A request that changes what's saved.
 pub type Command =
@@ -19,6 +19,7 @@ pub type Command =
 pub type Query =
   | listen(take_id: TakeId, block: BlockNumber)
   | takes(after: Int)
+  | master(name: Name, revision: Int, from: Position)
   | report(after: Text)
   | erasable(take_id: TakeId, from: BlockNumber)
 
@@ -29,7 +30,7 @@ pub fn Request.is_open_to(self, role: Role) -> Bool {
     :command(:begin(_, _, _) | :end(_, _) | :lost(_, _) | :found(_)) => role is :sender
     :poll(_) | :query(:erasable(_, _)) => role is :sender
     :command(:passage(_, _, _) | :drop(_) | :reject(_, _)) => role is :producer
-    :query(:listen(_, _) | :report(_)) => role is :producer
+    :query(:listen(_, _) | :report(_) | :master(_, _, _)) => role is :producer
     :query(:takes(_)) => true
   }
 }
@@ -66,6 +67,8 @@ pub fn parse(body: [u8]) -> Request? {
     ["takes", after] => :query(:takes(try number(after)))
     ["report"] => :query(:report(""))
     ["report", after] => :query(:report(after))
+    ["master", name, revision, from] =>
+      :query(:master(try Name.of(name), try number(revision), try Position.of(try number(from))))
     ["listen", id, block] => :query(:listen(try parse_take_id(id), try parse_block(block)))
     else => none
   }

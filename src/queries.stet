@@ -1,8 +1,11 @@
 // The requests that only read. Each returns what follows `ok` in its reply.
 import ./audio { BlockNumber, Format, TakeId }
+import ./blocks
+import ./master
 import ./passages { Passage }
 import ./protocol { Query }
 import ./refusal { Refusal }
+import ./spans { Position, Span }
 import ./state { Listing, State }
 import ./takes { Take }
 
@@ -16,6 +19,7 @@ type Progress = live | collecting | stuck | finished
 pub fn run(state: State, query: Query) -> List<u8> {
   match query {
     :listen(take_id, block) => listen(state, take_id, block)
+    :master(name, revision, from) => read_master(state, name, revision, from)
     :erasable(take_id, from) => erasable(state, take_id, from).into_bytes()
     :takes(after) => list_takes(state, after).into_bytes()
     :report(after) => report(state, after).into_bytes()
@@ -31,6 +35,21 @@ fn listen(state: State, take_id: TakeId, block: BlockNumber) -> List<u8> {
       concat(["rough\n", half.rough_pcm(recording.format)])
     some(:partial(_)) | none => copy "missing\n".bytes
   }
+}
+
+// A master takes many requests to fetch. The revision keeps it from mixing two edits.
+fn read_master(state: State, name: Str, revision: Int, from: Position) -> List<u8> {
+  // Only a finished passage has a master.
+  claim before master.render(_, passage, _) { State.is_finished(_, passage) returned true }
+
+  listing = state.list.get(name) else fail Refusal.no_such_passage
+  if listing.revision != revision { fail Refusal.changed }
+  if not state.is_finished(listing.passage) { fail Refusal.unfinished }
+  length = listing.passage.length()
+  if from >= length { fail Refusal.past_the_end }
+
+  end = min(from + state.format_of(listing.passage.cuts[0].take_id).block_frames(), length)
+  blocks.to_pcm(master.render(state, listing.passage, Span { start: from, end }))
 }
 
 fn erasable(state: State, take_id: TakeId, from: BlockNumber) -> Text {

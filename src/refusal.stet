@@ -15,3 +15,5 @@ pub type Refusal =
   | too_many       // There would be too many passages, cuts in one, or rejections in a take.
   | in_use         // A listed passage needs some of those frames.
   | rejected       // The passage needs frames that have been rejected.
+  | changed        // The passage has been edited since that revision.
+  | unfinished     // The passage isn't exact yet.
