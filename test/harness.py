@@ -1,0 +1,32 @@
+"""Starts the built server for the scripts beside this file."""
+import contextlib
+import os
+import pathlib
+import subprocess
+import sys
+
+sys.path.append(str(pathlib.Path(__file__).resolve().parent.parent / "client"))
+import studio
+
+ADDRESS = ("127.0.0.1", int(os.environ["PORT"]))
+KEYS = {"SENDER_KEY": os.urandom(16).hex(), "PRODUCER_KEY": os.urandom(16).hex()}
+
+
+@contextlib.contextmanager
+def server():
+    """The server is killed at the end of the block, unless it has already stopped."""
+    command = [os.environ["PROGRAM"], "--listen", "%s:%d" % ADDRESS]
+    with subprocess.Popen(command, env=os.environ | KEYS, stdout=subprocess.PIPE) as process:
+        try:
+            assert process.stdout.readline().startswith(b"listening")
+            yield process
+        finally:
+            process.kill()
+
+
+def sender(kind=studio.Client):
+    return kind(ADDRESS, b"S", KEYS["SENDER_KEY"])
+
+
+def producer():
+    return studio.Client(ADDRESS, b"P", KEYS["PRODUCER_KEY"])
