@@ -42,6 +42,8 @@ pub fn Half.rough_pcm(self, format: Format) -> List<u8> { to_pcm(@unpack(format)
 
 // Returns this layer's bits of each sample, in their places among the 24.
 fn Half.unpack(self, format: Format) -> List<Int> {
+  claim result.size == block_samples
+
   shift = match @layer {
     :upper => format.bits_in(:lower)
     :lower => 0

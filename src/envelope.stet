@@ -49,12 +49,13 @@ fn checked_key(name: Literal, take setting: Secret?) -> Secret {
 }
 
 fn Keyring.tag(self, role: Role, message: [u8]) -> List<u8> {
-  mac = match role {
-    :sender => sha256.hmac(@sender.expose(), message)
-    :producer => sha256.hmac(@producer.expose(), message)
+  key = match role {
+    :sender => @sender.expose()
+    :producer => @producer.expose()
   }
 
-  copy mac.to_send()[..tag_size]
+  if key.size < min_key_size { panic("the keys were checked at startup") }
+  copy sha256.hmac(key, message).to_send()[..tag_size]
 }
 
 // Returns none unless the datagram was signed with the key of the role that it names.

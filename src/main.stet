@@ -2,6 +2,10 @@
 //
 // Receives a rough live recording over UDP, and then collects the rest of it until it's exact.
 // PROTOCOL.md describes the datagrams.
+
+// A panic could end the server in the middle of a take.
+must only panic explicitly
+
 import cli
 import error
 import net

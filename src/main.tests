@@ -255,9 +255,11 @@ test "audio that couldn't be saved isn't erasable" {
   with_server(() => {
     var sender = clients.sender(), producer = clients.producer()
     record(edit sender, 1)
-    set_disk_fault(:full)
+    set_disk_fault(each(:full, :error))
     sender.sing("lower", 1, [0])
     expect producer.ask("reject 1 0-1500") == "down"
+    wait(2s)
+    expect sender.ask("poll 0") == "ok"
     expect sender.ask("erasable 1 0") == "ok"
 
     set_disk_fault(:ok)

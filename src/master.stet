@@ -2,10 +2,10 @@
 import ./audio { BlockNumber, TakeId }
 import ./blocks { Pcm, Sample }
 import ./passages { Cut, Passage }
-import ./spans { Span }
+import ./spans { Position, Span }
 import ./state { State }
 
-data Source { take_id: TakeId, frame: Int }
+data Source { take_id: TakeId, frame: Position }
 
 // What one frame of a passage is made of. `step` counts from 0 up to the crossfade's `length`.
 type Mix = only(Source) | crossfade(outgoing: Source, incoming: Source, step: Int, length: Int)
@@ -21,7 +21,8 @@ pub fn render(state: State, passage: Passage, frames: Span) -> List<Int> {
       :crossfade(outgoing, incoming, step, length) => {
         fading_in = cache.read_frame(state, incoming)
         for channel, sample in cache.read_frame(state, outgoing) {
-          samples.push(blend(sample, fading_in[channel], step, length))
+          other = fading_in.get(channel) else panic("a passage's takes have the same channels")
+          samples.push(blend(sample, other, step, length))
         }
       }
     }
@@ -62,6 +63,8 @@ fn mix_at(passage: Passage, position: Size) -> Mix? {
 
 // `offset` is from the join, so it's negative in the first half of the crossfade.
 fn crossfade(before: Cut, after: Cut, offset: Int) -> Mix {
+  require -min(before.end, after.start) <= offset < after.fade
+
   outgoing = Source { take_id: before.take_id, frame: before.end + offset }
   incoming = Source { take_id: after.take_id, frame: after.start + offset }
   :crossfade(outgoing, incoming, after.fade + offset, 2 * after.fade)
@@ -79,7 +82,9 @@ fn blend(outgoing: Sample, incoming: Sample, step: Int, length: Int) -> Int {
 
 fn BlockCache.read_frame(edit self, state: State, source: Source) -> List<Sample> {
   format = state.format_of(source.take_id)
-  key: (TakeId, BlockNumber) = (source.take_id, source.frame / format.block_frames())
+  block = BlockNumber.of(source.frame / format.block_frames())
+    else panic("a passage lies within its takes")
+  key = (source.take_id, block)
   pcm = @loaded.get_or_insert_by(key, () => {
     some(:exact(stored)) = state.blocks.get(key) else panic("a finished passage's blocks are exact")
     stored

@@ -3,6 +3,7 @@
 import error
 import server/rules
 import server/store
+import ./allowance { Milliseconds }
 import ./collector { Collector }
 import ./envelope { Signed }
 import ./passages { Passage }
@@ -42,7 +43,10 @@ fn Responder.carry_out(edit self, signed: Signed) -> List<u8> {
     }
     :query(query) => store.read_state(database.state(), state => queries.run(state, query))
     :poll(capacity) => {
-      runs = @collector.poll(database.state(), capacity, (Clock.monotonic() - @started).ms())
+      now = Milliseconds.of((Clock.monotonic() - @started).ms())
+        else panic("no server runs that long")
+      if now < @collector.allowance.earned_until { panic("the monotonic clock never goes back") }
+      runs = @collector.poll(database.state(), capacity, now)
       runs.map(run => run.to_line()).join("").into_bytes()
     }
   }

@@ -2,12 +2,18 @@
 // long it is.
 import server/store
 
-pub type Position = Int where 0 <= it <= 1 << 40
+const max_position = 1 << 40
+
+pub type Position = Int where 0 <= it <= max_position
 
 // From `start` up to but not including `end`. It's empty unless `start` is less.
 pub data Span { start: Position, end: Position }
 
-pub fn Span.at(position: Position) -> Span { Span { start: position, end: position + 1 } }
+pub fn Span.at(position: Position) -> Span {
+  require position < max_position
+
+  Span { start: position, end: position + 1 }
+}
 
 pub fn Span.size(self) -> Size { max(@end - @start, 0) }
 
@@ -94,7 +100,16 @@ pub fn Spans.gaps_in(self, span: Span) -> List<Span> {
 // Where the last run ends, or 0 if there are none.
 pub fn Spans.end(self) -> Position { @runs.last()?.end else 0 }
 
-pub fn Spans.count(self) -> Int { @runs.sum(run => run.end - run.start) }
+pub fn Spans.count(self) -> Position {
+  var count = 0
+  for at, run in @runs {
+    invariant 0 <= count <= if at == 0 { 0 } else { @runs[at - 1].end }
+
+    count += run.size()
+  }
+
+  count
+}
 
 pub fn Spans.add(edit self, span: Span) {
   claim every position: Int {
