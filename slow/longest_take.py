@@ -1,0 +1,61 @@
+#!/usr/bin/env python3
+"""Collects the longest take, which lost one live piece in 50, in a studio that has 9,999 takes.
+
+Run it in an empty folder with 5 GB free, with the built server in PROGRAM and a free port in PORT.
+"""
+import os
+import pathlib
+import sys
+import time
+
+sys.path.append(str(pathlib.Path(__file__).resolve().parent.parent / "test"))
+import harness
+from harness import studio
+
+BLOCKS = 1 << 20
+
+# Every block has the same samples, since packing them would otherwise take most of the time.
+recording = studio.Recording(os.urandom(1152))
+pieces = {layer: recording.piece(layer, 9999, 0) for layer in ["upper", "lower"]}
+sender, producer = harness.sender(), harness.producer()
+start = time.monotonic()
+
+
+def send(layer, block):
+    sender.send(pieces[layer].replace(b" 0 ", b" %d " % block, 1))
+
+
+def show(stage):
+    asked = time.monotonic()
+    sender.ask("poll 0")
+    now = time.monotonic()
+    progress = producer.ask("takes 9998").decode().strip()
+    print(f"{now - start:.0f} s, {stage}: {progress} (a poll takes {1000 * (now - asked):.0f} ms)")
+
+
+with harness.server():
+    for take in range(1, 9999):
+        sender.ask(f"begin {take} 48000 1 12 100000")
+        sender.ask(f"end {take} 0")
+    sender.ask("begin 9999 48000 1 12 100000")
+    show("begun")
+
+    for block in range(BLOCKS):
+        if block % 50:
+            send("upper", block)
+        else:
+            time.sleep(0.002)
+    sender.ask(f"end 9999 {384 * BLOCKS}")
+    show("sung")
+
+    while producer.ask_lines("takes 9998")[0][1] != "finished":
+        for layer, _, blocks in sender.ask_lines("poll 12500000"):
+            for block in studio.parse_range(blocks):
+                send(layer, block)
+    show("collected")
+
+with harness.server():
+    assert sender.ask("erasable 9999 0") == b"0-%d\n" % BLOCKS
+    for block in range(0, BLOCKS, 101):
+        assert producer.ask(f"listen 9999 {block}") == b"exact\n" + recording.pcm
+    show("checked after a kill")

@@ -1,0 +1,67 @@
+#!/usr/bin/env python3
+"""Takes the built server to the protocol's limits. Every reply still has to fit in a datagram."""
+import os
+import time
+
+import harness
+from harness import studio
+
+MAX_BLOCKS = 1 << 20
+MAX_FRAMES = 384 * MAX_BLOCKS
+
+
+def is_refused(client, request, reason):
+    try:
+        client.ask(request)
+    except studio.Refused as refusal:
+        return str(refusal) == f"refused {reason}"
+    return False
+
+
+def erasable_runs(sender, take):
+    runs = []
+    while page := sender.ask_lines(f"erasable {take} {runs[-1].stop if runs else 0}"):
+        runs += [studio.parse_range(word) for (word,) in page]
+    return runs
+
+
+with harness.server():
+    sender, producer = harness.sender(), harness.producer()
+    for take in range(9950, 10_000):
+        sender.ask(f"begin {take} 192000 1 23 125000000")
+        assert is_refused(sender, f"end {take} {MAX_FRAMES + 1}", "malformed")
+        sender.ask(f"end {take} {MAX_FRAMES}")
+    assert [int(line[0]) for line in producer.ask_pages("takes")] == list(range(9950, 10_000))
+
+    names = [f"{number:032}" for number in range(256)]
+    cuts = " ~9999999 ".join(f"{take}:100000000-300000000" for take in range(9960, 9992))
+    for name in names:
+        producer.ask(f"passage {name} 9999 {cuts}")
+    assert is_refused(producer, "passage another 1 9960:0-1", "too_many")
+    assert [line[0] for line in producer.ask_pages("report")] == names
+
+    for frame in range(0, 2048, 2):
+        producer.ask(f"reject 9950 {frame}-{frame + 1}")
+    assert is_refused(producer, "reject 9950 5000-9000", "too_many")
+    assert erasable_runs(sender, 9950) == []
+
+    # The largest pieces, for every other block at the very end of a take.
+    recording = studio.Recording(os.urandom(1152), live_bits=23)
+    blocks = range(MAX_BLOCKS - 400, MAX_BLOCKS, 2)
+    for block in blocks:
+        for layer in ["upper", "lower"]:
+            sender.send(recording.piece(layer, 9999, 0).replace(b" 0 ", b" %d " % block, 1))
+        sender.ask("poll 0")  # This keeps the pieces from overflowing the socket's buffer.
+    deadline = time.monotonic() + 30
+    while erasable_runs(sender, 9999) != [range(block, block + 1) for block in blocks]:
+        assert time.monotonic() < deadline
+
+    producer.ask(f"passage {names[0]} 0 9999:{384 * blocks[0]}-{MAX_FRAMES}")
+    producer.ask(f"passage {names[1]} 0 9999:{384 * blocks[-1]}-{384 * blocks[-1] + 384}")
+    assert studio.fetch_master(producer, names[1]).pcm == recording.pcm
+    time.sleep(0.1)
+    assert len(sender.ask_lines("poll 125000000")) == 40
+
+    for size in [*range(1300), 65_000] * 20:
+        sender.transmit(b"S"[:size] + os.urandom(max(size - 1, 0)))
+    assert producer.ask(f"listen 9999 {blocks[0]}") == b"exact\n" + recording.pcm
