@@ -52,23 +52,26 @@ class Client:
         self.transmit(message + tag)
         return tag
 
-    def await_reply(self, request_tag):
+    def await_reply(self, request_tags):
         """Returns the reply's body, which is empty if the request was stale or no reply came."""
         while True:
             try:
                 reply = self.socket.recv(1232)
             except socket.timeout:
                 return b""
-            if hmac.compare_digest(reply[-16:], self.tag(reply[:-16] + request_tag)):
+            expected = (self.tag(reply[:-16] + tag) for tag in request_tags)
+            if any(hmac.compare_digest(reply[-16:], tag) for tag in expected):
                 self.epoch, self.sequence = struct.unpack(">QQ", reply[1:17])
                 return reply[17:-16]
 
     def ask(self, request):
         """Returns what follows `ok`."""
         deadline = time.monotonic() + self.patience
+        tries = []  # On a slow link, the reply may be to an earlier one.
         while time.monotonic() < deadline:
             self.sequence += 1
-            status, _, details = self.await_reply(self.send(request.encode())).partition(b"\n")
+            tries.append(self.send(request.encode()))
+            status, _, details = self.await_reply(tries).partition(b"\n")
             if status == b"ok":
                 return details
             if status == b"down":
@@ -190,7 +193,11 @@ def connect(address, role, key_name):
 
 def send_files(client, capacity, paths):
     sender = Sender(client, capacity)
-    latest = max((int(line[0]) for line in client.ask_pages("takes")), default=0)
+    latest = 0
+    for take, progress, _, _, _, frames, _, _ in client.ask_pages("takes"):
+        latest = int(take)
+        if progress == "live":  # An earlier run was interrupted.
+            client.ask(f"end {take} {frames}")
     for take, recording in enumerate([Recording.read(path) for path in paths], latest + 1):
         print(f"take {take} is live", flush=True)
         sender.sing(take, recording)
