@@ -14,3 +14,11 @@
 5. Audio that's exact stays exactly as it was sung, whatever arrives later.
 6. Everything that's kept becomes exact in the end, and the producer's list comes first.
 7. Only the sender can supply audio, and only the producer can choose, reject or hear it.
+
+## Other rules
+- A take's lost packets are requested only once it has ended, and only then can it be cut or rejected.
+- Passages with the same priority are collected in the order of their names. After the list, takes go by number.
+- Within a passage, and again within all that no passage uses, dropouts are requested before lower bits.
+- Rejected audio that has already arrived stays at the studio. It can be heard, but not used in a passage.
+- Audio that arrives as the server stops, or faster than it can be saved, is dropped and requested later.
+- After a restart, every finished passage is announced again.
