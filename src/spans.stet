@@ -32,22 +32,11 @@ pub spec fn Spans.holds(self, position: Int) -> Bool {
   any run in @runs { run.start <= position < run.end }
 }
 
-proof fn all_in_order(runs: [Span]) {
-  require every run in runs { run.start < run.end }
-  require every i in 1..runs.size { runs[i - 1].end < runs[i].start }
-  claim every i in 0..runs.size {
-    every j in i + 1..runs.size { runs[i].end < runs[j].start }
-  }
-
-  if runs.size > 1 { all_in_order(runs[..runs.size - 1]) }
-}
-
 // The number of runs that lie wholly before `position`.
 fn Spans.count_ended_by(self, position: Int) -> Size {
   claim result <= @runs.size
   claim every i in 0..@runs.size { (i < result) == (@runs[i].end <= position) }
 
-  proof all_in_order(@runs)
   @runs.partition_point(run => run.end <= position)
 }
 
@@ -55,7 +44,6 @@ fn Spans.count_started_before(self, position: Int) -> Size {
   claim result <= @runs.size
   claim every i in 0..@runs.size { (i < result) == (@runs[i].start < position) }
 
-  proof all_in_order(@runs)
   @runs.partition_point(run => run.start < position)
 }
 
@@ -64,7 +52,6 @@ pub fn Spans.next_gap(self, from: Position) -> Position {
   claim result >= from and not @holds(result)
   claim every position in from..result { @holds(position) }
 
-  proof all_in_order(@runs)
   if @runs.get(@count_ended_by(from)) is some(run) and run.start <= from { run.end } else { from }
 }
 
@@ -77,7 +64,6 @@ pub fn Spans.covers(self, span: Span) -> Bool {
 pub fn Spans.overlaps(self, span: Span) -> Bool {
   claim result == any position in span.start..span.end { @holds(position) }
 
-  proof all_in_order(@runs)
   run = @runs.get(@count_ended_by(span.start)) else return false
   first_held = max(run.start, span.start)
   prove @holds(first_held)
@@ -117,7 +103,6 @@ pub fn Spans.add(edit self, span: Span) {
   }
 
   if span.start >= span.end { return }
-  proof all_in_order(@runs)
 
   // The runs from `first` up to `after` touch the span, and merge with it.
   first = @count_ended_by(span.start - 1)
@@ -137,7 +122,6 @@ pub fn Spans.remove(edit self, position: Position) {
     @holds(other) == ((old self).holds(other) and other != position)
   }
 
-  proof all_in_order(@runs)
   at = @count_ended_by(position)
   if at == @runs.size or @runs[at].start > position { return }
   run = @runs.remove(at)

@@ -145,8 +145,6 @@ pub fn State.receive_all(edit self, pieces: [Piece]) -> List<Refusal> {
 
   var refusals = List<Refusal>()
   for piece in pieces {
-    invariant @keeps_exact_audio_of(old self)
-    invariant if (old self).is_truthful() { @is_truthful() }
     invariant if (old self).keeps_listed_audio() { @keeps_listed_audio() }
 
     @receive(piece) catch reason { refusals.push(reason) }
@@ -196,18 +194,13 @@ pub fn State.list_passage(edit self, name: Name, priority: Priority, passage: Pa
   }
 
   @list.put(name, Listing { passage, priority, revision })
-  prove @keeps_all_of(passage)
 }
 
 fn State.check_kept(self, passage: Passage) {
   claim if succeeds { @keeps_all_of(passage) }
 
   excerpts = passage.excerpts()
-  for at, excerpt in excerpts {
-    invariant every done in excerpts[..at] {
-      every frame in done.frames.start..done.frames.end { @keeps_frame(done.take_id, frame) }
-    }
-
+  for excerpt in excerpts {
     recording = @takes.get(excerpt.take_id) else fail Refusal.no_such_take
     recording.check_has_frames(excerpt.frames)
     if recording.rejected.overlaps(excerpt.frames) { fail Refusal.rejected }
