@@ -37,7 +37,8 @@ The proofs rely on the store's library doing what it says.
 ## What's only tested
 - That all kept material does become exact, finished and erasable, and in the producer's order. The order and the answers are compared with a frame-by-frame model.
 - That the layers join to the very samples that were sung, and that a master has the right ones.
-- Parsing, the wording of replies, signatures, replays, and which role may do what.
+- That each request calls the right one of the proved functions and passes on its answer, so that only `reject` rejects anything.
+- Parsing, signatures, replays, and which role may do what.
 - That a reply stays true through a crash, a power failure or a full or failing disk. Those are simulated.
 - The built server, over a link that loses, repeats and reorders datagrams (test/session.py), and at its limits (test/limits.py). slow/longest_take.py collects a take of 2 h 19 min, which took under three minutes on loopback and about 160 MB of memory.
 
