@@ -5,3 +5,5 @@ limits src/main.stet
   may listen on $--listen
   may read $BACKUP_SENT
   may edit $--data, data
+  // That would let a change out of the proofs in src/state_rules.stet.
+  nobody may use saved_state.Tx.skip_proof
