@@ -21,8 +21,15 @@ pub fn piece_cost(format: Format, layer: Layer) -> PacketSize {
   ip_and_udp_headers + envelope.overhead + longest_piece_line + format.layer_size(layer)
 }
 
+// Whether a rate covers a take's upper bits and the sender's requests, as PROTOCOL.md counts them.
+pub spec fn carries_live(rate: Int, format: Format) -> Bool {
+  (rate - 4000) * 384 >= format.rate * format.channels * (48 * format.live_bits + 111)
+}
+
 // The smallest reserve that carries a live take.
 pub fn least_reserve(format: Format) -> Int {
+  claim carries_live(result, format) and not carries_live(result - 1, format)
+
   (piece_cost(format, :upper) * format.rate).ceil_div(format.block_frames()) + control_rate
 }
 

@@ -364,6 +364,28 @@ test "old material fills the spare capacity but never the reserve, even after a 
   })
 }
 
+test "a take keeps its reserve whatever is said of an earlier one" {
+  with_server(() => {
+    var sender = clients.sender()
+    for request in [
+      "begin 1 48000 1 12 100000",
+      "end 1 480000",
+      "begin 2 48000 1 12 100000",
+      each("end 1 480000", "lost 1 0-1", "found 1"),
+    ] {
+      expect sender.ask(request) == "ok"
+    }
+
+    expect_requests_at(edit sender, capacity: 100_000, rate: 0)
+    expect sender.ask("begin 2 48000 1 12 90000") == "refused take_exists"
+    expect sender.ask("begin 3 48000 1 12 90000") == "refused still_live"
+    expect_requests_at(edit sender, capacity: 100_000, rate: 0)
+
+    expect sender.ask("end 2 480000") == "ok"
+    expect_requests_at(edit sender, capacity: 100_000, rate: 96_000)
+  })
+}
+
 // Polls once a second, and sends what's requested.
 fn deliver(edit sender: Client, seconds: Int) {
   for _ in 0..seconds {

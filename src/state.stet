@@ -46,6 +46,7 @@ pub fn State.format_of(self, take_id: TakeId) -> Format {
 }
 
 pub fn State.begin_take(edit self, take_id: TakeId, format: Format, reserve: Rate) {
+  claim if succeeds { @live == Live { take_id, reserve } }
   claim if succeeds and (old self).keeps_listed_audio() { @keeps_listed_audio() }
 
   if reserve < link.least_reserve(format) { fail Refusal.reserve_too_small }
@@ -96,6 +97,8 @@ spec fn State.keeps_exact_audio_of(self, earlier: State) -> Bool {
 pub fn State.receive_all(edit self, pieces: [Piece]) -> List<Refusal> {
   claim @keeps_exact_audio_of(old self)
   claim if (old self).is_truthful() { @is_truthful() }
+  claim @live == old @live
+  claim if (old self).reserves_for_live_take() { @reserves_for_live_take() }
   claim if (old self).keeps_listed_audio() { @keeps_listed_audio() }
 
   var refusals = List<Refusal>()

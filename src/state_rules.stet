@@ -10,6 +10,9 @@ pub State is saved_state.Stored {
     if not tx.skips_proof {
       proved require if before.is_truthful() { after.is_truthful() }
       proved require if before.keeps_listed_audio() { after.keeps_listed_audio() }
+      proved require if before.reserves_for_live_take() {
+        after.reserves_for_live_take() and after.keeps_reserve_of(before)
+      }
     }
   }
 }
@@ -44,6 +47,30 @@ pub spec fn State.keeps_frame(self, take_id: TakeId, frame: Int) -> Bool {
   @takes.row(take_id) is some(recording) and recording.length is not none and recording.keeps(frame)
 }
 
+// Whether the take has begun and hasn't ended.
+pub spec fn State.is_being_sung(self, take_id: TakeId) -> Bool {
+  @takes.row(take_id) is some(recording) and recording.length is none
+}
+
+// There's a reserve just while a take is being sung. It's that take's, and carries its stream.
+pub spec fn State.reserves_for_live_take(self) -> Bool {
+  every take_id: TakeId {
+    if @live is some(live) and live.take_id == take_id {
+      @takes.row(take_id) is some(recording)
+        and recording.length is none
+        and link.carries_live(live.reserve, recording.format)
+    } else {
+      not @is_being_sung(take_id)
+    }
+  }
+}
+
+// A take's reserve stays as it is until that take ends.
+spec fn State.keeps_reserve_of(self, earlier: State) -> Bool {
+  if earlier.live is some(live) and @is_being_sung(live.take_id) { @live == earlier.live }
+}
+
 pub proof fn new_state_is_valid() {
   claim State {}.is_truthful() and State {}.keeps_listed_audio()
+  claim State {}.reserves_for_live_take()
 }
