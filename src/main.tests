@@ -235,6 +235,32 @@ test "a passage and a rejection never share a frame, even in a crossfade" {
   })
 }
 
+test "nothing takes back a rejection, or the permission to erase" {
+  with_server(() => {
+    var sender = clients.sender(), producer = clients.producer()
+    record(edit sender, 1)
+    sender.sing("lower", 1, [0])
+    expect producer.ask("reject 1 768-1500") == "ok"
+
+    for request in ["lost 1 0-4", "found 1", "end 1 1500", "begin 2 48000 1 12 100000"] {
+      expect sender.ask(request) == "ok"
+    }
+
+    for request in ["reject 1 800-900", "passage a 1 1:0-768", "drop a"] {
+      expect producer.ask(request) == "ok"
+    }
+
+    for block in [0, 2] {
+      sender.send(singer.piece("lower", 1, block, singer.samples(7, 7)))
+    }
+
+    power_loss()
+    start([])
+    expect sender.ask("erasable 1 0") == "ok\n0-1\n2-4\n"
+    expect producer.ask("passage a 1 1:0-769") == "refused rejected"
+  })
+}
+
 test "when one producer lists what another rejects, just one of them succeeds" {
   with_server(() => {
     var sender = clients.sender()

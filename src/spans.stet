@@ -32,6 +32,21 @@ pub spec fn Spans.holds(self, position: Int) -> Bool {
   any run in @runs { run.start <= position < run.end }
 }
 
+pub spec fn Spans.holds_all_of(self, other: Spans) -> Bool {
+  every position: Int {
+    if other.holds(position) { @holds(position) }
+  }
+}
+
+// Since no two runs touch, a stretch with no gap can't be shared between them.
+pub proof fn stretch_is_in_one_run(set: Spans, start: Int, end: Int) {
+  claim if start < end and every position in start..end { set.holds(position) } {
+    any run in set.runs { run.start <= start and end <= run.end }
+  }
+
+  prove every run in set.runs { not set.holds(run.end) }
+}
+
 // The number of runs that lie wholly before `position`.
 fn Spans.count_ended_by(self, position: Int) -> Size {
   claim result <= @runs.size

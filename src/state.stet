@@ -97,7 +97,8 @@ spec fn State.keeps_exact_audio_of(self, earlier: State) -> Bool {
 pub fn State.receive_all(edit self, pieces: [Piece]) -> List<Refusal> {
   claim @keeps_exact_audio_of(old self)
   claim if (old self).is_truthful() { @is_truthful() }
-  claim @live == old @live
+  claim @live == old @live and @takes_follow(old self)
+  claim if (old self).rejects_within_takes() { @rejects_within_takes() }
   claim if (old self).reserves_for_live_take() { @reserves_for_live_take() }
   claim if (old self).keeps_listed_audio() { @keeps_listed_audio() }
 

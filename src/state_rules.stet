@@ -13,6 +13,9 @@ pub State is saved_state.Stored {
       proved require if before.reserves_for_live_take() {
         after.reserves_for_live_take() and after.keeps_reserve_of(before)
       }
+
+      proved require after.takes_follow(before)
+      proved require if before.rejects_within_takes() { after.rejects_within_takes() }
     }
   }
 }
@@ -70,7 +73,31 @@ spec fn State.keeps_reserve_of(self, earlier: State) -> Bool {
   if earlier.live is some(live) and @is_being_sung(live.take_id) { @live == earlier.live }
 }
 
+// **A rejection is final.** No take is removed, and nothing that was settled about one is undone.
+pub spec fn State.takes_follow(self, earlier: State) -> Bool {
+  every take_id: TakeId {
+    if earlier.takes.row(take_id) is some(was) {
+      @takes.row(take_id) is some(recording) and recording.follows(was)
+    }
+  }
+}
+
+pub spec fn State.rejects_within_takes(self) -> Bool {
+  every take_id: TakeId {
+    if @takes.row(take_id) is some(recording) { recording.rejects_within_length() }
+  }
+}
+
+// **Permission to erase is never withdrawn,** since every change meets this lemma's condition.
+pub proof fn erasable_stays_erasable(before: State, after: State, take_id: TakeId, block: Int) {
+  require after.takes_follow(before)
+
+  claim if before.takes.row(take_id) is some(was) and was.may_erase(block) {
+    after.takes.row(take_id) is some(recording) and recording.may_erase(block)
+  }
+}
+
 pub proof fn new_state_is_valid() {
   claim State {}.is_truthful() and State {}.keeps_listed_audio()
-  claim State {}.reserves_for_live_take()
+  claim State {}.reserves_for_live_take() and State {}.rejects_within_takes()
 }

@@ -20,6 +20,14 @@ pub Take is store.Row
 
 pub fn Take.new(format: Format) -> Take { Take { format } }
 
+// What's settled about a take stays so: its format, its length, and what's exact or rejected.
+pub spec fn Take.follows(self, earlier: Take) -> Bool {
+  @format == earlier.format
+    and (earlier.length is none or @length == earlier.length)
+    and @exact.holds_all_of(earlier.exact)
+    and @rejected.holds_all_of(earlier.rejected)
+}
+
 // How many blocks the take has, or may yet have if it's live.
 pub fn Take.block_limit(self) -> Int {
   if @length is some(frames) { frames.ceil_div(@format.block_frames()) } else { audio.max_blocks }
@@ -105,6 +113,22 @@ pub spec fn Take.keeps(self, frame: Int) -> Bool {
   frame >= 0 and not @rejected.holds(frame) and (@length is none or frame < (@length else 0))
 }
 
+// Only frames of a take that has ended are ever rejected.
+pub spec fn Take.rejects_within_length(self) -> Bool {
+  every frame: Int {
+    if @rejected.holds(frame) { @length is some(length) and frame < length }
+  }
+}
+
+// Whether the block is exact, or is part of the take and has had every frame rejected.
+pub spec fn Take.may_erase(self, block: Int) -> Bool {
+  size = if @format.channels == 1 { 384 } else { 192 }
+  length = @length else 0
+  @exact.holds(block)
+    or (0 <= block * size < length
+      and every frame in block * size..min(block * size + size, length) { @rejected.holds(frame) })
+}
+
 pub fn Take.reject(edit self, frames: Span) {
   // Just the frames that were named are given up.
   claim if succeeds {
@@ -130,8 +154,21 @@ pub fn Take.erasable(self) -> Spans {
     if @exact.holds(block) { result.holds(block) }
   }
 
+  claim every block: Int {
+    if @rejects_within_length() { result.holds(block) == @may_erase(block) }
+  } by {
+    rejected_block_is_within_a_run(self, block)
+  }
+
   var erasable = @exact
-  for frames in @rejected.runs { erasable.add(@blocks_within(frames)) }
+  for done, frames in @rejected.runs {
+    invariant every block: Int {
+      erasable.holds(block) == (@exact.holds(block) or @is_within_first_runs(block, done))
+    }
+
+    erasable.add(@blocks_within(frames))
+  }
+
   erasable
 }
 
@@ -140,4 +177,25 @@ fn Take.blocks_within(self, frames: Span) -> Span {
   size = @format.block_frames()
   end = if @length == frames.end { frames.end.ceil_div(size) } else { frames.end / size }
   Span { start: frames.start.ceil_div(size), end }
+}
+
+// Whether the block is within one of the first `count` runs of rejected frames.
+spec fn Take.is_within_first_runs(self, block: Int, count: Int) -> Bool {
+  any at in 0..min(count, @rejected.runs.size) {
+    blocks = @blocks_within(@rejected.runs[at])
+    blocks.start <= block < blocks.end
+  }
+}
+
+proof fn rejected_block_is_within_a_run(recording: Take, block: Int) {
+  require recording.rejects_within_length()
+
+  spec runs = recording.rejected.runs
+  claim recording.may_erase(block)
+    == (recording.exact.holds(block) or recording.is_within_first_runs(block, runs.size))
+
+  size = recording.format.block_frames()
+  length = recording.length else 0
+  prove every run in runs { recording.rejected.holds(run.end - 1) and run.end <= length }
+  spans.stretch_is_in_one_run(recording.rejected, block * size, min(block * size + size, length))
 }
