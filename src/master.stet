@@ -39,12 +39,25 @@ fn mix_at(passage: Passage, position: Size) -> Mix? {
     some(:crossfade(outgoing, incoming, step, length)) => 0 <= step < length
       and passage.includes(outgoing.take_id, outgoing.frame)
       and passage.includes(incoming.take_id, incoming.frame)
-    none => true
+    none => position >= passage.start_of(passage.cuts.size)
+  }
+
+  // Each crossfade is played whole, and the rest of each cut is played by itself.
+  claim every at in 0..passage.cuts.size {
+    plays_cut(result, passage, at, position - passage.start_of(at))
   }
 
   cuts = passage.cuts
   var offset = position  // from the start of the cut
   for at, cut in cuts {
+    invariant offset == position - passage.start_of(at)
+    invariant if at > 0 { offset >= 0 }
+    invariant every earlier in 0..at { passage.start_of(earlier + 1) <= passage.start_of(at) }
+
+    prove every later in at + 1..cuts.size {
+      passage.start_of(later) - cuts[later].fade >= passage.start_of(at + 1) - cuts[at + 1].fade
+    }
+
     if at > 0 and offset < cut.fade { return crossfade(cuts[at - 1], cut, offset) }
     past_end = offset - (cut.end - cut.start)
     if at + 1 < cuts.size and -cuts[at + 1].fade <= past_end < 0 {
@@ -59,6 +72,29 @@ fn mix_at(passage: Passage, position: Size) -> Mix? {
   }
 
   none
+}
+
+// Whether `mix` is right for the frame that's `offset` from the start of a cut. It says nothing of
+// frames before the cut's crossfade, or from the next one on.
+spec fn plays_cut(mix: Mix?, passage: Passage, at: Int, offset: Int) -> Bool {
+  cut = passage.cuts.get(at) else return true
+  fade_out = passage.cuts.get(at + 1)?.fade else 0
+  if -cut.fade <= offset < cut.fade {
+    before = passage.cuts.get(at - 1) else return false
+    mix is some(:crossfade(outgoing, incoming, step, length))
+      and outgoing.take_id == before.take_id
+      and outgoing.frame == before.end + offset
+      and incoming.take_id == cut.take_id
+      and incoming.frame == cut.start + offset
+      and step == cut.fade + offset
+      and length == 2 * cut.fade
+  } else if cut.fade <= offset < cut.end - cut.start - fade_out {
+    mix is some(:only(source))
+      and source.take_id == cut.take_id
+      and source.frame == cut.start + offset
+  } else {
+    true
+  }
 }
 
 // `offset` is from the join, so it's negative in the first half of the crossfade.

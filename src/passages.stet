@@ -18,16 +18,23 @@ pub data Cut { take_id: TakeId, start: Frames, end: Frames, fade: Frames }
 // Some frames of a take.
 pub data Excerpt { take_id: TakeId, frames: Span }
 
+// The claims are written out, since with a helper in them the proofs about the list's table fail.
 pub type Passage { pub readonly cuts: List<Cut> }
-  claim 1 <= @cuts.size <= max_cuts
+  // The first cut has no crossfade before it.
+  claim 1 <= @cuts.size <= max_cuts and @cuts[0].fade == 0
   claim every cut in @cuts {
     cut.fade <= cut.start < cut.end and cut.fade <= cut.end - cut.start
   }
-  claim every at in 1..@cuts.size { @cuts[at].fade <= @cuts[at - 1].end - @cuts[at - 1].start }
+  // A cut's two crossfades don't overlap.
+  claim every at in 1..@cuts.size {
+    @cuts[at - 1].fade + @cuts[at].fade <= @cuts[at - 1].end - @cuts[at - 1].start
+  }
 
 pub Passage is store.Row
 
 pub fn Passage.new(take cuts: List<Cut>) -> Passage {
+  claim if succeeds { result.cuts == old cuts }
+
   if cuts.size > max_cuts { fail Refusal.too_many }
   if cuts.is_empty() { fail Refusal.bad_cut }
   for at in 0..cuts.size {
@@ -89,6 +96,11 @@ pub fn Passage.needs_any(self, take_id: TakeId, frames: Span) -> Bool {
     excerpt.take_id == take_id
       and max(excerpt.frames.start, frames.start) < min(excerpt.frames.end, frames.end)
   })
+}
+
+// Where a cut starts in the passage. After the last cut, that's the passage's length.
+pub spec fn Passage.start_of(self, at: Int) -> Int {
+  @cuts[..at.clamp(0, @cuts.size)].sum(cut => cut.end - cut.start)
 }
 
 pub fn Passage.length(self) -> Int { @cuts.sum(cut => cut.end - cut.start) }
