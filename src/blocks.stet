@@ -18,6 +18,39 @@ pub data Piece { take_id: TakeId, block: BlockNumber, half: Half }
 
 pub type Block = partial(Half) | exact(Pcm)
 
+// **Exact means checked.** Whether a block may be stored as `kept`, if the studio had `held` and
+// then received `pieces`. To become exact it needs both layers, each sent with its samples' CRC-32.
+pub spec fn comes_from(
+  kept: Block?,
+  held: Block?,
+  pieces: [Piece],
+  key: (TakeId, BlockNumber),
+) -> Bool {
+  opaque
+  kept == held or match kept {
+    some(:exact(pcm)) => every layer: Layer {
+      was_sent(held, pieces, key, layer, crc.crc32(0, pcm))
+    }
+    some(:partial(half)) => was_sent(held, pieces, key, half.layer, half.checksum)
+    none => false
+  }
+}
+
+spec fn was_sent(
+  held: Block?,
+  pieces: [Piece],
+  key: (TakeId, BlockNumber),
+  layer: Layer,
+  checksum: u32,
+) -> Bool {
+  (held is some(:partial(half)) and half.layer == layer and half.checksum == checksum)
+    or any piece in pieces {
+      (piece.take_id, piece.block) == key
+        and piece.half.layer == layer
+        and piece.half.checksum == checksum
+    }
+}
+
 // What to keep when `arrived` comes for a block of which the studio has `held`. If the two layers
 // don't match their checksum, either may be wrong. Keeping the newer one gets the older one
 // requested again, so both are replaced in turn.

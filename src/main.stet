@@ -15,8 +15,15 @@ import tasks
 import server/saved_state
 import server/saved_state_disk
 import ./envelope { Keyring }
+import ./requests
 import ./server
 import ./state { database }
+
+// These two say what their changes may do, so a third way to save would need claims of its own.
+claim never uses saved_state.Database.change except [
+  server.save_batch,
+  requests.Responder.carry_out,
+]
 
 data Options is cli.Cli {
   listen: net.Address,  // where the sender and the producer send their datagrams

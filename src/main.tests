@@ -103,6 +103,22 @@ test "exact audio isn't replaced by anything that comes later" {
   })
 }
 
+test "two layers aren't exact unless each came with the block's checksum" {
+  with_server(() => {
+    var sender = clients.sender(), producer = clients.producer()
+    expect sender.ask("begin 1 48000 1 12 100000") == "ok"
+    samples = singer.samples(1, 0)
+    wrong = each(["upper"], ["lower"], ["upper", "lower"])
+    for layer in ["lower", "upper"] {
+      checksum = singer.checksum(samples) ^ if wrong.has(layer) { 1 } else { 0 }
+      sender.send(concat(["{layer} 1 0 {checksum}\n", singer.packed(samples, layer, 12)]))
+    }
+
+    expect producer.ask("listen 1 0").starts_with("ok\nrough\n")
+    expect sender.ask("erasable 1 0") == "ok"
+  })
+}
+
 test "audio has to fit its take, and a take its audio" {
   with_server(() => {
     var sender = clients.sender(), producer = clients.producer()

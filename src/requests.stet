@@ -34,6 +34,9 @@ pub fn Responder.reply_to(edit self, signed: Signed) -> List<u8> {
 }
 
 fn Responder.carry_out(edit self, signed: Signed) -> List<u8> {
+  // No request stores or changes any audio.
+  claim before State.rules(earlier, saved, _) { saved.has_same_audio_as(earlier) }
+
   request = protocol.parse(signed.body) else fail Refusal.malformed
   if not request.is_open_to(signed.role) { fail Refusal.not_allowed }
   match request {

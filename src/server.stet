@@ -4,12 +4,13 @@ import net
 import queue
 import tasks
 import server/rules
+import server/saved_state
 import ./blocks { Piece }
 import ./envelope { Keyring, ReplayFilter, Signed }
 import ./link
 import ./protocol
 import ./requests { Responder }
-import ./state { database }
+import ./state { database, State }
 
 // When a queue is full its datagrams are dropped, which the protocol treats like any other loss.
 const max_queued_pieces = 8192
@@ -73,7 +74,14 @@ fn save(pieces: fn(take queue.Request<Piece>) -> queue.Response<Piece>) {
 }
 
 fn save_batch(batch: [Piece]) {
-  refusals = database.change(rules.no_caller(), (state, _) => state.receive_all(batch))
+  claim saved_state.Database.change.calls.size == 1
+
+  refusals = database.change(rules.no_caller(), (state, _) => {
+    claim state.stores_only_checked(old state, batch)
+
+    state.receive_all(batch)
+  })
+
   if refusals.first() is some(reason) {
     Log.line("dropped {refusals.size} pieces, the first for {reason.name}")
   }

@@ -93,9 +93,19 @@ spec fn State.keeps_exact_audio_of(self, earlier: State) -> Bool {
   }
 }
 
+pub spec fn State.has_same_audio_as(self, earlier: State) -> Bool {
+  every key: (TakeId, BlockNumber) { @blocks.row(key) == earlier.blocks.row(key) }
+}
+
+pub spec fn State.stores_only_checked(self, earlier: State, pieces: [Piece]) -> Bool {
+  every key: (TakeId, BlockNumber) {
+    blocks.comes_from(@blocks.row(key), earlier.blocks.row(key), pieces, key)
+  }
+}
+
 // Stores pieces, whether they came live or were requested. Returns why any were left out.
 pub fn State.receive_all(edit self, pieces: [Piece]) -> List<Refusal> {
-  claim @keeps_exact_audio_of(old self)
+  claim @keeps_exact_audio_of(old self) and @stores_only_checked(old self, pieces)
   claim if (old self).is_truthful() { @is_truthful() }
   claim @live == old @live and @takes_follow(old self)
   claim if (old self).rejects_within_takes() { @rejects_within_takes() }
@@ -104,6 +114,7 @@ pub fn State.receive_all(edit self, pieces: [Piece]) -> List<Refusal> {
 
   var refusals = List<Refusal>()
   for piece in pieces {
+    invariant @stores_only_checked(old self, pieces)
     invariant if (old self).keeps_listed_audio() { @keeps_listed_audio() }
 
     @receive(piece) catch reason { refusals.push(reason) }
