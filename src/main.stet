@@ -19,11 +19,10 @@ import ./requests
 import ./server
 import ./state { database }
 
+claim never uses requests.save_command except [requests.Responder.carry_out]
+
 // These two say what their changes may do, so a third way to save would need claims of its own.
-claim never uses saved_state.Database.change except [
-  server.save_batch,
-  requests.Responder.carry_out,
-]
+claim never uses saved_state.Database.change except [server.save_batch, requests.save_command]
 
 data Options is cli.Cli {
   listen: net.Address,  // where the sender and the producer send their datagrams

@@ -36,6 +36,16 @@ pub fn Request.is_open_to(self, role: Role) -> Bool {
 }
 
 pub fn parse(body: [u8]) -> Request? {
+  // A rejection can't be taken back, so nothing else may be read as one, or as a different one.
+  claim if result is some(:command(:reject(take_id, frames))) {
+    body.word_list() is [verb, id, range]
+      and verb == "reject"
+      and id.parse_digits(10) == take_id
+      and range.cut('-') is (start, some(end))
+      and start.parse_digits(10) == frames.start
+      and end.parse_digits(10) == frames.end
+  }
+
   words = (try body.utf8()).words().list()
   match words {
     ["begin", id, rate, channels, live_bits, reserve] => {

@@ -2,8 +2,10 @@
 // what's on disk, so no crash can undo what a reply has said.
 import error
 import server/rules
+import server/saved_state
 import server/store
 import ./allowance { Milliseconds }
+import ./audio { TakeId }
 import ./collector { Collector }
 import ./envelope { Signed }
 import ./passages { Passage }
@@ -34,14 +36,17 @@ pub fn Responder.reply_to(edit self, signed: Signed) -> List<u8> {
 }
 
 fn Responder.carry_out(edit self, signed: Signed) -> List<u8> {
-  // No request stores or changes any audio.
-  claim before State.rules(earlier, saved, _) { saved.has_same_audio_as(earlier) }
+  // A change is the one that the request spells, and only the producer can choose or reject.
+  claim before save_command(command) {
+    protocol.parse(signed.body) == some(:command(command))
+      and (command is :passage(_, _, _) | :drop(_) | :reject(_, _)) == (signed.role is :producer)
+  }
 
   request = protocol.parse(signed.body) else fail Refusal.malformed
   if not request.is_open_to(signed.role) { fail Refusal.not_allowed }
   match request {
     :command(command) => {
-      database.change(rules.no_caller(), (state, _) => apply(edit state, command))
+      save_command(command)
       []
     }
     :query(query) => store.read_state(database.state(), state => queries.run(state, query))
@@ -53,6 +58,28 @@ fn Responder.carry_out(edit self, signed: Signed) -> List<u8> {
       runs.map(run => run.to_line()).join("").into_bytes()
     }
   }
+}
+
+fn save_command(command: Command) {
+  claim saved_state.Database.change.calls.size == 1
+
+  // No request stores or changes any audio.
+  claim before State.rules(earlier, saved, _) { saved.has_same_audio_as(earlier) }
+
+  database.change(rules.no_caller(), (state, _) => {
+    // **Only `reject` rejects anything,** and just the frames that it names.
+    claim if succeeds {
+      every take_id: TakeId, frame: Int {
+        is_named =
+          command is :reject(id, frames) and id == take_id and frames.start <= frame < frames.end
+        state.has_rejected(take_id, frame) == ((old state).has_rejected(take_id, frame) or is_named)
+      }
+    }
+
+    claim if command is not :passage(_, _, _) | :drop(_) { state.has_same_list_as(old state) }
+
+    apply(edit state, command)
+  })
 }
 
 fn apply(edit state: State, command: Command) {

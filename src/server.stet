@@ -76,6 +76,11 @@ fn save(pieces: fn(take queue.Request<Piece>) -> queue.Response<Piece>) {
 fn save_batch(batch: [Piece]) {
   claim saved_state.Database.change.calls.size == 1
 
+  // Audio never rejects anything, or changes the producer's list.
+  claim before State.rules(earlier, saved, _) {
+    saved.has_same_rejections_as(earlier) and saved.has_same_list_as(earlier)
+  }
+
   refusals = database.change(rules.no_caller(), (state, _) => {
     claim state.stores_only_checked(old state, batch)
 

@@ -107,6 +107,7 @@ pub spec fn State.stores_only_checked(self, earlier: State, pieces: [Piece]) -> 
 pub fn State.receive_all(edit self, pieces: [Piece]) -> List<Refusal> {
   claim @keeps_exact_audio_of(old self) and @stores_only_checked(old self, pieces)
   claim if (old self).is_truthful() { @is_truthful() }
+  claim @has_same_rejections_as(old self) and @has_same_list_as(old self)
   claim @live == old @live and @takes_follow(old self)
   claim if (old self).rejects_within_takes() { @rejects_within_takes() }
   claim if (old self).reserves_for_live_take() { @reserves_for_live_take() }
@@ -147,6 +148,10 @@ fn State.receive(edit self, piece: Piece) {
 }
 
 // ## The producer's list
+
+pub spec fn State.has_same_list_as(self, earlier: State) -> Bool {
+  every name: Text { @list.row(name) == earlier.list.row(name) }
+}
 
 // Adds a passage, or replaces the one with that name.
 pub fn State.list_passage(edit self, name: Name, priority: Priority, passage: Passage) {
@@ -214,6 +219,16 @@ pub fn State.is_stuck(self, passage: Passage) -> Bool {
 }
 
 // ## Rejecting and erasing
+
+pub spec fn State.has_rejected(self, take_id: TakeId, frame: Int) -> Bool {
+  @takes.row(take_id) is some(recording) and recording.rejected.holds(frame)
+}
+
+pub spec fn State.has_same_rejections_as(self, earlier: State) -> Bool {
+  every take_id: TakeId, frame: Int {
+    @has_rejected(take_id, frame) == earlier.has_rejected(take_id, frame)
+  }
+}
 
 pub fn State.reject(edit self, take_id: TakeId, frames: Span) {
   claim if succeeds and (old self).keeps_listed_audio() { @keeps_listed_audio() }
