@@ -1,6 +1,7 @@
 // The requests that only read. Each returns what follows `ok` in its reply.
 import ./audio { BlockNumber, Format, TakeId }
 import ./blocks
+import ./lines
 import ./master
 import ./passages { Passage }
 import ./protocol { Query }
@@ -52,9 +53,31 @@ fn read_master(state: State, name: Str, revision: Int, from: Position) -> List<u
   blocks.to_pcm(master.render(state, listing.passage, Span { start: from, end }))
 }
 
+// **Erasure.** Each line is a range of blocks, in which every frame is stored or was rejected.
+pub spec fn is_true_of_erasable(reply: [u8], state: State, take_id: TakeId) -> Bool {
+  every line in lines.are_in(reply) {
+    lines.range_in(line) is some((start, end)) and every block in start..end {
+      state.may_erase(take_id, block) and state.can_spare(take_id, block)
+    }
+  }
+}
+
 fn erasable(state: State, take_id: TakeId, from: BlockNumber) -> Text {
+  claim if succeeds and state.is_valid() { is_true_of_erasable(result, state, take_id) }
+
+  // A reply that isn't full leaves nothing out.
+  claim if succeeds and state.is_valid() and lines.are_in(result).size < 64 {
+    every block in from..audio.max_blocks {
+      if state.may_erase(take_id, block) {
+        any line in lines.are_in(result) {
+          lines.range_in(line) is some((start, end)) and start <= block < end
+        }
+      }
+    }
+  }
+
   runs = state.erasable(take_id).runs.filter(blocks => blocks.end > from)
-  runs.first_items(erasable_runs_per_reply).map(blocks => "{blocks.to_word()}\n").join("")
+  lines.join(runs.first_items(erasable_runs_per_reply).map(blocks => blocks.to_word()))
 }
 
 fn report(state: State, after: Str) -> Text {

@@ -1,6 +1,7 @@
 // Sets of frames or blocks, kept as runs, so that a take that's all exact is one entry however
 // long it is.
 import server/store
+import ./lines
 
 const max_position = 1 << 40
 
@@ -17,7 +18,14 @@ pub fn Span.at(position: Position) -> Span {
 
 pub fn Span.size(self) -> Size { max(@end - @start, 0) }
 
-pub fn Span.to_word(self) -> Text { "{@start}-{@end}" }
+pub fn Span.to_word(self) -> Text {
+  claim lines.range_in(result) is some((start, end)) and start == @start and end == @end
+  claim not result.has(' ') and not result.has('\n')
+
+  proof int_reads_back(@start, 0)
+  proof int_reads_back(@end, 0)
+  "{@start}-{@end}"
+}
 
 pub type Spans { pub readonly runs: List<Span> = [] }
   // The runs are in order, and no two touch.

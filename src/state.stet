@@ -247,15 +247,29 @@ fn State.is_needed(self, take_id: TakeId, frames: Span) -> Bool {
   @list.all().values().any(listing => listing.passage.needs_any(take_id, frames))
 }
 
+pub spec fn State.may_erase(self, take_id: TakeId, block: Int) -> Bool {
+  @takes.row(take_id) is some(recording) and recording.may_erase(block)
+}
+
+// Whether every frame in the block is stored, unless the producer has rejected it.
+pub spec fn State.can_spare(self, take_id: TakeId, block: Int) -> Bool {
+  @takes.row(take_id) is some(found) and every frame: Int {
+    if frame * found.format.channels / audio.block_samples == block and found.keeps(frame) {
+      @stores_frame(take_id, frame)
+    }
+  }
+}
+
 // The blocks of a take that the sender may erase.
 pub fn State.erasable(self, take_id: TakeId) -> Spans {
-  // **Erasure.** Every frame in those blocks is stored, unless the producer has rejected it.
-  claim if succeeds and @is_truthful() and @takes.row(take_id) is some(found) {
-    every frame: Int {
-      if result.holds(frame * found.format.channels / audio.block_samples) and found.keeps(frame) {
-        @stores_frame(take_id, frame)
-      }
+  claim if succeeds and @is_truthful() {
+    every block: Int {
+      if result.holds(block) { @can_spare(take_id, block) }
     }
+  }
+
+  claim if succeeds and @rejects_within_takes() {
+    every block: Int { result.holds(block) == @may_erase(take_id, block) }
   }
 
   recording = @takes.get(take_id) else fail Refusal.no_such_take

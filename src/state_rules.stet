@@ -92,12 +92,12 @@ pub spec fn State.rejects_within_takes(self) -> Bool {
 pub proof fn erasable_stays_erasable(before: State, after: State, take_id: TakeId, block: Int) {
   require after.takes_follow(before)
 
-  claim if before.takes.row(take_id) is some(was) and was.may_erase(block) {
-    after.takes.row(take_id) is some(recording) and recording.may_erase(block)
-  }
+  claim if before.may_erase(take_id, block) { after.may_erase(take_id, block) }
 }
 
-pub proof fn new_state_is_valid() {
-  claim State {}.is_truthful() and State {}.keeps_listed_audio()
-  claim State {}.reserves_for_live_take() and State {}.rejects_within_takes()
+// This is true of a new server, and the rules above keep each part true.
+pub spec fn State.is_valid(self) -> Bool {
+  @is_truthful() and @keeps_listed_audio() and @reserves_for_live_take() and @rejects_within_takes()
 }
+
+pub proof fn new_state_is_valid() { claim State {}.is_valid() }

@@ -1,0 +1,47 @@
+// The lines that replies are made of. The spec functions read a reply as a client would, so that
+// claims can be about the bytes that are sent.
+
+// Ends each line with a newline.
+pub fn join(lines: [Text]) -> Text {
+  claim if every line in lines { not line.has('\n') } {
+    are_in(result) == lines.map(line => line.bytes)
+  }
+
+  var text = ""
+  for done, line in lines {
+    invariant text.is_empty() or text.bytes.last() == '\n'
+    invariant if every each in lines { not each.has('\n') } {
+      text.parts('\n') == lines[..done].map(each => each.bytes) + [[]]
+    }
+
+    proof one_more_line(text, line)
+    text.add(line)
+    text.push('\n')
+  }
+
+  text
+}
+
+// A text's lines. Anything after the last newline counts as one too.
+pub spec fn are_in(text: [u8]) -> [[u8]] {
+  parts = text.parts('\n')
+  if parts.last() is some(last) and last.is_empty() { parts[..parts.size - 1] } else { parts }
+}
+
+proof fn one_more_line(text: [u8], line: [u8]) {
+  claim if not line.has('\n') and (text.is_empty() or text.last() == '\n') {
+    (text + line + ['\n']).parts('\n') == text.parts('\n')[..text.parts('\n').size - 1] + [line, []]
+  }
+
+  parts_join(text + line, '\n', [])
+  if text.size > 0 and text.last() == '\n' {
+    parts_join(text[..text.size - 1], '\n', line)
+    parts_join(text[..text.size - 1], '\n', [])
+  }
+}
+
+// Reads START-END.
+pub spec fn range_in(word: [u8]) -> (Int, Int)? {
+  (start, end) = word.cut('-')
+  (try parsed_int(start), try parsed_int(try end))
+}
