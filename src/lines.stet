@@ -22,6 +22,32 @@ pub fn join(lines: [Text]) -> Text {
   text
 }
 
+// Makes one line of two words and some numbers, as in `verse finished 5 1`.
+pub fn row(first: Str, second: Str, numbers: [Int]) -> Text {
+  claim if is_word(first) and is_word(second) { is_row(result, first, second, numbers) }
+
+  var line = "{first} {second}"
+  proof parts_join(first, ' ', second)
+  for done, number in numbers {
+    invariant if is_word(first) and is_word(second) { is_row(line, first, second, numbers[..done]) }
+
+    proof parts_join(line, ' ', signed_decimal(number))
+    proof int_reads_back(number, 0)
+    line.add(" {number}")
+  }
+
+  line
+}
+
+pub spec fn is_row(line: [u8], first: [u8], second: [u8], numbers: [Int]) -> Bool {
+  words = line.parts(' ')
+  not line.has('\n')
+    and words.size == 2 + numbers.size
+    and words[0] == first
+    and words[1] == second
+    and every at, number in numbers { parsed_int(words[2 + at]) == number }
+}
+
 // A text's lines. Anything after the last newline counts as one too.
 pub spec fn are_in(text: [u8]) -> [[u8]] {
   parts = text.parts('\n')
@@ -39,6 +65,8 @@ proof fn one_more_line(text: [u8], line: [u8]) {
     parts_join(text[..text.size - 1], '\n', [])
   }
 }
+
+pub spec fn is_word(text: [u8]) -> Bool { not text.has(' ') and not text.has('\n') }
 
 // Reads START-END.
 pub spec fn range_in(word: [u8]) -> (Int, Int)? {

@@ -483,6 +483,20 @@ test "either role can see how far each take has got" {
   })
 }
 
+test "a take is finished once it has ended, and its last kept frame is exact or rejected" {
+  with_server(() => {
+    var sender = clients.sender(), producer = clients.producer()
+    expect sender.ask("begin 1 48000 1 12 100000") == "ok"
+    for layer in ["upper", "lower"] { sender.sing(layer, 1, [0]) }
+    expect producer.ask("takes") == "ok\n1 live 48000 1 12 384 1 1\n"
+    expect sender.ask("end 1 386") == "ok"
+    expect producer.ask("reject 1 385-386") == "ok"
+    expect producer.ask("takes") == "ok\n1 collecting 48000 1 12 386 1 1\n"
+    expect producer.ask("reject 1 384-385") == "ok"
+    expect producer.ask("takes") == "ok\n1 finished 48000 1 12 386 1 1\n"
+  })
+}
+
 test "whatever fails, a kept take becomes exact in the end" {
   with_server(() => {
     var sender = clients.sender(), producer = clients.producer()

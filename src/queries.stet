@@ -80,16 +80,40 @@ fn erasable(state: State, take_id: TakeId, from: BlockNumber) -> Text {
   lines.join(runs.first_items(erasable_runs_per_reply).map(blocks => blocks.to_word()))
 }
 
+// **Finished means exact.** Each line names a listed passage and its revision, and says `finished`
+// just if all of that passage is stored.
+pub spec fn is_true_of_report(reply: [u8], state: State) -> Bool {
+  every line in lines.are_in(reply) {
+    any name: Text {
+      state.list.row(name) is some(listing) and reports_on(line, state, name, listing)
+    }
+  }
+}
+
+spec fn reports_on(line: [u8], state: State, name: [u8], listing: Listing) -> Bool {
+  line.parts(' ') is [first, progress, _, revision, ..]
+    and first == name
+    and parsed_int(revision) == listing.revision
+    and (progress == "finished") == state.stores_all_of(listing.passage)
+}
+
 fn report(state: State, after: Str) -> Text {
-  page = state.list.all().after(after).limit(passages_per_reply)
-  page.map(row => report_line(state, row.key(), row.value())).join("")
+  claim if state.is_valid() { is_true_of_report(result, state) }
+
+  page = state.list.all().after(after).limit(passages_per_reply).to_list()
+  lines.join(page.map(((name, listing)) => report_line(state, name, listing)))
 }
 
 fn report_line(state: State, name: Str, listing: Listing) -> Text {
+  claim if state.is_truthful() and lines.is_word(name) {
+    reports_on(result, state, name, listing) and not result.has('\n')
+  }
+
   Listing { passage, priority, revision } = listing
   progress = passage_progress(state, passage).name
   format = state.format_of(passage.cuts[0].take_id)
-  "{name} {progress} {priority} {revision} {format.rate} {format.channels} {passage.length()}\n"
+  numbers = [priority, revision, format.rate, format.channels, passage.length()]
+  lines.row(name, progress, numbers)
 }
 
 fn passage_progress(state: State, passage: Passage) -> Progress {
@@ -97,21 +121,41 @@ fn passage_progress(state: State, passage: Passage) -> Progress {
   if state.is_stuck(passage) { :stuck } else { :collecting }
 }
 
-fn list_takes(state: State, after: Int) -> Text {
-  ids = state.takes.all().keys().filter(take_id => take_id > after)
-  ids.first_items(takes_per_reply)
-    .map(take_id => "{take_id} {state.with_take(take_id, describe)}\n")
-    .join("")
+// Each line names a take, and says `finished` just if it has ended and all that's kept is stored.
+pub spec fn is_true_of_takes(reply: [u8], state: State) -> Bool {
+  every line in lines.are_in(reply) {
+    any take_id: TakeId { describes(line, state, take_id) }
+  }
 }
 
-fn describe(recording: Take) -> Text {
-  Format { rate, channels, live_bits } = recording.format
-  frames = recording.length else (recording.blocks_so_far() * recording.format.block_frames())
-  counts = "{recording.upper.count()} {recording.exact.count()}"
-  "{take_progress(recording).name} {rate} {channels} {live_bits} {frames} {counts}"
+spec fn describes(line: [u8], state: State, take_id: TakeId) -> Bool {
+  line.parts(' ') is [first, progress, ..]
+    and parsed_int(first) == take_id
+    and (progress == "finished") == state.stores_all_kept(take_id)
+}
+
+fn list_takes(state: State, after: Int) -> Text {
+  claim if state.is_valid() { is_true_of_takes(result, state) }
+
+  ids = state.takes.all().keys().filter(take_id => take_id > after)
+  lines.join(ids.first_items(takes_per_reply).map(take_id => take_line(state, take_id)))
+}
+
+fn take_line(state: State, take_id: TakeId) -> Text {
+  claim if state.is_truthful() { describes(result, state, take_id) and not result.has('\n') }
+
+  proof int_reads_back(take_id, 0)
+  state.with_take(take_id, recording => {
+    Format { rate, channels, live_bits } = recording.format
+    frames = recording.length else (recording.blocks_so_far() * recording.format.block_frames())
+    numbers = [rate, channels, live_bits, frames, recording.upper.count(), recording.exact.count()]
+    lines.row("{take_id}", take_progress(recording).name, numbers)
+  })
 }
 
 fn take_progress(recording: Take) -> Progress {
+  claim (result is :finished) == (recording.length is not none and recording.has_all_kept())
+
   if recording.length is none { return :live }
   unfinished = recording.unfinished_frames()
   if unfinished.is_empty() { return :finished }

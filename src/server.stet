@@ -115,6 +115,14 @@ fn answer(
 
 // Prints a line for each revision of a passage, once all of it is on disk.
 fn announce_finished() {
+  claim before Console.line(line) {
+    last saved_state.Database<State>.state returned state and any name: Text {
+      state.list.row(name) is some(listing)
+        and line == announcement(name, listing.revision)
+        and if state.is_valid() { state.stores_all_of(listing.passage) }
+    }
+  }
+
   var announced = Set<Int>()
   while tasks.sleep(announce_interval) is :woke {
     state = database.state()
@@ -122,7 +130,7 @@ fn announce_finished() {
     for (name, listing) in state.list.all().to_list() {
       if not announced.has(listing.revision) {
         if not state.is_finished(listing.passage) { continue }
-        Console.line("finished: {name}, revision {listing.revision}")
+        Console.line(announcement(name, listing.revision))
       }
 
       finished.add(listing.revision)
@@ -131,3 +139,5 @@ fn announce_finished() {
     announced = finished
   }
 }
+
+fn announcement(name: Str, revision: Int) -> LogLine { "finished: {name}, revision {revision}" }

@@ -6,6 +6,7 @@ import server/saved_state
 import server/store
 import ./audio { BlockNumber, Format, Frames, TakeId }
 import ./blocks { Block, Piece }
+import ./lines
 import ./link { Rate }
 import ./passages { Name, Passage, Priority }
 import ./refusal { Refusal }
@@ -199,13 +200,22 @@ pub spec fn State.stores_frame(self, take_id: TakeId, frame: Int) -> Bool {
     and @stores_exact(take_id, frame * recording.format.channels / audio.block_samples)
 }
 
-pub fn State.is_finished(self, passage: Passage) -> Bool {
-  // **Finished means exact.** The studio has every sample of it, on both sides of each crossfade.
-  claim if result and @is_truthful() {
-    every take_id: TakeId, frame: Int {
-      if passage.includes(take_id, frame) { @stores_frame(take_id, frame) }
-    }
+// Whether the studio has every sample of it, on both sides of each crossfade.
+pub spec fn State.stores_all_of(self, passage: Passage) -> Bool {
+  every take_id: TakeId, frame: Int {
+    if passage.includes(take_id, frame) { @stores_frame(take_id, frame) }
   }
+}
+
+// Whether the take has ended, and the studio has every frame that the producer hasn't rejected.
+pub spec fn State.stores_all_kept(self, take_id: TakeId) -> Bool {
+  @takes.row(take_id) is some(recording) and recording.length is not none and every frame: Int {
+    if recording.keeps(frame) { @stores_frame(take_id, frame) }
+  }
+}
+
+pub fn State.is_finished(self, passage: Passage) -> Bool {
+  claim if @is_truthful() { result == @stores_all_of(passage) }
 
   passage.excerpts().all(excerpt => {
     @with_take(excerpt.take_id, recording => recording.is_exact_in(excerpt.frames))

@@ -16,6 +16,7 @@ pub State is saved_state.Stored {
 
       proved require after.takes_follow(before)
       proved require if before.rejects_within_takes() { after.rejects_within_takes() }
+      proved require if before.has_plain_names() { after.has_plain_names() }
     }
   }
 }
@@ -24,12 +25,11 @@ pub spec fn State.stores_exact(self, take_id: TakeId, block: Int) -> Bool {
   0 <= block < audio.max_blocks and @blocks.row((take_id, block)) is some(:exact(_))
 }
 
-// Every block that a take lists as exact really is stored whole.
+// The blocks that a take lists as exact are just those that are stored whole.
 pub spec fn State.is_truthful(self) -> Bool {
   every take_id: TakeId, block: Int {
-    if @takes.row(take_id) is some(recording) and recording.exact.holds(block) {
-      @stores_exact(take_id, block)
-    }
+    @stores_exact(take_id, block)
+      == (@takes.row(take_id) is some(recording) and recording.exact.holds(block))
   }
 }
 
@@ -95,9 +95,20 @@ pub proof fn erasable_stays_erasable(before: State, after: State, take_id: TakeI
   claim if before.may_erase(take_id, block) { after.may_erase(take_id, block) }
 }
 
+// No passage's name can pass for another word or line of a report.
+pub spec fn State.has_plain_names(self) -> Bool {
+  every name: Text {
+    if @list.row(name) is not none { lines.is_word(name) }
+  }
+}
+
 // This is true of a new server, and the rules above keep each part true.
 pub spec fn State.is_valid(self) -> Bool {
-  @is_truthful() and @keeps_listed_audio() and @reserves_for_live_take() and @rejects_within_takes()
+  @is_truthful()
+    and @keeps_listed_audio()
+    and @reserves_for_live_take()
+    and @rejects_within_takes()
+    and @has_plain_names()
 }
 
 pub proof fn new_state_is_valid() { claim State {}.is_valid() }

@@ -70,15 +70,39 @@ pub fn Take.mark_partial(edit self, block: BlockNumber, layer: Layer) {
   }
 }
 
+pub spec fn Take.has_exact(self, frame: Int) -> Bool {
+  @exact.holds(frame * @format.channels / audio.block_samples)
+}
+
 pub fn Take.is_exact_in(self, frames: Span) -> Bool {
+  claim if frames.start < frames.end {
+    result == every frame in frames.start..frames.end { @has_exact(frame) }
+  }
+
+  prove every block in @format.blocks_touching(frames).start..@format.blocks_touching(frames).end {
+    frame = max(frames.start, block * @format.block_frames())
+    if frames.start < frames.end {
+      frames.start <= frame < frames.end and @has_exact(frame) == @exact.holds(block)
+    }
+  }
+
   @exact.covers(@format.blocks_touching(frames))
 }
 
 // ## What's missing
 
+// Whether every frame that the producer hasn't rejected is exact.
+pub spec fn Take.has_all_kept(self) -> Bool {
+  every frame: Int {
+    if @keeps(frame) { @has_exact(frame) }
+  }
+}
+
 // The stretches that are kept, but aren't exact throughout. A live take has none, since it isn't
 // old material yet.
 pub fn Take.unfinished_frames(self) -> List<Span> {
+  claim result.is_empty() == (@length is none or @has_all_kept())
+
   length = @length else return []
   @rejected.gaps_in(Span { start: 0, end: length }).filter(frames => not @is_exact_in(frames))
 }
