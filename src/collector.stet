@@ -1,6 +1,8 @@
 // Answers the sender's polls with as much of the most wanted material as the link can spare.
 // Nothing here is saved. After a restart, whatever is still missing is simply requested again.
 import ./allowance { Allowance, Milliseconds }
+import ./audio { TakeId }
+import ./lines
 import ./link { Rate }
 import ./plan { Run }
 import ./spans { Span }
@@ -15,7 +17,7 @@ pub type Collector { pub readonly allowance: Allowance = Allowance(), awaited: L
 pub fn Collector.new() -> Collector { Collector {} }
 
 // The bytes that the sender puts on its link to deliver a run, as PROTOCOL.md counts them.
-pub spec fn bytes_to_send(state: State, run: Run) -> Int {
+spec fn bytes_to_send(state: State, run: Run) -> Int {
   recording = state.takes.row(run.take_id) else return 0
   bits = if run.layer is :upper {
     recording.format.live_bits
@@ -26,14 +28,41 @@ pub spec fn bytes_to_send(state: State, run: Run) -> Int {
   (run.blocks.end - run.blocks.start) * (48 * bits + 111)
 }
 
-pub fn Collector.poll(edit self, state: State, capacity: Rate, now: Milliseconds) -> List<Run> {
+// The same for a line of a reply, as the sender reads it. It's 0 if that isn't a request.
+pub spec fn bytes_asked_by(state: State, line: [u8]) -> Int {
+  [layer, id, range] = line.parts(' ') else return 0
+  take_id = parsed_int(id) else return 0
+  (start, end) = lines.range_in(range) else return 0
+  if not (1 <= take_id <= 9999) { return 0 }
+  recording = state.takes.row(take_id) else return 0
+  bits = if layer == "upper" {
+    recording.format.live_bits
+  } else if layer == "lower" {
+    24 - recording.format.live_bits
+  } else {
+    return 0
+  }
+
+  (end - start) * (48 * bits + 111)
+}
+
+// Returns the lines of the reply.
+pub fn Collector.poll(edit self, state: State, capacity: Rate, now: Milliseconds) -> Text {
   require now >= @allowance.earned_until
 
   // **The reserve.** Every byte that's requested is paid for out of capacity beyond the reserve.
   spec reserve = if state.live is some(live) { live.reserve } else { 4000 }
-  claim result.sum(run => bytes_to_send(state, run)) * 1000 + @allowance.credit
+  claim lines.are_in(result).sum(line => bytes_asked_by(state, line)) * 1000 + @allowance.credit
     == (old @allowance).limit(now, capacity, reserve)
+  claim every line in lines.are_in(result) { bytes_asked_by(state, line) > 0 }
   claim @allowance.earned_until == now and @allowance.reserve == reserve
+
+  // While any take is being sung, what's set aside is enough to carry it.
+  claim every take_id: TakeId {
+    if state.is_valid() and state.takes.row(take_id) is some(sung) and sung.length is none {
+      link.carries_live(@allowance.reserve, sung.format)
+    }
+  }
 
   // A singer who needs the whole link is left alone.
   claim if state.live is some(live) and live.reserve >= capacity { result.is_empty() }
@@ -43,19 +72,26 @@ pub fn Collector.poll(edit self, state: State, capacity: Rate, now: Milliseconds
   wanted = plan.most_wanted(state, @awaited.map(awaited => awaited.run))
   requested = pay_for(edit @allowance, state, wanted)
   @awaited.append(requested.map(run => Awaited { run, since: now }))
-  requested
+  reply = lines.join(requested.map(run => run.to_line()))
+  prove every at, line in lines.are_in(reply) {
+    bytes_asked_by(state, line) == bytes_to_send(state, requested[at])
+  }
+
+  reply
 }
 
 // Returns as much of the start of `wanted` as the allowance covers.
 fn pay_for(edit allowance: Allowance, state: State, wanted: [Run]) -> List<Run> {
   claim result.sum(run => bytes_to_send(state, run)) * 1000 + allowance.credit
     == old allowance.credit
+  claim every run in result { bytes_to_send(state, run) > 0 }
   claim if old allowance.credit == 0 { result.is_empty() }
 
   var paid = List<Run>()
   for run in wanted {
     invariant paid.sum(each => bytes_to_send(state, each)) * 1000 + allowance.credit
       == old allowance.credit
+    invariant every each in paid { bytes_to_send(state, each) > 0 }
     invariant if old allowance.credit == 0 { paid.is_empty() }
 
     Span { start, end } = run.blocks

@@ -7,6 +7,8 @@ pub fn join(lines: [Text]) -> Text {
     are_in(result) == lines.map(line => line.bytes)
   }
 
+  claim result.is_empty() == lines.is_empty()
+
   var text = ""
   for done, line in lines {
     invariant text.is_empty() or text.bytes.last() == '\n'

@@ -1,5 +1,6 @@
 // Decides which old material to ask for next.
 import ./audio { Layer, TakeId }
+import ./lines
 import ./passages { Excerpt }
 import ./spans { Span, Spans }
 import ./state { State }
@@ -9,7 +10,21 @@ const max_runs = 40  // This many fit in one reply.
 // One layer of some consecutive blocks.
 pub data Run { take_id: TakeId, layer: Layer, blocks: Span }
 
-pub fn Run.to_line(self) -> Text { "{@layer.name} {@take_id} {@blocks.to_word()}\n" }
+pub fn Run.to_line(self) -> Text {
+  claim not result.has('\n')
+  claim result.parts(' ') is [layer, take_id, range]
+    and layer == (if @layer is :upper { "upper" } else { "lower" })
+    and parsed_int(take_id) == @take_id
+    and lines.range_in(range) is some((start, end))
+    and start == @blocks.start
+    and end == @blocks.end
+
+  word = @blocks.to_word()
+  proof int_reads_back(@take_id, 0)
+  proof parts_join(@layer.name, ' ', signed_decimal(@take_id))
+  proof parts_join(@layer.name.bytes + [' '] + signed_decimal(@take_id), ' ', word)
+  "{@layer.name} {@take_id} {word}"
+}
 
 type Plan {
   runs: List<Run> = [],

@@ -54,8 +54,7 @@ fn Responder.carry_out(edit self, signed: Signed) -> List<u8> {
       now = Milliseconds.of((Clock.monotonic() - @started).ms())
         else panic("no server runs that long")
       if now < @collector.allowance.earned_until { panic("the monotonic clock never goes back") }
-      runs = @collector.poll(database.state(), capacity, now)
-      runs.map(run => run.to_line()).join("").into_bytes()
+      @collector.poll(database.state(), capacity, now).into_bytes()
     }
   }
 }
