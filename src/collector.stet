@@ -29,7 +29,7 @@ spec fn bytes_to_send(state: State, run: Run) -> Int {
 }
 
 // The same for a line of a reply, as the sender reads it. It's 0 if that isn't a request.
-pub spec fn bytes_asked_by(state: State, line: [u8]) -> Int {
+spec fn bytes_asked_by(state: State, line: [u8]) -> Int {
   [layer, id, range] = line.parts(' ') else return 0
   take_id = parsed_int(id) else return 0
   (start, end) = lines.range_in(range) else return 0
@@ -46,16 +46,28 @@ pub spec fn bytes_asked_by(state: State, line: [u8]) -> Int {
   (end - start) * (48 * bits + 111)
 }
 
+// **The reserve.** Each line is a request, and every byte that they ask for has been paid for since
+// `earlier`, out of capacity beyond the reserve.
+pub spec fn Collector.has_paid_for(
+  self,
+  reply: [u8],
+  earlier: Collector,
+  state: State,
+  capacity: Rate,
+) -> Bool {
+  reserve = if state.live is some(live) { live.reserve } else { 4000 }
+  asked = lines.are_in(reply).sum(line => bytes_asked_by(state, line))
+  asked * 1000 + @allowance.credit
+      == earlier.allowance.limit(@allowance.earned_until, capacity, reserve)
+    and @allowance.reserve == reserve
+    and every line in lines.are_in(reply) { bytes_asked_by(state, line) > 0 }
+}
+
 // Returns the lines of the reply.
 pub fn Collector.poll(edit self, state: State, capacity: Rate, now: Milliseconds) -> Text {
   require now >= @allowance.earned_until
 
-  // **The reserve.** Every byte that's requested is paid for out of capacity beyond the reserve.
-  spec reserve = if state.live is some(live) { live.reserve } else { 4000 }
-  claim lines.are_in(result).sum(line => bytes_asked_by(state, line)) * 1000 + @allowance.credit
-    == (old @allowance).limit(now, capacity, reserve)
-  claim every line in lines.are_in(result) { bytes_asked_by(state, line) > 0 }
-  claim @allowance.earned_until == now and @allowance.reserve == reserve
+  claim @has_paid_for(result, old self, state, capacity) and @allowance.earned_until == now
 
   // While any take is being sung, what's set aside is enough to carry it.
   claim every take_id: TakeId {

@@ -17,7 +17,27 @@ const erasable_runs_per_reply = 64
 
 type Progress = live | collecting | stuck | finished
 
+// What a client can rely on in the answer to each query.
+pub spec fn is_true_answer(reply: [u8], state: State, query: Query) -> Bool {
+  opaque
+  match query {
+    :erasable(take_id, _) => is_true_of_erasable(reply, state, take_id)
+    :takes(_) => is_true_of_takes(reply, state)
+    :report(_) => is_true_of_report(reply, state)
+    :listen(take_id, block) => if state.blocks.row((take_id, block)) is some(:exact(pcm)) {
+      reply == "exact\n".bytes + pcm
+    } else {
+      not reply.starts_with("exact")
+    }
+    :master(name, revision, _) => state.list.row(name) is some(listing)
+      and listing.revision == revision
+      and state.stores_all_of(listing.passage)
+  }
+}
+
 pub fn run(state: State, query: Query) -> List<u8> {
+  claim if succeeds and state.is_valid() { is_true_answer(result, state, query) }
+
   match query {
     :listen(take_id, block) => listen(state, take_id, block)
     :master(name, revision, from) => read_master(state, name, revision, from)
@@ -54,7 +74,7 @@ fn read_master(state: State, name: Str, revision: Int, from: Position) -> List<u
 }
 
 // **Erasure.** Each line is a range of blocks, in which every frame is stored or was rejected.
-pub spec fn is_true_of_erasable(reply: [u8], state: State, take_id: TakeId) -> Bool {
+spec fn is_true_of_erasable(reply: [u8], state: State, take_id: TakeId) -> Bool {
   every line in lines.are_in(reply) {
     lines.range_in(line) is some((start, end)) and every block in start..end {
       state.may_erase(take_id, block) and state.can_spare(take_id, block)
@@ -82,7 +102,7 @@ fn erasable(state: State, take_id: TakeId, from: BlockNumber) -> Text {
 
 // **Finished means exact.** Each line names a listed passage and its revision, and says `finished`
 // just if all of that passage is stored.
-pub spec fn is_true_of_report(reply: [u8], state: State) -> Bool {
+spec fn is_true_of_report(reply: [u8], state: State) -> Bool {
   every line in lines.are_in(reply) {
     any name: Text {
       state.list.row(name) is some(listing) and reports_on(line, state, name, listing)
@@ -122,7 +142,7 @@ fn passage_progress(state: State, passage: Passage) -> Progress {
 }
 
 // Each line names a take, and says `finished` just if it has ended and all that's kept is stored.
-pub spec fn is_true_of_takes(reply: [u8], state: State) -> Bool {
+spec fn is_true_of_takes(reply: [u8], state: State) -> Bool {
   every line in lines.are_in(reply) {
     any take_id: TakeId { describes(line, state, take_id) }
   }

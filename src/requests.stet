@@ -9,7 +9,7 @@ import ./audio { TakeId }
 import ./collector { Collector }
 import ./envelope { Signed }
 import ./passages { Passage }
-import ./protocol { Command }
+import ./protocol { Command, Query }
 import ./queries
 import ./refusal { Refusal }
 import ./state { database, State }
@@ -22,6 +22,28 @@ pub fn Responder.new() -> Responder {
 
 // Returns the body of the reply.
 pub fn Responder.reply_to(edit self, signed: Signed) -> List<u8> {
+  // What follows `ok` is true of the state that was on disk when the request had its turn.
+  claim if result.strip_prefix("ok\n") is some(details) {
+    last saved_state.Database<State>.state returned state and match protocol.parse(signed.body) {
+      some(:query(query)) => if state.is_valid() { queries.is_true_answer(details, state, query) }
+      some(:poll(capacity)) => @collector.has_paid_for(details, old @collector, state, capacity)
+      else => false
+    }
+  }
+
+  // Capacity is earned by polls alone, and by the real clock.
+  claim before ms_since(started) { started == old @started }
+  claim @started == old @started
+  claim identical(@collector, old @collector)
+    or (protocol.parse(signed.body) is some(:poll(_))
+      and last ms_since returned now
+      and @collector.allowance.earned_until == now)
+
+  // A change is answered with `ok` only once it has been saved.
+  claim if result == "ok" and protocol.parse(signed.body) is some(:command(command)) {
+    save_command(command) returned _
+  }
+
   details = @carry_out(signed) catch e {
     match e {
       Refusal(reason) => return "refused {reason.name}".into_bytes()
@@ -49,18 +71,30 @@ fn Responder.carry_out(edit self, signed: Signed) -> List<u8> {
       save_command(command)
       []
     }
-    :query(query) => store.read_state(database.state(), state => queries.run(state, query))
+    :query(query) => look_up(database.state(), query)
     :poll(capacity) => {
-      now = Milliseconds.of((Clock.monotonic() - @started).ms())
-        else panic("no server runs that long")
+      now = ms_since(@started)
       if now < @collector.allowance.earned_until { panic("the monotonic clock never goes back") }
       @collector.poll(database.state(), capacity, now).into_bytes()
     }
   }
 }
 
+fn look_up(saved: Frozen<State>, query: Query) -> List<u8> {
+  claim if succeeds and saved.is_valid() { queries.is_true_answer(result, saved, query) }
+
+  store.read_state(saved, state => queries.run(state, query))
+}
+
+fn ms_since(started: MonotonicTime) -> Milliseconds {
+  claim last Clock.monotonic returned now and result == (now - started).ms()
+
+  Milliseconds.of((Clock.monotonic() - started).ms()) else panic("no server runs that long")
+}
+
 fn save_command(command: Command) {
   claim saved_state.Database.change.calls.size == 1
+  claim if succeeds { saved_state.Database.change never failed }
 
   // No request stores or changes any audio.
   claim before State.rules(earlier, saved, _) { saved.has_same_audio_as(earlier) }
