@@ -7,3 +7,4 @@ limits src/main.stet
   may edit $--data, data
   // That would let a change out of the proofs in src/state_rules.stet.
   nobody may use saved_state.Tx.skip_proof
+  only src/envelope may use settings.Secret.expose

@@ -12,6 +12,8 @@ pub fn sender(name: Str = "sender") -> Client { Client { name, mark: 'S', key: s
 
 pub fn producer(name: Str = "producer") -> Client { Client { name, mark: 'P', key: producer_key } }
 
+pub fn forger(mark: u8, key: Str) -> Client { Client { name: "forger", mark, key } }
+
 fn Client.tag(self, message: [u8]) -> List<u8> { copy sha256.hmac_bytes(@key, message)[..16] }
 
 pub fn Client.seal(edit self, body: [u8]) -> List<u8> {

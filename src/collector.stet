@@ -1,5 +1,6 @@
 // Answers the sender's polls with as much of the most wanted material as the link can spare.
 // Nothing here is saved. After a restart, whatever is still missing is simply requested again.
+import server/store
 import ./allowance { Allowance, Milliseconds }
 import ./audio { TakeId }
 import ./lines
@@ -75,6 +76,8 @@ pub fn Collector.poll(edit self, state: State, capacity: Rate, now: Milliseconds
       link.carries_live(@allowance.reserve, sung.format)
     }
   }
+
+  claim never uses store.DiskReads  // so the reply can't hold any audio
 
   // A singer who needs the whole link is left alone.
   claim if state.live is some(live) and live.reserve >= capacity { result.is_empty() }

@@ -48,7 +48,14 @@ fn checked_key(name: Literal, take setting: Secret?) -> Secret {
   key
 }
 
+spec fn Keyring.tag_of(self, role: Role, message: [u8]) -> [u8] {
+  key = if role is :sender { @sender } else { @producer }
+  sha256.hmac_of(key.expose(), message)[..16]
+}
+
 fn Keyring.tag(self, role: Role, message: [u8]) -> List<u8> {
+  claim result == @tag_of(role, message)
+
   key = match role {
     :sender => @sender.expose()
     :producer => @producer.expose()
@@ -60,6 +67,16 @@ fn Keyring.tag(self, role: Role, message: [u8]) -> List<u8> {
 
 // Returns none unless the datagram was signed with the key of the role that it names.
 pub fn Keyring.open(self, datagram: [u8]) -> Signed? {
+  claim if result is some(signed) {
+    end = datagram.size - 16
+    end >= 17
+      and datagram[0] == (if signed.role is :sender { 'S' } else { 'P' })
+      and datagram.be64(1) == signed.stamp.epoch
+      and datagram.be64(9) == signed.stamp.sequence
+      and datagram[17..end] == signed.body
+      and datagram[end..] == @tag_of(signed.role, datagram[..end])
+  }
+
   if datagram.size < overhead { return none }
   message = datagram[..datagram.size - tag_size]
   tag = datagram[message.size..]
@@ -72,6 +89,8 @@ pub fn Keyring.open(self, datagram: [u8]) -> Signed? {
 
 // A reply's tag covers its request's tag, so it can't pass for the reply to another request.
 pub fn Keyring.seal_reply(self, request: Signed, stamp: Stamp, body: [u8]) -> List<u8> {
+  claim result.size == 17 + body.size + 16 and result[17..17 + body.size] == body
+
   message = concat([[reply_mark], stamp.epoch.be_bytes(), stamp.sequence.be_bytes(), body])
   message + @tag(request.role, message + request.tag)
 }

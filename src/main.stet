@@ -24,6 +24,11 @@ claim never uses requests.save_command except [requests.Responder.carry_out]
 // These two say what their changes may do, so a third way to save would need claims of its own.
 claim never uses saved_state.Database.change except [server.save_batch, requests.save_command]
 
+// Nothing is sent but the answers to requests, and nothing else announces a passage.
+claim never uses Udp.reply except [server.answer]
+claim never uses Udp.send
+claim never uses Console except [serve_until_stopped, server.announce_finished, cli.read]
+
 data Options is cli.Cli {
   listen: net.Address,  // where the sender and the producer send their datagrams
   data: cli.File?,      // the folder that holds the recordings (data by default)

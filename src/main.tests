@@ -573,6 +573,17 @@ test "a datagram that isn't properly signed gets no reply" {
   })
 }
 
+test "one role's key doesn't sign for the other" {
+  with_server(() => {
+    var sender = clients.sender(), as_producer = clients.forger('P', sender_key)
+    var as_sender = clients.forger('S', producer_key)
+    record(edit sender, 1)
+    for request in ["listen 1 0", "reject 1 0-1500"] { expect as_producer.ask(request) == "" }
+    expect as_sender.ask("begin 2 48000 1 12 100000") == ""
+    expect sender.ask("takes") == "ok\n1 collecting 48000 1 12 1500 4 0\n"
+  })
+}
+
 test "a request that's overtaken, repeated or from before a restart does nothing" {
   with_server(() => {
     var sender = clients.sender()

@@ -1,4 +1,5 @@
 // The requests that only read. Each returns what follows `ok` in its reply.
+import server/store
 import ./audio { BlockNumber, Format, TakeId }
 import ./blocks
 import ./lines
@@ -37,6 +38,12 @@ pub spec fn is_true_answer(reply: [u8], state: State, query: Query) -> Bool {
 
 pub fn run(state: State, query: Query) -> List<u8> {
   claim if succeeds and state.is_valid() { is_true_answer(result, state, query) }
+
+  // The audio is all that's read from disk, and no other answer looks at it.
+  claim never uses store.DiskReads except [listen, read_master]
+  claim if query is not :listen(_, _) | :master(_, _, _) {
+    listen never called and read_master never called
+  }
 
   match query {
     :listen(take_id, block) => listen(state, take_id, block)

@@ -64,6 +64,11 @@ fn Responder.carry_out(edit self, signed: Signed) -> List<u8> {
       and (command is :passage(_, _, _) | :drop(_) | :reject(_, _)) == (signed.role is :producer)
   }
 
+  // Only the producer can hear anything.
+  claim before look_up(_, query) {
+    if query is :listen(_, _) | :master(_, _, _) { signed.role is :producer }
+  }
+
   request = protocol.parse(signed.body) else fail Refusal.malformed
   if not request.is_open_to(signed.role) { fail Refusal.not_allowed }
   match request {

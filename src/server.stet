@@ -48,6 +48,14 @@ fn receive(
   pieces: fn(take queue.Request<Piece>) -> queue.Response<Piece>,
   asked: fn(take queue.Request<Asked>) -> queue.Response<Asked>,
 ) {
+  // Only the sender can supply audio, and only in this run of the server.
+  claim before queue_piece(_, piece) {
+    last Keyring.open returned some(signed)
+      and signed.role is :sender
+      and signed.stamp.epoch == epoch
+      and protocol.parse_piece(signed.body) == some(piece)
+  }
+
   loop {
     var datagram = List<u8>()
     peer = match Udp.receive(socket, edit datagram, link.max_datagram_size) {
@@ -59,11 +67,16 @@ fn receive(
     signed = keyring.open(datagram) else continue
     if signed.role is :sender and protocol.parse_piece(signed.body) is some(piece) {
       // Audio may come twice or out of order, so its sequence number doesn't matter.
-      if signed.stamp.epoch == epoch { _ = queue.try_put(pieces, piece) }
+      if signed.stamp.epoch == epoch { queue_piece(pieces, piece) }
     } else {
       _ = queue.try_put(asked, Asked { peer, signed })
     }
   }
+}
+
+// All audio is queued here, so that `receive` can claim whose it is.
+fn queue_piece(pieces: fn(take queue.Request<Piece>) -> queue.Response<Piece>, take piece: Piece) {
+  _ = queue.try_put(pieces, piece)
 }
 
 fn save(pieces: fn(take queue.Request<Piece>) -> queue.Response<Piece>) {
@@ -99,6 +112,28 @@ fn answer(
   epoch: u64,
   asked: fn(take queue.Request<Asked>) -> queue.Response<Asked>,
 ) {
+  // A request is carried out only once it has passed the filter, and neither that nor the allowance
+  // is ever reset.
+  claim before Responder.reply_to(_, signed) {
+    last ReplayFilter.admit(_, role, stamp) returned true
+      and role == signed.role
+      and stamp == signed.stamp
+  }
+
+  claim ReplayFilter.new.calls.size <= 1 and Responder.new.calls.size <= 1
+
+  // All that's sent is that request's answer, or nothing, sealed for it.
+  claim before Keyring.seal_reply(_, request, _, body) {
+    body.is_empty()
+      or (last Responder.reply_to(_, signed) returned answered
+        and answered == body
+        and identical(signed, request))
+  }
+
+  claim before Udp.reply(_, _, datagram) {
+    last Keyring.seal_reply returned sealed and sealed == datagram
+  }
+
   var filter = ReplayFilter(epoch), responder = Responder()
   while queue.pop(asked) is :ok(Asked { peer, signed }) {
     // The reply to a stale request has no body, so a replay can't be used to flood anyone.
