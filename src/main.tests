@@ -3,6 +3,7 @@ import server/scenarios {
   checkpoint, kill, power_loss, run_command, send_sigterm, set_disk_fault, start, wait,
 }
 import ./clients { Client, producer_key, sender_key }
+import ./model { Action, Model }
 import ./singer
 
 with scenarios
@@ -552,6 +553,56 @@ test "a master is the exact cuts, blended across each crossfade" {
     expect producer.ask("master verse 1 0") == "refused no_such_passage"
     expect producer.ask("passage verse 1 1:0-10") == "ok"
     expect producer.ask("master verse 1 0") == "refused changed"
+  })
+}
+
+// ## A whole session
+
+type Actions = List<Action> where it.size <= 24
+
+fn ok_with(lines: [Text]) -> Text {
+  if lines.is_empty() { "ok" } else { "ok\n{lines.join("\n")}\n" }
+}
+
+fn expect_agreement(edit sender: Client, edit producer: Client, model: Model) {
+  expect producer.ask("report") == ok_with(model.report())
+  expect producer.ask("takes") == ok_with(model.takes())
+  for take_id in 1..=3 {
+    expect sender.ask("erasable {take_id} 0")
+      == (model.erasable(take_id).map(runs => ok_with(runs)) else "refused no_such_take")
+  }
+
+  // The waits let capacity build up, and earlier requests expire.
+  for _ in 0..2 {
+    expect sender.ask("poll {model.reserve()}") == "ok"
+    wait(500ms)
+  }
+
+  expect sender.poll(model.reserve() + 1_000_000) == model.wanted()
+}
+
+test "after any series of actions, every reply agrees with a plain model" (actions: Actions) {
+  with_server(() => {
+    var sender = clients.sender(), producer = clients.producer(), model = Model()
+    opening: List<Action> = [:begin(1, 0), :end(1), :begin(2, 0)]
+    for action in opening + actions {
+      expected = model.apply(action)
+      match action {
+        :begin(_, _) | :end(_) | :lost(_, _) | :found(_) =>
+          expect sender.ask(action.to_request()) == expected
+        :passage(_, _, _, _) | :drop(_) | :reject(_, _) =>
+          expect producer.ask(action.to_request()) == expected
+        :sing(take_id, block, singing) => for layer in singing.layers() {
+          sender.sing(layer, take_id, [block])
+        }
+        :restart => {
+          power_loss()
+          start([])
+        }
+      }
+
+      expect_agreement(edit sender, edit producer, model)
+    }
   })
 }
 
