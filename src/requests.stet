@@ -12,7 +12,7 @@ import ./passages { Passage }
 import ./protocol { Command, Query }
 import ./queries
 import ./refusal { Refusal }
-import ./state { database, State }
+import ./state { database, Live, State }
 
 pub type Responder { collector: Collector, started: MonotonicTime }
 
@@ -115,6 +115,22 @@ fn save_command(command: Command) {
     }
 
     claim if command is not :passage(_, _, _) | :drop(_) { state.has_same_list_as(old state) }
+
+    // Only `begin` and `end` move the reserve, and a take or a passage is saved as it was given.
+    claim if succeeds {
+      match command {
+        :begin(take_id, format, reserve) =>
+          state.live == Live { take_id, reserve } and state.takes.row(take_id)?.format == format
+        :end(take_id, length) => state.takes.row(take_id) is some(ended)
+          and ended.length == length
+          and state.live == if (old state).live?.take_id == take_id { none } else { old state.live }
+        :passage(name, priority, cuts) => state.list.row(name) is some(listing)
+          and listing.priority == priority
+          and listing.passage.cuts == cuts
+          and state.live == old state.live
+        else => state.live == old state.live
+      }
+    }
 
     apply(edit state, command)
   })

@@ -89,9 +89,11 @@ fn save(pieces: fn(take queue.Request<Piece>) -> queue.Response<Piece>) {
 fn save_batch(batch: [Piece]) {
   claim saved_state.Database.change.calls.size == 1
 
-  // Audio never rejects anything, or changes the producer's list.
+  // Audio never rejects anything, or changes the producer's list or the reserve.
   claim before State.rules(earlier, saved, _) {
-    saved.has_same_rejections_as(earlier) and saved.has_same_list_as(earlier)
+    saved.has_same_rejections_as(earlier)
+      and saved.has_same_list_as(earlier)
+      and saved.live == earlier.live
   }
 
   refusals = database.change(rules.no_caller(), (state, _) => {
