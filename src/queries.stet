@@ -22,7 +22,8 @@ type Progress = live | collecting | stuck | finished
 pub spec fn is_true_answer(reply: [u8], state: State, query: Query) -> Bool {
   opaque
   match query {
-    :erasable(take_id, _) => is_true_of_erasable(reply, state, take_id)
+    :erasable(take_id, from) =>
+      is_true_of_erasable(reply, state, take_id) and leaves_none_out(reply, state, take_id, from)
     :takes(_) => is_true_of_takes(reply, state)
     :report(_) => is_true_of_report(reply, state)
     :listen(take_id, block) => if state.blocks.row((take_id, block)) is some(:exact(pcm)) {
@@ -89,18 +90,20 @@ spec fn is_true_of_erasable(reply: [u8], state: State, take_id: TakeId) -> Bool 
   }
 }
 
-fn erasable(state: State, take_id: TakeId, from: BlockNumber) -> Text {
-  claim if succeeds and state.is_valid() { is_true_of_erasable(result, state, take_id) }
-
-  // A reply that isn't full leaves nothing out.
-  claim if succeeds and state.is_valid() and lines.are_in(result).size < 64 {
-    every block in from..audio.max_blocks {
-      if state.may_erase(take_id, block) {
-        any line in lines.are_in(result) {
-          lines.range_in(line) is some((start, end)) and start <= block < end
-        }
+// Unless the reply is full, it has every block from `from` on that may be erased.
+spec fn leaves_none_out(reply: [u8], state: State, take_id: TakeId, from: Int) -> Bool {
+  lines.are_in(reply).size >= 64 or every block in from..audio.max_blocks {
+    if state.may_erase(take_id, block) {
+      any line in lines.are_in(reply) {
+        lines.range_in(line) is some((start, end)) and start <= block < end
       }
     }
+  }
+}
+
+fn erasable(state: State, take_id: TakeId, from: BlockNumber) -> Text {
+  claim if succeeds and state.is_valid() {
+    is_true_of_erasable(result, state, take_id) and leaves_none_out(result, state, take_id, from)
   }
 
   runs = state.erasable(take_id).runs.filter(blocks => blocks.end > from)

@@ -23,7 +23,8 @@ pub fn Responder.new() -> Responder {
 // Returns the body of the reply.
 pub fn Responder.reply_to(edit self, signed: Signed) -> List<u8> {
   // What follows `ok` is true of the state that was on disk when the request had its turn.
-  claim if result.strip_prefix("ok\n") is some(details) {
+  claim if result.starts_with("ok") and protocol.parse(signed.body) is not some(:command(_)) {
+    details = result.strip_prefix("ok\n") else []
     last saved_state.Database<State>.state returned state and match protocol.parse(signed.body) {
       some(:query(query)) => if state.is_valid() { queries.is_true_answer(details, state, query) }
       some(:poll(capacity)) => @collector.has_paid_for(details, old @collector, state, capacity)
@@ -40,7 +41,7 @@ pub fn Responder.reply_to(edit self, signed: Signed) -> List<u8> {
       and @collector.allowance.earned_until == now)
 
   // A change is answered with `ok` only once it has been saved.
-  claim if result == "ok" and protocol.parse(signed.body) is some(:command(command)) {
+  claim if result.starts_with("ok") and protocol.parse(signed.body) is some(:command(command)) {
     save_command(command) returned _
   }
 
