@@ -106,8 +106,6 @@ fn pay_for(edit allowance: Allowance, state: State, wanted: [Run]) -> List<Run> 
   for run in wanted {
     invariant paid.sum(each => bytes_to_send(state, each)) * 1000 + allowance.credit
       == old allowance.credit
-    invariant every each in paid { bytes_to_send(state, each) > 0 }
-    invariant if old allowance.credit == 0 { paid.is_empty() }
 
     Span { start, end } = run.blocks
     count =

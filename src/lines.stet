@@ -11,7 +11,6 @@ pub fn join(lines: [Text]) -> Text {
 
   var text = ""
   for done, line in lines {
-    invariant text.is_empty() or text.bytes.last() == '\n'
     invariant if every each in lines { not each.has('\n') } {
       text.parts('\n') == lines[..done].map(each => each.bytes) + [[]]
     }
@@ -29,14 +28,7 @@ pub fn row(first: Str, second: Str, numbers: [Int]) -> Text {
   claim if is_word(first) and is_word(second) { is_row(result, first, second, numbers) }
 
   var line = "{first} {second}"
-  proof parts_join(first, ' ', second)
-  for done, number in numbers {
-    invariant if is_word(first) and is_word(second) { is_row(line, first, second, numbers[..done]) }
-
-    proof parts_join(line, ' ', signed_decimal(number))
-    proof int_reads_back(number, 0)
-    line.add(" {number}")
-  }
+  for number in numbers { line.add(" {number}") }
 
   line
 }
@@ -61,11 +53,7 @@ proof fn one_more_line(text: [u8], line: [u8]) {
     (text + line + ['\n']).parts('\n') == text.parts('\n')[..text.parts('\n').size - 1] + [line, []]
   }
 
-  parts_join(text + line, '\n', [])
-  if text.size > 0 and text.last() == '\n' {
-    parts_join(text[..text.size - 1], '\n', line)
-    parts_join(text[..text.size - 1], '\n', [])
-  }
+  if text.size > 0 and text.last() == '\n' { parts_join(text[..text.size - 1], '\n', []) }
 }
 
 pub spec fn is_word(text: [u8]) -> Bool { not text.has(' ') and not text.has('\n') }

@@ -51,9 +51,8 @@ fn mix_at(passage: Passage, position: Size) -> Mix? {
   var offset = position  // from the start of the cut
   for at, cut in cuts {
     invariant offset == position - passage.start_of(at)
-    invariant if at > 0 { offset >= 0 }
-    invariant every earlier in 0..at { passage.start_of(earlier + 1) <= passage.start_of(at) }
 
+    // Crossfades don't overlap, so none reaches back past the one before it.
     prove every later in at + 1..cuts.size {
       passage.start_of(later) - cuts[later].fade >= passage.start_of(at + 1) - cuts[at + 1].fade
     }

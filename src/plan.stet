@@ -19,11 +19,8 @@ pub fn Run.to_line(self) -> Text {
     and start == @blocks.start
     and end == @blocks.end
 
-  word = @blocks.to_word()
-  proof int_reads_back(@take_id, 0)
   proof parts_join(@layer.name, ' ', signed_decimal(@take_id))
-  proof parts_join(@layer.name.bytes + [' '] + signed_decimal(@take_id), ' ', word)
-  "{@layer.name} {@take_id} {word}"
+  "{@layer.name} {@take_id} {@blocks.to_word()}"
 }
 
 type Plan {

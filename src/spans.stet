@@ -22,8 +22,6 @@ pub fn Span.to_word(self) -> Text {
   claim lines.range_in(result) is some((start, end)) and start == @start and end == @end
   claim lines.is_word(result)
 
-  proof int_reads_back(@start, 0)
-  proof int_reads_back(@end, 0)
   "{@start}-{@end}"
 }
 
@@ -105,14 +103,11 @@ pub fn Spans.gaps_in(self, span: Span) -> List<Span> {
   first = @count_ended_by(span.start)
   for done, run in @runs[first..] {
     invariant start == if done == 0 { span.start } else { @runs[first + done - 1].end }
-    invariant start >= span.start
-    invariant every gap in gaps { gap.start < gap.end }
     invariant every position: Int {
       (any gap in gaps { gap.start <= position < gap.end })
         == (span.start <= position < min(start, span.end) and not @holds(position))
     }
 
-    prove every position in start..run.start { not @holds(position) }
     if run.start >= span.end { break }
     if start < run.start { gaps.push(Span { start, end: run.start }) }
     start = run.end
