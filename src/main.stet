@@ -19,10 +19,12 @@ import ./requests
 import ./server
 import ./state { database }
 
-claim never uses requests.save_command except [requests.Responder.carry_out]
-
 // These two say what their changes may do, so a third way to save would need claims of its own.
 claim never uses saved_state.Database.change except [server.save_batch, requests.save_command]
+
+// Each has one caller, so there's no way round the checks of who is asking.
+claim never uses requests.save_command except [requests.Responder.carry_out]
+claim never uses server.save_batch except [server.save]
 
 // Nothing is sent but the answers to requests, and nothing else announces a passage.
 claim never uses Udp.reply except [server.answer]
