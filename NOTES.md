@@ -7,11 +7,11 @@
 - **Can a rejection be taken back?** Not here, since the sender may already have erased the material.
 
 ## Rules that must always hold
-1. Fetching old material never takes capacity that's reserved for the live take.
+1. Fetching old material never takes capacity that's reserved for the live take. That reserve lasts until that take ends.
 2. A passage is called finished only when every sample in it is exact, on both sides of each crossfade.
-3. The sender is only told to erase what's safe on the studio's disk, or what the producer rejected.
+3. The sender is only told to erase what's safe on the studio's disk, or what the producer rejected. Neither a rejection nor a permission to erase is ever taken back.
 4. Nothing that a listed passage needs is ever rejected.
-5. Audio that's exact stays exactly as it was sung, whatever arrives later.
+5. Audio is exact only if it matches its checksum, and then stays exactly as it was sung, whatever arrives later.
 6. Everything that's kept becomes exact in the end, and the producer's list comes first.
 7. Only the sender can supply audio, and only the producer can choose, reject or hear it.
 
