@@ -429,6 +429,26 @@ test "a take keeps its reserve whatever is said of an earlier one" {
   })
 }
 
+test "old material that's waiting for a slow disk doesn't cost the live take any audio" {
+  set_time_limit(120s)
+  with_server(() => {
+    var sender = clients.sender(), producer = clients.producer()
+    for request in ["begin 1 48000 1 12 100000", "end 1 4800000", "begin 2 48000 1 12 100000"] {
+      expect sender.ask(request) == "ok"
+    }
+
+    // On a link of 100 Mbit/s, this is less than a second of what the server requests.
+    set_disk_fault(:slow(10m))
+    packed = List.filled(576, u8(0))
+    for block in 0..12_500 { sender.send(concat(["upper 1 {block} 0\n", packed])) }
+    sender.sing("upper", 2, [0, 1, 2])
+
+    set_disk_fault(:ok)
+    wait(20m)
+    expect producer.ask("takes 1") == "ok\n2 live 48000 1 12 1152 3 0\n"
+  })
+}
+
 // Polls once a second, and sends what's requested.
 fn deliver(edit sender: Client, seconds: Int) {
   for _ in 0..seconds {
