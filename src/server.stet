@@ -23,9 +23,9 @@ const announce_interval = 1s
 type Asked { peer: net.Peer, signed: Signed }
 
 // Returns when it's canceled, or if the socket fails.
-pub fn serve(socket: net.Socket, keyring: Keyring) {
+pub fn serve(socket: net.Socket, keyring: Keyring, queue_size: Size = max_queued_pieces) {
   epoch = Random.bytes(8).be64(0) else panic("eight bytes make a u64")
-  queue.Queue<Piece>.new(max_queued_pieces).with_handle(pieces => {
+  queue.Queue<Piece>.new(queue_size).with_handle(pieces => {
     queue.Queue<Asked>.new(max_queued_requests).with_handle(asked => {
       tasks.cancel_when(
         () => receive(socket, keyring, epoch, pieces, asked),
