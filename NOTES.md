@@ -20,5 +20,5 @@
 - Passages with the same priority are collected in the order of their names. After the list, takes go by number.
 - Within a passage, and again within all that no passage uses, dropouts are requested before lower bits.
 - Rejected audio that has already arrived stays at the studio. It can be heard, but not used in a passage.
-- Audio that arrives as the server stops, or faster than it can be saved, is dropped and requested later.
+- Audio that arrives as the server stops, or faster than it can be saved, is dropped and requested later. The live take waits in a queue of its own, so old material can't take its place.
 - After a restart, every finished passage is announced again.

@@ -20,23 +20,29 @@ const max_queued_requests = 1024
 const save_interval = 20ms
 const announce_interval = 1s
 
+type PieceQueue = concurrent fn(take queue.Request<Piece>) -> queue.Response<Piece>
+
 type Asked { peer: net.Peer, signed: Signed }
 
 // Returns when it's canceled, or if the socket fails.
 pub fn serve(socket: net.Socket, keyring: Keyring, queue_size: Size = max_queued_pieces) {
   epoch = Random.bytes(8).be64(0) else panic("eight bytes make a u64")
-  queue.Queue<Piece>.new(queue_size).with_handle(pieces => {
-    queue.Queue<Asked>.new(max_queued_requests).with_handle(asked => {
-      tasks.cancel_when(
-        () => receive(socket, keyring, epoch, pieces, asked),
-        () => {
-          _ = tasks.all(
-            () => save(pieces),
-            () => answer(socket, keyring, epoch, asked),
-            announce_finished,
-          )
-        },
-      )
+
+  // The live take has its own queue, so no amount of old material can crowd it out.
+  queue.Queue<Piece>.new(queue_size).with_handle(live => {
+    queue.Queue<Piece>.new(queue_size).with_handle(older => {
+      queue.Queue<Asked>.new(max_queued_requests).with_handle(asked => {
+        tasks.cancel_when(
+          () => receive(socket, keyring, epoch, live, older, asked),
+          () => {
+            _ = tasks.all(
+              () => save(live, older),
+              () => answer(socket, keyring, epoch, asked),
+              announce_finished,
+            )
+          },
+        )
+      })
     })
   })
 }
@@ -45,11 +51,12 @@ fn receive(
   socket: net.Socket,
   keyring: Keyring,
   epoch: u64,
-  pieces: fn(take queue.Request<Piece>) -> queue.Response<Piece>,
+  live: PieceQueue,
+  older: PieceQueue,
   asked: fn(take queue.Request<Asked>) -> queue.Response<Asked>,
 ) {
   // Only the sender can supply audio, and only in this run of the server.
-  claim before queue_piece(_, piece) {
+  claim before queue_piece(_, _, piece) {
     last Keyring.open returned some(signed)
       and signed.role is :sender
       and signed.stamp.epoch == epoch
@@ -67,7 +74,7 @@ fn receive(
     signed = keyring.open(datagram) else continue
     if signed.role is :sender and protocol.parse_piece(signed.body) is some(piece) {
       // Audio may come twice or out of order, so its sequence number doesn't matter.
-      if signed.stamp.epoch == epoch { queue_piece(pieces, piece) }
+      if signed.stamp.epoch == epoch { queue_piece(live, older, piece) }
     } else {
       _ = queue.try_put(asked, Asked { peer, signed })
     }
@@ -75,15 +82,23 @@ fn receive(
 }
 
 // All audio is queued here, so that `receive` can claim whose it is.
-fn queue_piece(pieces: fn(take queue.Request<Piece>) -> queue.Response<Piece>, take piece: Piece) {
-  _ = queue.try_put(pieces, piece)
+fn queue_piece(live: PieceQueue, older: PieceQueue, take piece: Piece) {
+  is_live = database.state().live?.take_id == piece.take_id
+  _ = if is_live { queue.try_put(live, piece) } else { queue.try_put(older, piece) }
 }
 
-fn save(pieces: fn(take queue.Request<Piece>) -> queue.Response<Piece>) {
-  while queue.pop_many(pieces, max_queued_pieces) is :ok(batch) {
+fn save(live: PieceQueue, older: PieceQueue) {
+  while take queue.pop_either(live, older) is :ok((first_live, first_older)) {
+    batch = with_rest(first_live, live) + with_rest(first_older, older)
     save_batch(batch) catch e { Log.line("couldn't save {batch.size} pieces: {e}") }
     _ = tasks.sleep(save_interval)
   }
+}
+
+fn with_rest(take first: Piece?, rest: PieceQueue) -> List<Piece> {
+  var pieces = queue.drain(rest)
+  if take first is some(piece) { pieces.insert(0, piece) }
+  pieces
 }
 
 fn save_batch(batch: [Piece]) {
