@@ -1,0 +1,52 @@
+#!/usr/bin/env python3
+"""Sings a take while an old one is collected over a gigabit link. No live piece may be lost.
+
+Run it in an empty folder on an idle machine, with the built server in PROGRAM and a free port in
+PORT. It depends on timing, so it isn't one of the gate's scripts.
+"""
+import multiprocessing
+import os
+import pathlib
+import sys
+import time
+
+sys.path.append(str(pathlib.Path(__file__).resolve().parent.parent / "test"))
+import harness
+from harness import studio
+
+CAPACITY = 125_000_000
+LIVE_BLOCKS = 1250  # ten seconds
+
+# Every block has the same samples, since packing them would otherwise take most of the time.
+recording = studio.Recording(os.urandom(1152))
+pieces = {layer: recording.piece(layer, 1, 0) for layer in ["upper", "lower"]}
+sender = harness.sender()
+
+
+def send(layer, take, block):
+    sender.send(pieces[layer].replace(b" 1 0 ", b" %d %d " % (take, block), 1))
+
+
+def sing():
+    for block in range(LIVE_BLOCKS):
+        send("upper", 2, block)
+        time.sleep(1 / recording.blocks_per_second)
+
+
+with harness.server():
+    for request in ["begin 1 48000 1 12 100000", "end 1 400000000", "begin 2 48000 1 12 100000"]:
+        sender.ask(request)
+
+    live = multiprocessing.get_context("fork").Process(target=sing)
+    live.start()
+    while live.is_alive():
+        next_poll = time.monotonic() + studio.POLL_INTERVAL
+        for layer, _, blocks in sender.ask_lines(f"poll {CAPACITY}"):
+            for block in studio.parse_range(blocks):
+                send(layer, 1, block)
+        time.sleep(max(0, next_poll - time.monotonic()))
+
+    time.sleep(2)
+    old_blocks, live_blocks = (int(line[6]) for line in sender.ask_lines("takes"))
+    print(f"{live_blocks} of {LIVE_BLOCKS} live pieces arrived, and {old_blocks} old ones")
+    assert live_blocks == LIVE_BLOCKS and old_blocks > 10 * LIVE_BLOCKS
