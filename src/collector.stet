@@ -77,6 +77,14 @@ pub fn Collector.poll(edit self, state: State, capacity: Rate, now: Milliseconds
     }
   }
 
+  // Nor can old material swamp the server then, however fast the link is. It's held to 1,250 bytes
+  // a millisecond, of which 100 ms and one packet can be saved up.
+  claim if state.live is not none {
+    asked = lines.are_in(result).sum(line => bytes_asked_by(state, line))
+    earned = old @allowance.credit + 1_250_000 * (now - old @allowance.earned_until)
+    asked * 1000 + @allowance.credit <= min(earned, (1250 * 100 + 1280) * 1000)
+  }
+
   claim never uses store.DiskReads  // so the reply can't hold any audio
 
   // A singer who needs the whole link is left alone.
