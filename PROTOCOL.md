@@ -33,7 +33,7 @@ Rates are in bytes a second, on the sender's uplink. A piece counts as its packe
 
 Between takes, the *reserve* is 4,000, which is for up to 30 of the sender's requests a second. A take names its own reserve, which has to cover that and its live stream too. For mono at 48 kHz with 12 live bits, that's at least 89,875. It holds until `end`, however long the sender is silent, and across a restart.
 
-Each poll earns the capacity beyond the reserve, for the time since the last poll, and the server requests only as many pieces as have been earned. It saves up at most 100 ms and one packet, and starts from nothing when the reserve changes. A piece that hasn't come after a second is requested again.
+Each poll earns the capacity beyond the reserve, for the time since the last poll, and the server requests only as many pieces as have been earned. During a take it earns no more than 1,250,000, so that old material can't swamp the server. It saves up at most 100 ms and one packet, and starts from nothing when the reserve changes. A piece that hasn't come after a second is requested again.
 
 So a sender should:
 - poll every 50 to 100 ms, during takes too, which also tells it of a new epoch

@@ -11,6 +11,10 @@ import ./state { State }
 
 const retry_ms = 1000  // A piece that hasn't come in this time is requested again.
 
+// During a take, old material gets at most this many bytes a second. Much more could overflow the
+// server's socket, which would drop live pieces too.
+const max_rate_beside_take = 1_250_000
+
 data Awaited { run: Run, since: Milliseconds }
 
 pub type Collector { pub readonly allowance: Allowance = Allowance(), awaited: List<Awaited> = [] }
@@ -57,9 +61,10 @@ pub spec fn Collector.has_paid_for(
   capacity: Rate,
 ) -> Bool {
   reserve = if state.live is some(live) { live.reserve } else { 4000 }
+  usable = if state.live is none { capacity } else { min(capacity, reserve + 1_250_000) }
   asked = lines.are_in(reply).sum(line => bytes_asked_by(state, line))
   asked * 1000 + @allowance.credit
-      == earlier.allowance.limit(@allowance.earned_until, capacity, reserve)
+      == earlier.allowance.limit(@allowance.earned_until, usable, reserve)
     and @allowance.reserve == reserve
     and every line in lines.are_in(reply) { bytes_asked_by(state, line) > 0 }
 }
@@ -90,7 +95,9 @@ pub fn Collector.poll(edit self, state: State, capacity: Rate, now: Milliseconds
   // A singer who needs the whole link is left alone.
   claim if state.live is some(live) and live.reserve >= capacity { result.is_empty() }
 
-  @allowance.earn(now, capacity, state.reserve())
+  reserve = state.reserve()
+  usable = if state.live is none { capacity } else { min(capacity, reserve + max_rate_beside_take) }
+  @allowance.earn(now, usable, reserve)
   @awaited.retain(awaited => now - awaited.since < retry_ms)
   wanted = plan.most_wanted(state, @awaited.map(awaited => awaited.run))
   requested = pay_for(edit @allowance, state, wanted)

@@ -407,6 +407,19 @@ test "old material fills the spare capacity but never the reserve, even after a 
   })
 }
 
+test "a very fast link is used in full only between takes" {
+  with_server(() => {
+    var sender = clients.sender()
+    for request in ["begin 1 48000 1 12 100000", "end 1 48000000"] {
+      expect sender.ask(request) == "ok"
+    }
+
+    expect_requests_at(edit sender, capacity: 3_000_000, rate: 2_996_000)
+    expect sender.ask("begin 2 48000 1 12 100000") == "ok"
+    expect_requests_at(edit sender, capacity: 3_000_000, rate: 1_250_000)
+  })
+}
+
 test "a take keeps its reserve whatever is said of an earlier one" {
   with_server(() => {
     var sender = clients.sender()
