@@ -18,7 +18,11 @@ fn Client.tag(self, message: [u8]) -> List<u8> { copy sha256.hmac_bytes(@key, me
 
 pub fn Client.seal(edit self, body: [u8]) -> List<u8> {
   @sequence += 1
-  message = concat([[@mark], @epoch.be_bytes(), @sequence.be_bytes(), body])
+  @seal_with(@sequence, body)
+}
+
+pub fn Client.seal_with(self, sequence: u64, body: [u8]) -> List<u8> {
+  message = concat([[@mark], @epoch.be_bytes(), sequence.be_bytes(), body])
   message + @tag(message)
 }
 

@@ -138,6 +138,16 @@ test "audio has to fit its take, and a take its audio" {
   })
 }
 
+test "a take that's sung past the limit can still be ended" {
+  with_server(() => {
+    var sender = clients.sender()
+    expect sender.ask("begin 1 48000 1 12 100000") == "ok"
+    piece = singer.piece("upper", 1, 1 << 20, singer.samples(1, 0))
+    expect sender.exchange(sender.seal_with(u64.max_value(), piece)).is_empty()
+    expect sender.ask("end 1 402653184") == "ok"
+  })
+}
+
 // ## Passages
 
 // Records a mono take of four blocks, whose upper bits all arrive.
