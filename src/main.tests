@@ -2,6 +2,7 @@
 import server/scenarios {
   checkpoint, kill, power_loss, run_command, send_sigterm, set_disk_fault, start, wait,
 }
+import ./audio
 import ./clients { Client, producer_key, sender_key }
 import ./model { Action, Model }
 import ./singer
@@ -145,6 +146,22 @@ test "a take that's sung past the limit can still be ended" {
     piece = singer.piece("upper", 1, 1 << 20, singer.samples(1, 0))
     expect sender.exchange(sender.seal_with(u64.max_value(), piece)).is_empty()
     expect sender.ask("end 1 402653184") == "ok"
+  })
+}
+
+test "no piece, good or bad, is answered or uses up a sequence number" (
+  layer: audio.Layer,
+  numbers: List<Int>,
+  packed: List<u8>?,
+  sequence: u64,
+) {
+  with_server(() => {
+    var sender = clients.sender()
+    expect sender.ask("begin 1 48000 1 12 100000") == "ok"
+    line = "{layer.name}{numbers.first_items(4).map(number => " {number}").join("")}"
+    piece = concat([line, packed.map(bytes => concat(["\n", bytes])) else []])
+    expect sender.exchange(sender.seal_with(sequence, piece)).is_empty()
+    expect sender.exchange(sender.seal("poll 0"))[17..].starts_with("ok")
   })
 }
 
