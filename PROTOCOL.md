@@ -26,7 +26,7 @@ A block has two *layers*. `upper` is the top LIVE_BITS of each sample, and `lowe
 
 CHECKSUM is the CRC-32 of the whole block as a WAV file has it, with three bytes for each sample and the lowest first. A block is *exact* once both layers are stored and together match it. If they don't match, the server keeps the newer one.
 
-A piece gets no reply. It needs the right epoch, but any sequence number will do.
+A piece gets no reply, even if it's malformed. It needs the right epoch, but any sequence number will do.
 
 ## Capacity
 Rates are in bytes a second, on the sender's uplink. A piece counts as its packed bits and 111 bytes more, which covers its first line, the envelope, UDP and IPv6.

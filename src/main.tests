@@ -133,7 +133,11 @@ test "audio has to fit its take, and a take its audio" {
     sender.sing("upper", 1, [3])
     sender.sing("upper", 2, [0])
     sender.send("upper 1 0 0\ntoo short")
-    for reason in ["past_the_end", "no_such_take", "wrong_size"] { expect since.was_logged(reason) }
+    sender.send("upper 1 0 -1\na signed checksum")
+    for reason in ["past_the_end", "no_such_take", "wrong_size", "malformed"] {
+      expect since.was_logged(reason)
+    }
+
     expect producer.ask("listen 1 0") == "ok\nmissing\n"
     expect producer.ask("listen 1 3") == "refused past_the_end"
   })

@@ -84,6 +84,11 @@ pub fn parse(body: [u8]) -> Request? {
   }
 }
 
+// Whether it's meant as a piece, even if it's a bad one.
+pub fn is_piece(body: [u8]) -> Bool {
+  body.words().first() is some(word) and Layer.all.any(layer => word == layer.name)
+}
+
 pub fn parse_piece(body: [u8]) -> Piece? {
   (header, packed) = body.cut('\n')
   [layer, id, block, checksum] = (try header.utf8()).words().list()[..] else return none

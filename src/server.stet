@@ -63,6 +63,7 @@ fn receive(
       and protocol.parse_piece(signed.body) == some(piece)
   }
 
+  var has_seen_malformed = false
   loop {
     var datagram = List<u8>()
     peer = match Udp.receive(socket, edit datagram, link.max_datagram_size) {
@@ -72,11 +73,14 @@ fn receive(
     }
 
     signed = keyring.open(datagram) else continue
-    if signed.role is :sender and protocol.parse_piece(signed.body) is some(piece) {
+    if signed.role is not :sender or not protocol.is_piece(signed.body) {
+      _ = queue.try_put(asked, Asked { peer, signed })
+    } else if protocol.parse_piece(signed.body) is some(piece) {
       // Audio may come twice or out of order, so its sequence number doesn't matter.
       if signed.stamp.epoch == epoch { queue_piece(live, older, piece) }
-    } else {
-      _ = queue.try_put(asked, Asked { peer, signed })
+    } else if not has_seen_malformed {
+      Log.line("dropped a piece whose first line is malformed, and won't log any more of those")
+      has_seen_malformed = true
     }
   }
 }
