@@ -264,6 +264,19 @@ test "the sender may erase only blocks that are exact or wholly rejected" {
   })
 }
 
+test "the list of what may be erased can be read to the end of the longest take" {
+  with_server(() => {
+    var sender = clients.sender(), producer = clients.producer()
+    for request in ["begin 1 48000 1 12 100000", "end 1 402653184"] {
+      expect sender.ask(request) == "ok"
+    }
+
+    expect producer.ask("reject 1 0-402653184") == "ok"
+    expect sender.ask("erasable 1 0") == "ok\n0-1048576\n"
+    expect sender.ask("erasable 1 1048576") == "ok"
+  })
+}
+
 test "a passage and a rejection never share a frame, even in a crossfade" {
   with_server(() => {
     var sender = clients.sender(), producer = clients.producer()
