@@ -277,6 +277,21 @@ test "the list of what may be erased can be read to the end of the longest take"
   })
 }
 
+type TakeBlocks = Int where 1 <= it <= 1 << 20
+
+test "wherever a page of `erasable` ends, the next can be asked for" (blocks: TakeBlocks) {
+  with_server(() => {
+    var sender = clients.sender(), producer = clients.producer()
+    for request in ["begin 1 48000 1 12 100000", "end 1 {384 * blocks}"] {
+      expect sender.ask(request) == "ok"
+    }
+
+    expect producer.ask("reject 1 0-{384 * blocks}") == "ok"
+    expect sender.ask("erasable 1 {blocks - 1}") == "ok\n0-{blocks}\n"
+    expect sender.ask("erasable 1 {blocks}") == "ok"
+  })
+}
+
 test "a passage and a rejection never share a frame, even in a crossfade" {
   with_server(() => {
     var sender = clients.sender(), producer = clients.producer()
