@@ -21,7 +21,7 @@ pub type Query =
   | takes(after: Int)
   | master(name: Name, revision: Int, from: Position)
   | report(after: Text)
-  | erasable(take_id: TakeId, from: BlockNumber)
+  | erasable(take_id: TakeId, from: Position)
 
 pub type Request = command(Command) | query(Query) | poll(capacity: Rate)
 
@@ -72,13 +72,13 @@ pub fn parse(body: [u8]) -> Request? {
       (start, end) = try parse_range(range)
       :command(:reject(try parse_take_id(id), Span { start, end }))
     }
-    ["erasable", id, from] => :query(:erasable(try parse_take_id(id), try parse_block(from)))
+    ["erasable", id, from] => :query(:erasable(try parse_take_id(id), try parse_position(from)))
     ["takes"] => :query(:takes(0))
     ["takes", after] => :query(:takes(try number(after)))
     ["report"] => :query(:report(""))
     ["report", after] => :query(:report(after))
     ["master", name, revision, from] =>
-      :query(:master(try Name.of(name), try number(revision), try Position.of(try number(from))))
+      :query(:master(try Name.of(name), try number(revision), try parse_position(from)))
     ["listen", id, block] => :query(:listen(try parse_take_id(id), try parse_block(block)))
     else => none
   }
@@ -133,3 +133,5 @@ fn parse_take_id(word: Str) -> TakeId? { TakeId.of(try number(word)) }
 fn parse_frames(word: Str) -> Frames? { Frames.of(try number(word)) }
 
 fn parse_block(word: Str) -> BlockNumber? { BlockNumber.of(try number(word)) }
+
+fn parse_position(word: Str) -> Position? { Position.of(try number(word)) }

@@ -101,7 +101,7 @@ spec fn leaves_none_out(reply: [u8], state: State, take_id: TakeId, from: Int) -
   }
 }
 
-fn erasable(state: State, take_id: TakeId, from: BlockNumber) -> Text {
+fn erasable(state: State, take_id: TakeId, from: Position) -> Text {
   claim if succeeds and state.is_valid() {
     is_true_of_erasable(result, state, take_id) and leaves_none_out(result, state, take_id, from)
   }
