@@ -28,5 +28,5 @@ def sender(kind=studio.Client):
     return kind(ADDRESS, b"S", KEYS["SENDER_KEY"])
 
 
-def producer():
-    return studio.Client(ADDRESS, b"P", KEYS["PRODUCER_KEY"])
+def producer(kind=studio.Client):
+    return kind(ADDRESS, b"P", KEYS["PRODUCER_KEY"])

@@ -1,0 +1,57 @@
+#!/usr/bin/env python3
+"""The client, on a link where a stranger can record, hold back and insert datagrams."""
+import socket
+
+import harness
+from harness import studio
+
+
+class Tapped(studio.Client):
+    """Notes the reply to each request. `to_server` and `to_client` send as the stranger."""
+
+    reply_timeout = 0.02
+    tape = {}
+
+    def __init__(self, *arguments):
+        super().__init__(*arguments)
+        self.socket.bind(("127.0.0.1", 0))
+
+    def to_server(self, request):
+        with socket.socket(type=socket.SOCK_DGRAM) as tap:
+            tap.settimeout(30)
+            tap.sendto(request, self.peer)
+            self.tape[request] = tap.recv(1232)
+        return self.tape[request]
+
+    def to_client(self, reply):
+        self.socket.sendto(reply, self.socket.getsockname())
+
+    def transmit(self, datagram):
+        self.to_client(self.to_server(datagram))
+
+
+class Replayed(Tapped):
+    """The stranger answers from the tape whenever it can."""
+
+    def transmit(self, datagram):
+        self.to_client(self.tape.get(datagram) or self.to_server(datagram))
+
+
+def an_old_report_is_not_believed():
+    producer = harness.producer()
+    producer.ask("passage verse 1 1:0-384")
+    assert harness.producer(Tapped).ask("report").startswith(b"verse finished")
+    producer.ask("passage verse 1 1:0-768")
+    assert harness.producer(Replayed).ask("report").startswith(b"verse collecting")
+
+
+with harness.server():
+    # Only the first block of this take is exact.
+    sender = harness.sender()
+    sender.ask("begin 1 48000 1 12 100000")
+    sender.ask("end 1 768")
+    while not sender.ask("erasable 1 0"):
+        for layer in ["upper", "lower"]:
+            sender.send(studio.Recording(bytes(1152)).piece(layer, 1, 0))
+
+    an_old_report_is_not_believed()
