@@ -1,9 +1,12 @@
 #!/usr/bin/env python3
 """The client, on a link where a stranger can record, hold back and insert datagrams."""
+import random
 import socket
 
 import harness
 from harness import studio
+
+dice = random.Random(1)
 
 
 class Tapped(studio.Client):
@@ -45,6 +48,25 @@ def an_old_report_is_not_believed():
     assert harness.producer(Replayed).ask("report").startswith(b"verse collecting")
 
 
+def no_recorded_reply_ever_fits():
+    """A reply is signed for one datagram, so it's enough that none is ever sent twice."""
+
+    class Watched(Tapped):
+        def transmit(self, datagram):
+            assert datagram not in self.tape, datagram
+            super().transmit(datagram)
+
+    for role, requests in [
+        (harness.sender, ["takes", "erasable 1 0", "poll 0"]),
+        (harness.producer, ["takes", "report", "listen 1 0", "drop chorus"]),
+    ]:
+        clients = []
+        for _ in range(100):
+            if not clients or dice.random() < 0.3:
+                clients.append(role(Watched))
+            dice.choice(clients).ask(dice.choice(requests))
+
+
 with harness.server():
     # Only the first block of this take is exact.
     sender = harness.sender()
@@ -54,4 +76,5 @@ with harness.server():
         for layer in ["upper", "lower"]:
             sender.send(studio.Recording(bytes(1152)).piece(layer, 1, 0))
 
+    no_recorded_reply_ever_fits()
     an_old_report_is_not_believed()
