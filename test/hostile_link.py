@@ -40,6 +40,39 @@ class Replayed(Tapped):
         self.to_client(self.tape.get(datagram) or self.to_server(datagram))
 
 
+class Delayed(Tapped):
+    """A request is sent `tries` times before the first one gets through. The rest are held back."""
+
+    tries = 1
+    held = []
+
+    def ask(self, request):
+        self.pending = []
+        return super().ask(request)
+
+    def transmit(self, datagram):
+        self.pending.append(datagram)
+        if len(self.pending) == self.tries:
+            super().transmit(self.pending[0])
+            self.held += self.pending[1:]
+            self.pending = []
+
+    def release(self):
+        while self.held:
+            self.to_server(self.held.pop(0))
+
+
+def a_late_drop_does_not_undo_a_later_passage():
+    producer = harness.producer(Delayed)
+    producer.ask("report")
+    producer.tries = 3
+    producer.ask("drop verse")
+    producer.tries = 1
+    producer.ask("passage verse 1 1:0-384")
+    producer.release()
+    assert producer.ask("report").startswith(b"verse finished")
+
+
 def an_old_report_is_not_believed():
     producer = harness.producer()
     producer.ask("passage verse 1 1:0-384")
@@ -76,5 +109,6 @@ with harness.server():
         for layer in ["upper", "lower"]:
             sender.send(studio.Recording(bytes(1152)).piece(layer, 1, 0))
 
+    a_late_drop_does_not_undo_a_later_passage()
     no_recorded_reply_ever_fits()
     an_old_report_is_not_believed()
