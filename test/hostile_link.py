@@ -73,6 +73,19 @@ def a_late_drop_does_not_undo_a_later_passage():
     assert producer.ask("report").startswith(b"verse finished")
 
 
+def the_last_change_to_be_answered_always_stands():
+    """Each change comes from the same client or a new one, as with the command line."""
+    producer = harness.producer(Delayed)
+    for priority in range(40):
+        if dice.random() < 0.5:
+            producer = harness.producer(Delayed)
+        producer.tries = dice.randint(1, 4)
+        producer.ask(f"passage verse {priority} 1:0-384")
+        if producer.tries == 1:  # Otherwise, its own repeats would put things right.
+            producer.release()
+            assert harness.producer().ask_lines("report")[0][2] == str(priority)
+
+
 def an_old_report_is_not_believed():
     producer = harness.producer()
     producer.ask("passage verse 1 1:0-384")
@@ -109,6 +122,7 @@ with harness.server():
         for layer in ["upper", "lower"]:
             sender.send(studio.Recording(bytes(1152)).piece(layer, 1, 0))
 
+    the_last_change_to_be_answered_always_stands()
     a_late_drop_does_not_undo_a_later_passage()
     no_recorded_reply_ever_fits()
     an_old_report_is_not_believed()
