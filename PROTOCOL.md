@@ -12,9 +12,11 @@ There are two roles, the *sender* at the singer's end and the *producer*. Both s
 
 A datagram with a wrong tag is ignored. Nothing is encrypted.
 
-A request needs the server's epoch, which changes at each start, and a higher sequence number than its role has used. Otherwise it's *stale*: it isn't carried out, and its reply has an empty body. Every reply carries the epoch and the role's highest sequence number. So a client starts with zeros, and after an empty reply it adopts both, adds one and asks again.
+A request needs the server's epoch, which changes at each start, and a higher sequence number than its role has used. Otherwise it's *stale*: it isn't carried out, and its reply has an empty body. Every reply carries the epoch and the role's highest sequence number. So a client starts with an epoch of 0, and after an empty reply it adopts the epoch and asks again with a higher number.
 
 If no reply comes, ask again with a new sequence number. Every request is safe to repeat.
+
+**A client must never reuse a number or go back,** even in a later run. Otherwise a stranger can answer it with a recorded reply, or an old request that arrives late can undo a new one. So use the time in nanoseconds since 1970, or one more than the highest number that you've sent or seen in a reply, whichever is greater.
 
 ## Audio
 A sample is 24 bits in two's complement, and a *frame* has one for each channel. A take is divided into *blocks* of 384 samples, with its channels interleaved and its last block padded with zeros. Blocks and frames count from 0, and a take has at most 1,048,576 blocks, which is 2 h 19 min in mono at 48 kHz.

@@ -61,7 +61,8 @@ class Client:
                 return b""
             expected = (self.tag(reply[:-16] + tag) for tag in request_tags)
             if any(hmac.compare_digest(reply[-16:], tag) for tag in expected):
-                self.epoch, self.sequence = struct.unpack(">QQ", reply[1:17])
+                self.epoch, highest = struct.unpack(">QQ", reply[1:17])
+                self.sequence = max(self.sequence, highest)
                 return reply[17:-16]
 
     def ask(self, request):
@@ -69,7 +70,8 @@ class Client:
         deadline = time.monotonic() + self.patience
         tries = []  # On a slow link, the reply may be to an earlier one.
         while time.monotonic() < deadline:
-            self.sequence += 1
+            # The clock keeps this above the numbers that earlier runs used, answered or not.
+            self.sequence = max(self.sequence + 1, time.time_ns())
             tries.append(self.send(request.encode()))
             status, _, details = self.await_reply(tries).partition(b"\n")
             if status == b"ok":
