@@ -2,6 +2,8 @@
 """The client, on a link where a stranger can record, hold back and insert datagrams."""
 import random
 import socket
+import threading
+import time
 
 import harness
 from harness import studio
@@ -113,6 +115,31 @@ def no_recorded_reply_ever_fits():
             dice.choice(clients).ask(dice.choice(requests))
 
 
+def noise_does_not_stop_a_lost_request_from_being_repeated():
+    class Noisy(Tapped):
+        reply_timeout = 0.5
+        noise = None
+
+        def transmit(self, datagram):
+            if self.noise:
+                self.was_repeated.set()
+                return super().transmit(datagram)
+            self.was_repeated = threading.Event()
+            self.noise = threading.Thread(target=self.make_noise)
+            self.noise.start()
+
+        def make_noise(self):
+            give_up = time.monotonic() + 10
+            while not self.was_repeated.wait(0.01) and time.monotonic() < give_up:
+                self.to_client(dice.randbytes(dice.randrange(100)))
+            self.repeated_during_noise = self.was_repeated.is_set()
+
+    sender = harness.sender(Noisy)
+    sender.ask("poll 0")
+    sender.noise.join()
+    assert sender.repeated_during_noise
+
+
 with harness.server():
     # Only the first block of this take is exact.
     sender = harness.sender()
@@ -126,3 +153,4 @@ with harness.server():
     a_late_drop_does_not_undo_a_later_passage()
     no_recorded_reply_ever_fits()
     an_old_report_is_not_believed()
+    noise_does_not_stop_a_lost_request_from_being_repeated()
