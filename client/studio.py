@@ -8,6 +8,7 @@
 import hmac
 import math
 import os
+import select
 import socket
 import struct
 import sys
@@ -54,16 +55,17 @@ class Client:
 
     def await_reply(self, request_tags):
         """Returns the reply's body, which is empty if the request was stale or no reply came."""
-        while True:
-            try:
-                reply = self.socket.recv(1232)
-            except socket.timeout:
-                return b""
+        deadline = time.monotonic() + self.reply_timeout
+        while (time_left := deadline - time.monotonic()) > 0:
+            if not select.select([self.socket], [], [], time_left)[0]:
+                break
+            reply = self.socket.recv(1232)
             expected = (self.tag(reply[:-16] + tag) for tag in request_tags)
             if any(hmac.compare_digest(reply[-16:], tag) for tag in expected):
                 self.epoch, highest = struct.unpack(">QQ", reply[1:17])
                 self.sequence = max(self.sequence, highest)
                 return reply[17:-16]
+        return b""
 
     def ask(self, request):
         """Returns what follows `ok`."""
