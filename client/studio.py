@@ -22,6 +22,7 @@ BLOCK_BYTES = 3 * BLOCK_SAMPLES
 PIECE_OVERHEAD = 111
 CONTROL_RATE = 4000
 POLL_INTERVAL = 0.05
+EXTENSIBLE_PCM = (0xFFFE, bytes.fromhex("0100000000001000800000aa00389b71"))
 
 
 class Refused(Exception):
@@ -99,6 +100,18 @@ def parse_range(word):
     return range(*map(int, word.split("-")))
 
 
+def seek_chunk(file, name):
+    """Moves to the contents of a WAV file's chunk, and returns how many bytes of it are there."""
+    file.seek(0)
+    start = file.read(12)
+    while start[:4] + start[8:] == b"RIFFWAVE" and len(header := file.read(8)) == 8:
+        size = int.from_bytes(header[4:], "little")
+        if header[:4] == name:
+            return min(size, os.path.getsize(file.name) - file.tell())
+        file.seek(size + size % 2, os.SEEK_CUR)
+    raise wave.Error(f"{file.name} isn't a WAV file")
+
+
 class Recording:
     def __init__(self, pcm, rate=48000, channels=1, live_bits=12):
         self.pcm, self.rate, self.channels, self.live_bits = pcm, rate, channels, live_bits
@@ -110,11 +123,13 @@ class Recording:
 
     @staticmethod
     def read(path):
-        with wave.open(path) as file:
-            if file.getsampwidth() != 3:
+        """Before Python 3.12, the wave module can't read an extensible header."""
+        with open(path, "rb") as file:
+            layout = file.read(seek_chunk(file, b"fmt ")).ljust(16, b"\0")
+            kind, channels, rate, _, _, bits = struct.unpack("<HHIIHH", layout[:16])
+            if bits != 24 or (kind != 1 and (kind, layout[24:40]) != EXTENSIBLE_PCM):
                 raise wave.Error(f"{path} isn't 24-bit")
-            pcm = file.readframes(file.getnframes())
-            return Recording(pcm, file.getframerate(), file.getnchannels())
+            return Recording(file.read(seek_chunk(file, b"data")), rate, channels)
 
     def piece(self, layer, take, block):
         pcm = self.pcm[block * BLOCK_BYTES : (block + 1) * BLOCK_BYTES].ljust(BLOCK_BYTES, b"\0")
