@@ -46,8 +46,29 @@ def expect_exact_master(pcm, **layout):
     assert (master.pcm, master.rate, master.channels) == (pcm, layout["rate"], layout["channels"])
 
 
+def expect_nothing_sung(**layout):
+    """A bad file has to be found at once, or the takes before it would never be collected."""
+    write_wav("good.wav", bytes(3))
+    write_wav("bad.wav", bytes(18), **layout)
+    before = harness.producer().ask_pages("takes")
+    sent = run("send", "2000000", "good.wav", "bad.wav")
+    assert sent.returncode == 1 and sent.stderr.startswith("bad.wav "), sent.stderr
+    assert harness.producer().ask_pages("takes") == before
+
+
 with harness.server():
     for guid in [None, PCM_GUID]:
         for rate, channels in [(8000, 1), (192_000, 2)]:
             pcm = os.urandom(3 * channels * 501)
             expect_exact_master(pcm, rate=rate, channels=channels, guid=guid)
+
+    for layout in [
+        {"bits": 16},
+        {"guid": b"\3" + PCM_GUID[1:]},
+        {"rate": 7999},
+        {"rate": 192_001},
+        {"channels": 0},
+        {"channels": 3},
+        {"silence": 1152 * (1 << 20) - 15},  # one frame over the limit
+    ]:
+        expect_nothing_sung(**layout)
