@@ -19,6 +19,7 @@ import zlib
 
 BLOCK_SAMPLES = 384
 BLOCK_BYTES = 3 * BLOCK_SAMPLES
+MAX_BLOCKS = 1 << 20
 PIECE_OVERHEAD = 111
 CONTROL_RATE = 4000
 POLL_INTERVAL = 0.05
@@ -129,7 +130,13 @@ class Recording:
             kind, channels, rate, _, _, bits = struct.unpack("<HHIIHH", layout[:16])
             if bits != 24 or (kind != 1 and (kind, layout[24:40]) != EXTENSIBLE_PCM):
                 raise wave.Error(f"{path} isn't 24-bit")
-            return Recording(file.read(seek_chunk(file, b"data")), rate, channels)
+            if not (8000 <= rate <= 192_000 and channels in (1, 2)):
+                raise wave.Error(f"{path} isn't mono or stereo at 8 to 192 kHz")
+            size = seek_chunk(file, b"data")
+            size -= size % (3 * channels)  # A file that was cut short may end within a frame.
+            if size > MAX_BLOCKS * BLOCK_BYTES:
+                raise wave.Error(f"{path} is too long for one take")
+            return Recording(file.read(size), rate, channels)
 
     def piece(self, layer, take, block):
         pcm = self.pcm[block * BLOCK_BYTES : (block + 1) * BLOCK_BYTES].ljust(BLOCK_BYTES, b"\0")

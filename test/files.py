@@ -62,6 +62,9 @@ with harness.server():
             pcm = os.urandom(3 * channels * 501)
             expect_exact_master(pcm, rate=rate, channels=channels, guid=guid)
 
+    write_wav("cut.wav", bytes(1152 + 1))
+    assert run("send", "2000000", "cut.wav").stdout.endswith("may be erased\n")
+
     for layout in [
         {"bits": 16},
         {"guid": b"\3" + PCM_GUID[1:]},
