@@ -1,17 +1,20 @@
 # Notes
 
 ## Open questions
-- **May old material be requested during a take?** SPEC.md says both "between takes" and "never use capacity reserved for the live take". Here the sender names each take's reserve, and only what's left over is used. A sender that reserves its whole link is asked for nothing until the take ends.
+- **What if the sender's copy is damaged after it was sung?** Here the sender has to notice, and say `lost`. If it sends the damaged bits instead, the server keeps the newer layer and discards the rough audio that it heard live. If it also computes a fresh checksum, the damaged block becomes exact and erasable, with no warning. The server could hold to the first checksum and keep the live audio, but then a wrong first checksum would leave a block unfinished for good.
+- **Should audio be read back before it may be erased?** Here it's enough that the disk has synced it. If the studio's disk damages it later, `listen` and `master` say `down`, but `report` still says `finished` and the sender may still erase it.
+- **Should the producer be able to end a take?** Here only the sender can. If it never comes back, that take stays live, and can be heard but not cut.
+- **May old material be requested during a take?** SPEC.md says both "between takes" and "never use capacity reserved for the live take". Here the sender names each take's reserve, and only what's left over is used. A sender that reserves its whole link is asked for nothing until the take ends. However fast the link, no more than ten megabits a second is used during a take, since the server could otherwise drop live audio.
 - **What is an "edited passage"?** Here it's a named series of cuts from one or more takes, joined by crossfades. "Both sides" of a crossfade are the take that fades out and the take that fades in.
 - **Which takes are "kept"?** Here, everything that the producer hasn't rejected. What no passage uses is collected last.
 - **Can a rejection be taken back?** Not here, since the sender may already have erased the material.
 
 ## Rules that must always hold
-1. Fetching old material never takes capacity that's reserved for the live take. That reserve lasts until that take ends.
+1. Fetching old material never takes capacity that's reserved for the live take. That reserve lasts until that take ends. Nor does old material crowd the live take out of the server.
 2. A passage is called finished only when every sample in it is exact, on both sides of each crossfade.
 3. The sender is only told to erase what's safe on the studio's disk, or what the producer rejected. Neither a rejection nor a permission to erase is ever taken back.
 4. Nothing that a listed passage needs is ever rejected.
-5. Audio is exact only if it matches its checksum, and then stays exactly as it was sung, whatever arrives later.
+5. Audio is exact only if it matches its checksum, and then never changes, whatever arrives later.
 6. Everything that's kept becomes exact in the end, and the producer's list comes first.
 7. Only the sender can supply audio, and only the producer can choose, reject or hear it.
 
@@ -20,5 +23,6 @@
 - Passages with the same priority are collected in the order of their names. After the list, takes go by number.
 - Within a passage, and again within all that no passage uses, dropouts are requested before lower bits.
 - Rejected audio that has already arrived stays at the studio. It can be heard, but not used in a passage.
-- Audio that arrives as the server stops, or faster than it can be saved, is dropped and requested later. The live take waits in a queue of its own, so old material can't take its place.
+- Audio that arrives as the server stops, or faster than it can be saved, is dropped and requested later.
+- An announcement may quote and escape a name that has punctuation, as in `finished: "it's", revision 4`.
 - After a restart, every finished passage is announced again.

@@ -40,6 +40,7 @@ Each poll earns the capacity beyond the reserve, for the time since the last pol
 So a sender should:
 - poll every 50 to 100 ms, during takes too, which also tells it of a new epoch
 - send the pieces that are requested, and always put a live piece ahead of them
+- keep each block's checksum from when it was sung, and say `lost` in place of sending a block that no longer matches it
 - drop all earlier requests when it sends `begin`, and wait for `ok` before it polls again or sends the take
 
 ## Requests
@@ -56,7 +57,7 @@ A body is words and decimal numbers, separated by spaces. A reply's first line i
 | `poll CAPACITY` | Asks what to send, and says what the link can carry now, up to 125,000,000. The reply has up to 40 lines of `LAYER TAKE START-END`, in blocks, with the most urgent first. |
 | `lost TAKE START-END` | Says that the sender can't supply those blocks, as when its copy no longer matches its checksum. They aren't requested again. |
 | `found TAKE` | Withdraws every `lost` for that take. |
-| `erasable TAKE BLOCK` | Lists the next 64 runs of blocks that the sender may erase, as lines of `START-END`, from the first that ends after BLOCK. Each of those blocks is exact and on disk, or has had every frame rejected. The permission is never withdrawn. |
+| `erasable TAKE BLOCK` | Lists the next 64 runs of blocks that the sender may erase, as lines of `START-END`, from the first that ends after BLOCK, which can be the last END of the page before. Each of those blocks is exact and on disk, or has had every frame rejected. The permission is never withdrawn. |
 
 ### The producer's
 | Request | Meaning |

@@ -22,26 +22,27 @@ client/studio.py is a small client for both roles. Given two 24-bit WAV files of
     client/studio.py 127.0.0.1:9000 ask report
     client/studio.py 127.0.0.1:9000 master verse verse.wav
 
-`send` returns when all of its takes may be erased. Make the producer's requests while it's still running to have the verse collected first. The server prints `finished: verse, revision 1` within a second of its becoming exact.
+`send` returns when all of its takes may be erased. Make the producer's requests while it's still running to have the verse collected first. It can't resume: if it's interrupted, or hears nothing for 30 seconds, its next run ends the live take, reports what's missing of earlier takes as lost, and sends its files as new takes. The server prints `finished: verse, revision 1` within a second of its becoming exact.
 
 ## What's proved
 The claims about replies are about their bytes, read as a client would read them. Each holds of the saved state that the request was answered from.
 
-- **The reserve.** Every piece that a reply to `poll` asks for is paid for, headers included, out of the capacity beyond the reserve. At most 100 ms of that and one packet can be saved up, and nothing is carried over when a poll finds that the reserve has changed. If the reserve takes the whole link, nothing is requested.
+- **The reserve.** Every piece that a reply to `poll` asks for is paid for, headers included, out of the capacity beyond the reserve. At most 100 ms of that and one packet can be saved up, and nothing is carried over when a poll finds that the reserve has changed. During a take, old material gets at most 1,250,000 bytes a second, and nothing if the reserve takes the whole link.
 - **The reserve is the live take's.** It's what that take's `begin` named, it's enough for that take's stream, and only that take's `end` releases it. No other take can begin meanwhile.
 - **Finished means exact.** A line of `report` says `finished` if and only if every frame of that passage's cuts, and of both sides of each crossfade, is in a block that's stored as exact. Only such a passage is announced, or has its master served. A line of `takes` says `finished` if and only if the take has ended, and every frame is stored as exact or was rejected.
 - **Erasure.** Every frame in the blocks that `erasable` lists is stored as exact, or was rejected. A reply that isn't full leaves out no block from there on that's exact or wholly rejected. A block that may be erased stays so.
 - **Only the producer's `reject` rejects anything,** and just the frames that its words name. A rejection is final, and never takes a frame that a listed passage needs.
-- **A block is saved as exact** only if both of its layers were sent, and each came with the CRC-32 of the samples that are saved. It's never altered or removed after that, which is also checked at each save. `listen` says `exact` of just those blocks, and gives those samples.
+- **A block is saved as exact** only if both of its layers were sent, and each came with the CRC-32 of the samples that are saved. It's never altered or removed after that, which is also checked at each save. `listen` says `exact` of just those blocks, and gives those samples. That the checksum is of what was sung is the sender's word.
 - **Crossfades.** A cut's two crossfades don't overlap, and the first cut has none before it. Each frame of a master is assigned the right frames of the right takes, and the right step of its crossfade.
-- **Who may do what.** A request is carried out only if it's signed with its role's key, in this epoch and with a new sequence number. Only the producer's requests change the list or are answered from the stored audio. No request stores audio, and a piece is queued for saving only if the sender signed it in this epoch.
+- **Who may do what.** A request is carried out only if it's signed with its role's key, in this epoch and with a new sequence number. Only the producer's requests change the list or are answered from the stored audio. No request stores audio, and `queue_piece` is given only pieces that the sender signed in this epoch. That there's no other way into its queues is only tested.
 - **A change is answered with `ok`** only after the store has accepted it.
-- **No sum or index in src/ can fail.** A few stated assumptions, such as that a listed passage's takes exist, are checked at run time.
+- **No sum or index in src/ can fail,** short of 2^63 revisions. A few stated assumptions, such as that a listed passage's takes exist, are checked at run time.
 
-The proofs rely on the store's library doing what it says. They show that a new server's data is consistent, and that every change keeps it so (src/state_rules.stet). They don't cover a data folder that something else has edited.
+The proofs rely on the store's library doing what it says. They show that a new server's data is consistent, and that every change keeps it so (src/state_rules.stet). They don't cover a data folder that's damaged, or that something else has edited: `finished` and `erasable` go by what was saved, and don't read the audio back.
 
 ## What's only tested
 - That all kept material does become exact, and in the producer's order. A server that never requested anything would keep all the rules above. Over generated sessions, the replies to every change and to `poll`, `report`, `takes` and `erasable` are compared with a frame-by-frame model (src/model.tests).
+- That old material doesn't cost the live take any audio inside the server, on a slow disk (src/server.tests) or a fast link (slow/fast_link.py).
 - That a valid request is accepted, and which reason a refusal gives.
 - Which lines a page of `report` or `takes` has, and the rest of each line, such as `stuck`. That a finished passage does get announced, and in what words.
 - That the layers join to the very samples that were sung, and that a master's samples are read from the assigned frames and blended linearly.
@@ -49,5 +50,6 @@ The proofs rely on the store's library doing what it says. They show that a new 
 - That each role's key comes from the right setting, that each start has a new epoch, that the queues between tasks pass on what they're given, and that a reply has the right stamp, tag and address.
 - That a reply stays true through a crash, a power failure or a full or failing disk. Those are simulated.
 - The built server, over a link that loses, repeats and reorders datagrams (test/session.py), and at its limits (test/limits.py). slow/longest_take.py collects a take of 2 h 19 min, which took under three minutes on loopback and about 160 MB of memory.
+- All of the client, including its command line (test/files.py), and recorded replies, late requests and noise (test/hostile_link.py).
 
 The server takes the sender's word for its link's capacity, and can't make it give the live stream priority.
