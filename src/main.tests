@@ -606,6 +606,98 @@ test "whatever fails, a kept take becomes exact in the end" {
   })
 }
 
+// ## Pieces that disagree
+
+// Sends a block whose samples all have one value, with the checksum of another such block.
+fn send_flat(edit sender: Client, layer: Str, sample: Int, checksum_of: Int) {
+  checksum = singer.checksum(List.filled(384, checksum_of))
+  packed = singer.packed(List.filled(384, sample), layer, 12)
+  sender.send(concat(["{layer} 1 0 {checksum}\n", packed]))
+}
+
+fn flat_pcm(sample: Int) -> List<u8> { singer.pcm(List.filled(384, sample)) }
+
+const sung = 0x123456
+const silence = 0
+
+// The verse is one block, whose upper bits were heard live.
+fn with_rough_verse(scene: fn(edit Client, edit Client)) {
+  with_server(() => {
+    var sender = clients.sender(), producer = clients.producer()
+    expect sender.ask("begin 1 48000 1 12 89875") == "ok"
+    send_flat(edit sender, "upper", sung, checksum_of: sung)
+    expect sender.ask("end 1 384") == "ok"
+    expect producer.ask("passage verse 1 1:0-384") == "ok"
+    scene(edit sender, edit producer)
+  })
+}
+
+fn expect_rough_verse(edit producer: Client, progress: Str) {
+  expect producer.ask_for_bytes("listen 1 0") == concat(["ok\nrough\n", flat_pcm(0x123000)])
+  expect producer.ask("report") == "ok\nverse {progress} 1 1 48000 1 384\n"
+  expect producer.ask("takes") == "ok\n1 {progress} 48000 1 12 384 1 0\n"
+}
+
+fn expect_finished_verse(edit sender: Client, edit producer: Client) {
+  expect producer.ask("report") == "ok\nverse finished 1 1 48000 1 384\n"
+  expect producer.ask_for_bytes("master verse 1 0") == concat(["ok\n", flat_pcm(sung)])
+  expect sender.ask("erasable 1 0") == "ok\n0-1\n"
+}
+
+test "a damaged copy leaves what was heard live, and the right piece still finishes it" {
+  with_rough_verse((sender, producer) => {
+    checksum_of = each(silence, sung)
+    for layer in ["lower", "upper"] { send_flat(edit sender, layer, silence, checksum_of) }
+    for _ in 0..2 {
+      expect_rough_verse(edit producer, "stuck")
+      expect sender.ask("erasable 1 0") == "ok"
+      for _ in 0..2 {
+        expect sender.ask("poll 400000") == "ok"
+        wait(2s)
+      }
+
+      kill()
+      start([])
+    }
+
+    expect sender.ask("found 1") == "ok"
+    expect_rough_verse(edit producer, "collecting")
+    expect sender.ask("poll 400000") == "ok"  // Nothing has been earned yet.
+    wait(100ms)
+    expect sender.ask("poll 400000") == "ok\nlower 1 0-1\n"
+
+    send_flat(edit sender, "lower", sung + 1, checksum_of: sung)
+    expect_rough_verse(edit producer, "stuck")
+    send_flat(edit sender, "lower", sung, checksum_of: sung)
+    expect_finished_verse(edit sender, edit producer)
+  })
+}
+
+test "a layer may be repeated, but not with other bits" {
+  with_rough_verse((sender, producer) => {
+    send_flat(edit sender, "upper", sung, checksum_of: sung)
+    expect_rough_verse(edit producer, "collecting")
+    send_flat(edit sender, "upper", silence, checksum_of: sung)
+    expect_rough_verse(edit producer, "stuck")
+  })
+}
+
+test "the right piece counts, even when it's saved together with wrong ones" {
+  with_rough_verse((sender, producer) => {
+    // While a piece of another take is being saved, the next three gather.
+    expect sender.ask("begin 2 48000 1 12 89875") == "ok"
+    set_disk_fault(:slow(1s))
+    sender.sing("upper", 2, [0])
+    for (layer, sample) in [("lower", silence), ("lower", sung), ("upper", silence)] {
+      send_flat(edit sender, layer, sample, checksum_of: sample)
+    }
+
+    set_disk_fault(:ok)
+    wait(10s)
+    expect_finished_verse(edit sender, edit producer)
+  })
+}
+
 // ## Masters
 
 test "a master is the exact cuts, blended across each crossfade" {
