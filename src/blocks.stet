@@ -51,6 +51,22 @@ spec fn was_sent(
     }
 }
 
+// Whether the samples have this layer's checksum, and every one of its bits.
+pub spec fn Half.is_part_of(self, pcm: Pcm, format: Format) -> Bool {
+  opaque
+  crc.crc32(0, pcm) == @checksum and every at in 0..384 {
+    word = pcm[3 * at] + 256 * pcm[3 * at + 1] + 65_536 * pcm[3 * at + 2]
+    step = 1 << (24 - format.live_bits)
+    @bits_of(at, format) == if @layer is :upper { word / step } else { word % step }
+  }
+}
+
+// What this layer has of one sample.
+spec fn Half.bits_of(self, at: Int, format: Format) -> Int {
+  width = if @layer is :upper { format.live_bits } else { 24 - format.live_bits }
+  bits.number_at(@packed, at * width, width)
+}
+
 // What to keep when `arrived` comes for a block of which the studio has `held`. If the two layers
 // don't match their checksum, either may be wrong. Keeping the newer one gets the older one
 // requested again, so both are replaced in turn.

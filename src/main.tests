@@ -4,7 +4,7 @@ import server/scenarios {
 }
 import ./audio
 import ./clients { Client, producer_key, sender_key }
-import ./model { Action, Model }
+import ./model { Action, Model, Sent }
 import ./singer
 
 with scenarios
@@ -765,7 +765,7 @@ fn expect_agreement(edit sender: Client, edit producer: Client, model: Model) {
   expect sender.poll(model.reserve() + 1_000_000) == model.wanted()
 }
 
-test "after any series of actions, every reply agrees with a plain model" (actions: Actions) {
+fn expect_same_as_model(actions: [Action]) {
   with_server(() => {
     var sender = clients.sender(), producer = clients.producer(), model = Model()
     opening: List<Action> = [:begin(1, 0), :end(1), :begin(2, 0)]
@@ -779,6 +779,7 @@ test "after any series of actions, every reply agrees with a plain model" (actio
         :sing(take_id, block, singing) => for layer in singing.layers() {
           sender.sing(layer, take_id, [block])
         }
+        :send(take_id, block, sent) => sender.send(sent.to_piece(take_id, block))
         :restart => {
           power_loss()
           start([])
@@ -786,8 +787,27 @@ test "after any series of actions, every reply agrees with a plain model" (actio
       }
 
       expect_agreement(edit sender, edit producer, model)
+      if action is :sing(take_id, block, _) | :send(take_id, block, _) and expected == "ok" {
+        expect producer.ask_for_bytes("listen {take_id} {block}") == model.listen(take_id, block)
+      }
     }
   })
+}
+
+test "after any series of actions, every reply agrees with a plain model" (actions: Actions) {
+  expect_same_as_model(actions)
+}
+
+// Each is a piece, or else `found`.
+type Arrivals = List<Sent?> where it.size <= 8
+
+test "whatever pieces come for a block, the first stands" (arrivals: Arrivals, is_live: Bool) {
+  take_id: model.SmallTake = if is_live { 2 } else { 1 }
+  actions = arrivals.map(arrival => {
+    if arrival is some(sent) { Action.send(take_id, 0, sent) } else { Action.found(take_id) }
+  })
+
+  expect_same_as_model(actions + [Action.end(take_id)])
 }
 
 // ## Who may do what

@@ -1,5 +1,7 @@
 // A slow, plain studio, written from PROTOCOL.md and NOTES.md. It shares no code with the server.
 // Every take is in stereo, and has three blocks.
+import ./singer
+
 const length = 400
 const block_frames = 192
 const layers: List<Text> = ["upper", "lower"]
@@ -17,6 +19,7 @@ pub type Action =
   | begin(SmallTake, extra_reserve: Bit)
   | end(SmallTake)
   | sing(SmallTake, SmallBlock, Singing)
+  | send(SmallTake, SmallBlock, Sent)
   | lost(SmallTake, SmallBlock)
   | found(SmallTake)
   | passage(name: Bit, priority: Bit, SmallTake, Stretch)
@@ -28,12 +31,48 @@ pub type Singing = upper | lower | both
 
 pub fn Singing.layers(self) -> List<Text> { layers.filter(it => self is :both or it == @name) }
 
+// A copy of a block, in which each layer may have one bit flipped.
+pub data Damage { upper: Bit, lower: Bit }
+
+const undamaged = Damage { upper: 0, lower: 0 }
+
+fn Damage.samples(self, take_id: Int, block: Int) -> List<Int> {
+  var samples = singer.samples(take_id, block)
+  samples[383] ^= (@upper << 12) | @lower
+  samples
+}
+
+// A piece whose bits come from one copy, and whose checksum may come from another.
+pub data Sent { is_upper: Bool, bits: Damage, checksum: Damage }
+
+fn Sent.layer(self) -> Text {
+  if @is_upper { "upper" } else { "lower" }
+}
+
+fn Sent.flipped(self) -> Bit {
+  if @is_upper { @bits.upper } else { @bits.lower }
+}
+
+pub fn Sent.to_piece(self, take_id: Int, block: Int) -> List<u8> {
+  checksum = singer.checksum(@checksum.samples(take_id, block))
+  packed = singer.packed(@bits.samples(take_id, block), @layer(), 12)
+  concat(["{@layer()} {take_id} {block} {checksum}\n", packed])
+}
+
+fn Sent.disagrees_with(self, first: Sent) -> Bool {
+  if @checksum != first.checksum { return true }
+  if @is_upper == first.is_upper { return @flipped() != first.flipped() }
+  (upper, lower) = if @is_upper { (self, first) } else { (first, self) }
+  Damage { upper: upper.flipped(), lower: lower.flipped() } != @checksum
+}
+
 data Listed { priority: Int, revision: Int, take_id: Int, frames: List<Int> }
 
 pub type Model {
   begun: Set<Int> = Set(),
   live: (Int, Int)? = none,  // the take and its reserve
   arrived: Set<(Text, Int, Int)> = Set(),
+  first: Map<(Int, Int), Sent> = Map(),  // each block's first piece
   lost: Set<(Int, Int)> = Set(),
   rejected: Set<(Int, Int)> = Set(),
   listed: Map<Int, Listed> = Map(),
@@ -51,7 +90,7 @@ pub fn Action.to_request(self) -> Text {
     :passage(name, priority, take_id, at) => "passage {name} {priority} {take_id}:{range_of(at)}"
     :drop(name) => "drop {name}"
     :reject(take_id, at) => "reject {take_id} {range_of(at)}"
-    :sing(_, _, _) | :restart => panic("that isn't a request")
+    :sing(_, _, _) | :send(_, _, _) | :restart => panic("that isn't a request")
   }
 }
 
@@ -75,14 +114,20 @@ pub fn Model.apply(edit self, action: Action) -> Text {
         | :lost(take_id, _)
         | :found(take_id)
         | :sing(take_id, _, _)
+        | :send(take_id, _, _)
         | :passage(_, _, take_id, _)
         | :reject(take_id, _) if not @begun.has(take_id) => return "refused no_such_take"
     :passage(_, _, take_id, _) | :reject(take_id, _) if @is_live(take_id) =>
       return "refused still_live"
     :end(take_id) => if @is_live(take_id) { @live = none }
     :sing(take_id, block, singing) => for layer in singing.layers() {
-      @arrived.add((layer, take_id, block))
+      @receive(take_id, block, Sent {
+        is_upper: layer == "upper",
+        bits: undamaged,
+        checksum: undamaged,
+      })
     }
+    :send(take_id, block, sent) => @receive(take_id, block, sent)
     :lost(take_id, block) => _ = @lost.add((take_id, block))
     :found(take_id) => @lost.retain(lost => lost.0 != take_id)
     :passage(name, priority, take_id, at) => {
@@ -114,6 +159,15 @@ pub fn Model.apply(edit self, action: Action) -> Text {
   }
 
   "ok"
+}
+
+fn Model.receive(edit self, take_id: Int, block: Int, sent: Sent) {
+  if @is_exact(take_id, block) { return }
+  if sent.disagrees_with(@first.get_or_insert((take_id, block), sent)) {
+    @lost.add((take_id, block))
+  } else {
+    @arrived.add((sent.layer(), take_id, block))
+  }
 }
 
 fn Model.is_live(self, take_id: Int) -> Bool { @live is some(live) and live.0 == take_id }
@@ -161,6 +215,18 @@ pub fn Model.takes(self) -> List<Text> {
       "{take_id} {@progress(take_id, @kept_blocks(take_id))} 48000 2 12 {length} {audible} {exact}"
     }
   })
+}
+
+// The whole reply, for a take that has begun.
+pub fn Model.listen(self, take_id: Int, block: Int) -> List<u8> {
+  if not @arrived.has(("upper", take_id, block)) { return copy "ok\nmissing\n".bytes }
+  first = @first.get((take_id, block)) else panic("a piece has arrived")
+  if @is_exact(take_id, block) {
+    return concat(["ok\nexact\n", singer.pcm(first.checksum.samples(take_id, block))])
+  }
+
+  rough = first.bits.samples(take_id, block).map(sample => sample.floor_div(4096) * 4096)
+  concat(["ok\nrough\n", singer.pcm(rough)])
 }
 
 // Returns none if there's no such take.

@@ -107,6 +107,7 @@ pub spec fn State.stores_only_checked(self, earlier: State, pieces: [Piece]) -> 
 // Stores pieces, whether they came live or were requested. Returns why any were left out.
 pub fn State.receive_all(edit self, pieces: [Piece]) -> List<Refusal> {
   claim @keeps_exact_audio_of(old self) and @stores_only_checked(old self, pieces)
+  claim @keeps_stored_audio_of(old self)
   claim if (old self).is_truthful() { @is_truthful() }
   claim @has_same_rejections_as(old self) and @has_same_list_as(old self)
   claim @live == old @live and @takes_follow(old self)
@@ -117,6 +118,7 @@ pub fn State.receive_all(edit self, pieces: [Piece]) -> List<Refusal> {
   var refusals = List<Refusal>()
   for piece in pieces {
     invariant @stores_only_checked(old self, pieces)
+    invariant @keeps_stored_audio_of(old self)
     invariant if (old self).keeps_listed_audio() { @keeps_listed_audio() }
 
     @receive(piece) catch reason { refusals.push(reason) }

@@ -15,6 +15,7 @@ pub State is saved_state.Stored {
       }
 
       proved require after.takes_follow(before)
+      proved require after.keeps_stored_audio_of(before)
       proved require if before.rejects_within_takes() { after.rejects_within_takes() }
       proved require if before.has_plain_names() { after.has_plain_names() }
     }
@@ -23,6 +24,18 @@ pub State is saved_state.Stored {
 
 pub spec fn State.stores_exact(self, take_id: TakeId, block: Int) -> Bool {
   0 <= block < audio.max_blocks and @blocks.row((take_id, block)) is some(:exact(_))
+}
+
+// **Stored audio is only ever replaced by the exact block that it's part of.**
+pub spec fn State.keeps_stored_audio_of(self, earlier: State) -> Bool {
+  every key: (TakeId, BlockNumber) {
+    if earlier.blocks.row(key) is some(held) and @blocks.row(key) != held {
+      held is :partial(half)
+        and @blocks.row(key) is some(:exact(pcm))
+        and @takes.row(key.0) is some(recording)
+        and half.is_part_of(pcm, recording.format)
+    }
+  }
 }
 
 // The blocks that a take lists as exact are just those that are stored whole.
