@@ -1,7 +1,6 @@
 # Notes
 
 ## Open questions
-- **What if the sender's copy is damaged after it was sung?** Here the sender has to notice, and say `lost`. If it sends the damaged bits instead, the server keeps the newer layer and discards the rough audio that it heard live. If it also computes a fresh checksum, the damaged block becomes exact and erasable, with no warning. The server could hold to the first checksum and keep the live audio, but then a wrong first checksum would leave a block unfinished for good.
 - **Should audio be read back before it may be erased?** Here it's enough that the disk has synced it. If the studio's disk damages it later, `listen` and `master` say `down`, but `report` still says `finished` and the sender may still erase it.
 - **Should the producer be able to end a take?** Here only the sender can. If it never comes back, that take stays live, and can be heard but not cut.
 - **May old material be requested during a take?** SPEC.md says both "between takes" and "never use capacity reserved for the live take". Here the sender names each take's reserve, and only what's left over is used. A sender that reserves its whole link is asked for nothing until the take ends. However fast the link, no more than ten megabits a second is used during a take, since the server could otherwise drop live audio.
@@ -15,8 +14,9 @@
 3. The sender is only told to erase what's safe on the studio's disk, or what the producer rejected. Neither a rejection nor a permission to erase is ever taken back.
 4. Nothing that a listed passage needs is ever rejected.
 5. Audio is exact only if it matches its checksum, and then never changes, whatever arrives later.
-6. Everything that's kept becomes exact in the end, and the producer's list comes first.
+6. Everything that's kept becomes exact in the end, and the producer's list comes first. The exception is a block that counts as lost, because the sender said `lost` or sent a piece that disagrees with the first one stored.
 7. Only the sender can supply audio, and only the producer can choose, reject or hear it.
+8. Audio that the studio has stored is only ever replaced by the exact block that it's part of.
 
 ## Other rules
 - A take's lost packets are requested only once it has ended, and only then can it be cut or rejected.

@@ -26,7 +26,9 @@ A block has two *layers*. `upper` is the top LIVE_BITS of each sample, and `lowe
     LAYER TAKE BLOCK CHECKSUM
     the layer's bits, packed with the highest first
 
-CHECKSUM is the CRC-32 of the whole block as a WAV file has it, with three bytes for each sample and the lowest first. A block is *exact* once both layers are stored and together match it. If they don't match, the server keeps the newer one.
+CHECKSUM is the CRC-32 of the whole block as a WAV file has it, with three bytes for each sample and the lowest first. A block is *exact* once both layers are stored and together match it.
+
+**The first piece stored for a block stands.** Until the block is exact, a later piece *disagrees* if it has another checksum, repeats the stored layer with other bits, or completes samples that don't match the checksum. It's dropped, and the block counts as lost, just as if the sender had said `lost`. The right piece still makes the block exact, whenever it comes. Pieces for an exact block are ignored.
 
 A piece gets no reply, even if it's malformed. It needs the right epoch, but any sequence number will do.
 
@@ -56,7 +58,7 @@ A body is words and decimal numbers, separated by spaces. A reply's first line i
 | `end TAKE FRAMES` | Ends a take, and gives its length. |
 | `poll CAPACITY` | Asks what to send, and says what the link can carry now, up to 125,000,000. The reply has up to 40 lines of `LAYER TAKE START-END`, in blocks, with the most urgent first. |
 | `lost TAKE START-END` | Says that the sender can't supply those blocks, as when its copy no longer matches its checksum. They aren't requested again. |
-| `found TAKE` | Withdraws every `lost` for that take. |
+| `found TAKE` | Withdraws every `lost` for that take, including those that came of a piece that disagreed. |
 | `erasable TAKE BLOCK` | Lists the next 64 runs of blocks that the sender may erase, as lines of `START-END`, from the first that ends after BLOCK, which can be the last END of the page before. Each of those blocks is exact and on disk, or has had every frame rejected. The permission is never withdrawn. |
 
 ### The producer's
@@ -66,7 +68,7 @@ A body is words and decimal numbers, separated by spaces. A reply's first line i
 | `passage NAME PRIORITY CUTS` | Adds a passage to the list, or replaces it. NAME is up to 32 visible ASCII characters. PRIORITY is 0 to 9999, and lower numbers are collected first. The list holds 256 passages. |
 | `drop NAME` | Takes a passage off the list. That doesn't reject its material. |
 | `reject TAKE START-END` | Gives up frames of an ended take for good. It's refused if a listed passage needs any of them, and no later passage can use them. A take can have 1,024 separate runs of rejected frames. |
-| `report [AFTER]` | Lists the next 12 passages by name, as lines of `NAME PROGRESS PRIORITY REVISION RATE CHANNELS FRAMES`. PROGRESS is `collecting`, `finished`, or `stuck` if the sender has lost something that it needs. REVISION changes when the cuts do. |
+| `report [AFTER]` | Lists the next 12 passages by name, as lines of `NAME PROGRESS PRIORITY REVISION RATE CHANNELS FRAMES`. PROGRESS is `collecting`, `finished`, or `stuck` if something that it needs counts as lost. REVISION changes when the cuts do. |
 | `master NAME REVISION FRAME` | Gets the next 384 samples of a finished passage, or as many as are left, from that frame on and as a WAV file has them. Crossfades are linear. |
 
 CUTS is up to 32 words of the form `TAKE:START-END`, in frames of takes that have ended and have the same rate and channels. No range includes its END. A word `~N` between two cuts is a crossfade that reaches N frames to each side of their join. So `1:0-9600 ~240 2:9600-48000` needs take 1 up to frame 9840, and take 2 from frame 9360.

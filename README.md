@@ -24,6 +24,12 @@ client/studio.py is a small client for both roles. Given two 24-bit WAV files of
 
 `send` returns when all of its takes may be erased. Make the producer's requests while it's still running to have the verse collected first. It can't resume: if it's interrupted, or hears nothing for 30 seconds, its next run ends the live take, reports what's missing of earlier takes as lost, and sends its files as new takes. The server prints `finished: verse, revision 1` within a second of its becoming exact.
 
+## When the sender's copy is damaged
+The server can't know which of two pieces is right, so the first piece stored for a block stands. A later one that disagrees with it is dropped. The block then counts as lost: it isn't requested, and what needs it is `stuck`, until the sender says `found` or sends the right piece. Like `lost`, that's an exception to "everything that's kept becomes exact". It has two limits:
+
+- **A wrong first piece leaves its block stuck,** since the right ones disagree with it. All that the producer can do is cut around it and reject it.
+- **A block with nothing stored has only the sender's word.** If its live piece never arrived, a damaged copy with a fresh checksum becomes exact and erasable, with no warning.
+
 ## What's proved
 The claims about replies are about their bytes, read as a client would read them. Each holds of the saved state that the request was answered from.
 
@@ -33,6 +39,7 @@ The claims about replies are about their bytes, read as a client would read them
 - **Erasure.** Every frame in the blocks that `erasable` lists is stored as exact, or was rejected. A reply that isn't full leaves out no block from there on that's exact or wholly rejected. A block that may be erased stays so.
 - **Only the producer's `reject` rejects anything,** and just the frames that its words name. A rejection is final, and never takes a frame that a listed passage needs.
 - **A block is saved as exact** only if both of its layers were sent, and each came with the CRC-32 of the samples that are saved. It's never altered or removed after that, which is also checked at each save. `listen` says `exact` of just those blocks, and gives those samples. That the checksum is of what was sung is the sender's word.
+- **Stored audio is only ever replaced by the exact block that it's part of,** which has the stored layer's checksum and every one of its bits. That holds of every change, and nothing is ever removed.
 - **Crossfades.** A cut's two crossfades don't overlap, and the first cut has none before it. Each frame of a master is assigned the right frames of the right takes, and the right step of its crossfade.
 - **Who may do what.** A request is carried out only if it's signed with its role's key, in this epoch and with a new sequence number. Only the producer's requests change the list or are answered from the stored audio. No request stores audio, and `queue_piece` is given only pieces that the sender signed in this epoch. That there's no other way into its queues is only tested.
 - **A change is answered with `ok`** only after the store has accepted it.
@@ -42,6 +49,7 @@ The proofs rely on the store's library doing what it says. They show that a new 
 
 ## What's only tested
 - That all kept material does become exact, and in the producer's order. A server that never requested anything would keep all the rules above. Over generated sessions, the replies to every change and to `poll`, `report`, `takes` and `erasable` are compared with a frame-by-frame model (src/model.tests).
+- That a piece that disagrees makes its block count as lost, and that the right one still makes it exact. The model gets damaged pieces too.
 - That old material doesn't cost the live take any audio inside the server, on a slow disk (src/server.tests) or a fast link (slow/fast_link.py).
 - That a valid request is accepted, and which reason a refusal gives.
 - Which lines a page of `report` or `takes` has, and the rest of each line, such as `stuck`. That a finished passage does get announced, and in what words.

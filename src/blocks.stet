@@ -55,10 +55,16 @@ spec fn was_sent(
 pub spec fn Half.is_part_of(self, pcm: Pcm, format: Format) -> Bool {
   opaque
   crc.crc32(0, pcm) == @checksum and every at in 0..384 {
-    word = pcm[3 * at] + 256 * pcm[3 * at + 1] + 65_536 * pcm[3 * at + 2]
+    word = word_at(pcm, at)
     step = 1 << (24 - format.live_bits)
     @bits_of(at, format) == if @layer is :upper { word / step } else { word % step }
   }
+}
+
+// A sample's 24 bits, as an unsigned number.
+spec fn word_at(pcm: [u8], at: Int) -> Int {
+  if at < 0 or 3 * at + 3 > pcm.size { return 0 }
+  pcm[3 * at] + 256 * pcm[3 * at + 1] + 65_536 * pcm[3 * at + 2]
 }
 
 // What this layer has of one sample.
@@ -67,31 +73,43 @@ spec fn Half.bits_of(self, at: Int, format: Format) -> Int {
   bits.number_at(@packed, at * width, width)
 }
 
-// What to keep when `arrived` comes for a block of which the studio has `held`. If the two layers
-// don't match their checksum, either may be wrong. Keeping the newer one gets the older one
-// requested again, so both are replaced in turn.
-pub fn combine(format: Format, held: Half, take arrived: Half) -> Block {
+// What a later piece does to a block of which one layer is stored.
+pub type Outcome = completes(Pcm) | repeats | disagrees
+
+// Nobody here can tell which of two pieces is right, so the one that's `held` always stands.
+pub fn combine(format: Format, held: Half, arrived: Half) -> Outcome {
   // A block is exact only with both layers, and only if it matches the checksum sent with each.
-  claim match result {
-    :exact(pcm) => held.layer != old arrived.layer
+  claim if result is :completes(pcm) {
+    held.layer != arrived.layer
       and crc.crc32(0, pcm) == held.checksum
-      and held.checksum == old arrived.checksum
-    :partial(half) => half == old arrived
+      and held.checksum == arrived.checksum
+      and held.is_part_of(pcm, format)
   }
 
-  if held.layer == arrived.layer or held.checksum != arrived.checksum { return :partial(arrived) }
+  if arrived == held { return :repeats }
+  if held.layer == arrived.layer or held.checksum != arrived.checksum { return :disagrees }
   first = held.unpack(format)
   second = arrived.unpack(format)
-  pcm = to_pcm(List.filled_by(block_samples, at => first[at] | second[at]))
-  if crc.crc32(0, pcm) == held.checksum { :exact(pcm) } else { :partial(arrived) }
+  pcm = to_pcm(List.filled_by(block_samples, at => first[at] + second[at]))
+  if crc.crc32(0, pcm) == held.checksum { :completes(pcm) } else { :disagrees }
 }
 
 // The block as it sounds with only this layer, and zeros in place of the other.
 pub fn Half.rough_pcm(self, format: Format) -> List<u8> { to_pcm(@unpack(format)) }
 
+// Whether the word has this layer's bits of a sample, and zeros in place of the other layer's.
+spec fn Half.is_in_place(self, word: Int, at: Int, format: Format) -> Bool {
+  step = 1 << (24 - format.live_bits)
+  match @layer {
+    :upper => word == @bits_of(at, format) * step and 0 <= word <= (1 << 24) - step
+    :lower => word == @bits_of(at, format) and 0 <= word < step
+  }
+}
+
 // Returns this layer's bits of each sample, in their places among the 24.
 fn Half.unpack(self, format: Format) -> List<Int> {
   claim result.size == block_samples
+  claim every at, word in result { @is_in_place(word, at, format) }
 
   shift = match @layer {
     :upper => format.bits_in(:lower)
@@ -99,7 +117,9 @@ fn Half.unpack(self, format: Format) -> List<Int> {
   }
 
   var reader = bits.reader(@packed), words = List<Int>()
-  for _ in 0..block_samples {
+  for done in 0..block_samples {
+    invariant reader.position == done * format.bits_in(@layer)
+
     word = reader.unsigned(format.bits_in(@layer)) catch _ {
       panic("a layer's size is checked when it arrives")
     }
@@ -113,6 +133,9 @@ fn Half.unpack(self, format: Format) -> List<Int> {
 // Keeps the low 24 bits of each number, so it may be a sample or its two's complement.
 pub fn to_pcm(samples: [Int]) -> List<u8> {
   claim result.size == samples.size * sample_size
+  claim every at, sample in samples {
+    if 0 <= sample < 1 << 24 { word_at(result, at) == sample }
+  }
 
   var pcm = List<u8>()
   for sample in samples { pcm.extend(u32.wrap(sample).le_bytes()[..sample_size]) }

@@ -13,8 +13,8 @@ test "the two layers make the exact block, wherever it's split and in either ord
   upper = half(samples, :upper, format)
   lower = half(samples, :lower, format)
   expect upper.packed.size == format.layer_size(:upper)
-  expect combine(format, upper, lower) == :exact(singer.pcm(samples))
-  expect combine(format, lower, upper) == :exact(singer.pcm(samples))
+  expect combine(format, upper, lower) == :completes(singer.pcm(samples))
+  expect combine(format, lower, upper) == :completes(singer.pcm(samples))
 
   step = 1 << (24 - format.live_bits)
   expect upper.rough_pcm(format) == singer.pcm(samples.map(sample => sample.floor_div(step) * step))
@@ -25,11 +25,11 @@ test "a layer with a wrong bit never makes an exact block" (at: u16, bit: u8) {
   samples = singer.samples(1, 0)
   var lower = half(samples, :lower, format)
   lower.packed[Int(at) % lower.packed.size] ^= u8(1) << (bit % 8)
-  expect combine(format, half(samples, :upper, format), lower) == :partial(lower)
+  expect combine(format, half(samples, :upper, format), lower) == :disagrees
 }
 
 test "one layer twice isn't exact, even for silence" {
   format = Format { rate: 48_000, channels: 1, live_bits: 12 }
   upper = half(List.filled(384, 0), :upper, format)
-  expect combine(format, upper, upper) == :partial(upper)
+  expect combine(format, upper, upper) == :repeats
 }

@@ -111,12 +111,14 @@ test "two layers aren't exact unless each came with the block's checksum" {
     expect sender.ask("begin 1 48000 1 12 100000") == "ok"
     samples = singer.samples(1, 0)
     wrong = each(["upper"], ["lower"], ["upper", "lower"])
-    for layer in ["lower", "upper"] {
+    layers = each(["lower", "upper"], ["upper", "lower"])
+    for layer in layers {
       checksum = singer.checksum(samples) ^ if wrong.has(layer) { 1 } else { 0 }
       sender.send(concat(["{layer} 1 0 {checksum}\n", singer.packed(samples, layer, 12)]))
     }
 
-    expect producer.ask("listen 1 0").starts_with("ok\nrough\n")
+    heard = if layers[0] == "upper" { "rough" } else { "missing" }
+    expect producer.ask("listen 1 0").starts_with("ok\n{heard}\n")
     expect sender.ask("erasable 1 0") == "ok"
   })
 }
@@ -529,7 +531,7 @@ fn deliver(edit sender: Client, seconds: Int) {
   }
 }
 
-test "a layer that doesn't match its checksum is replaced" {
+test "a layer that doesn't match its checksum is requested again once it's found" {
   with_server(() => {
     var sender = clients.sender(), producer = clients.producer()
     record(edit sender, 1)
@@ -539,6 +541,10 @@ test "a layer that doesn't match its checksum is replaced" {
     expect sender.ask("erasable 1 0") == "ok"
 
     deliver(edit sender, seconds: 4)
+    expect sender.ask("erasable 1 0") == "ok\n1-4\n"
+
+    expect sender.ask("found 1") == "ok"
+    deliver(edit sender, seconds: 2)
     expect producer.ask_for_bytes("listen 1 0") == exact_reply(1, 0)
   })
 }

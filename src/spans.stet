@@ -150,15 +150,3 @@ pub fn Spans.add(edit self, span: Span) {
   @runs.remove_range(first, after)
   @runs.insert(first, merged)
 }
-
-pub fn Spans.remove(edit self, position: Position) {
-  claim every other: Int {
-    @holds(other) == ((old self).holds(other) and other != position)
-  }
-
-  at = @count_ended_by(position)
-  if at == @runs.size or @runs[at].start > position { return }
-  run = @runs.remove(at)
-  @add(Span { start: run.start, end: position })
-  @add(Span { start: position + 1, end: run.end })
-}

@@ -1,21 +1,16 @@
 const size = 24
 
 type Small = Int where 0 <= it < size
-type Step = add(Small, Small) | remove(Small)
 
-test "a set of spans agrees with a list of flags" (steps: List<Step>, start: Small, end: Small) {
+test "a set of spans agrees with a list of flags" (
+  added: List<(Small, Small)>,
+  start: Small,
+  end: Small,
+) {
   var set = Spans(), flags = List.filled(size, false)
-  for step in steps {
-    match step {
-      :add(from, to) => {
-        set.add(Span { start: from, end: to })
-        for at in from..to { flags[at] = true }
-      }
-      :remove(at) => {
-        set.remove(at)
-        flags[at] = false
-      }
-    }
+  for (from, to) in added {
+    set.add(Span { start: from, end: to })
+    for at in from..to { flags[at] = true }
 
     inside = flags[start..max(start, end)]
     expect set.covers(Span { start, end }) == not inside.has(false)

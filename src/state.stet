@@ -135,18 +135,22 @@ fn State.receive(edit self, piece: Piece) {
   }
 
   key = (piece.take_id, piece.block)
-  block = match @blocks.get(key) {
-    none => Block.partial(piece.half)
-    some(:partial(held)) => blocks.combine(recording.format, held, piece.half)
+  match @blocks.get(key) {
+    none => {
+      @blocks.put(key, :partial(piece.half))
+      recording.mark_partial(piece.block, piece.half.layer)
+    }
+    some(:partial(held)) => match blocks.combine(recording.format, held, piece.half) {
+      :completes(pcm) => {
+        @blocks.put(key, :exact(pcm))
+        recording.mark_exact(piece.block)
+      }
+      :repeats => return
+      :disagrees => recording.mark_lost(Span.at(piece.block))
+    }
     some(:exact(_)) => return
   }
 
-  match block {
-    :partial(half) => recording.mark_partial(piece.block, half.layer)
-    :exact(_) => recording.mark_exact(piece.block)
-  }
-
-  @blocks.put(key, block)
   @takes.put(piece.take_id, recording)
 }
 

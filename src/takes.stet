@@ -13,7 +13,7 @@ pub type Take {
   pub readonly rejected: Spans = Spans(),  // the frames that the producer has given up
   pub readonly upper: Spans = Spans(),     // the blocks whose upper bits are stored
   lower: Spans = Spans(),
-  lost: Spans = Spans(),  // the blocks that the sender says it can't supply
+  lost: Spans = Spans(),  // the blocks that the sender can't supply, or sent a disagreeing piece of
 }
 
 pub Take is store.Row
@@ -56,17 +56,10 @@ pub fn Take.mark_exact(edit self, block: BlockNumber) {
   @exact.add(Span.at(block))
 }
 
-// Records that `layer` is now the only one stored for the block.
 pub fn Take.mark_partial(edit self, block: BlockNumber, layer: Layer) {
   match layer {
-    :upper => {
-      @upper.add(Span.at(block))
-      @lower.remove(block)
-    }
-    :lower => {
-      @lower.add(Span.at(block))
-      @upper.remove(block)
-    }
+    :upper => @upper.add(Span.at(block))
+    :lower => @lower.add(Span.at(block))
   }
 }
 
@@ -124,7 +117,7 @@ pub fn Take.mark_lost(edit self, blocks: Span) {
 
 pub fn Take.mark_found(edit self) { @lost = Spans() }
 
-// Whether some of these frames can't become exact, because the sender has lost them.
+// Whether some of these frames can't become exact, because they count as lost.
 pub fn Take.is_stuck_in(self, frames: Span) -> Bool {
   blocks = @format.blocks_touching(frames)
   @lost.overlaps(blocks) and @exact.gaps_in(blocks).any(gap => @lost.overlaps(gap))
