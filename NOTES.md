@@ -24,5 +24,6 @@
 - Within a passage, and again within all that no passage uses, dropouts are requested before lower bits.
 - Rejected audio that has already arrived stays at the studio. It can be heard, but not used in a passage.
 - Audio that arrives as the server stops, or faster than it can be saved, is dropped and requested later.
+- Pieces that disagree get at most one line of the log a second. It names up to eight blocks, and then says `and more`.
 - An announcement may quote and escape a name that has punctuation, as in `finished: "it's", revision 4`.
 - After a restart, every finished passage is announced again.

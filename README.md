@@ -25,7 +25,7 @@ client/studio.py is a small client for both roles. Given two 24-bit WAV files of
 `send` returns when all of its takes may be erased. Make the producer's requests while it's still running to have the verse collected first. It can't resume: if it's interrupted, or hears nothing for 30 seconds, its next run ends the live take, reports what's missing of earlier takes as lost, and sends its files as new takes. The server prints `finished: verse, revision 1` within a second of its becoming exact.
 
 ## When the sender's copy is damaged
-The server can't know which of two pieces is right, so the first piece stored for a block stands. A later one that disagrees with it is dropped. The block then counts as lost: it isn't requested, and what needs it is `stuck`, until the sender says `found` or sends the right piece. Like `lost`, that's an exception to "everything that's kept becomes exact". It has two limits:
+The server can't know which of two pieces is right, so the first piece stored for a block stands. A later one that disagrees with it is dropped, and the log names its take and block. The block then counts as lost: it isn't requested, and what needs it is `stuck`, until the sender says `found` or sends the right piece. Like `lost`, that's an exception to "everything that's kept becomes exact". It has two limits:
 
 - **A wrong first piece leaves its block stuck,** since the right ones disagree with it. All that the producer can do is cut around it and reject it.
 - **A block with nothing stored has only the sender's word.** If its live piece never arrived, a damaged copy with a fresh checksum becomes exact and erasable, with no warning.
@@ -49,7 +49,7 @@ The proofs rely on the store's library doing what it says. They show that a new 
 
 ## What's only tested
 - That all kept material does become exact, and in the producer's order. A server that never requested anything would keep all the rules above. Over generated sessions, the replies to every change and to `poll`, `report`, `takes` and `erasable` are compared with a frame-by-frame model (src/model.tests).
-- That a piece that disagrees makes its block count as lost, and that the right one still makes it exact. The model gets damaged pieces too.
+- That a piece that disagrees is logged and makes its block count as lost, and that the right one still makes it exact. The model gets damaged pieces too.
 - That old material doesn't cost the live take any audio inside the server, on a slow disk (src/server.tests) or a fast link (slow/fast_link.py).
 - That a valid request is accepted, and which reason a refusal gives.
 - Which lines a page of `report` or `takes` has, and the rest of each line, such as `stuck`. That a finished passage does get announced, and in what words.

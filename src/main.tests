@@ -704,6 +704,36 @@ test "the right piece counts, even when it's saved together with wrong ones" {
   })
 }
 
+test "the log names the blocks that disagree, in at most a line a second" {
+  with_server(() => {
+    var sender = clients.sender()
+    many = List.filled_by(100, block => block)
+    expect sender.ask("begin 7 48000 1 12 100000") == "ok"
+    sender.sing("upper", 7, many)
+    since = checkpoint()
+    sender.sing("upper", 7, [5])
+    for block in [3, 4, 4, 9] {
+      sender.send(singer.piece("lower", 7, block, singer.samples(1, 1)))
+    }
+
+    wait(5s)
+    lines = since.log_lines()
+    expect lines.size == 2
+    expect lines[0].ends_with("disagrees with what's stored: take 7 block 3")
+    expect lines[1].ends_with("disagrees with what's stored: take 7 block 4, take 7 block 9")
+
+    flood = checkpoint()
+    for block in many {
+      sender.send(singer.piece("lower", 7, block, singer.samples(1, 1)))
+    }
+
+    seconds = (checkpoint().at - flood.at) / 1000
+    wait(5s)
+    expect flood.log_lines().size <= seconds + 2
+    expect flood.was_logged("take 7 block 8, and more")
+  })
+}
+
 // ## Masters
 
 test "a master is the exact cuts, blended across each crossfade" {

@@ -1,7 +1,9 @@
-// Four tasks serve the socket. One receives datagrams and never waits for anything else, one saves
-// the audio in batches, one answers requests in turn, and one announces finished passages.
+// Five tasks serve the socket. One receives datagrams and never waits for anything else, one saves
+// the audio in batches, one logs the pieces that disagree, one answers requests in turn, and one
+// announces finished passages.
 import net
 import queue
+import system { unquoted_line }
 import tasks
 import server/rules
 import server/saved_state
@@ -10,7 +12,7 @@ import ./envelope { Keyring, ReplayFilter, Signed }
 import ./link
 import ./protocol
 import ./requests { Responder }
-import ./state { database, State }
+import ./state { database, Dropped, State }
 
 // When a queue is full its datagrams are dropped, which the protocol treats like any other loss.
 const max_queued_pieces = 8192
@@ -20,7 +22,12 @@ const max_queued_requests = 1024
 const save_interval = 20ms
 const announce_interval = 1s
 
+// Every block of a damaged take may disagree, so the log gets one short line in this time.
+const disagreement_interval = 1s
+const max_blocks_named = 8
+
 type PieceQueue = concurrent fn(take queue.Request<Piece>) -> queue.Response<Piece>
+type DroppedQueue = concurrent fn(take queue.Request<Dropped>) -> queue.Response<Dropped>
 
 type Asked { peer: net.Peer, signed: Signed }
 
@@ -36,7 +43,7 @@ pub fn serve(socket: net.Socket, keyring: Keyring, queue_size: Size = max_queued
           () => receive(socket, keyring, epoch, live, older, asked),
           () => {
             _ = tasks.all(
-              () => save(live, older),
+              () => save_and_log(live, older),
               () => answer(socket, keyring, epoch, asked),
               announce_finished,
             )
@@ -91,10 +98,16 @@ fn queue_piece(live: PieceQueue, older: PieceQueue, take piece: Piece) {
   _ = if is_live { queue.try_put(live, piece) } else { queue.try_put(older, piece) }
 }
 
-fn save(live: PieceQueue, older: PieceQueue) {
+fn save_and_log(live: PieceQueue, older: PieceQueue) {
+  queue.Queue<Dropped>.new(max_queued_pieces).with_handle(disagreeing => {
+    _ = tasks.all(() => save(live, older, disagreeing), () => log_disagreements(disagreeing))
+  })
+}
+
+fn save(live: PieceQueue, older: PieceQueue, disagreeing: DroppedQueue) {
   while take queue.pop_either(live, older) is :ok((first_live, first_older)) {
     batch = with_rest(first_live, live) + with_rest(first_older, older)
-    save_batch(batch) catch e { Log.line("couldn't save {batch.size} pieces: {e}") }
+    save_batch(batch, disagreeing) catch e { Log.line("couldn't save {batch.size} pieces: {e}") }
     _ = tasks.sleep(save_interval)
   }
 }
@@ -105,7 +118,7 @@ fn with_rest(take first: Piece?, rest: PieceQueue) -> List<Piece> {
   pieces
 }
 
-fn save_batch(batch: [Piece]) {
+fn save_batch(batch: [Piece], disagreeing: DroppedQueue) {
   claim saved_state.Database.change.calls.size == 1
 
   // Audio never rejects anything, or changes the producer's list or the reserve.
@@ -115,14 +128,29 @@ fn save_batch(batch: [Piece]) {
       and saved.live == earlier.live
   }
 
-  refusals = database.change(rules.no_caller(), (state, _) => {
+  dropped = database.change(rules.no_caller(), (state, _) => {
     claim state.stores_only_checked(old state, batch)
 
     state.receive_all(batch)
   })
 
-  if refusals.first() is some(reason) {
-    Log.line("dropped {refusals.size} pieces, the first for {reason.name}")
+  for piece in dropped {
+    if piece.reason is :disagrees { _ = queue.try_put(disagreeing, piece) }
+  }
+
+  unfit = dropped.filter(piece => piece.reason is not :disagrees)
+  if unfit.first() is some(piece) {
+    Log.line("dropped {unfit.size} pieces, the first for {piece.reason.name}")
+  }
+}
+
+fn log_disagreements(disagreeing: DroppedQueue) {
+  while queue.wait_for_item(disagreeing) {
+    keys = Set.of(queue.drain(disagreeing).map(piece => (piece.take_id, piece.block))).keys()
+    var names = keys.first_items(max_blocks_named).map(key => "take {key.0} block {key.1}")
+    if keys.size > max_blocks_named { names.push("and more") }
+    Log.line("dropped a piece that disagrees with what's stored: {unquoted_line(names.join(", "))}")
+    _ = tasks.sleep(disagreement_interval)
   }
 }
 

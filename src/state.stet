@@ -104,8 +104,11 @@ pub spec fn State.stores_only_checked(self, earlier: State, pieces: [Piece]) -> 
   }
 }
 
-// Stores pieces, whether they came live or were requested. Returns why any were left out.
-pub fn State.receive_all(edit self, pieces: [Piece]) -> List<Refusal> {
+// A piece that was left out, and why.
+pub data Dropped { take_id: TakeId, block: BlockNumber, reason: Refusal }
+
+// Stores pieces, whether they came live or were requested.
+pub fn State.receive_all(edit self, pieces: [Piece]) -> List<Dropped> {
   claim @keeps_exact_audio_of(old self) and @stores_only_checked(old self, pieces)
   claim @keeps_stored_audio_of(old self)
   claim if (old self).is_truthful() { @is_truthful() }
@@ -115,16 +118,18 @@ pub fn State.receive_all(edit self, pieces: [Piece]) -> List<Refusal> {
   claim if (old self).reserves_for_live_take() { @reserves_for_live_take() }
   claim if (old self).keeps_listed_audio() { @keeps_listed_audio() }
 
-  var refusals = List<Refusal>()
+  var dropped = List<Dropped>()
   for piece in pieces {
     invariant @stores_only_checked(old self, pieces)
     invariant @keeps_stored_audio_of(old self)
     invariant if (old self).keeps_listed_audio() { @keeps_listed_audio() }
 
-    @receive(piece) catch reason { refusals.push(reason) }
+    @receive(piece) catch reason {
+      dropped.push(Dropped { take_id: piece.take_id, block: piece.block, reason })
+    }
   }
 
-  refusals
+  dropped
 }
 
 fn State.receive(edit self, piece: Piece) {
@@ -146,7 +151,12 @@ fn State.receive(edit self, piece: Piece) {
         recording.mark_exact(piece.block)
       }
       :repeats => return
-      :disagrees => recording.mark_lost(Span.at(piece.block))
+      :disagrees => {
+        // The piece is dropped, but the mark stays, since a failure undoes nothing.
+        recording.mark_lost(Span.at(piece.block))
+        @takes.put(piece.take_id, recording)
+        fail Refusal.disagrees
+      }
     }
     some(:exact(_)) => return
   }
