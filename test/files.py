@@ -2,11 +2,9 @@
 """The client's command line, given the WAV files that a user might have."""
 import os
 import struct
-import subprocess
-import sys
 
 import harness
-from harness import studio
+from harness import run, studio
 
 PCM_GUID = bytes.fromhex("0100000000001000800000aa00389b71")
 
@@ -27,12 +25,6 @@ def write_wav(path, pcm, rate=48000, channels=1, bits=24, guid=None, silence=0):
     with open(path, "wb") as file:
         file.write(b"RIFF" + struct.pack("<I", len(start) + silence) + start)
         file.truncate(file.tell() + silence)
-
-
-def run(*arguments):
-    command = [sys.executable, studio.__file__, "%s:%d" % harness.ADDRESS, *arguments]
-    environment = os.environ | harness.KEYS
-    return subprocess.run(command, env=environment, capture_output=True, text=True, timeout=30)
 
 
 def expect_exact_master(pcm, **layout):

@@ -24,6 +24,17 @@ def server():
             process.kill()
 
 
+def client_command(arguments, address=ADDRESS):
+    return [sys.executable, studio.__file__, "%s:%d" % address, *arguments]
+
+
+def run(*arguments, address=ADDRESS):
+    """Runs the client from its command line."""
+    command = client_command(arguments, address)
+    environment = os.environ | KEYS
+    return subprocess.run(command, env=environment, capture_output=True, text=True, timeout=30)
+
+
 def sender(kind=studio.Client):
     return kind(ADDRESS, b"S", KEYS["SENDER_KEY"])
 
