@@ -42,7 +42,7 @@ class Relay:
 
     def interrupt(self, *arguments, after):
         """Runs the client until it sends a body that starts with `after`, and then kills it."""
-        self.last = after.encode()
+        self.sent, self.last = [], after.encode()
         command = harness.client_command(arguments, self.address)
         environment = os.environ | harness.KEYS
         with subprocess.Popen(command, env=environment, stdout=subprocess.DEVNULL) as process:

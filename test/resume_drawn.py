@@ -1,0 +1,89 @@
+#!/usr/bin/env python3
+"""Wherever a send was interrupted, and whatever became of its file, `resume` supplies every block
+that's as it was sung, and no other."""
+import random
+import time
+
+import harness
+from harness import studio
+from relay import Relay
+
+dice = random.Random(1)
+link = Relay()
+CRC_POLYNOMIAL = bytes.fromhex("410671db01")  # XORing this into a block leaves its CRC-32 the same.
+
+
+def xor(pcm, mask):
+    at = dice.randrange(len(pcm) - len(mask))
+    return pcm[:at] + bytes(x ^ y for x, y in zip(pcm[at:], mask)) + pcm[at + len(mask) :]
+
+
+DAMAGES = [
+    lambda pcm: pcm,
+    lambda pcm: xor(pcm, [1 << dice.randrange(8)]),
+    lambda pcm: xor(pcm, CRC_POLYNOMIAL),
+    lambda pcm: pcm[:-1152] + bytes(1152),
+    lambda pcm: pcm[: 6 * dice.randrange(len(pcm) // 6)],
+    lambda pcm: pcm + dice.randbytes(6 * 500),
+    lambda pcm: pcm[1152:] + pcm[:1152],
+]
+
+
+def block_of(pcm, block):
+    return pcm[1152 * block : 1152 * (block + 1)].ljust(1152, b"\0")
+
+
+def await_live_pieces(take):
+    """The server answers requests while it's still saving what came before them."""
+    count = sum(piece.startswith(b"upper %d " % take) for piece in link.pieces())
+    deadline = time.monotonic() + 30
+    while int(harness.producer().ask_pages("takes")[take - 1][6]) < count:
+        assert time.monotonic() < deadline
+
+
+def exact_blocks(take, sung, blocks):
+    heard = [harness.producer().ask(f"listen {take} {block}") for block in range(blocks)]
+    exact = {block for block in range(blocks) if heard[block].startswith(b"exact")}
+    assert all(heard[block] == b"exact\n" + block_of(sung.pcm, block) for block in exact)
+    return exact
+
+
+def expect_resumed(take, sung, frames, pcm):
+    """Resumes a take that should have that many frames, from a file that holds `pcm`."""
+    blocks = -(-frames * sung.channels // 384)
+    within = pcm[: len(sung.pcm)]
+    intact = {at for at in range(blocks) if block_of(within, at) == block_of(sung.pcm, at)}
+    expected = exact_blocks(take, sung, blocks) | intact
+
+    studio.save(studio.Recording(pcm, sung.rate, sung.channels), "take.wav")
+    done = link.run("resume", "2000000", f"{take}=take.wav")
+    outcome = (0, "may be erased") if len(expected) == blocks else (1, "is stuck")
+    assert (done.returncode, done.stdout) == (outcome[0], f"take {take} {outcome[1]}\n"), done
+    for piece in link.pieces():
+        layer, _, block = piece.split()[:3]
+        assert piece == sung.piece(layer.decode(), take, int(block))
+    assert exact_blocks(take, sung, blocks) == expected
+    assert int(harness.producer().ask_pages("takes")[take - 1][5]) == frames
+
+
+with harness.server():
+    for damage in DAMAGES * 3:
+        take = len(harness.producer().ask_pages("takes")) + 1
+        rate, channels = dice.choice([(44_100, 1), (96_000, 2)])
+        pcm = dice.randbytes(3 * channels * dice.randint(1000, 3000))
+        sung = studio.Recording(pcm, rate, channels)
+        studio.save(sung, "take.wav")
+
+        # A poll comes just after `begin` has been answered.
+        last = dice.choice(["poll ", "upper {} 1 ", "upper {} %d " % (sung.blocks - 1), "end {} "])
+        link.interrupt("send", "2000000", "take.wav", after=last.format(take))
+        await_live_pieces(take)
+
+        frames = sung.frames
+        if dice.random() < 0.4:  # Another `send` ends the take, and says that it's lost.
+            studio.save(studio.Recording(dice.randbytes(3)), "take.wav")
+            assert link.run("send", "2000000", "take.wav").returncode == 0
+            frames = int(harness.producer().ask_pages("takes")[take - 1][5])
+
+        expect_resumed(take, sung, frames, damage(pcm))
+        expect_resumed(take, sung, frames, pcm)
