@@ -59,6 +59,7 @@ A body is words and decimal numbers, separated by spaces. A reply's first line i
 | `poll CAPACITY` | Asks what to send, and says what the link can carry now, up to 125,000,000. The reply has up to 40 lines of `LAYER TAKE START-END`, in blocks, with the most urgent first. |
 | `lost TAKE START-END` | Says that the sender can't supply those blocks, as when its copy no longer matches its checksum. They aren't requested again. |
 | `found TAKE` | Withdraws every `lost` for that take, including those that came of a piece that disagreed. |
+| `wanted TAKE` | Gives the number of blocks of an ended take that the server still wants: those that aren't exact, wholly rejected or lost. At 0, whatever can't be erased is lost. |
 | `erasable TAKE BLOCK` | Lists the next 64 runs of blocks that the sender may erase, as lines of `START-END`, from the first that ends after BLOCK, which can be the last END of the page before. Each of those blocks is exact and on disk, or has had every frame rejected. The permission is never withdrawn. |
 
 ### The producer's

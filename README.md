@@ -48,7 +48,7 @@ The claims about replies are about their bytes, read as a client would read them
 The proofs rely on the store's library doing what it says. They show that a new server's data is consistent, and that every change keeps it so (src/state_rules.stet). They don't cover a data folder that's damaged, or that something else has edited: `finished` and `erasable` go by what was saved, and don't read the audio back.
 
 ## What's only tested
-- That all kept material does become exact, and in the producer's order. A server that never requested anything would keep all the rules above. Over generated sessions, the replies to every change and to `poll`, `report`, `takes` and `erasable` are compared with a frame-by-frame model (src/model.tests).
+- That all kept material does become exact, and in the producer's order. A server that never requested anything would keep all the rules above. Over generated sessions, the replies to every change and to `poll`, `report`, `takes`, `wanted` and `erasable` are compared with a frame-by-frame model (src/model.tests).
 - That a piece that disagrees is logged and makes its block count as lost, and that the right one still makes it exact. The model gets damaged pieces too.
 - That old material doesn't cost the live take any audio inside the server, on a slow disk (src/server.tests) or a fast link (slow/fast_link.py).
 - That a valid request is accepted, and which reason a refusal gives.

@@ -559,7 +559,9 @@ test "what the sender has lost is reported, and doesn't hold up the rest" {
 
     expect sender.ask("lost 1 1-5") == "refused past_the_end"
     expect sender.ask("lost 1 1-2") == "ok"
+    expect sender.ask("wanted 1") == "ok\n3\n"
     deliver(edit sender, seconds: 3)
+    expect sender.ask("wanted 1") == "ok\n0\n"
     expect producer.ask("report") == "ok\na stuck 1 1 48000 1 385\nb finished 2 2 48000 1 384\n"
     expect producer.ask("takes") == "ok\n1 stuck 48000 1 12 1500 4 3\n"
     expect sender.ask("erasable 1 0") == "ok\n0-1\n2-4\n"
@@ -790,6 +792,7 @@ fn expect_agreement(edit sender: Client, edit producer: Client, model: Model) {
   for take_id in 1..=3 {
     expect sender.ask("erasable {take_id} 0")
       == (model.erasable(take_id).map(runs => ok_with(runs)) else "refused no_such_take")
+    expect sender.ask("wanted {take_id}") == model.count_wanted(take_id)
   }
 
   // The waits let capacity build up, and earlier requests expire.
@@ -916,6 +919,7 @@ test "neither role can make the other's requests" {
       "lost 1 0-1",
       "found 1",
       "erasable 1 0",
+      "wanted 1",
     ] {
       expect producer.ask(request) == "refused not_allowed"
     }

@@ -243,6 +243,14 @@ pub fn Model.erasable(self, take_id: Int) -> List<Text>? {
   runs
 }
 
+// The whole reply to `wanted`.
+pub fn Model.count_wanted(self, take_id: Int) -> Text {
+  if not @begun.has(take_id) { return "refused no_such_take" }
+  if @is_live(take_id) { return "refused still_live" }
+  blocks = @wanted().filter(piece => piece.1 == take_id).map(piece => piece.2)
+  "ok\n{Set.of(blocks).size}\n"
+}
+
 // Every piece that's still wanted, with the most urgent first.
 pub fn Model.wanted(self) -> List<(Text, Int, Int)> {
   passages = @listed.entry_list()

@@ -22,13 +22,14 @@ pub type Query =
   | master(name: Name, revision: Int, from: Position)
   | report(after: Text)
   | erasable(take_id: TakeId, from: Position)
+  | wanted(take_id: TakeId)
 
 pub type Request = command(Command) | query(Query) | poll(capacity: Rate)
 
 pub fn Request.is_open_to(self, role: Role) -> Bool {
   match self {
     :command(:begin(_, _, _) | :end(_, _) | :lost(_, _) | :found(_)) => role is :sender
-    :poll(_) | :query(:erasable(_, _)) => role is :sender
+    :poll(_) | :query(:erasable(_, _) | :wanted(_)) => role is :sender
     :command(:passage(_, _, _) | :drop(_) | :reject(_, _)) => role is :producer
     :query(:listen(_, _) | :report(_) | :master(_, _, _)) => role is :producer
     :query(:takes(_)) => true
@@ -73,6 +74,7 @@ pub fn parse(body: [u8]) -> Request? {
       :command(:reject(try parse_take_id(id), Span { start, end }))
     }
     ["erasable", id, from] => :query(:erasable(try parse_take_id(id), try parse_position(from)))
+    ["wanted", id] => :query(:wanted(try parse_take_id(id)))
     ["takes"] => :query(:takes(0))
     ["takes", after] => :query(:takes(try number(after)))
     ["report"] => :query(:report(""))

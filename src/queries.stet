@@ -24,6 +24,7 @@ pub spec fn is_true_answer(reply: [u8], state: State, query: Query) -> Bool {
   match query {
     :erasable(take_id, from) =>
       is_true_of_erasable(reply, state, take_id) and leaves_none_out(reply, state, take_id, from)
+    :wanted(_) => true  // This answer is only tested.
     :takes(_) => is_true_of_takes(reply, state)
     :report(_) => is_true_of_report(reply, state)
     :listen(take_id, block) => if state.blocks.row((take_id, block)) is some(:exact(pcm)) {
@@ -50,6 +51,7 @@ pub fn run(state: State, query: Query) -> List<u8> {
     :listen(take_id, block) => listen(state, take_id, block)
     :master(name, revision, from) => read_master(state, name, revision, from)
     :erasable(take_id, from) => erasable(state, take_id, from).into_bytes()
+    :wanted(take_id) => wanted(state, take_id).into_bytes()
     :takes(after) => list_takes(state, after).into_bytes()
     :report(after) => report(state, after).into_bytes()
   }
@@ -108,6 +110,11 @@ fn erasable(state: State, take_id: TakeId, from: Position) -> Text {
 
   runs = state.erasable(take_id).runs.filter(blocks => blocks.end > from)
   lines.join(runs.first_items(erasable_runs_per_reply).map(blocks => blocks.to_word()))
+}
+
+fn wanted(state: State, take_id: TakeId) -> Text {
+  count = state.takes.read(take_id, recording => recording.count_wanted())
+  "{count else fail Refusal.no_such_take}\n"
 }
 
 // **Finished means exact.** Each line names a listed passage and its revision, and says `finished`

@@ -110,6 +110,17 @@ pub fn Take.to_request(self, layer: Layer, blocks: Span) -> List<Span> {
   missing.flat_map(gap => @lost.gaps_in(gap))
 }
 
+// How many blocks are kept, and neither exact nor lost.
+pub fn Take.count_wanted(self) -> Int {
+  if @length is none { fail Refusal.still_live }
+  var wanted = Spans()
+  for unfinished in @erasable().gaps_in(Span { start: 0, end: @block_limit() }) {
+    for blocks in @lost.gaps_in(unfinished) { wanted.add(blocks) }
+  }
+
+  wanted.count()
+}
+
 pub fn Take.mark_lost(edit self, blocks: Span) {
   if blocks.end > @block_limit() { fail Refusal.past_the_end }
   @lost.add(blocks)

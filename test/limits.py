@@ -56,6 +56,8 @@ with harness.server():
     while erasable_runs(sender, 9999) != [range(block, block + 1) for block in blocks]:
         assert time.monotonic() < deadline
 
+    assert int(sender.ask("wanted 9999")) == MAX_BLOCKS - len(blocks)
+
     producer.ask(f"passage {names[0]} 0 9999:{384 * blocks[0]}-{MAX_FRAMES}")
     producer.ask(f"passage {names[1]} 0 9999:{384 * blocks[-1]}-{384 * blocks[-1] + 384}")
     assert studio.fetch_master(producer, names[1]).pcm == recording.pcm
