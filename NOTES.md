@@ -17,6 +17,7 @@
 6. Everything that's kept becomes exact in the end, and the producer's list comes first. The exception is a block that counts as lost, because the sender said `lost` or sent a piece that disagrees with the first one stored.
 7. Only the sender can supply audio, and only the producer can choose, reject or hear it.
 8. Audio that the studio has stored is only ever replaced by the exact block that it's part of.
+9. `resume` never sends a block that differs from what was sung.
 
 ## Other rules
 - A take's lost packets are requested only once it has ended, and only then can it be cut or rejected.
@@ -27,3 +28,7 @@
 - Pieces that disagree get at most one line of the log a second. It names up to eight blocks, and then says `and more`.
 - An announcement may quote and escape a name that has punctuation, as in `finished: "it's", revision 4`.
 - After a restart, every finished passage is announced again.
+- If `send` can't save a take's record, it warns and sings the take anyway.
+- To `resume`, a file can't be checked if its take's record is missing or damaged, or doesn't fit the take, or if the file has another rate or number of channels. Any other file is checked block by block, even if no block matches.
+- `resume` refuses a take that's named twice.
+- `send` waits for a take of its own that's stuck, until it's found or rejected. Only `resume` gives up.

@@ -1,13 +1,19 @@
 #!/usr/bin/env python3
 """A small client for the server, written from PROTOCOL.md.
 
-  studio.py HOST:PORT send CAPACITY WAV...   play 24-bit files as live takes (needs SENDER_KEY)
-  studio.py HOST:PORT ask REQUEST            make a producer's request (needs PRODUCER_KEY)
-  studio.py HOST:PORT master NAME WAV        save a finished passage (needs PRODUCER_KEY)
+  studio.py HOST:PORT send CAPACITY WAV...         play 24-bit files as live takes
+  studio.py HOST:PORT resume CAPACITY TAKE=WAV...  supply earlier takes from their files
+  studio.py HOST:PORT ask REQUEST                  make a producer's request
+  studio.py HOST:PORT master NAME WAV              save a finished passage
+
+The first two need SENDER_KEY, and the others PRODUCER_KEY.
 """
+import hashlib
 import hmac
+import itertools
 import math
 import os
+import pathlib
 import select
 import socket
 import struct
@@ -23,11 +29,17 @@ MAX_BLOCKS = 1 << 20
 PIECE_OVERHEAD = 111
 CONTROL_RATE = 4000
 POLL_INTERVAL = 0.05
+RECORD_HEADER = struct.Struct(">IBBI")  # rate, channels, live bits and frames
+DIGEST_BYTES = 32
 EXTENSIBLE_PCM = (0xFFFE, bytes.fromhex("0100000000001000800000aa00389b71"))
 
 
 class Refused(Exception):
     pass
+
+
+class Unchecked(Exception):
+    """There's no telling whether a file is as it was sung."""
 
 
 class Client:
@@ -138,13 +150,90 @@ class Recording:
                 raise wave.Error(f"{path} is too long for one take")
             return Recording(file.read(size), rate, channels)
 
+    def block_pcm(self, block):
+        return self.pcm[block * BLOCK_BYTES : (block + 1) * BLOCK_BYTES].ljust(BLOCK_BYTES, b"\0")
+
+    def is_as_sung(self, block):
+        return True
+
     def piece(self, layer, take, block):
-        pcm = self.pcm[block * BLOCK_BYTES : (block + 1) * BLOCK_BYTES].ljust(BLOCK_BYTES, b"\0")
+        pcm = self.block_pcm(block)
         bits = slice(self.live_bits) if layer == "upper" else slice(self.live_bits, 24)
         samples = (int.from_bytes(pcm[at : at + 3], "little") for at in range(0, BLOCK_BYTES, 3))
         digits = "".join(f"{sample:024b}"[bits] for sample in samples)
         packed = int(digits, 2).to_bytes(len(digits) // 8, "big")
         return f"{layer} {take} {block} {zlib.crc32(pcm)}\n".encode() + packed
+
+
+def digest(data):
+    return hashlib.sha256(data).digest()
+
+
+def record_path(client, take):
+    """Every studio numbers its takes from 1, so the key and the address say whose this is."""
+    state = os.environ.get("XDG_STATE_HOME") or os.path.expanduser("~/.local/state")
+    host, port = client.peer[:2]
+    return pathlib.Path(state, "live-take", client.tag(b"folder").hex(), f"{take}@{host}:{port}")
+
+
+def write_record(client, take, recording):
+    """A record is a header, the digest of each block, and the digest of all that."""
+    record = RECORD_HEADER.pack(
+        recording.rate, recording.channels, recording.live_bits, recording.frames
+    )
+    record += b"".join(digest(recording.block_pcm(block)) for block in range(recording.blocks))
+    path = record_path(client, take)
+    try:
+        path.parent.mkdir(parents=True, exist_ok=True)
+        with open(path, "wb") as file:
+            file.write(record + digest(record))
+            file.flush()
+            os.fsync(file.fileno())
+    except OSError as error:
+        if os.path.exists(path):  # An older record mustn't pass for this take's.
+            path.unlink()
+        print(f"take {take} won't be resumable: {error}", file=sys.stderr)
+
+
+def read_record(client, take):
+    """Returns the fields of the header, and the blocks' digests."""
+    path = record_path(client, take)
+    if len(records := list(path.parent.glob(f"{take}@*"))) == 1:
+        [path] = records  # The studio may have another address by now.
+    if not path.exists():
+        raise Unchecked(f"there's no record of it at {path}")
+    contents = path.read_bytes()
+    record = contents[:-DIGEST_BYTES]
+    if len(record) < RECORD_HEADER.size or digest(record) != contents[-DIGEST_BYTES:]:
+        raise Unchecked(f"{path} is damaged")
+    return RECORD_HEADER.unpack_from(record), record[RECORD_HEADER.size :]
+
+
+class Copy(Recording):
+    """An earlier take, from a file that may have changed since it was sung."""
+
+    def __init__(self, path, record, line):
+        """`line` is what `takes` says of the take."""
+        (rate, channels, live_bits, sung_frames), self.digests = record
+        *take_format, take_frames = map(int, line[2:6])
+        sung_blocks = len(self.digests) // DIGEST_BYTES
+        take_blocks = math.ceil(take_frames * channels / BLOCK_SAMPLES)
+        if take_format != [rate, channels, live_bits] or take_blocks > sung_blocks:
+            raise Unchecked("its record is of some other take")
+        found = Recording.read(path)
+        if (found.rate, found.channels) != (rate, channels):
+            raise Unchecked(f"{path} isn't in the format that was sung")
+        super().__init__(found.pcm[: 3 * channels * sung_frames], rate, channels, live_bits)
+
+        # The length is the take's, however much is left of the file.
+        if line[1] == "live":
+            self.frames, self.blocks = sung_frames, sung_blocks
+        else:
+            self.frames, self.blocks = take_frames, take_blocks
+
+    def is_as_sung(self, block):
+        sung = self.digests[block * DIGEST_BYTES : (block + 1) * DIGEST_BYTES]
+        return digest(self.block_pcm(block)) == sung
 
 
 class Sender:
@@ -167,6 +256,11 @@ class Sender:
             self.poll()
         self.client.ask(f"end {take} {recording.frames}")
 
+    def resume(self, take, copy):
+        self.client.ask(f"end {take} {copy.frames}")  # This changes nothing if it has ended.
+        self.client.ask(f"found {take}")
+        self.kept[take] = copy
+
     def stream(self, take, recording):
         start = time.monotonic()
         for block in range(recording.blocks):
@@ -177,18 +271,32 @@ class Sender:
         next_poll = time.monotonic() + POLL_INTERVAL
         for layer, take, blocks in self.client.ask_lines(f"poll {self.capacity}"):
             if recording := self.kept.get(int(take)):
-                for block in parse_range(blocks):
-                    self.client.send(recording.piece(layer, take, block))
+                self.supply(recording, layer, take, parse_range(blocks))
             else:
                 self.client.ask(f"lost {take} {blocks}")
         time.sleep(max(0, next_poll - time.monotonic()))
 
-    def finish(self):
-        """Supplies old material, and yields each take as it becomes erasable."""
-        while self.kept:
+    def supply(self, recording, layer, take, blocks):
+        for is_as_sung, run in itertools.groupby(blocks, recording.is_as_sung):
+            if is_as_sung:
+                for block in run:
+                    self.client.send(recording.piece(layer, take, block))
+            else:
+                lost = list(run)
+                self.client.ask(f"lost {take} {lost[0]}-{lost[-1] + 1}")
+
+    def finish(self, stops_if_stuck=False):
+        """Supplies old material, and yields each take as it becomes erasable. With
+        `stops_if_stuck`, it returns once only lost blocks remain, and their takes stay kept."""
+        is_stuck = False
+        while self.kept and not is_stuck:
+            is_stuck = stops_if_stuck
             for take, recording in list(self.kept.items()):
                 for _ in range(4):
                     self.poll()
+                if stops_if_stuck and int(self.client.ask(f"wanted {take}")) > 0:
+                    is_stuck = False
+                    continue
                 runs = self.client.ask_lines(f"erasable {take} 0")
                 if sum(len(parse_range(run)) for (run,) in runs) == recording.blocks:
                     del self.kept[take]
@@ -225,16 +333,50 @@ def send_files(client, capacity, paths):
         if progress == "live":  # An earlier run was interrupted.
             client.ask(f"end {take} {frames}")
     for take, recording in enumerate([Recording.read(path) for path in paths], latest + 1):
+        write_record(client, take, recording)
         print(f"take {take} is live", flush=True)
         sender.sing(take, recording)
     for take in sender.finish():
         print(f"take {take} may be erased", flush=True)
 
 
+def open_copies(client, arguments):
+    """Checks each TAKE=WAV, and changes nothing."""
+    lines = {int(line[0]): line for line in client.ask_pages("takes")}
+    copies = {}
+    for argument in arguments:
+        number, _, path = argument.partition("=")
+        if not (number.isdecimal() and path):
+            sys.exit(f"{argument} isn't TAKE=WAV")
+        take = int(number)
+        if take not in lines:
+            sys.exit(f"take {take} doesn't exist")
+        if take in copies:
+            sys.exit(f"take {take} is named twice")
+        try:
+            copies[take] = Copy(path, read_record(client, take), lines[take])
+        except (Unchecked, OSError, wave.Error) as error:
+            sys.exit(f"take {take} can't be resumed from {path}: {error}")
+    return copies
+
+
+def resume_files(client, capacity, arguments):
+    sender = Sender(client, capacity)
+    for take, copy in open_copies(client, arguments).items():
+        sender.resume(take, copy)
+    for take in sender.finish(stops_if_stuck=True):
+        print(f"take {take} may be erased", flush=True)
+    for take in sender.kept:
+        print(f"take {take} is stuck")
+    sys.exit(1 if sender.kept else 0)
+
+
 def main(arguments):
     match arguments:
         case [address, "send", capacity, *paths]:
             send_files(connect(address, b"S", "SENDER_KEY"), int(capacity), paths)
+        case [address, "resume", capacity, *files] if files:
+            resume_files(connect(address, b"S", "SENDER_KEY"), int(capacity), files)
         case [address, "ask", request]:
             sys.stdout.buffer.write(connect(address, b"P", "PRODUCER_KEY").ask(request))
         case [address, "master", name, path]:

@@ -10,6 +10,7 @@ import studio
 
 ADDRESS = ("127.0.0.1", int(os.environ["PORT"]))
 KEYS = {"SENDER_KEY": os.urandom(16).hex(), "PRODUCER_KEY": os.urandom(16).hex()}
+os.environ["XDG_STATE_HOME"] = os.path.abspath("state")  # where the client keeps its records
 
 
 @contextlib.contextmanager
