@@ -1,5 +1,7 @@
 #!/usr/bin/env python3
 """The client's `resume`, after a `send` that was interrupted."""
+import os
+import pathlib
 import random
 import shutil
 
@@ -17,8 +19,8 @@ def takes():
     return harness.producer().ask("takes").decode()
 
 
-def resume(*files):
-    done = link.run("resume", "400000", *files)
+def resume(*files, capacity=400_000, through=link):
+    done = through.run("resume", str(capacity), *files)
     return done.returncode, done.stdout + done.stderr
 
 
@@ -71,13 +73,123 @@ def one_changed_bit_leaves_one_block_stuck():
         expect_finished()
 
 
+def expect_refused(files, start, through=link):
+    code, output = resume(*files, through=through)
+    assert code == 1 and output.startswith(start), output
+    assert all(body.startswith(b"takes") for body in through.sent), through.sent
+
+
+def nothing_changes_unless_every_file_can_be_checked():
+    with harness.server():
+        link.interrupt("send", "89875", "a.wav", after="poll ")
+        studio.save(studio.Recording(a.pcm, rate=44_100), "slower.wav")
+        pathlib.Path("text.wav").write_text("no audio")
+        for path in ["missing.wav", "text.wav", "slower.wav", "."]:
+            expect_refused([f"1={path}"], f"take 1 can't be resumed from {path}: ")
+        expect_refused(["1=a.wav", "01=b.wav"], "take 1 is named twice")
+        for argument in ["a.wav", "1=", "one=a.wav"]:
+            expect_refused(["1=a.wav", argument], f"{argument} isn't TAKE=WAV")
+
+        [record] = pathlib.Path("state").glob("live-take/*/1@*")
+        saved = record.read_bytes()
+        for damaged in [b"", saved[:-32], saved[:8] + b"\1" + saved[9:]]:
+            record.write_bytes(damaged)
+            expect_refused(["1=a.wav"], "take 1 can't")
+        record.unlink()
+        expect_refused(["1=a.wav"], "take 1 can't")
+        record.write_bytes(saved)
+
+    # That record is of an earlier data folder's take.
+    for rate, frames in [(44_100, 96_000), (48_000, 96_001)]:
+        shutil.rmtree("data")
+        with harness.server():
+            for request in [f"begin 1 {rate} 1 12 100000", f"end 1 {frames}"]:
+                harness.sender().ask(request)
+            expect_refused(["1=a.wav"], "take 1 can't")
+
+
+def a_record_is_for_one_take_in_one_studio():
+    with harness.server():
+        link.interrupt("send", "89875", "a.wav", after="poll ")
+    os.rename("data", "first")
+    with harness.server():
+        Relay().interrupt("send", "89875", "b.wav", after="poll ")
+    shutil.rmtree("data")
+    os.rename("first", "data")
+    with harness.server():
+        expect_refused(["1=b.wav"], "take 1 can't", through=Relay())
+        assert resume("1=b.wav") == (1, "take 1 is stuck\n") and link.pieces() == []
+        expect_finished()
+
+
+def the_file_and_the_server_may_move():
+    with harness.server():
+        link.interrupt("send", "89875", "a.wav", after="poll ")
+        os.rename("a.wav", "x=y.wav")
+        assert resume("1=x=y.wav", through=Relay()) == (0, "take 1 may be erased\n")
+        expect_master(a)
+
+
+def sing_short_takes(count):
+    """Each has three blocks, of which none has arrived."""
+    sender = harness.sender()
+    for take in range(1, count + 1):
+        recording = studio.Recording(dice.randbytes(3 * 1000))
+        studio.save(recording, f"{take}.wav")
+        studio.write_record(sender, take, recording)
+        for request in [f"begin {take} 48000 1 12 89875", f"end {take} 1000"]:
+            sender.ask(request)
+
+
+def other_takes_are_left_alone():
+    with harness.server():
+        sing_short_takes(3)
+        harness.sender().ask("begin 4 48000 1 12 89875")
+        assert resume("2=1.wav", "3=3.wav") == (1, "take 3 may be erased\ntake 2 is stuck\n")
+        progress = [line.split()[1] for line in takes().splitlines()]
+        assert progress == ["stuck", "stuck", "finished", "live"]
+
+        # What's exact or rejected needn't be in the file.
+        harness.producer().ask("reject 2 0-1000")
+        assert resume("2=1.wav", "3=1.wav") == (0, "take 2 may be erased\ntake 3 may be erased\n")
+
+
+def a_wrong_first_piece_is_stuck_but_the_rest_is_collected():
+    """So little is spare that most polls request nothing."""
+    with harness.server():
+        sing_short_takes(1)
+        sender = harness.sender()
+        sender.ask("begin 2 48000 1 12 100000")
+        while not takes().startswith("1 collecting 48000 1 12 1000 1 0"):
+            sender.send(b.piece("upper", 1, 0))
+        assert resume("1=1.wav", capacity=101_000) == (1, "take 1 is stuck\n")
+        assert takes().startswith("1 stuck 48000 1 12 1000 3 2\n")
+
+
+def a_take_is_sung_even_if_its_record_can_not_be_saved():
+    with harness.server():
+        pathlib.Path("state").touch()
+        studio.save(studio.Recording(bytes(3)), "a.wav")
+        sent = link.run("send", "400000", "a.wav")
+        assert (sent.returncode, sent.stdout) == (0, "take 1 is live\ntake 1 may be erased\n")
+        assert sent.stderr.startswith("take 1 won't be resumable")
+        os.remove("state")
+
+
 for case in [
     an_ended_take_is_finished_after_a_restart,
     a_live_take_is_ended_only_if_every_take_exists,
     another_file_is_not_sent,
     one_changed_bit_leaves_one_block_stuck,
+    nothing_changes_unless_every_file_can_be_checked,
+    a_record_is_for_one_take_in_one_studio,
+    the_file_and_the_server_may_move,
+    other_takes_are_left_alone,
+    a_wrong_first_piece_is_stuck_but_the_rest_is_collected,
+    a_take_is_sung_even_if_its_record_can_not_be_saved,
 ]:
-    shutil.rmtree("data", ignore_errors=True)
+    for folder in ["data", "state"]:
+        shutil.rmtree(folder, ignore_errors=True)
     studio.save(a, "a.wav")
     studio.save(b, "b.wav")
     case()
