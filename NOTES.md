@@ -1,12 +1,7 @@
 # Notes
 
 ## Open questions
-- **Should audio be read back before it may be erased?** Here it's enough that the disk has synced it. If the studio's disk damages it later, `listen` and `master` say `down`, but `report` still says `finished` and the sender may still erase it.
-- **Should the producer be able to end a take?** Here only the sender can. If it never comes back, that take stays live, and can be heard but not cut.
-- **May old material be requested during a take?** SPEC.md says both "between takes" and "never use capacity reserved for the live take". Here the sender names each take's reserve, and only what's left over is used. A sender that reserves its whole link is asked for nothing until the take ends. However fast the link, no more than ten megabits a second is used during a take, since the server could otherwise drop live audio.
-- **What is an "edited passage"?** Here it's a named series of cuts from one or more takes, joined by crossfades. "Both sides" of a crossfade are the take that fades out and the take that fades in.
-- **Which takes are "kept"?** Here, everything that the producer hasn't rejected. What no passage uses is collected last.
-- **Can a rejection be taken back?** Not here, since the sender may already have erased the material.
+None.
 
 ## Rules that must always hold
 1. Fetching old material never takes capacity that's reserved for the live take. That reserve lasts until that take ends. Nor does old material crowd the live take out of the server.
@@ -20,6 +15,11 @@
 9. `resume` never sends a block that differs from what was sung.
 
 ## Other rules
+- Capacity beyond the reserve is used during a take, up to ten megabits a second. The sender names each take's reserve, and one that reserves its whole link is asked for nothing until the take ends.
+- A passage is a named series of cuts from one or more takes, joined by crossfades. "Both sides" of a crossfade are the take that fades out and the take that fades in.
+- All that isn't rejected is kept, and what no passage uses is collected last. A rejection is final.
+- Only the sender ends a take. If it never comes back, the take stays live.
+- "Stored" means synced to disk, and isn't read back. If the studio's disk damages audio later, `listen` and `master` say `down`, but `report` still says `finished` and the sender may still erase it.
 - A take's lost packets are requested only once it has ended, and only then can it be cut or rejected.
 - Passages with the same priority are collected in the order of their names. After the list, takes go by number.
 - Within a passage, and again within all that no passage uses, dropouts are requested before lower bits.
