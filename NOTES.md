@@ -1,7 +1,7 @@
 # Notes
 
 ## Open questions
-None.
+- **Should the server give each take an identity that the sender can check?** Here `resume` knows a take only by the sender's key, the server's address, and the take's number, format and length. So rule 9 rests on a key not being used for a second data folder, as README.md says. An identity would close that gap, but needs a new saved layout.
 
 ## Rules that must always hold
 1. Fetching old material never takes capacity that's reserved for the live take. That reserve lasts until that take ends. Nor does old material crowd the live take out of the server.

@@ -59,7 +59,7 @@ The claims about replies are about their bytes, read as a client would read them
 - **Erasure.** Every frame in the blocks that `erasable` lists is stored as exact, or was rejected. A reply that isn't full leaves out no block from there on that's exact or wholly rejected. A block that may be erased stays so.
 - **Only the producer's `reject` rejects anything,** and just the frames that its words name. A rejection is final, and never takes a frame that a listed passage needs.
 - **A block is saved as exact** only if both of its layers were sent, and each came with the CRC-32 of the samples that are saved. It's never altered or removed after that, which is also checked at each save. `listen` says `exact` of just those blocks, and gives those samples. That the checksum is of what was sung is the sender's word.
-- **Stored audio is only ever replaced by the exact block that it's part of,** which has the stored layer's checksum and every one of its bits. That holds of every change, and nothing is ever removed.
+- **Stored audio is only ever replaced by the exact block that it's part of,** which has the stored layer's checksum and every one of its bits. That holds of every change, and no audio is ever removed.
 - **Crossfades.** A cut's two crossfades don't overlap, and the first cut has none before it. Each frame of a master is assigned the right frames of the right takes, and the right step of its crossfade.
 - **Who may do what.** A request is carried out only if it's signed with its role's key, in this epoch and with a new sequence number. Only the producer's requests change the list or are answered from the stored audio. No request stores audio, and `queue_piece` is given only pieces that the sender signed in this epoch. That there's no other way into its queues is only tested.
 - **A change is answered with `ok`** only after the store has accepted it.
