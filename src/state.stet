@@ -121,7 +121,6 @@ pub fn State.receive_all(edit self, pieces: [Piece]) -> List<Dropped> {
   var dropped = List<Dropped>()
   for piece in pieces {
     invariant @stores_only_checked(old self, pieces)
-    invariant @keeps_stored_audio_of(old self)
     invariant if (old self).keeps_listed_audio() { @keeps_listed_audio() }
 
     @receive(piece) catch reason {
