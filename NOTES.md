@@ -1,7 +1,7 @@
 # Notes
 
 ## Open questions
-- **Should the server give each take an identity that the sender can check?** Here `resume` knows a take only by the sender's key, the server's address, and the take's number, format and length. So rule 9 rests on a key not being used for a second data folder, as README.md says. An identity would close that gap, but needs a new saved layout.
+None.
 
 ## Rules that must always hold
 1. Fetching old material never takes capacity that's reserved for the live take. That reserve lasts until that take ends. Nor does old material crowd the live take out of the server.
@@ -13,13 +13,17 @@
 7. Only the sender can supply audio, and only the producer can choose, reject or hear it.
 8. Audio that the studio has stored is only ever replaced by the exact block that it's part of.
 9. `resume` never sends a block that differs from what was sung.
+10. Each data folder has its own keys. Takes have no identity beyond their numbers, so rule 9 rests on this, and it's up to whoever runs the studio.
+11. Whatever an audition calls `exact` is, sample for sample, what that revision's master has or will have.
+12. Hearing and asking change nothing that's stored or requested, and never cost the live take any audio.
+13. A saved file never mixes two edits.
 
 ## Other rules
 - Capacity beyond the reserve is used during a take, up to ten megabits a second. The sender names each take's reserve, and one that reserves its whole link is asked for nothing until the take ends.
 - A passage is a named series of cuts from one or more takes, joined by crossfades. "Both sides" of a crossfade are the take that fades out and the take that fades in.
 - All that isn't rejected is kept, and what no passage uses is collected last. A rejection is final.
 - Only the sender ends a take. If it never comes back, the take stays live.
-- "Stored" means synced to disk, and isn't read back. If the studio's disk damages audio later, `listen` and `master` say `down`, but `report` still says `finished` and the sender may still erase it.
+- "Stored" means synced to disk, and isn't read back. If the studio's disk damages audio later, `listen`, `audition` and `master` say `down`, but `report` still says `finished` and the sender may still erase it.
 - A take's lost packets are requested only once it has ended, and only then can it be cut or rejected.
 - Passages with the same priority are collected in the order of their names. After the list, takes go by number.
 - Within a passage, and again within all that no passage uses, dropouts are requested before lower bits.
@@ -32,3 +36,5 @@
 - To `resume`, a file can't be checked if its take's record is missing or damaged, or doesn't fit the take, or if the file has another rate or number of channels. Any other file is checked block by block, even if no block matches.
 - `resume` refuses a take that's named twice.
 - `send` waits for a take of its own that's stuck, until it's found or rejected. Only `resume` gives up.
+- The client's `master`, `audition` and `hear` give up, and write nothing, if any part of the audio doesn't come in 30 seconds.
+- `audition` and `hear` save each part as it was when it was fetched, and print their lines once the file is saved. A take with no frames gives an empty WAV file and no lines.
