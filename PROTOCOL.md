@@ -71,6 +71,7 @@ A body is words and decimal numbers, separated by spaces. A reply's first line i
 | `reject TAKE START-END` | Gives up frames of an ended take for good. It's refused if a listed passage needs any of them, and no later passage can use them. A take can have 1,024 separate runs of rejected frames. |
 | `report [AFTER]` | Lists the next 12 passages by name, as lines of `NAME PROGRESS PRIORITY REVISION RATE CHANNELS FRAMES`. PROGRESS is `collecting`, `finished`, or `stuck` if something that it needs counts as lost. REVISION changes when the cuts do. |
 | `master NAME REVISION FRAME` | Gets the next 384 samples of a finished passage, or as many as are left, from that frame on and as a WAV file has them. Crossfades are linear. |
+| `audition NAME REVISION FRAME` | Gets the frames that `master` would, from the best that's stored now, so it's never refused as `unfinished`. A rough block sounds as it does in `listen`, and one without its upper bits is silence. The samples always follow a line that says `missing`, `rough` or `exact`, for the worst of the blocks that they're made from, on both sides of any crossfade. |
 
 CUTS is up to 32 words of the form `TAKE:START-END`, in frames of takes that have ended and have the same rate and channels. No range includes its END. A word `~N` between two cuts is a crossfade that reaches N frames to each side of their join. So `1:0-9600 ~240 2:9600-48000` needs take 1 up to frame 9840, and take 2 from frame 9360.
 

@@ -94,8 +94,29 @@ pub fn combine(format: Format, held: Half, arrived: Half) -> Outcome {
   if crc.crc32(0, pcm) == held.checksum { :completes(pcm) } else { :disagrees }
 }
 
-// The block as it sounds with only this layer, and zeros in place of the other.
-pub fn Half.rough_pcm(self, format: Format) -> List<u8> { to_pcm(@unpack(format)) }
+// From the worst to the best.
+pub type Quality = missing | rough | exact
+
+pub fn Quality.or_worse(self, other: Quality) -> Quality {
+  if Int(other) < Int(self) { other } else { self }
+}
+
+pub data Sound { quality: Quality, pcm: Pcm }
+
+// A rough block has zeros in place of its lower bits, and one without its upper bits is silence.
+pub fn sound_of(stored: Block?, format: Format) -> Sound {
+  match stored {
+    some(:exact(pcm)) => Sound { quality: :exact, pcm }
+    some(:partial(half)) if half.layer is :upper => Sound {
+      quality: :rough,
+      pcm: to_pcm(half.unpack(format)),
+    }
+    some(:partial(_)) | none => Sound {
+      quality: :missing,
+      pcm: List.filled(block_samples * sample_size, 0),
+    }
+  }
+}
 
 // Whether the word has this layer's bits of a sample, and zeros in place of the other layer's.
 spec fn Half.is_in_place(self, word: Int, at: Int, format: Format) -> Bool {

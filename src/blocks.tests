@@ -17,7 +17,8 @@ test "the two layers make the exact block, wherever it's split and in either ord
   expect combine(format, lower, upper) == :completes(singer.pcm(samples))
 
   step = 1 << (24 - format.live_bits)
-  expect upper.rough_pcm(format) == singer.pcm(samples.map(sample => sample.floor_div(step) * step))
+  rough = singer.pcm(samples.map(sample => sample.floor_div(step) * step))
+  expect sound_of(:partial(upper), format) == Sound { quality: :rough, pcm: rough }
 }
 
 test "a layer with a wrong bit never makes an exact block" (at: u16, bit: u8) {

@@ -778,6 +778,78 @@ test "a master is the exact cuts, blended across each crossfade" {
   })
 }
 
+// ## Hearing a passage before it's exact
+
+// Every sample of take 1 is 0x123456, with 12 live bits. Take 2 has 0x20ffff, with 8.
+fn send_pieces(edit sender: Client, pieces: [(Str, Int, Int)]) {
+  for (layer, take_id, block) in pieces {
+    (sample, live_bits) = if take_id == 1 { (0x123456, 12) } else { (0x20ffff, 8) }
+    sender.send(singer.piece(layer, take_id, block, List.filled(384, sample), live_bits))
+  }
+}
+
+// Take 1's blocks are exact, rough and rough. Take 2's have nothing, lower bits and upper bits.
+fn with_patchy_verse(scene: fn(edit Client, edit Client)) {
+  with_server(() => {
+    var sender = clients.sender(), producer = clients.producer()
+    for (take_id, live_bits) in [(1, 12), (2, 8)] {
+      expect sender.ask("begin {take_id} 48000 1 {live_bits} 100000") == "ok"
+      expect sender.ask("end {take_id} 1152") == "ok"
+    }
+
+    send_pieces(edit sender, [("upper", 1, 0), ("lower", 1, 0), ("upper", 1, 1), ("upper", 1, 2)])
+    send_pieces(edit sender, [("lower", 2, 1), ("upper", 2, 2)])
+    expect producer.ask("passage verse 1 1:0-768 ~2 2:768-1152") == "ok"
+    scene(edit sender, edit producer)
+  })
+}
+
+// Each run is a number of samples, and their value.
+fn pcm_of_runs(runs: [(Size, Int)]) -> List<u8> {
+  singer.pcm(runs.flat_map(((count, sample)) => List.filled(count, sample)))
+}
+
+fn expect_audition(edit producer: Client, from: Int, quality: Str, runs: [(Size, Int)]) {
+  expect producer.ask_for_bytes("audition verse 1 {from}")
+    == concat(["ok\n{quality}\n", pcm_of_runs(runs)])
+}
+
+test "an audition plays the best that's stored, and names the worst block that it used" {
+  with_patchy_verse((_, producer) => {
+    expect_audition(edit producer, 0, "exact", [(384, 0x123456)])
+    expect_audition(edit producer, 384, "missing", [(382, 0x123000), (1, 0x0fea00), (1, 0x0b5e00)])
+    expect_audition(edit producer, 768, "rough", [(1, 0x1ad200), (1, 0x1e4600), (382, 0x200000)])
+    expect_audition(edit producer, 1, "rough", [(383, 0x123456), (1, 0x123000)])
+    expect_audition(edit producer, 1151, "rough", [(1, 0x200000)])
+  })
+}
+
+test "what an audition calls exact is what the master will have" {
+  with_patchy_verse((sender, producer) => {
+    send_pieces(edit sender, [("lower", 1, 1), ("upper", 2, 1), ("lower", 2, 2)])
+    send_pieces(edit sender, [("upper", 2, 0), ("lower", 2, 0)])
+    fading = producer.ask_for_bytes("audition verse 1 384").strip_prefix("ok\nexact\n")
+      else panic("both sides of the first half of the crossfade are exact")
+    expect producer.ask("audition verse 1 768").starts_with("ok\nrough\n")
+    expect_audition(edit producer, 770, "exact", [(382, 0x20ffff)])
+    expect producer.ask("master verse 1 384") == "refused unfinished"
+
+    send_pieces(edit sender, [("lower", 1, 2)])
+    expect producer.ask_for_bytes("master verse 1 384") == concat(["ok\n", fading])
+    expect producer.ask_for_bytes("master verse 1 770")
+      == concat(["ok\n", pcm_of_runs([(382, 0x20ffff)])])
+  })
+}
+
+test "an audition is refused as a master is" {
+  with_patchy_verse((sender, producer) => {
+    expect producer.ask("audition verse 1 1152") == "refused past_the_end"
+    expect producer.ask("audition verse 2 0") == "refused changed"
+    expect producer.ask("audition chorus 1 0") == "refused no_such_passage"
+    expect sender.ask("audition verse 1 0") == "refused not_allowed"
+  })
+}
+
 // ## A whole session
 
 type Actions = List<Action> where it.size <= 24
@@ -926,6 +998,7 @@ test "neither role can make the other's requests" {
 
     for request in [
       "passage a 1 1:0-1", "drop a", "reject 1 0-1", "listen 1 0", "report", "master a 1 0",
+      "audition a 1 0",
     ] {
       expect sender.ask(request) == "refused not_allowed"
     }

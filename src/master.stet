@@ -1,6 +1,7 @@
-// Plays a passage from its exact blocks, with linear crossfades.
+// Plays a passage from the best that's stored, with linear crossfades. Once all of it is exact,
+// that's its master.
 import ./audio { BlockNumber, TakeId }
-import ./blocks { Pcm, Sample }
+import ./blocks { Quality, Sample, Sound }
 import ./passages { Cut, Passage }
 import ./spans { Position, Span }
 import ./state { State }
@@ -10,10 +11,13 @@ data Source { take_id: TakeId, frame: Position }
 // What one frame of a passage is made of. `step` counts from 0 up to the crossfade's `length`.
 type Mix = only(Source) | crossfade(outgoing: Source, incoming: Source, step: Int, length: Int)
 
-type BlockCache { loaded: Map<(TakeId, BlockNumber), Pcm> = Map() }
+// The blocks that have been played from, and the worst of their qualities.
+type BlockCache { loaded: Map<(TakeId, BlockNumber), Sound> = Map(), worst: Quality = :exact }
 
-// Returns the samples of some frames of a finished passage.
-pub fn render(state: State, passage: Passage, frames: Span) -> List<Int> {
+// Some frames of a passage. The quality is the worst of the blocks that they're made from.
+pub data Rendering { quality: Quality, samples: List<Int> }
+
+pub fn render(state: State, passage: Passage, frames: Span) -> Rendering {
   var samples = List<Int>(), cache = BlockCache {}
   for position in frames.start..frames.end {
     match mix_at(passage, position) else panic("the frames are within the passage") {
@@ -28,7 +32,7 @@ pub fn render(state: State, passage: Passage, frames: Span) -> List<Int> {
     }
   }
 
-  samples
+  Rendering { quality: cache.worst, samples }
 }
 
 // Returns none past the end of the passage.
@@ -120,11 +124,9 @@ fn BlockCache.read_frame(edit self, state: State, source: Source) -> List<Sample
   block = BlockNumber.of(source.frame / format.block_frames())
     else panic("a passage lies within its takes")
   key = (source.take_id, block)
-  pcm = @loaded.get_or_insert_by(key, () => {
-    some(:exact(stored)) = state.blocks.get(key) else panic("a finished passage's blocks are exact")
-    stored
-  })
+  sound = @loaded.get_or_insert_by(key, () => blocks.sound_of(state.blocks.get(key), format))
+  @worst = @worst.or_worse(sound.quality)
 
   first = source.frame % format.block_frames() * format.channels
-  List.filled_by(format.channels, channel => blocks.sample_at(pcm, first + channel))
+  List.filled_by(format.channels, channel => blocks.sample_at(sound.pcm, first + channel))
 }

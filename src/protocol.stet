@@ -20,6 +20,7 @@ pub type Query =
   | listen(take_id: TakeId, block: BlockNumber)
   | takes(after: Int)
   | master(name: Name, revision: Int, from: Position)
+  | audition(name: Name, revision: Int, from: Position)
   | report(after: Text)
   | erasable(take_id: TakeId, from: Position)
   | wanted(take_id: TakeId)
@@ -31,7 +32,7 @@ pub fn Request.is_open_to(self, role: Role) -> Bool {
     :command(:begin(_, _, _) | :end(_, _) | :lost(_, _) | :found(_)) => role is :sender
     :poll(_) | :query(:erasable(_, _) | :wanted(_)) => role is :sender
     :command(:passage(_, _, _) | :drop(_) | :reject(_, _)) => role is :producer
-    :query(:listen(_, _) | :report(_) | :master(_, _, _)) => role is :producer
+    :query(:listen(_, _) | :report(_) | :master(_, _, _) | :audition(_, _, _)) => role is :producer
     :query(:takes(_)) => true
   }
 }
@@ -81,6 +82,8 @@ pub fn parse(body: [u8]) -> Request? {
     ["report", after] => :query(:report(after))
     ["master", name, revision, from] =>
       :query(:master(try Name.of(name), try number(revision), try parse_position(from)))
+    ["audition", name, revision, from] =>
+      :query(:audition(try Name.of(name), try number(revision), try parse_position(from)))
     ["listen", id, block] => :query(:listen(try parse_take_id(id), try parse_block(block)))
     else => none
   }

@@ -3,7 +3,7 @@ import server/store
 import ./audio { BlockNumber, Format, TakeId }
 import ./blocks
 import ./lines
-import ./master
+import ./master { Rendering }
 import ./passages { Passage }
 import ./protocol { Query }
 import ./refusal { Refusal }
@@ -24,7 +24,7 @@ pub spec fn is_true_answer(reply: [u8], state: State, query: Query) -> Bool {
   match query {
     :erasable(take_id, from) =>
       is_true_of_erasable(reply, state, take_id) and leaves_none_out(reply, state, take_id, from)
-    :wanted(_) => true  // This answer is only tested.
+    :wanted(_) | :audition(_, _, _) => true  // These answers are only tested.
     :takes(_) => is_true_of_takes(reply, state)
     :report(_) => is_true_of_report(reply, state)
     :listen(take_id, block) => if state.blocks.row((take_id, block)) is some(:exact(pcm)) {
@@ -42,14 +42,15 @@ pub fn run(state: State, query: Query) -> List<u8> {
   claim if succeeds and state.is_valid() { is_true_answer(result, state, query) }
 
   // The audio is all that's read from disk, and no other answer looks at it.
-  claim never uses store.DiskReads except [listen, read_master]
-  claim if query is not :listen(_, _) | :master(_, _, _) {
-    listen never called and read_master never called
+  claim never uses store.DiskReads except [listen, read_master, audition]
+  claim if query is not :listen(_, _) | :master(_, _, _) | :audition(_, _, _) {
+    listen never called and read_master never called and audition never called
   }
 
   match query {
     :listen(take_id, block) => listen(state, take_id, block)
     :master(name, revision, from) => read_master(state, name, revision, from)
+    :audition(name, revision, from) => audition(state, name, revision, from)
     :erasable(take_id, from) => erasable(state, take_id, from).into_bytes()
     :wanted(take_id) => wanted(state, take_id).into_bytes()
     :takes(after) => list_takes(state, after).into_bytes()
@@ -60,27 +61,41 @@ pub fn run(state: State, query: Query) -> List<u8> {
 fn listen(state: State, take_id: TakeId, block: BlockNumber) -> List<u8> {
   recording = state.takes.get(take_id) else fail Refusal.no_such_take
   if block >= recording.block_limit() { fail Refusal.past_the_end }
-  match state.blocks.get((take_id, block)) {
-    some(:exact(pcm)) => concat(["exact\n", pcm])
-    some(:partial(half)) if half.layer is :upper =>
-      concat(["rough\n", half.rough_pcm(recording.format)])
-    some(:partial(_)) | none => copy "missing\n".bytes
-  }
+  sound = blocks.sound_of(state.blocks.get((take_id, block)), recording.format)
+  line = "{sound.quality.name}\n"
+  if sound.quality is :missing { line.into_bytes() } else { concat([line, sound.pcm]) }
 }
 
-// A master takes many requests to fetch. The revision keeps it from mixing two edits.
 fn read_master(state: State, name: Str, revision: Int, from: Position) -> List<u8> {
   // Only a finished passage has a master.
   claim before master.render(_, passage, _) { State.is_finished(_, passage) returned true }
 
+  passage = passage_at(state, name, revision)
+  if not state.is_finished(passage) { fail Refusal.unfinished }
+  Rendering { quality, samples } = render_from(state, passage, from)
+  if quality is not :exact { panic("a finished passage's blocks are exact") }
+  blocks.to_pcm(samples)
+}
+
+fn audition(state: State, name: Str, revision: Int, from: Position) -> List<u8> {
+  Rendering { quality, samples } = render_from(state, passage_at(state, name, revision), from)
+  concat(["{quality.name}\n", blocks.to_pcm(samples)])
+}
+
+// A passage takes many requests to fetch. The revision keeps them from mixing two edits.
+fn passage_at(state: State, name: Str, revision: Int) -> Passage {
   listing = state.list.get(name) else fail Refusal.no_such_passage
   if listing.revision != revision { fail Refusal.changed }
-  if not state.is_finished(listing.passage) { fail Refusal.unfinished }
-  length = listing.passage.length()
+  listing.passage
+}
+
+// As much of a passage as fits in one reply.
+fn render_from(state: State, passage: Passage, from: Position) -> Rendering {
+  length = passage.length()
   if from >= length { fail Refusal.past_the_end }
 
-  end = min(from + state.format_of(listing.passage.cuts[0].take_id).block_frames(), length)
-  blocks.to_pcm(master.render(state, listing.passage, Span { start: from, end }))
+  end = min(from + state.format_of(passage.cuts[0].take_id).block_frames(), length)
+  master.render(state, passage, Span { start: from, end })
 }
 
 // **Erasure.** Each line is a range of blocks, in which every frame is stored or was rejected.

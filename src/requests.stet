@@ -67,7 +67,7 @@ fn Responder.carry_out(edit self, signed: Signed) -> List<u8> {
 
   // Only the producer can hear anything.
   claim before look_up(_, query) {
-    if query is :listen(_, _) | :master(_, _, _) { signed.role is :producer }
+    if query is :listen(_, _) | :master(_, _, _) | :audition(_, _, _) { signed.role is :producer }
   }
 
   request = protocol.parse(signed.body) else fail Refusal.malformed

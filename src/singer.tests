@@ -28,7 +28,7 @@ pub fn packed(values: [Int], layer: Str, live_bits: Int) -> List<u8> {
   bytes
 }
 
-// The body of the datagram for one layer of a block, in a take that sends 12 bits live.
-pub fn piece(layer: Str, take_id: Int, block: Int, values: [Int]) -> List<u8> {
-  concat(["{layer} {take_id} {block} {checksum(values)}\n", packed(values, layer, 12)])
+// The body of the datagram for one layer of a block.
+pub fn piece(layer: Str, take_id: Int, block: Int, values: [Int], live_bits: Int = 12) -> List<u8> {
+  concat(["{layer} {take_id} {block} {checksum(values)}\n", packed(values, layer, live_bits)])
 }
