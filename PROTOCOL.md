@@ -70,6 +70,7 @@ A body is words and decimal numbers, separated by spaces. A reply's first line i
 | `drop NAME` | Takes a passage off the list. That doesn't reject its material. |
 | `reject TAKE START-END` | Gives up frames of an ended take for good. It's refused if a listed passage needs any of them, and no later passage can use them. A take can have 1,024 separate runs of rejected frames. |
 | `report [AFTER]` | Lists the next 12 passages by name, as lines of `NAME PROGRESS PRIORITY REVISION RATE CHANNELS FRAMES`. PROGRESS is `collecting`, `finished`, or `stuck` if something that it needs counts as lost. REVISION changes when the cuts do. |
+| `cuts NAME` | Gives a passage's CUTS on one line, leaving out any `~0`. |
 | `master NAME REVISION FRAME` | Gets the next 384 samples of a finished passage, or as many as are left, from that frame on and as a WAV file has them. Crossfades are linear. |
 | `audition NAME REVISION FRAME` | Gets the frames that `master` would, from the best that's stored now, so it's never refused as `unfinished`. A rough block sounds as it does in `listen`, and one without its upper bits is silence. The samples always follow a line that says `missing`, `rough` or `exact`, for the worst of the blocks that they're made from, on both sides of any crossfade. |
 

@@ -850,6 +850,16 @@ test "an audition is refused as a master is" {
   })
 }
 
+test "a passage's cuts are given as they're listed, without crossfades of no length" {
+  with_patchy_verse((sender, producer) => {
+    expect producer.ask("cuts verse") == "ok\n1:0-768 ~2 2:768-1152\n"
+    expect producer.ask("passage tag 5 1:0-10 ~0 1:20-30") == "ok"
+    expect producer.ask("cuts tag") == "ok\n1:0-10 1:20-30\n"
+    expect producer.ask("cuts chorus") == "refused no_such_passage"
+    expect sender.ask("cuts verse") == "refused not_allowed"
+  })
+}
+
 // ## A whole session
 
 type Actions = List<Action> where it.size <= 24

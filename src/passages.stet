@@ -15,6 +15,12 @@ pub type Priority = Int where 0 <= it <= 9999
 // and reaches `fade` frames to each side of it.
 pub data Cut { take_id: TakeId, start: Frames, end: Frames, fade: Frames }
 
+// As the request `passage` takes it, after its crossfade if it has one.
+pub fn Cut.to_words(self) -> Text {
+  word = "{@take_id}:{@start}-{@end}"
+  if @fade == 0 { word } else { "~{@fade} {word}" }
+}
+
 // Some frames of a take.
 pub data Excerpt { take_id: TakeId, frames: Span }
 

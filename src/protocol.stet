@@ -21,6 +21,7 @@ pub type Query =
   | takes(after: Int)
   | master(name: Name, revision: Int, from: Position)
   | audition(name: Name, revision: Int, from: Position)
+  | cuts(name: Name)
   | report(after: Text)
   | erasable(take_id: TakeId, from: Position)
   | wanted(take_id: TakeId)
@@ -32,7 +33,8 @@ pub fn Request.is_open_to(self, role: Role) -> Bool {
     :command(:begin(_, _, _) | :end(_, _) | :lost(_, _) | :found(_)) => role is :sender
     :poll(_) | :query(:erasable(_, _) | :wanted(_)) => role is :sender
     :command(:passage(_, _, _) | :drop(_) | :reject(_, _)) => role is :producer
-    :query(:listen(_, _) | :report(_) | :master(_, _, _) | :audition(_, _, _)) => role is :producer
+    :query(:listen(_, _) | :master(_, _, _) | :audition(_, _, _)) => role is :producer
+    :query(:report(_) | :cuts(_)) => role is :producer
     :query(:takes(_)) => true
   }
 }
@@ -80,6 +82,7 @@ pub fn parse(body: [u8]) -> Request? {
     ["takes", after] => :query(:takes(try number(after)))
     ["report"] => :query(:report(""))
     ["report", after] => :query(:report(after))
+    ["cuts", name] => :query(:cuts(try Name.of(name)))
     ["master", name, revision, from] =>
       :query(:master(try Name.of(name), try number(revision), try parse_position(from)))
     ["audition", name, revision, from] =>

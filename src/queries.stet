@@ -24,7 +24,7 @@ pub spec fn is_true_answer(reply: [u8], state: State, query: Query) -> Bool {
   match query {
     :erasable(take_id, from) =>
       is_true_of_erasable(reply, state, take_id) and leaves_none_out(reply, state, take_id, from)
-    :wanted(_) | :audition(_, _, _) => true  // These answers are only tested.
+    :wanted(_) | :cuts(_) | :audition(_, _, _) => true  // These answers are only tested.
     :takes(_) => is_true_of_takes(reply, state)
     :report(_) => is_true_of_report(reply, state)
     :listen(take_id, block) => if state.blocks.row((take_id, block)) is some(:exact(pcm)) {
@@ -55,6 +55,7 @@ pub fn run(state: State, query: Query) -> List<u8> {
     :wanted(take_id) => wanted(state, take_id).into_bytes()
     :takes(after) => list_takes(state, after).into_bytes()
     :report(after) => report(state, after).into_bytes()
+    :cuts(name) => list_cuts(state, name).into_bytes()
   }
 }
 
@@ -171,6 +172,11 @@ fn report_line(state: State, name: Str, listing: Listing) -> Text {
 fn passage_progress(state: State, passage: Passage) -> Progress {
   if state.is_finished(passage) { return :finished }
   if state.is_stuck(passage) { :stuck } else { :collecting }
+}
+
+fn list_cuts(state: State, name: Str) -> Text {
+  listing = state.list.get(name) else fail Refusal.no_such_passage
+  "{listing.passage.cuts.map(cut => cut.to_words()).join(" ")}\n"
 }
 
 // Each line names a take, and says `finished` just if it has ended and all that's kept is stored.

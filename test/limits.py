@@ -40,6 +40,10 @@ with harness.server():
     assert is_refused(producer, "passage another 1 9960:0-1", "too_many")
     assert [line[0] for line in producer.ask_pages("report")] == names
 
+    longest = " ~10000000 ".join(f"{take}:100000000-300000000" for take in range(9960, 9992))
+    producer.ask(f"passage {names[-1]} 9999 {longest}")
+    assert producer.ask(f"cuts {names[-1]}").decode() == longest + "\n"
+
     for frame in range(0, 2048, 2):
         producer.ask(f"reject 9950 {frame}-{frame + 1}")
     assert is_refused(producer, "reject 9950 5000-9000", "too_many")
