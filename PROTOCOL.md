@@ -71,6 +71,7 @@ A body is words and decimal numbers, separated by spaces. A reply's first line i
 | `reject TAKE START-END` | Gives up frames of an ended take for good. It's refused if a listed passage needs any of them, and no later passage can use them. A take can have 1,024 separate runs of rejected frames. |
 | `report [AFTER]` | Lists the next 12 passages by name, as lines of `NAME PROGRESS PRIORITY REVISION RATE CHANNELS FRAMES`. PROGRESS is `collecting`, `finished`, or `stuck` if something that it needs counts as lost. REVISION changes when the cuts do. |
 | `cuts NAME` | Gives a passage's CUTS on one line, leaving out any `~0`. |
+| `left NAME` | Says how much of a passage is still to come, as one line of `MISSING ROUGH LOST BYTES AHEAD`. The first three count the blocks that it needs and that aren't exact, each once. LOST count as lost. Of the others, MISSING lack their upper bits and ROUGH have them. BYTES is what the layers that those two kinds lack would cost, as capacity is counted, whether or not they've been requested. AHEAD is the same cost for the passages that are collected before this one, with each block once, leaving out the blocks that this one needs too. |
 | `master NAME REVISION FRAME` | Gets the next 384 samples of a finished passage, or as many as are left, from that frame on and as a WAV file has them. Crossfades are linear. |
 | `audition NAME REVISION FRAME` | Gets the frames that `master` would, from the best that's stored now, so it's never refused as `unfinished`. A rough block sounds as it does in `listen`, and one without its upper bits is silence. The samples always follow a line that says `missing`, `rough` or `exact`, for the worst of the blocks that they're made from, on both sides of any crossfade. |
 
@@ -80,3 +81,4 @@ CUTS is up to 32 words of the form `TAKE:START-END`, in frames of takes that hav
 | Request | Meaning |
 |-|-|
 | `takes [AFTER]` | Lists the next 20 takes, as lines of `TAKE PROGRESS RATE CHANNELS LIVE_BITS FRAMES AUDIBLE EXACT`. PROGRESS is `live`, `collecting`, `stuck`, or `finished` once every frame is exact or rejected. For a live take, FRAMES is how far it has got. AUDIBLE counts the blocks that have their upper bits, and EXACT those that are exact. |
+| `left` | Gives the same line as `left NAME`, for all that's kept of the takes that have ended. AHEAD is 0. |

@@ -860,6 +860,43 @@ test "a passage's cuts are given as they're listed, without crossfades of no len
   })
 }
 
+test "only the producer may ask what's left of a passage, but either role of the session" {
+  with_patchy_verse((sender, producer) => {
+    expect producer.ask("left chorus") == "refused no_such_passage"
+    expect sender.ask("left verse") == "refused not_allowed"
+    expect sender.ask("left") == "ok\n2 3 0 4122 0\n"
+
+    // A take counts only once it has ended.
+    expect sender.ask("begin 3 48000 2 12 200000") == "ok"
+    sender.sing("upper", 3, [0, 2])
+    expect producer.ask("left") == "ok\n2 3 0 4122 0\n"
+    expect sender.ask("end 3 500") == "ok"
+    expect producer.ask("left") == "ok\n3 5 0 6870 0\n"
+  })
+}
+
+test "what's left of a passage counts each block once, until it's stored or lost" {
+  with_patchy_verse((sender, producer) => {
+    expect producer.ask("left verse") == "ok\n1 3 0 2748 0\n"
+    expect producer.ask("passage intro 0 2:0-768") == "ok"
+    for requested in [0, 6] {
+      expect sender.poll(1_000_000).size == requested
+      expect producer.ask("left intro") == "ok\n2 0 0 1869 0\n"
+      expect producer.ask("left verse") == "ok\n1 3 0 2748 1374\n"
+      wait(100ms)
+    }
+
+    expect sender.ask("lost 2 1-2") == "ok"
+    expect producer.ask("left intro") == "ok\n1 0 1 1374 0\n"
+    expect producer.ask("left verse") == "ok\n0 3 1 2253 1374\n"
+
+    for request in ["drop intro", "reject 2 0-384"] { expect producer.ask(request) == "ok" }
+    kill()
+    start([])
+    for request in ["left verse", "left"] { expect producer.ask(request) == "ok\n0 3 1 2253 0\n" }
+  })
+}
+
 // ## A whole session
 
 type Actions = List<Action> where it.size <= 24
@@ -876,6 +913,9 @@ fn expect_agreement(edit sender: Client, edit producer: Client, model: Model) {
       == (model.erasable(take_id).map(runs => ok_with(runs)) else "refused no_such_take")
     expect sender.ask("wanted {take_id}") == model.count_wanted(take_id)
   }
+
+  expect sender.ask("left") == model.left_of_all()
+  for name in 0..=1 { expect producer.ask("left {name}") == model.left_of(name) }
 
   // The waits let capacity build up, and earlier requests expire.
   for _ in 0..2 {

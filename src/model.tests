@@ -251,17 +251,49 @@ pub fn Model.count_wanted(self, take_id: Int) -> Text {
   "ok\n{Set.of(blocks).size}\n"
 }
 
+// The whole reply to `left NAME`.
+pub fn Model.left_of(self, name: Int) -> Text {
+  listed = @listed.get(name) else return "refused no_such_passage"
+  own = listed.blocks()
+  ahead = @listed.entry_list()
+    .filter(entry => (entry.value.priority, entry.key) < (listed.priority, name))
+    .flat_map(entry => entry.value.blocks())
+    .filter(block => not own.has(block))
+  @left(own, Set.of(ahead).keys())
+}
+
+pub fn Model.left_of_all(self) -> Text { @left(@all_kept(), []) }
+
+fn Model.left(self, own: [(Int, Int)], ahead: [(Int, Int)]) -> Text {
+  inexact = own.filter(block => not @is_exact(block.0, block.1))
+  others = inexact.filter(block => not @lost.has(block))
+  rough = others.count(block => @arrived.has(("upper", block.0, block.1)))
+  "ok\n{others.size - rough} {rough} {inexact.size - others.size} {@cost(own)} {@cost(ahead)}\n"
+}
+
+fn Model.cost(self, blocks: [(Int, Int)]) -> Int {
+  blocks
+    .filter(block => not @lost.has(block))
+    .sum(block => (576 + 111) * layers.count(layer => not @arrived.has((layer, block.0, block.1))))
+}
+
+fn Listed.blocks(self) -> List<(Int, Int)> { blocks_of(@frames).map(block => (@take_id, block)) }
+
+// The kept blocks of the takes that have ended.
+fn Model.all_kept(self) -> List<(Int, Int)> {
+  @begun.keys()
+    .sorted()
+    .filter(take_id => not @is_live(take_id))
+    .flat_map(take_id => @kept_blocks(take_id).map(block => (take_id, block)))
+}
+
 // Every piece that's still wanted, with the most urgent first.
 pub fn Model.wanted(self) -> List<(Text, Int, Int)> {
   passages = @listed.entry_list()
     .sorted_by(entry => (entry.value.priority, entry.key))
-    .map(entry => blocks_of(entry.value.frames).map(block => (entry.value.take_id, block)))
-  rest = @begun.keys()
-    .sorted()
-    .filter(take_id => not @is_live(take_id))
-    .flat_map(take_id => @kept_blocks(take_id).map(block => (take_id, block)))
+    .map(entry => entry.value.blocks())
   var wanted = List<(Text, Int, Int)>()
-  for blocks in passages + [rest] {
+  for blocks in passages + [@all_kept()] {
     for layer in layers {
       for (take_id, block) in blocks {
         piece = (copy layer, take_id, block)

@@ -3,7 +3,7 @@ import ./audio { Layer, TakeId }
 import ./lines
 import ./passages { Excerpt }
 import ./spans { Span, Spans }
-import ./state { State }
+import ./state { Listing, State }
 
 const max_runs = 40  // This many fit in one reply.
 
@@ -29,27 +29,30 @@ type Plan {
 }
 
 // The most urgent material that's missing, apart from what's already `awaited`. The listed passages
-// come first, by priority and then by name, and after them all that hasn't been rejected.
+// come first, and after them all that hasn't been rejected.
 pub fn most_wanted(state: State, awaited: [Run]) -> List<Run> {
   var plan = Plan {}
   for run in awaited { _ = plan.cover(run) }
 
-  for listing in state.list.all().values().sorted_by(listing => listing.priority) {
-    plan.add_missing(state, listing.passage.excerpts())
-  }
+  for (_, listing) in in_turn(state) { plan.add_missing(state, listing.passage.excerpts()) }
 
-  plan.add_missing(
-    state,
-    state.takes.all().keys().flat_map(take_id => kept_excerpts(state, take_id)),
-  )
+  plan.add_missing(state, kept_excerpts(state))
   plan.runs
 }
 
-// Leaves out what's exact, which is nearly everything late in a session.
-fn kept_excerpts(state: State, take_id: TakeId) -> List<Excerpt> {
-  state
-    .with_take(take_id, recording => recording.unfinished_frames())
-    .map(frames => Excerpt { take_id, frames })
+// The listed passages in the order that they're collected, which is by priority and then by name.
+pub fn in_turn(state: State) -> List<(Text, Listing)> {
+  state.list.all().to_list().sorted_by(((_, listing)) => listing.priority)
+}
+
+// What's kept of the takes that have ended. It leaves out what's exact, which is nearly everything
+// late in a session.
+pub fn kept_excerpts(state: State) -> List<Excerpt> {
+  state.takes.all().keys().flat_map(take_id => {
+    state
+      .with_take(take_id, recording => recording.unfinished_frames())
+      .map(frames => Excerpt { take_id, frames })
+  })
 }
 
 fn Plan.add_missing(edit self, state: State, excerpts: [Excerpt]) {

@@ -1,4 +1,5 @@
 import ./audio { Format }
+import ./backlog
 import ./blocks { Half, Piece }
 import ./passages { Cut, Passage }
 import ./singer
@@ -79,6 +80,11 @@ fn Model.wanted(self) -> List<(Int, Layer, Int)> {
   wanted
 }
 
+fn Model.count_wanted_for(self, frames: [(Int, Int)]) -> Int {
+  blocks = Set.of(frames.map(frame => (frame.0, frame.1 / block_frames)))
+  @wanted().count(piece => blocks.has((piece.0, piece.2)))
+}
+
 // Returns whether the step was accepted.
 fn apply(edit state: State, step: Step) -> Bool {
   match step {
@@ -140,6 +146,16 @@ test "what's wanted, finished and erasable agrees with a model of single frames"
   for name, (_, frames) in model.listed {
     listing = state.list.get("{name}") else panic("the model lists it")
     expect state.is_finished(listing.passage) == frames.all(frame => model.is_exact(frame))
+
+    // The backlog is all that's requested up to the passage's turn, with its own pieces apart.
+    turn = (listing.priority, name)
+    own = model.count_wanted_for(frames)
+    up_to_turn = model.count_wanted_for(model.listed.entry_list().flat_map(entry => {
+      if (entry.value.0, entry.key) <= turn { entry.value.1 } else { [] }
+    }))
+
+    left = backlog.of_passage(state, "{name}")
+    expect (left.own.bytes, left.ahead) == (687 * own, 687 * (up_to_turn - own))
   }
 
   for take_id in 1..=2 {

@@ -22,6 +22,7 @@ pub type Query =
   | master(name: Name, revision: Int, from: Position)
   | audition(name: Name, revision: Int, from: Position)
   | cuts(name: Name)
+  | left(name: Name?)
   | report(after: Text)
   | erasable(take_id: TakeId, from: Position)
   | wanted(take_id: TakeId)
@@ -34,8 +35,8 @@ pub fn Request.is_open_to(self, role: Role) -> Bool {
     :poll(_) | :query(:erasable(_, _) | :wanted(_)) => role is :sender
     :command(:passage(_, _, _) | :drop(_) | :reject(_, _)) => role is :producer
     :query(:listen(_, _) | :master(_, _, _) | :audition(_, _, _)) => role is :producer
-    :query(:report(_) | :cuts(_)) => role is :producer
-    :query(:takes(_)) => true
+    :query(:report(_) | :cuts(_) | :left(some(_))) => role is :producer
+    :query(:takes(_) | :left(none)) => true
   }
 }
 
@@ -83,6 +84,8 @@ pub fn parse(body: [u8]) -> Request? {
     ["report"] => :query(:report(""))
     ["report", after] => :query(:report(after))
     ["cuts", name] => :query(:cuts(try Name.of(name)))
+    ["left"] => :query(:left(none))
+    ["left", name] => :query(:left(try Name.of(name)))
     ["master", name, revision, from] =>
       :query(:master(try Name.of(name), try number(revision), try parse_position(from)))
     ["audition", name, revision, from] =>

@@ -1,6 +1,7 @@
 // The requests that only read. Each returns what follows `ok` in its reply.
 import server/store
 import ./audio { BlockNumber, Format, TakeId }
+import ./backlog
 import ./blocks
 import ./lines
 import ./master { Rendering }
@@ -24,7 +25,7 @@ pub spec fn is_true_answer(reply: [u8], state: State, query: Query) -> Bool {
   match query {
     :erasable(take_id, from) =>
       is_true_of_erasable(reply, state, take_id) and leaves_none_out(reply, state, take_id, from)
-    :wanted(_) | :cuts(_) | :audition(_, _, _) => true  // These answers are only tested.
+    :wanted(_) | :cuts(_) | :left(_) | :audition(_, _, _) => true  // These answers are only tested.
     :takes(_) => is_true_of_takes(reply, state)
     :report(_) => is_true_of_report(reply, state)
     :listen(take_id, block) => if state.blocks.row((take_id, block)) is some(:exact(pcm)) {
@@ -56,6 +57,8 @@ pub fn run(state: State, query: Query) -> List<u8> {
     :takes(after) => list_takes(state, after).into_bytes()
     :report(after) => report(state, after).into_bytes()
     :cuts(name) => list_cuts(state, name).into_bytes()
+    :left(some(name)) => backlog.of_passage(state, name).to_line().into_bytes()
+    :left(none) => backlog.of_all_kept(state).to_line().into_bytes()
   }
 }
 

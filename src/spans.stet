@@ -117,6 +117,17 @@ pub fn Spans.gaps_in(self, span: Span) -> List<Span> {
   gaps
 }
 
+// How many positions of `span` aren't in the set.
+pub fn Spans.count_lacking(self, span: Span) -> Int {
+  var lacking = span.size()
+  for run in @runs[@count_ended_by(span.start)..] {
+    if run.start >= span.end { break }
+    lacking -= Span { start: max(run.start, span.start), end: min(run.end, span.end) }.size()
+  }
+
+  lacking
+}
+
 // Where the last run ends, or 0 if there are none.
 pub fn Spans.end(self) -> Position { @runs.last()?.end else 0 }
 

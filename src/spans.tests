@@ -15,6 +15,7 @@ test "a set of spans agrees with a list of flags" (
     inside = flags[start..max(start, end)]
     expect set.covers(Span { start, end }) == not inside.has(false)
     expect set.overlaps(Span { start, end }) == inside.has(true)
+    expect set.count_lacking(Span { start, end }) == inside.count(flag => not flag)
     expect flags[start..].find(false) == set.next_gap(start) - start
     gaps = set.gaps_in(Span { start, end })
     for at, flag in flags {

@@ -1,6 +1,7 @@
 // One take, and what the studio knows about it.
 import server/store
 import ./audio { BlockNumber, Format, Frames, Layer }
+import ./link
 import ./refusal { Refusal }
 import ./spans { Span, Spans }
 
@@ -119,6 +120,30 @@ pub fn Take.count_wanted(self) -> Int {
   }
 
   wanted.count()
+}
+
+// Counts of blocks that aren't exact. Those that don't count as lost are `missing` without their
+// upper bits and `rough` with them, and `bytes` is what the layers that they lack cost to send.
+pub data Shortfall { missing: Int = 0, rough: Int = 0, lost: Int = 0, bytes: Int = 0 }
+
+pub fn Shortfall.add(edit self, other: Shortfall) {
+  @missing += other.missing
+  @rough += other.rough
+  @lost += other.lost
+  @bytes += other.bytes
+}
+
+pub fn Take.shortfall_in(self, blocks: Span) -> Shortfall {
+  wanted = @lost.gaps_in(blocks)
+  inexact = wanted.sum(run => @exact.count_lacking(run))
+  uppers = wanted.sum(run => @upper.count_lacking(run))
+  lowers = wanted.sum(run => @lower.count_lacking(run))
+  Shortfall {
+    missing: uppers,
+    rough: inexact - uppers,
+    lost: @exact.count_lacking(blocks) - inexact,
+    bytes: uppers * link.piece_cost(@format, :upper) + lowers * link.piece_cost(@format, :lower),
+  }
 }
 
 pub fn Take.mark_lost(edit self, blocks: Span) {

@@ -40,6 +40,15 @@ with harness.server():
     assert is_refused(producer, "passage another 1 9960:0-1", "too_many")
     assert [line[0] for line in producer.ask_pages("report")] == names
 
+    # Nothing has arrived, and the passages ahead need just the same blocks.
+    both_layers = 48 * 24 + 2 * 111
+    needed = sum(
+        len(range((100_000_000 - before) // 384, (300_000_000 + after - 1) // 384 + 1))
+        for before, after in [(0, 9_999_999), *[(9_999_999, 9_999_999)] * 30, (9_999_999, 0)]
+    )
+    for request, blocks in [(f"left {names[-1]}", needed), ("left", 50 * MAX_BLOCKS)]:
+        assert producer.ask(request) == b"%d 0 0 %d 0\n" % (blocks, blocks * both_layers)
+
     longest = " ~10000000 ".join(f"{take}:100000000-300000000" for take in range(9960, 9992))
     producer.ask(f"passage {names[-1]} 9999 {longest}")
     assert producer.ask(f"cuts {names[-1]}").decode() == longest + "\n"
