@@ -36,5 +36,5 @@ None.
 - To `resume`, a file can't be checked if its take's record is missing or damaged, or doesn't fit the take, or if the file has another rate or number of channels. Any other file is checked block by block, even if no block matches.
 - `resume` refuses a take that's named twice.
 - `send` waits for a take of its own that's stuck, until it's found or rejected. Only `resume` gives up.
-- The client's `master`, `audition` and `hear` give up, and write nothing, if any part of the audio doesn't come in 30 seconds.
+- The client's `master`, `audition` and `hear` give up, and write nothing, if any part of the audio doesn't come in 30 seconds. A passage that's too long for a WAV file, at 4 GiB, is refused before any is fetched.
 - `audition` and `hear` save each part as it was when it was fetched, and print their lines once the file is saved. A take with no frames gives an empty WAV file and no lines.

@@ -16,6 +16,8 @@ A request needs the server's epoch, which changes at each start, and a higher se
 
 If no reply comes, ask again with a new sequence number. Every request is safe to repeat.
 
+A client may have several requests on their way at once. They're answered in the order that they arrive, so one that's overtaken is stale. Keep to a few dozen, since they share the server's socket with the live take.
+
 **A client must never reuse a number or go back,** even in a later run. Otherwise a stranger can answer it with a recorded reply, or an old request that arrives late can undo a new one. So use the time in nanoseconds since 1970, or one more than the highest number that you've sent or seen in a reply, whichever is greater.
 
 ## Audio

@@ -14,6 +14,7 @@ import itertools
 import math
 import os
 import pathlib
+import re
 import select
 import socket
 import struct
@@ -29,6 +30,7 @@ MAX_BLOCKS = 1 << 20
 PIECE_OVERHEAD = 111
 CONTROL_RATE = 4000
 POLL_INTERVAL = 0.05
+MAX_WAV_BYTES = (1 << 32) - 1 - 36  # Its header gives the size in 32 bits.
 RECORD_HEADER = struct.Struct(">IBBI")  # rate, channels, live bits and frames
 DIGEST_BYTES = 32
 EXTENSIBLE_PCM = (0xFFFE, bytes.fromhex("0100000000001000800000aa00389b71"))
@@ -36,6 +38,11 @@ EXTENSIBLE_PCM = (0xFFFE, bytes.fromhex("0100000000001000800000aa00389b71"))
 
 class Refused(Exception):
     pass
+
+
+class Unanswered(TimeoutError):
+    def __init__(self):
+        super().__init__("the server is down or unreachable, or the key is wrong")
 
 
 class Unchecked(Exception):
@@ -54,6 +61,7 @@ class Client:
         self.socket.settimeout(self.reply_timeout)
         self.role, self.key = role, key.encode()
         self.epoch = self.sequence = 0
+        self.last_asked, self.round_trip = -math.inf, math.inf  # That's the shortest yet seen.
 
     def tag(self, message):
         return hmac.digest(self.key, message, "sha256")[:16]
@@ -67,36 +75,43 @@ class Client:
         self.transmit(message + tag)
         return tag
 
+    def send_request(self, request):
+        # The clock keeps this above the numbers that earlier runs used, answered or not.
+        self.sequence = max(self.sequence + 1, time.time_ns())
+        self.last_asked = time.monotonic()
+        return self.send(request.encode())
+
     def await_reply(self, request_tags):
-        """Returns the reply's body, which is empty if the request was stale or no reply came."""
+        """Returns the tag of the request that was answered, or None, and then the reply's status
+        and details. Those are empty if the request was stale or no reply came."""
         deadline = time.monotonic() + self.reply_timeout
         while (time_left := deadline - time.monotonic()) > 0:
             if not select.select([self.socket], [], [], time_left)[0]:
                 break
             reply = self.socket.recv(1232)
-            expected = (self.tag(reply[:-16] + tag) for tag in request_tags)
-            if any(hmac.compare_digest(reply[-16:], tag) for tag in expected):
-                self.epoch, highest = struct.unpack(">QQ", reply[1:17])
-                self.sequence = max(self.sequence, highest)
-                return reply[17:-16]
-        return b""
+            for tag in request_tags:
+                if hmac.compare_digest(reply[-16:], self.tag(reply[:-16] + tag)):
+                    self.epoch, highest = struct.unpack(">QQ", reply[1:17])
+                    self.sequence = max(self.sequence, highest)
+                    status, _, details = reply[17:-16].partition(b"\n")
+                    if status not in (b"ok", b"down", b""):
+                        raise Refused(status.decode())
+                    return tag, status, details
+        return None, b"", b""
 
     def ask(self, request):
         """Returns what follows `ok`."""
         deadline = time.monotonic() + self.patience
         tries = []  # On a slow link, the reply may be to an earlier one.
         while time.monotonic() < deadline:
-            # The clock keeps this above the numbers that earlier runs used, answered or not.
-            self.sequence = max(self.sequence + 1, time.time_ns())
-            tries.append(self.send(request.encode()))
-            status, _, details = self.await_reply(tries).partition(b"\n")
+            tries.append(self.send_request(request))
+            _, status, details = self.await_reply(tries)
+            self.round_trip = min(self.round_trip, time.monotonic() - self.last_asked)
             if status == b"ok":
                 return details
             if status == b"down":
                 time.sleep(self.reply_timeout)
-            elif status:
-                raise Refused(status.decode())
-        raise TimeoutError("the server is down or unreachable, or the key is wrong")
+        raise Unanswered
 
     def ask_lines(self, request):
         return [line.split() for line in self.ask(request).decode().splitlines()]
@@ -107,6 +122,67 @@ class Client:
         while page := self.ask_lines(f"{request} {lines[-1][0] if lines else ''}"):
             lines += page
         return lines
+
+
+class Pipeline:
+    """Yields what follows `ok` for each request in turn, with many on their way at once. They may
+    be carried out in any order, so they must only read."""
+
+    # Over a 100 ms round trip, this is 2.5 times what 48 kHz stereo needs. Many more could overflow
+    # the server's socket, which would drop live pieces too.
+    window = 64
+
+    def __init__(self, client, requests):
+        self.client, self.unsent = client, enumerate(requests)
+        self.awaited = {}  # each place's request and its tries' tags, in the order last sent
+        self.answers = {}
+
+    def __iter__(self):
+        for place in itertools.count():
+            deadline = time.monotonic() + self.client.patience
+            while place not in self.answers:
+                self.fill_window()
+                if not self.awaited:
+                    return
+                if time.monotonic() >= deadline:
+                    raise Unanswered
+                self.take_reply()
+            yield self.answers.pop(place)
+
+    def send(self, request):
+        """Requests are spread out, since those in a burst can overtake each other and be stale."""
+        spacing = min(self.client.round_trip, 0.1) / self.window
+        if (wait := self.client.last_asked + spacing - time.monotonic()) > 0:
+            time.sleep(wait)
+        return self.client.send_request(request)
+
+    def fill_window(self):
+        for place, request in itertools.islice(self.unsent, self.window - len(self.awaited)):
+            self.awaited[place] = request, [self.send(request)]
+
+    def repeat(self, place):
+        request, tags = self.awaited.pop(place)
+        self.awaited[place] = request, tags + [self.send(request)]
+
+    def take_reply(self):
+        places = {tag: place for place, (_, tags) in self.awaited.items() for tag in tags}
+        tag, status, details = self.client.await_reply(places)
+        if tag is None:
+            # The server or the link may be struggling, so only one is repeated until it's answered.
+            return self.repeat(next(iter(self.awaited)))
+        if status == b"down":
+            return  # It's repeated as if it had been lost.
+
+        # The server answers in order, so whatever was sent before this has probably been lost.
+        place = places[tag]
+        is_latest_try = tag == self.awaited[place][1][-1]
+        while is_latest_try and (earlier := next(iter(self.awaited))) != place:
+            self.repeat(earlier)
+        if status == b"ok":
+            del self.awaited[place]
+            self.answers[place] = details
+        elif is_latest_try:
+            self.repeat(place)
 
 
 def parse_range(word):
@@ -303,14 +379,24 @@ class Sender:
                     yield take
 
 
+def find_passage(producer, name):
+    """Returns its revision, rate, channels and frames."""
+    if re.fullmatch("[!-~]{1,32}", name):
+        # No name can come between this and the passage's, so one page is enough.
+        before = name[:-1] + ("" if name[-1] == "!" else chr(ord(name[-1]) - 1) + "~" * 32)
+        for line in producer.ask_lines(f"report {before}"):
+            if line[0] == name:
+                return map(int, line[3:])
+    raise Refused("refused no_such_passage")
+
+
 def fetch_master(producer, name):
-    listed = {line[0]: line for line in producer.ask_pages("report")}
-    if name not in listed:
-        raise Refused("refused no_such_passage")
-    revision, rate, channels, frames = map(int, listed[name][3:])
+    revision, rate, channels, frames = find_passage(producer, name)
+    if 3 * channels * frames > MAX_WAV_BYTES:
+        raise wave.Error(f"{name} is too long for a WAV file")
     starts = range(0, frames, BLOCK_SAMPLES // channels)
-    pcm = b"".join(producer.ask(f"master {name} {revision} {start}") for start in starts)
-    return Recording(pcm, rate, channels)
+    replies = Pipeline(producer, (f"master {name} {revision} {start}" for start in starts))
+    return Recording(b"".join(replies), rate, channels)
 
 
 def save(recording, path):

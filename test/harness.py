@@ -42,3 +42,16 @@ def sender(kind=studio.Client):
 
 def producer(kind=studio.Client):
     return kind(ADDRESS, b"P", KEYS["PRODUCER_KEY"])
+
+
+def store_exact(take, recording):
+    """Begins and ends a take, and supplies all of it, faster than it would be sung."""
+    client = sender()
+    layout = f"{recording.rate} {recording.channels} {recording.live_bits}"
+    client.ask(f"begin {take} {layout} {recording.reserve}")
+    client.ask(f"end {take} {recording.frames}")
+    while client.ask(f"wanted {take}") != b"0\n":
+        for layer, requested, blocks in client.ask_lines("poll 2000000"):
+            if int(requested) == take:
+                for block in studio.parse_range(blocks):
+                    client.send(recording.piece(layer, take, block))

@@ -53,6 +53,10 @@ with harness.server():
     producer.ask(f"passage {names[-1]} 9999 {longest}")
     assert producer.ask(f"cuts {names[-1]}").decode() == longest + "\n"
 
+    too_long = harness.run("master", names[-1], "long.wav")
+    assert too_long.returncode == 1 and "too long for a WAV file" in too_long.stderr
+    assert not os.path.exists("long.wav")
+
     for frame in range(0, 2048, 2):
         producer.ask(f"reject 9950 {frame}-{frame + 1}")
     assert is_refused(producer, "reject 9950 5000-9000", "too_many")

@@ -1,0 +1,106 @@
+#!/usr/bin/env python3
+"""The producer saves audio from far away, while the edit changes or the server restarts."""
+import itertools
+import os
+import pathlib
+import subprocess
+import time
+
+import harness
+from far_link import FarLink
+from harness import studio
+
+FRAMES = 480_000
+song = studio.Recording(os.urandom(6 * FRAMES), channels=2)
+producer = harness.producer()
+wav = pathlib.Path("v.wav")
+
+
+def expect_saved(pcm):
+    saved = studio.Recording.read(wav)
+    assert (saved.rate, saved.channels) == (48000, 2) and saved.pcm == pcm
+    wav.unlink()
+
+
+def start_fetching(command, source):
+    """Returns once the client has had its first samples."""
+    link = FarLink()
+    process = subprocess.Popen(
+        harness.client_command([command, source, wav], link.address),
+        env=os.environ | harness.KEYS,
+        stdout=subprocess.PIPE,
+        stderr=subprocess.PIPE,
+        text=True,
+    )
+    assert link.has_carried_samples.wait(30)
+    return process
+
+
+def saves_faster_than_it_plays(command, source, printed):
+    start = time.monotonic()
+    result = harness.run(command, source, wav, address=FarLink().address)
+    seconds = time.monotonic() - start
+    assert (result.returncode, result.stdout) == (0, printed), result
+    assert seconds < 10, seconds
+    expect_saved(song.pcm)
+
+
+def saves_over(link):
+    producer.ask("passage start 1 1:0-20000")
+    result = harness.run("master", "start", wav, address=link.address)
+    assert result.returncode == 0, result
+    expect_saved(song.pcm[: 6 * 20_000])
+
+
+def saves_nothing_after(change, command, reason, existing=None):
+    producer.ask(f"passage song 1 1:0-{FRAMES}")
+    if existing:
+        wav.write_bytes(existing)
+    process = start_fetching(command, "song")
+    producer.ask(change)
+    assert process.communicate(timeout=30) == ("", f"refused {reason}\n")
+    assert process.returncode == 1
+    assert (wav.read_bytes() if wav.exists() else None) == existing
+    wav.unlink(missing_ok=True)
+
+
+def carries_on_through_a_restart(command, source, printed, pcm):
+    with harness.server():
+        process = start_fetching(command, source)
+    time.sleep(1)
+    assert process.poll() is None
+    with harness.server():
+        assert process.communicate(timeout=30) == (printed, "")
+    assert process.returncode == 0
+    expect_saved(pcm)
+
+
+def finds_any_name_in_one_page():
+    names = ["".join(word) for size in [1, 2, 3] for word in itertools.product('!"}~', repeat=size)]
+    names += [stem + last for stem in ["}" + "~" * 30, "~" * 31] for last in "!uvwxyz{|}~"]
+    for frames, name in enumerate(names, 1):
+        producer.ask(f"passage {name} 1 1:0-{frames}")
+    for frames, name in enumerate(names, 1):
+        assert studio.fetch_master(producer, name).pcm == song.pcm[: 6 * frames], name
+    for name in ["", "#", "a b", "é", "~" * 33]:
+        result = harness.run("master", name, wav)
+        assert (result.returncode, result.stderr) == (1, "refused no_such_passage\n"), result
+
+
+EDIT = "passage song 1 1:48000-96000 1:0-48000"
+edited = song.pcm[6 * 48_000 : 6 * 96_000] + song.pcm[: 6 * 48_000]
+
+with harness.server():
+    harness.store_exact(1, song)
+    producer.ask(f"passage song 1 1:0-{FRAMES}")
+    saves_faster_than_it_plays("master", "song", "")
+
+    saves_over(FarLink(delay=0.005, loss=0.2, jitter=0.01, repeats=0.2))
+    saves_over(FarLink(delay=0.35, loss=0))  # The client repeats itself before any reply can come.
+
+    finds_any_name_in_one_page()
+
+    saves_nothing_after("drop song", "master", "no_such_passage", existing=b"an older master")
+    saves_nothing_after(EDIT, "master", "changed")
+
+carries_on_through_a_restart("master", "song", "", edited)
