@@ -5,6 +5,8 @@
   studio.py HOST:PORT resume CAPACITY TAKE=WAV...  supply earlier takes from their files
   studio.py HOST:PORT ask REQUEST                  make a producer's request
   studio.py HOST:PORT master NAME WAV              save a finished passage
+  studio.py HOST:PORT audition NAME WAV            save a listed passage as it sounds now
+  studio.py HOST:PORT hear TAKE WAV                save a take as it sounds now
 
 The first two need SENDER_KEY, and the others PRODUCER_KEY.
 """
@@ -390,12 +392,31 @@ def find_passage(producer, name):
     raise Refused("refused no_such_passage")
 
 
-def fetch_master(producer, name):
+def fetch_passage(producer, verb, name):
+    """Returns the replies to `master` or `audition`, and then the rate, channels and frames. Every
+    request names the same revision, so they can't mix two edits."""
     revision, rate, channels, frames = find_passage(producer, name)
     if 3 * channels * frames > MAX_WAV_BYTES:
         raise wave.Error(f"{name} is too long for a WAV file")
     starts = range(0, frames, BLOCK_SAMPLES // channels)
-    replies = Pipeline(producer, (f"master {name} {revision} {start}" for start in starts))
+    replies = Pipeline(producer, (f"{verb} {name} {revision} {start}" for start in starts))
+    return replies, rate, channels, frames
+
+
+def fetch_take(producer, number):
+    """Returns the replies to `listen`, and then the rate, channels and frames."""
+    take = int(number) if re.fullmatch("0*[0-9]{1,4}", number) else 0
+    page = producer.ask_lines(f"takes {take - 1}") if take else []
+    if not page or int(page[0][0]) != take:
+        raise Refused("refused no_such_take")
+    rate, channels, _, frames = map(int, page[0][2:6])
+    blocks = range(math.ceil(frames * channels / BLOCK_SAMPLES))
+    replies = Pipeline(producer, (f"listen {take} {block}" for block in blocks))
+    return replies, rate, channels, frames
+
+
+def fetch_master(producer, name):
+    replies, rate, channels, _ = fetch_passage(producer, "master", name)
     return Recording(b"".join(replies), rate, channels)
 
 
@@ -403,6 +424,21 @@ def save(recording, path):
     with wave.open(path, "wb") as file:
         file.setparams((recording.channels, 3, recording.rate, recording.frames, "NONE", ""))
         file.writeframes(recording.pcm)
+
+
+def save_as_heard(path, replies, rate, channels, frames):
+    """Each reply has a line for its quality, and then its samples, if it has any."""
+    pcm, runs = bytearray(), []
+    parts = (reply.split(b"\n", 1) for reply in replies)
+    for quality, run in itertools.groupby(parts, lambda part: part[0]):
+        start = len(pcm) // (3 * channels)
+        for _, samples in run:
+            pcm += samples or bytes(BLOCK_BYTES)
+        del pcm[3 * channels * frames :]  # A take's last block is padded.
+        runs.append(f"{start}-{len(pcm) // (3 * channels)} {quality.decode()}")
+    save(Recording(pcm, rate, channels), path)
+    for run in runs:
+        print(run)
 
 
 def connect(address, role, key_name):
@@ -467,6 +503,11 @@ def main(arguments):
             sys.stdout.buffer.write(connect(address, b"P", "PRODUCER_KEY").ask(request))
         case [address, "master", name, path]:
             save(fetch_master(connect(address, b"P", "PRODUCER_KEY"), name), path)
+        case [address, "audition", name, path]:
+            fetched = fetch_passage(connect(address, b"P", "PRODUCER_KEY"), "audition", name)
+            save_as_heard(path, *fetched)
+        case [address, "hear", take, path]:
+            save_as_heard(path, *fetch_take(connect(address, b"P", "PRODUCER_KEY"), take))
         case _:
             sys.exit(__doc__)
 

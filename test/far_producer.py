@@ -94,13 +94,18 @@ with harness.server():
     harness.store_exact(1, song)
     producer.ask(f"passage song 1 1:0-{FRAMES}")
     saves_faster_than_it_plays("master", "song", "")
+    saves_faster_than_it_plays("audition", "song", "0-480000 exact\n")
+    saves_faster_than_it_plays("hear", "1", "0-480000 exact\n")
 
     saves_over(FarLink(delay=0.005, loss=0.2, jitter=0.01, repeats=0.2))
     saves_over(FarLink(delay=0.35, loss=0))  # The client repeats itself before any reply can come.
 
     finds_any_name_in_one_page()
 
-    saves_nothing_after("drop song", "master", "no_such_passage", existing=b"an older master")
-    saves_nothing_after(EDIT, "master", "changed")
+    for command in ["master", "audition"]:
+        saves_nothing_after("drop song", command, "no_such_passage", existing=b"an older file")
+        saves_nothing_after(EDIT, command, "changed")
 
 carries_on_through_a_restart("master", "song", "", edited)
+carries_on_through_a_restart("audition", "song", "0-96000 exact\n", edited)
+carries_on_through_a_restart("hear", "1", "0-480000 exact\n", song.pcm)
