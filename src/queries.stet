@@ -63,9 +63,11 @@ pub fn run(state: State, query: Query) -> List<u8> {
 }
 
 fn listen(state: State, take_id: TakeId, block: BlockNumber) -> List<u8> {
-  recording = state.takes.get(take_id) else fail Refusal.no_such_take
-  if block >= recording.block_limit() { fail Refusal.past_the_end }
-  sound = blocks.sound_of(state.blocks.get((take_id, block)), recording.format)
+  // Getting the take would copy all of its gaps, for each block that's heard.
+  limit =
+    state.takes.read(take_id, recording => recording.block_limit()) else fail Refusal.no_such_take
+  if block >= limit { fail Refusal.past_the_end }
+  sound = blocks.sound_of(state.blocks.get((take_id, block)), state.format_of(take_id))
   line = "{sound.quality.name}\n"
   if sound.quality is :missing { line.into_bytes() } else { concat([line, sound.pcm]) }
 }
