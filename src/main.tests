@@ -841,6 +841,79 @@ test "what an audition calls exact is what the master will have" {
   })
 }
 
+test "while the last pieces arrive and the cuts change, an audition is of one edit, and true" {
+  with_patchy_verse((sender, _) => {
+    delay = each(0ms, 40ms, 80ms)
+    (_, _, heard) = simulate(
+      only: [],
+      () => tasks.all(
+        () => send_pieces(edit sender, [("lower", 1, 1), ("upper", 2, 1)]),
+        () => {
+          var editor = clients.producer("editor")
+          wait(delay)
+          expect editor.ask("passage verse 1 2:0-1152") == "ok"
+        },
+        () => {
+          var listener = clients.producer("listener"), replies = List<List<u8>>()
+          for _ in 0..4 {
+            replies.push(listener.ask_for_bytes("audition verse 1 384"))
+            wait(20ms)
+          }
+
+          replies
+        },
+      ),
+    )
+
+    // Take 1's block becomes exact first, and then the one that fades in.
+    allowed = [
+      concat(["ok\nmissing\n", pcm_of_runs([(382, 0x123000), (1, 0x0fea00), (1, 0x0b5e00)])]),
+      concat(["ok\nmissing\n", pcm_of_runs([(382, 0x123456), (1, 0x0fedcb), (1, 0x0b60b6)])]),
+      concat(["ok\nexact\n", pcm_of_runs([(382, 0x123456), (1, 0x140dcb), (1, 0x17c0b5)])]),
+      copy "refused changed".bytes,
+    ]
+    stages = heard.map(reply => allowed.find(reply) else panic("no state gives that reply"))
+    expect stages.is_sorted()
+  })
+}
+
+test "hearing and asking write nothing, and leave the same pieces to be requested" {
+  with_patchy_verse((sender, producer) => {
+    expect sender.poll(1_000_000).is_empty()  // Nothing has been earned yet.
+    wait(100ms)
+    set_disk_fault(:full, optional: true)  // Any change would now be answered with `down`.
+    for request in ["audition verse 1 384", "listen 2 0", "cuts verse", "left verse", "left"] {
+      expect producer.ask(request).starts_with("ok\n")
+    }
+
+    expect sender.ask("poll 1000000")
+      == "ok\nupper 2 1-2\nlower 1 1-3\nlower 2 2-3\nupper 2 0-1\nlower 2 0-1\n"
+  })
+}
+
+test "a flood of hearing and asking, behind a slow disk, doesn't cost the live take any audio" {
+  with_patchy_verse((sender, producer) => {
+    expect sender.ask("begin 3 48000 1 12 100000") == "ok"
+
+    // The rest wait behind this change, until there's no room for more.
+    set_disk_fault(:slow(10m))
+    producer.send("passage tag 1 1:0-10")
+    for block in 0..3 {
+      for _ in 0..150 {
+        for request in ["audition verse 1 384", "listen 3 0", "cuts verse", "left"] {
+          producer.send(request)
+        }
+      }
+
+      sender.sing("upper", 3, [block])
+    }
+
+    set_disk_fault(:ok)
+    wait(30m)
+    expect sender.ask("takes 2") == "ok\n3 live 48000 1 12 1152 3 0\n"
+  })
+}
+
 test "an audition is refused as a master is" {
   with_patchy_verse((sender, producer) => {
     expect producer.ask("audition verse 1 1152") == "refused past_the_end"
@@ -916,6 +989,7 @@ fn expect_agreement(edit sender: Client, edit producer: Client, model: Model) {
 
   expect sender.ask("left") == model.left_of_all()
   for name in 0..=1 { expect producer.ask("left {name}") == model.left_of(name) }
+  for (request, reply) in model.auditions() { expect producer.ask_for_bytes(request) == reply }
 
   // The waits let capacity build up, and earlier requests expire.
   for _ in 0..2 {

@@ -220,13 +220,30 @@ pub fn Model.takes(self) -> List<Text> {
 // The whole reply, for a take that has begun.
 pub fn Model.listen(self, take_id: Int, block: Int) -> List<u8> {
   if not @arrived.has(("upper", take_id, block)) { return copy "ok\nmissing\n".bytes }
-  first = @first.get((take_id, block)) else panic("a piece has arrived")
-  if @is_exact(take_id, block) {
-    return concat(["ok\nexact\n", singer.pcm(first.checksum.samples(take_id, block))])
-  }
+  concat(["ok\n{@quality(take_id, [block])}\n", singer.pcm(@sound(take_id, block))])
+}
 
-  rough = first.bits.samples(take_id, block).map(sample => sample.floor_div(4096) * 4096)
-  concat(["ok\nrough\n", singer.pcm(rough)])
+fn Model.quality(self, take_id: Int, blocks: [Int]) -> Text {
+  if blocks.any(block => not @arrived.has(("upper", take_id, block))) { return "missing" }
+  if blocks.all(block => @is_exact(take_id, block)) { "exact" } else { "rough" }
+}
+
+fn Model.sound(self, take_id: Int, block: Int) -> List<Int> {
+  if not @arrived.has(("upper", take_id, block)) { return List.filled(384, 0) }
+  first = @first.get((take_id, block)) else panic("a piece has arrived")
+  if @is_exact(take_id, block) { return first.checksum.samples(take_id, block) }
+  first.bits.samples(take_id, block).map(sample => sample.floor_div(4096) * 4096)
+}
+
+// A request for the start of each passage, and its whole reply.
+pub fn Model.auditions(self) -> List<(Text, List<u8>)> {
+  @listed.map((name, listed) => {
+    frames = listed.frames.first_items(block_frames)
+    whole = [0, 1, 2].flat_map(block => @sound(listed.take_id, block))
+    samples = frames.flat_map(frame => [whole[2 * frame], whole[2 * frame + 1]])
+    quality = @quality(listed.take_id, blocks_of(frames))
+    ("audition {name} {listed.revision} 0", concat(["ok\n{quality}\n", singer.pcm(samples)]))
+  })
 }
 
 // Returns none if there's no such take.
