@@ -118,14 +118,17 @@ pub fn Spans.gaps_in(self, span: Span) -> List<Span> {
 }
 
 // How many positions of `span` aren't in the set.
-pub fn Spans.count_lacking(self, span: Span) -> Int {
-  var lacking = span.size()
+pub fn Spans.count_lacking(self, span: Span) -> Position {
+  var lacking = 0, start = span.start
   for run in @runs[@count_ended_by(span.start)..] {
+    invariant 0 <= lacking <= min(start, span.end)
+
     if run.start >= span.end { break }
-    lacking -= Span { start: max(run.start, span.start), end: min(run.end, span.end) }.size()
+    lacking += Span { start, end: run.start }.size()
+    start = max(start, run.end)
   }
 
-  lacking
+  lacking + Span { start, end: span.end }.size()
 }
 
 // Where the last run ends, or 0 if there are none.

@@ -124,25 +124,28 @@ pub fn Take.count_wanted(self) -> Int {
 
 // Counts of blocks that aren't exact. Those that don't count as lost are `missing` without their
 // upper bits and `rough` with them, and `bytes` is what the layers that they lack cost to send.
-pub data Shortfall { missing: Int = 0, rough: Int = 0, lost: Int = 0, bytes: Int = 0 }
+pub data Shortfall { missing: Size = 0, rough: Size = 0, lost: Size = 0, bytes: Size = 0 }
+
+fn amount(total: i128) -> Size { Size.of(total) else panic("each block is counted just once") }
 
 pub fn Shortfall.add(edit self, other: Shortfall) {
-  @missing += other.missing
-  @rough += other.rough
-  @lost += other.lost
-  @bytes += other.bytes
+  @missing = amount(@missing + other.missing)
+  @rough = amount(@rough + other.rough)
+  @lost = amount(@lost + other.lost)
+  @bytes = amount(@bytes + other.bytes)
 }
 
 pub fn Take.shortfall_in(self, blocks: Span) -> Shortfall {
   wanted = @lost.gaps_in(blocks)
-  inexact = wanted.sum(run => @exact.count_lacking(run))
-  uppers = wanted.sum(run => @upper.count_lacking(run))
-  lowers = wanted.sum(run => @lower.count_lacking(run))
+  inexact = wanted.sum(run => i128(@exact.count_lacking(run)))
+  uppers = wanted.sum(run => i128(@upper.count_lacking(run)))
+  lowers = wanted.sum(run => i128(@lower.count_lacking(run)))
+  bytes = uppers * link.piece_cost(@format, :upper) + lowers * link.piece_cost(@format, :lower)
   Shortfall {
-    missing: uppers,
-    rough: inexact - uppers,
-    lost: @exact.count_lacking(blocks) - inexact,
-    bytes: uppers * link.piece_cost(@format, :upper) + lowers * link.piece_cost(@format, :lower),
+    missing: amount(uppers),
+    rough: amount(inexact - uppers),
+    lost: amount(@exact.count_lacking(blocks) - inexact),
+    bytes: amount(bytes),
   }
 }
 
