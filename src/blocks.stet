@@ -67,6 +67,12 @@ spec fn word_at(pcm: [u8], at: Int) -> Int {
   pcm[3 * at] + 256 * pcm[3 * at + 1] + 65_536 * pcm[3 * at + 2]
 }
 
+// The same in two's complement.
+pub spec fn signed_at(pcm: [u8], at: Int) -> Int {
+  word = word_at(pcm, at)
+  if word < 1 << 23 { word } else { word - (1 << 24) }
+}
+
 // What this layer has of one sample.
 spec fn Half.bits_of(self, at: Int, format: Format) -> Int {
   width = if @layer is :upper { format.live_bits } else { 24 - format.live_bits }
@@ -158,6 +164,10 @@ pub fn to_pcm(samples: [Int]) -> List<u8> {
     if 0 <= sample < 1 << 24 { word_at(result, at) == sample }
   }
 
+  claim every at, sample in samples {
+    if -(1 << 23) <= sample < 1 << 23 { signed_at(result, at) == sample }
+  }
+
   var pcm = List<u8>()
   for sample in samples { pcm.extend(u32.wrap(sample).le_bytes()[..sample_size]) }
   pcm
@@ -165,6 +175,7 @@ pub fn to_pcm(samples: [Int]) -> List<u8> {
 
 pub fn sample_at(pcm: Pcm, index: Int) -> Sample {
   require 0 <= index < block_samples
+  claim result == signed_at(pcm, index)
 
   at = index * sample_size
   Int(i8.wrap(pcm[at + 2])) * 65_536 + Int(pcm[at + 1]) * 256 + pcm[at]

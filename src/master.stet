@@ -1,6 +1,6 @@
 // Plays a passage from the best that's stored, with linear crossfades. Once all of it is exact,
 // that's its master.
-import ./audio { BlockNumber, TakeId }
+import ./audio { BlockNumber, Channels, TakeId }
 import ./blocks { Quality, Sample, Sound }
 import ./passages { Cut, Passage }
 import ./spans { Position, Span }
@@ -17,19 +17,101 @@ type BlockCache { loaded: Map<(TakeId, BlockNumber), Sound> = Map(), worst: Qual
 // Some frames of a passage. The quality is the worst of the blocks that they're made from.
 pub data Rendering { quality: Quality, samples: List<Int> }
 
+// One channel of a take's frame, if its block is stored as exact.
+spec fn exact_sample(state: State, source: Source, channel: Int) -> Int? {
+  channels = (try state.takes.row(source.take_id)).format.channels
+  block = source.frame * channels / 384
+  if not (0 <= channel < channels and block < audio.max_blocks) { return none }
+  some(:exact(pcm)) = state.blocks.row((source.take_id, block)) else return none
+  blocks.signed_at(pcm, source.frame * channels % 384 + channel)
+}
+
+// One channel of a mix, if all that it's made from is stored as exact.
+spec fn exact_mix(state: State, mix: Mix?, channel: Int) -> Int? {
+  opaque
+  match try mix {
+    :only(source) => exact_sample(state, source, channel)
+    :crossfade(outgoing, incoming, step, length) => {
+      if length <= 0 { return none }
+      from = try exact_sample(state, outgoing, channel)
+      to = try exact_sample(state, incoming, channel)
+      from + ((to - from) * (2 * step + 1) + length).floor_div(2 * length)
+    }
+  }
+}
+
+// What the master has, counting samples from the frame `start`. It's none until that's settled.
+spec fn master_sample(
+  state: State,
+  passage: Passage,
+  start: Position,
+  channels: Channels,
+  at: Int,
+) -> Int? {
+  if not (0 <= at < 1 << 48) { return none }
+  exact_mix(state, mix_at(passage, start + at / channels), at % channels)
+}
+
+// Whether these bytes are all that one reply has of the master, from the frame `start` on.
+pub spec fn is_master(pcm: [u8], state: State, passage: Passage, start: Position) -> Bool {
+  recording = state.takes.row(passage.cuts[0].take_id) else return false
+  channels = recording.format.channels
+  count = min(384, (passage.start_of(passage.cuts.size) - start) * channels)
+  pcm.size == 3 * count and every at in 0..count {
+    master_sample(state, passage, start, channels, at) == blocks.signed_at(pcm, at)
+  }
+}
+
+// **What's exact now is what the master will have,** since every change meets this condition.
+pub proof fn master_stays(
+  pcm: [u8],
+  before: State,
+  after: State,
+  passage: Passage,
+  start: Position,
+) {
+  require after.takes_follow(before) and after.keeps_stored_audio_of(before)
+
+  claim if is_master(pcm, before, passage, start) { is_master(pcm, after, passage, start) }
+}
+
+pub proof fn there_is_one_master(
+  a: [u8],
+  b: [u8],
+  state: State,
+  passage: Passage,
+  start: Position,
+) {
+  require is_master(a, state, passage, start) and is_master(b, state, passage, start)
+
+  claim a.size == b.size
+    and every at in 0..a.size / 3 { blocks.signed_at(a, at) == blocks.signed_at(b, at) }
+}
+
 pub fn render(state: State, passage: Passage, frames: Span) -> Rendering {
-  var samples = List<Int>(), cache = BlockCache {}
-  for position in frames.start..frames.end {
-    match mix_at(passage, position) else panic("the frames are within the passage") {
-      :only(source) => for sample in cache.read_frame(state, source) { samples.push(sample) }
-      :crossfade(outgoing, incoming, step, length) => {
-        fading_in = cache.read_frame(state, incoming)
-        for channel, sample in cache.read_frame(state, outgoing) {
-          other = fading_in.get(channel) else panic("a passage's takes have the same channels")
-          samples.push(blend(sample, other, step, length))
-        }
+  claim state.takes.row(passage.cuts[0].take_id) is some(recording)
+    and result.samples.size == frames.size() * recording.format.channels
+    and if result.quality is :exact {
+      every at, sample in result.samples {
+        master_sample(state, passage, frames.start, recording.format.channels, at) == sample
       }
     }
+
+  claim every sample in result.samples { -(1 << 23) <= sample < 1 << 23 }
+
+  channels = state.format_of(passage.cuts[0].take_id).channels
+  var samples = List<Int>(), cache = BlockCache {}
+  for at in 0..frames.size() * channels {
+    invariant samples.size == at and cache.is_true_to(state)
+    invariant if cache.worst is :exact {
+      every done, sample in samples {
+        master_sample(state, passage, frames.start, channels, done) == sample
+      }
+    }
+
+    mix = mix_at(passage, frames.start + at / channels)
+      else panic("the frames are within the passage")
+    samples.push(cache.play(state, mix, at % channels))
   }
 
   Rendering { quality: cache.worst, samples }
@@ -119,14 +201,47 @@ fn blend(outgoing: Sample, incoming: Sample, step: Int, length: Int) -> Int {
   outgoing + ((incoming - outgoing) * (2 * step + 1) + length).floor_div(2 * length)
 }
 
-fn BlockCache.read_frame(edit self, state: State, source: Source) -> List<Sample> {
+// Whatever the cache calls exact is stored so.
+spec fn BlockCache.is_true_to(self, state: State) -> Bool {
+  every key, sound in @loaded {
+    if sound.quality is :exact {
+      state.blocks.row(key) is some(:exact(pcm)) and pcm == sound.pcm
+    }
+  }
+}
+
+fn BlockCache.play(edit self, state: State, mix: Mix, channel: Size) -> Sample {
+  proved require @is_true_to(state)
+  proved require if mix is :crossfade(_, _, step, length) {
+    0 <= step < length <= 2 * audio.max_frames
+  }
+
+  claim @is_true_to(state)
+  claim if @worst is :exact {
+    old @worst is :exact and exact_mix(state, mix, channel) == result
+  }
+
+  match mix {
+    :only(source) => @read(state, source, channel)
+    :crossfade(outgoing, incoming, step, length) =>
+      blend(@read(state, outgoing, channel), @read(state, incoming, channel), step, length)
+  }
+}
+
+fn BlockCache.read(edit self, state: State, source: Source, channel: Size) -> Sample {
+  proved require @is_true_to(state)
+
+  claim @is_true_to(state)
+  claim if @worst is :exact {
+    old @worst is :exact and exact_sample(state, source, channel) == result
+  }
+
   format = state.format_of(source.take_id)
+  if channel >= format.channels { panic("a passage's takes have the same channels") }
   block = BlockNumber.of(source.frame / format.block_frames())
     else panic("a passage lies within its takes")
   key = (source.take_id, block)
   sound = @loaded.get_or_insert_by(key, () => blocks.sound_of(state.blocks.get(key), format))
   @worst = @worst.or_worse(sound.quality)
-
-  first = source.frame % format.block_frames() * format.channels
-  List.filled_by(format.channels, channel => blocks.sample_at(sound.pcm, first + channel))
+  blocks.sample_at(sound.pcm, source.frame % format.block_frames() * format.channels + channel)
 }

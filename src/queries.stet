@@ -25,7 +25,7 @@ pub spec fn is_true_answer(reply: [u8], state: State, query: Query) -> Bool {
   match query {
     :erasable(take_id, from) =>
       is_true_of_erasable(reply, state, take_id) and leaves_none_out(reply, state, take_id, from)
-    :wanted(_) | :cuts(_) | :left(_) | :audition(_, _, _) => true  // These answers are only tested.
+    :wanted(_) | :cuts(_) | :left(_) => true  // These answers are only tested.
     :takes(_) => is_true_of_takes(reply, state)
     :report(_) => is_true_of_report(reply, state)
     :listen(take_id, block) => if state.blocks.row((take_id, block)) is some(:exact(pcm)) {
@@ -33,9 +33,16 @@ pub spec fn is_true_answer(reply: [u8], state: State, query: Query) -> Bool {
     } else {
       not reply.starts_with("exact")
     }
-    :master(name, revision, _) => state.list.row(name) is some(listing)
+    :master(name, revision, from) => state.list.row(name) is some(listing)
       and listing.revision == revision
       and state.stores_all_of(listing.passage)
+      and master.is_master(reply, state, listing.passage, from)
+    :audition(name, revision, from) => state.list.row(name) is some(listing)
+      and listing.revision == revision
+      and if reply.starts_with("exact") {
+        reply.strip_prefix("exact\n") is some(pcm)
+          and master.is_master(pcm, state, listing.passage, from)
+      }
   }
 }
 
@@ -125,7 +132,7 @@ spec fn leaves_none_out(reply: [u8], state: State, take_id: TakeId, from: Int) -
 }
 
 fn erasable(state: State, take_id: TakeId, from: Position) -> Text {
-  claim if succeeds and state.is_valid() {
+  claim if succeeds and state.is_truthful() and state.rejects_within_takes() {
     is_true_of_erasable(result, state, take_id) and leaves_none_out(result, state, take_id, from)
   }
 

@@ -17,6 +17,8 @@ pub State is saved_state.Stored {
       proved require after.takes_follow(before)
       proved require after.keeps_stored_audio_of(before)
       proved require if before.rejects_within_takes() { after.rejects_within_takes() }
+      proved require after.revisions_follow(before)
+      proved require if before.has_issued_revisions() { after.has_issued_revisions() }
       proved require if before.has_plain_names() { after.has_plain_names() }
     }
   }
@@ -108,6 +110,24 @@ pub proof fn erasable_stays_erasable(before: State, after: State, take_id: TakeI
   claim if before.may_erase(take_id, block) { after.may_erase(take_id, block) }
 }
 
+spec fn State.has_issued_revisions(self) -> Bool {
+  every name: Text {
+    if @list.row(name) is some(listing) { listing.revision <= @last_revision }
+  }
+}
+
+// **A revision is one edit.** A passage keeps its cuts, or gets a revision that's never been
+// issued.
+spec fn State.revisions_follow(self, earlier: State) -> Bool {
+  @last_revision >= earlier.last_revision and every name: Text {
+    if @list.row(name) is some(listing) and listing.revision <= earlier.last_revision {
+      earlier.list.row(name) is some(was)
+        and was.revision == listing.revision
+        and was.passage == listing.passage
+    }
+  }
+}
+
 // No passage's name can pass for another word or line of a report.
 pub spec fn State.has_plain_names(self) -> Bool {
   every name: Text {
@@ -121,6 +141,7 @@ pub spec fn State.is_valid(self) -> Bool {
     and @keeps_listed_audio()
     and @reserves_for_live_take()
     and @rejects_within_takes()
+    and @has_issued_revisions()
     and @has_plain_names()
 }
 
