@@ -53,6 +53,7 @@ proof fn one_more_line(text: [u8], line: [u8]) {
     (text + line + ['\n']).parts('\n') == text.parts('\n')[..text.parts('\n').size - 1] + [line, []]
   }
 
+  // The text splits at its last newline, which leaves an empty last part.
   if text.size > 0 and text.last() == '\n' { parts_join(text[..text.size - 1], '\n', []) }
 }
 

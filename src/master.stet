@@ -12,7 +12,11 @@ data Source { take_id: TakeId, frame: Position }
 type Mix = only(Source) | crossfade(outgoing: Source, incoming: Source, step: Int, length: Int)
 
 // The blocks that have been played from, and the worst of their qualities.
-type BlockCache { loaded: Map<(TakeId, BlockNumber), Sound> = Map(), worst: Quality = :exact }
+type BlockCache {
+  channels: Channels,
+  loaded: Map<(TakeId, BlockNumber), Sound> = Map(),
+  worst: Quality = :exact,
+}
 
 // Some frames of a passage. The quality is the worst of the blocks that they're made from.
 pub data Rendering { quality: Quality, samples: List<Int> }
@@ -100,9 +104,9 @@ pub fn render(state: State, passage: Passage, frames: Span) -> Rendering {
   claim every sample in result.samples { -(1 << 23) <= sample < 1 << 23 }
 
   channels = state.format_of(passage.cuts[0].take_id).channels
-  var samples = List<Int>(), cache = BlockCache {}
+  var samples = List<Int>(), cache = BlockCache { channels }
   for at in 0..frames.size() * channels {
-    invariant samples.size == at and cache.is_true_to(state)
+    invariant samples.size == at and cache.channels == channels and cache.is_true_to(state)
     invariant if cache.worst is :exact {
       every done, sample in samples {
         master_sample(state, passage, frames.start, channels, done) == sample
@@ -201,17 +205,18 @@ fn blend(outgoing: Sample, incoming: Sample, step: Int, length: Int) -> Int {
   outgoing + ((incoming - outgoing) * (2 * step + 1) + length).floor_div(2 * length)
 }
 
-// Whatever the cache calls exact is stored so.
+// Each block has the cache's channels, and is stored as exact if the cache says so.
 spec fn BlockCache.is_true_to(self, state: State) -> Bool {
   every key, sound in @loaded {
-    if sound.quality is :exact {
-      state.blocks.row(key) is some(:exact(pcm)) and pcm == sound.pcm
-    }
+    state.takes.row(key.0)?.format.channels == @channels
+      and if sound.quality is :exact {
+        state.blocks.row(key) is some(:exact(pcm)) and pcm == sound.pcm
+      }
   }
 }
 
 fn BlockCache.play(edit self, state: State, mix: Mix, channel: Size) -> Sample {
-  proved require @is_true_to(state)
+  proved require @is_true_to(state) and channel < @channels
   proved require if mix is :crossfade(_, _, step, length) {
     0 <= step < length <= 2 * audio.max_frames
   }
@@ -229,19 +234,23 @@ fn BlockCache.play(edit self, state: State, mix: Mix, channel: Size) -> Sample {
 }
 
 fn BlockCache.read(edit self, state: State, source: Source, channel: Size) -> Sample {
-  proved require @is_true_to(state)
+  proved require @is_true_to(state) and channel < @channels
 
   claim @is_true_to(state)
   claim if @worst is :exact {
     old @worst is :exact and exact_sample(state, source, channel) == result
   }
 
-  format = state.format_of(source.take_id)
-  if channel >= format.channels { panic("a passage's takes have the same channels") }
-  block = BlockNumber.of(source.frame / format.block_frames())
-    else panic("a passage lies within its takes")
+  first = source.frame * @channels
+  block = BlockNumber.of(first / audio.block_samples) else panic("a passage lies within its takes")
   key = (source.take_id, block)
-  sound = @loaded.get_or_insert_by(key, () => blocks.sound_of(state.blocks.get(key), format))
+  channels = @channels
+  sound = @loaded.get_or_insert_by(key, () => {
+    format = state.format_of(source.take_id)
+    if format.channels != channels { panic("a passage's takes have the same channels") }
+    blocks.sound_of(state.blocks.get(key), format)
+  })
+
   @worst = @worst.or_worse(sound.quality)
-  blocks.sample_at(sound.pcm, source.frame % format.block_frames() * format.channels + channel)
+  blocks.sample_at(sound.pcm, first % audio.block_samples + channel)
 }
