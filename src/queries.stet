@@ -2,9 +2,9 @@
 import server/store
 import ./audio { BlockNumber, Format, TakeId }
 import ./backlog
-import ./blocks
+import ./blocks { Quality }
 import ./lines
-import ./master { Rendering }
+import ./master
 import ./passages { Passage }
 import ./protocol { Query }
 import ./refusal { Refusal }
@@ -85,14 +85,14 @@ fn read_master(state: State, name: Str, revision: Int, from: Position) -> List<u
 
   passage = passage_at(state, name, revision)
   if not state.is_finished(passage) { fail Refusal.unfinished }
-  Rendering { quality, samples } = render_from(state, passage, from)
+  (quality, pcm) = render_from(state, passage, from)
   if quality is not :exact { panic("a finished passage's blocks are exact") }
-  blocks.to_pcm(samples)
+  pcm
 }
 
 fn audition(state: State, name: Str, revision: Int, from: Position) -> List<u8> {
-  Rendering { quality, samples } = render_from(state, passage_at(state, name, revision), from)
-  concat(["{quality.name}\n", blocks.to_pcm(samples)])
+  (quality, pcm) = render_from(state, passage_at(state, name, revision), from)
+  concat(["{quality.name}\n", pcm])
 }
 
 // A passage takes many requests to fetch. The revision keeps them from mixing two edits.
@@ -103,12 +103,15 @@ fn passage_at(state: State, name: Str, revision: Int) -> Passage {
 }
 
 // As much of a passage as fits in one reply.
-fn render_from(state: State, passage: Passage, from: Position) -> Rendering {
+fn render_from(state: State, passage: Passage, from: Position) -> (Quality, List<u8>) {
+  claim if succeeds and result.0 is :exact { master.is_master(result.1, state, passage, from) }
+
   length = passage.length()
   if from >= length { fail Refusal.past_the_end }
 
   end = min(from + state.format_of(passage.cuts[0].take_id).block_frames(), length)
-  master.render(state, passage, Span { start: from, end })
+  rendering = master.render(state, passage, Span { start: from, end })
+  (rendering.quality, blocks.to_pcm(rendering.samples))
 }
 
 // **Erasure.** Each line is a range of blocks, in which every frame is stored or was rejected.
