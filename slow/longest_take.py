@@ -1,10 +1,12 @@
 #!/usr/bin/env python3
 """Collects the longest take, which lost one live piece in 50, in a studio that has 9,999 takes.
+Then the producer saves it in each of the three ways.
 
-Run it in an empty folder with 5 GB free, with the built server in PROGRAM and a free port in PORT.
+Run it in an empty folder with 7 GB free, with the built server in PROGRAM and a free port in PORT.
 """
 import os
 import pathlib
+import subprocess
 import sys
 import time
 
@@ -59,3 +61,14 @@ with harness.server():
     for block in range(0, BLOCKS, 101):
         assert producer.ask(f"listen 9999 {block}") == b"exact\n" + recording.pcm
     show("checked after a kill")
+
+    producer.ask(f"passage all 1 9999:0-{384 * BLOCKS}")
+    for command, source in [("hear", "9999"), ("audition", "all"), ("master", "all")]:
+        arguments = harness.client_command([command, source, "all.wav"])
+        printed = subprocess.check_output(arguments, env=os.environ | harness.KEYS, text=True)
+        assert printed == ("" if command == "master" else f"0-{384 * BLOCKS} exact\n")
+        saved = studio.Recording.read("all.wav")
+        assert saved.blocks == BLOCKS
+        assert all(saved.block_pcm(block) == recording.pcm for block in range(BLOCKS))
+        os.remove("all.wav")
+        show(f"saved by {command}")
