@@ -5,7 +5,7 @@ A UDP server for recording a singer whose connection can't carry full quality in
 One server records one sender. [PROTOCOL.md](PROTOCOL.md) has the datagrams and the limits. They're signed but not encrypted, so use a tunnel if the audio has to stay private.
 
 ## Running it
-Each role has its own key, of at least 16 bytes.
+Each role has its own key, of at least 16 bytes. Each data folder must have its own keys.
 
     stet build
     export SENDER_KEY=$(python3 -c 'import secrets; print(secrets.token_hex())')
@@ -26,6 +26,24 @@ client/studio.py is a small client for both roles. Given two 24-bit WAV files of
 
 `send` returns when all of its takes may be erased. Make the producer's requests while it's still running to have the verse collected first. The server prints `finished: verse, revision 1` within a second of its becoming exact.
 
+## Hearing before it's exact
+The producer can hear whatever the studio has, and ask how much is still to come.
+
+    client/studio.py 127.0.0.1:9000 hear 2 second-so-far.wav
+    client/studio.py 127.0.0.1:9000 audition verse verse-so-far.wav
+    client/studio.py 127.0.0.1:9000 ask 'cuts verse'
+    client/studio.py 127.0.0.1:9000 ask 'left verse'
+
+- `hear` saves a take, with any rejected audio that has arrived. Missing blocks are silence in their places, so the file's frame numbers are the ones to cut by. A live take goes as far as it had got when the command began.
+- `audition` saves a listed passage, finished or not.
+- Both print a line such as `384-768 rough` for each run of frames that's `missing`, `rough` or `exact`. That goes by the worst block in each 384 samples. They exit with 0, however rough the audio is.
+- If the take or passage doesn't exist, or the passage's cuts change or it's dropped before all is fetched, these two and `master` say so and exit with 1. They then write no file, and leave an existing one as it was.
+- `left` gives `MISSING ROUGH LOST BYTES AHEAD`. The singer must stay connected for about BYTES + AHEAD, divided by the link's capacity beyond the reserve, in seconds. With no name, it covers all that's kept of the takes that have ended.
+
+`hear`, `audition` and `master` keep 64 requests on their way at once, and carry on through a restart of the server. Over a 100 ms round trip that loses 2% each way, ten seconds of 48 kHz stereo took under five. They hold the audio in memory until they have it all, which is 1.2 GB for the longest take, and up to twice that for `master`.
+
+All of the producer's clients share one series of sequence numbers. So while one is saving, another that has a slower link or clock may be kept waiting until it has finished.
+
 ## Resuming
 If `send` is interrupted, or hears nothing for 30 seconds, `resume` supplies its takes from their files, and begins no new one.
 
@@ -40,7 +58,7 @@ If `send` is interrupted, or hears nothing for 30 seconds, `resume` supplies its
 
 The record can't detect:
 - damage that the file already had when `send` read it
-- that it's of another take with the same key, number and format, and at least as many blocks. That can happen if a key is used for a second data folder, or if two senders run at once. So give each data folder its own keys.
+- that it's of another take with the same key, number and format, and at least as many blocks. That can happen if a key is used for a second data folder, or if two senders run at once. Takes have no other identity, which is why each data folder must have its own keys.
 
 It also can't tell you that a file is damaged in a block that the server doesn't request, and it can't repair anything.
 
@@ -61,23 +79,27 @@ The claims about replies are about their bytes, read as a client would read them
 - **A block is saved as exact** only if both of its layers were sent, and each came with the CRC-32 of the samples that are saved. It's never altered or removed after that, which is also checked at each save. `listen` says `exact` of just those blocks, and gives those samples. That the checksum is of what was sung is the sender's word.
 - **Stored audio is only ever replaced by the exact block that it's part of,** which has the stored layer's checksum and every one of its bits. That holds of every change, and no audio is ever removed.
 - **Crossfades.** A cut's two crossfades don't overlap, and the first cut has none before it. Each frame of a master is assigned the right frames of the right takes, and the right step of its crossfade.
+- **What an audition calls `exact` is the master.** Such a reply, and every reply to `master`, is of the revision that was asked for. It has 384 samples or all that are left, each read from the assigned frames of blocks that are stored as exact, and blended linearly. No change alters those samples, and a passage whose cuts change gets a revision that's never been used.
 - **Who may do what.** A request is carried out only if it's signed with its role's key, in this epoch and with a new sequence number. Only the producer's requests change the list or are answered from the stored audio. No request stores audio, and `queue_piece` is given only pieces that the sender signed in this epoch. That there's no other way into its queues is only tested.
+- **Asking changes nothing.** Only a request that's read as a change saves anything, and only `poll` alters what has been requested.
 - **A change is answered with `ok`** only after the store has accepted it.
 - **No sum or index in src/ can fail,** short of 2^63 revisions. A few stated assumptions, such as that a listed passage's takes exist, are checked at run time.
 
 The proofs rely on the store's library doing what it says. They show that a new server's data is consistent, and that every change keeps it so (src/state_rules.stet). They don't cover a data folder that's damaged, or that something else has edited: `finished` and `erasable` go by what was saved, and don't read the audio back.
 
 ## What's only tested
-- That all kept material does become exact, and in the producer's order. A server that never requested anything would keep all the rules above. Over generated sessions, the replies to every change and to `poll`, `report`, `takes`, `wanted` and `erasable` are compared with a frame-by-frame model (src/model.tests).
+- That all kept material does become exact, and in the producer's order. A server that never requested anything would keep all the rules above. Over generated sessions, the replies to every change and to `poll`, `report`, `takes`, `wanted`, `left`, `audition` and `erasable` are compared with a frame-by-frame model (src/model.tests).
 - That a piece that disagrees is logged and makes its block count as lost, and that the right one still makes it exact. The model gets damaged pieces too.
 - That old material doesn't cost the live take any audio inside the server, on a slow disk (src/server.tests) or a fast link (slow/fast_link.py).
+- That hearing and asking don't either, behind a slow disk (src/main.tests) or at full speed in a studio with half a million gaps (slow/busy_producer.py).
+- The replies to `cuts` and `left`, and the samples of an audition that's `rough` or `missing`. That it says the right one of those, and does say `exact` when it could.
 - That a valid request is accepted, and which reason a refusal gives.
 - Which lines a page of `report` or `takes` has, and the rest of each line, such as `stuck`. That a finished passage does get announced, and in what words.
-- That the layers join to the very samples that were sung, and that a master's samples are read from the assigned frames and blended linearly.
+- That the layers join to the very samples that were sung.
 - Parsing, apart from `reject`. So the proofs take a poll's capacity, a take's reserve and length, and a passage's cuts as the parser read them.
 - That each role's key comes from the right setting, that each start has a new epoch, that the queues between tasks pass on what they're given, and that a reply has the right stamp, tag and address.
 - That a reply stays true through a crash, a power failure or a full or failing disk. Those are simulated.
-- The built server, over a link that loses, repeats and reorders datagrams (test/session.py), and at its limits (test/limits.py). slow/longest_take.py collects a take of 2 h 19 min, which took under three minutes on loopback and about 160 MB of memory.
-- All of the client, including its command line (test/files.py), recorded replies, late requests and noise (test/hostile_link.py), and `resume` (test/resume.py). That it never sends a block that differs from what was sung is tested on drawn interruptions and damage (test/resume_drawn.py).
+- The built server, over a link that loses, repeats and reorders datagrams (test/session.py), and at its limits (test/limits.py). slow/longest_take.py collects a take of 2 h 19 min, which took under three minutes on loopback and about 160 MB of the server's memory. Saving it took 25 seconds in each of the three ways.
+- All of the client, including its command line (test/files.py), recorded replies, late requests and noise (test/hostile_link.py), `hear` and `audition` (test/hearing.py), saving from far away without mixing two edits (test/far_producer.py), and `resume` (test/resume.py). That it never sends a block that differs from what was sung is tested on drawn interruptions and damage (test/resume_drawn.py).
 
 The server takes the sender's word for its link's capacity, and can't make it give the live stream priority.
