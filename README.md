@@ -79,7 +79,7 @@ The claims about replies are about their bytes, read as a client would read them
 - **A block is saved as exact** only if both of its layers were sent, and each came with the CRC-32 of the samples that are saved. It's never altered or removed after that, which is also checked at each save. `listen` says `exact` of just those blocks, and gives those samples. That the checksum is of what was sung is the sender's word.
 - **Stored audio is only ever replaced by the exact block that it's part of,** which has the stored layer's checksum and every one of its bits. That holds of every change, and no audio is ever removed.
 - **Crossfades.** A cut's two crossfades don't overlap, and the first cut has none before it. Each frame of a master is assigned the right frames of the right takes, and the right step of its crossfade.
-- **What an audition calls `exact` is the master.** Such a reply, and every reply to `master`, is of the revision that was asked for. It has 384 samples or all that are left, each read from the assigned frames of blocks that are stored as exact, and blended linearly. No change alters those samples, and a passage whose cuts change gets a revision that's never been used.
+- **What an audition calls `exact` is the master.** Such a reply, and every reply to `master`, is of the revision that was asked for. It has 384 samples or all that are left, each read from the assigned frames of blocks that are stored as exact, and blended linearly. For `master`, that those blocks are exact is checked on every call. No change alters those samples, and a passage whose cuts change gets a revision that's never been used.
 - **Who may do what.** A request is carried out only if it's signed with its role's key, in this epoch and with a new sequence number. Only the producer's requests change the list or are answered from the stored audio. No request stores audio, and `queue_piece` is given only pieces that the sender signed in this epoch. That there's no other way into its queues is only tested.
 - **Asking changes nothing.** Only a request that's read as a change saves anything, and only `poll` alters what has been requested.
 - **A change is answered with `ok`** only after the store has accepted it.
