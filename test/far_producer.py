@@ -87,8 +87,8 @@ def finds_any_name_in_one_page():
         assert (result.returncode, result.stderr) == (1, "refused no_such_passage\n"), result
 
 
-EDIT = "passage song 1 1:48000-96000 1:0-48000"
-edited = song.pcm[6 * 48_000 : 6 * 96_000] + song.pcm[: 6 * 48_000]
+EDIT = "passage song 1 1:96000-192000 1:0-96000"
+edited = song.pcm[6 * 96_000 : 6 * 192_000] + song.pcm[: 6 * 96_000]
 
 with harness.server():
     harness.store_exact(1, song)
@@ -107,5 +107,5 @@ with harness.server():
         saves_nothing_after(EDIT, command, "changed")
 
 carries_on_through_a_restart("master", "song", "", edited)
-carries_on_through_a_restart("audition", "song", "0-96000 exact\n", edited)
+carries_on_through_a_restart("audition", "song", "0-192000 exact\n", edited)
 carries_on_through_a_restart("hear", "1", "0-480000 exact\n", song.pcm)
