@@ -736,6 +736,154 @@ test "the log names the blocks that disagree, in at most a line a second" {
   })
 }
 
+// ## Trimming
+
+// Takes 1 and 2 have ten blocks each, with only their upper bits.
+fn with_two_rough_takes(scene: fn(edit Client, edit Client)) {
+  with_server(() => {
+    var sender = clients.sender(), producer = clients.producer()
+    for take_id in [1, 2] {
+      expect sender.ask("begin {take_id} 48000 1 12 100000") == "ok"
+      sender.sing("upper", take_id, List.filled_by(10, block => block))
+      expect sender.ask("end {take_id} 3840") == "ok"
+    }
+
+    scene(edit sender, edit producer)
+  })
+}
+
+fn expect_ok(edit client: Client, requests: [Str]) {
+  for request in requests { expect client.ask(request) == "ok" }
+}
+
+const two_cut_verse = "passage verse 1 1:384-768 1:1536-2304"
+
+fn expect_trimmed_to_verse(edit sender: Client, edit producer: Client) {
+  expect sender.ask("erasable 1 0") == "ok\n0-1\n2-4\n6-10\n"
+  expect sender.ask("erasable 2 0") == "ok"
+  expect sender.ask("wanted 1") == "ok\n3\n"
+  expect producer.ask("left") == "ok\n0 13 0 8931 0\n"
+  rough = singer.samples(1, 0).map(sample => sample.floor_div(4096) * 4096)
+  expect producer.ask_for_bytes("listen 1 0") == concat(["ok\nrough\n", singer.pcm(rough)])
+}
+
+test "a trim rejects what's outside the cuts, can be repeated, and outlasts a restart" {
+  with_two_rough_takes((sender, producer) => {
+    expect producer.ask(two_cut_verse) == "ok"
+    for _ in 0..2 {
+      expect producer.ask("trim 1") == "ok"
+      expect_trimmed_to_verse(edit sender, edit producer)
+    }
+
+    power_loss()
+    start([])
+    expect_trimmed_to_verse(edit sender, edit producer)
+  })
+}
+
+test "only what a trim kept is requested, and that finishes the passage and the take" {
+  with_two_rough_takes((sender, producer) => {
+    expect_ok(edit producer, [two_cut_verse, "trim 1"])
+    expect sender.ask("poll 1000000") == "ok"  // Nothing has been earned yet.
+    wait(100ms)
+    expect sender.ask("poll 1000000") == "ok\nlower 1 1-2\nlower 1 4-6\nlower 2 0-10\n"
+
+    sender.sing("lower", 1, [1, 4, 5])
+    expect producer.ask("report") == "ok\nverse finished 1 1 48000 1 1152\n"
+    expect producer.ask("takes")
+      == "ok\n1 finished 48000 1 12 3840 10 3\n2 collecting 48000 1 12 3840 10 0\n"
+  })
+}
+
+test "a trim goes by frames, and earlier rejections stand" {
+  with_two_rough_takes((sender, producer) => {
+    expect_ok(edit producer, ["reject 1 0-100", "passage verse 1 1:400-800", "trim 1"])
+    expect sender.ask("erasable 1 0") == "ok\n0-1\n3-10\n"
+    for cut in ["1:399-800", "1:400-801"] {
+      expect producer.ask("passage tag 2 {cut}") == "refused rejected"
+    }
+
+    expect producer.ask("passage tag 2 1:400-800") == "ok"
+  })
+}
+
+test "a trim goes by the whole list as it stands" {
+  with_two_rough_takes((sender, producer) => {
+    expect producer.ask("passage verse 1 1:0-768 2:1536-1920") == "ok"
+    expect_ok(edit producer, ["passage chorus 9 1:3456-3840 1:700-1152", "trim 1"])
+    expect sender.ask("erasable 1 0") == "ok\n3-9\n"
+    expect producer.ask("trim 2") == "ok"
+    expect sender.ask("erasable 2 0") == "ok\n0-4\n5-10\n"
+    expect producer.ask("drop chorus") == "ok"
+    expect sender.ask("erasable 1 0") == "ok\n3-9\n"
+    expect producer.ask("trim 1") == "ok"
+    expect sender.ask("erasable 1 0") == "ok\n2-10\n"
+  })
+}
+
+test "only the producer can trim, and only an ended take that a passage uses" {
+  with_two_rough_takes((sender, producer) => {
+    expect producer.ask("passage verse 1 1:0-3840") == "ok"
+    expect sender.ask("begin 3 48000 1 12 100000") == "ok"
+    for (request, reason) in [
+      ("trim 9", "no_such_take"),
+      ("trim 3", "still_live"),
+      ("trim 2", "unused"),
+      ("trim", "malformed"),
+      ("trim 1 2", "malformed"),
+    ] {
+      expect producer.ask(request) == "refused {reason}"
+    }
+
+    expect sender.ask("trim 1") == "refused not_allowed"
+    expect producer.ask("trim 1") == "ok"
+    expect producer.ask("left") == "ok\n0 20 0 13740 0\n"
+  })
+}
+
+// Lists 1,024 cuts of take 1, of every other frame from `first` on.
+fn list_every_other_frame(edit producer: Client, first: Int) {
+  starts = List.filled_by(1024, at => first + 2 * at)
+  for at, group in starts.chunks(32).list() {
+    cuts = group.map(frame => "1:{frame}-{frame + 1}")
+    expect producer.ask("passage p{at} 1 {cuts.join(" ")}") == "ok"
+  }
+}
+
+test "a trim that would leave too many runs rejects nothing" {
+  with_two_rough_takes((sender, producer) => {
+    list_every_other_frame(edit producer, first: 1)
+    expect producer.ask("trim 1") == "refused too_many"
+    expect sender.ask("erasable 1 0") == "ok"
+    expect_ok(edit producer, ["passage head 1 1:0-1", "trim 1"])
+    expect sender.ask("erasable 1 0") == "ok\n6-10\n"
+  })
+}
+
+test "earlier rejections that a trim joins up count as one run" {
+  with_two_rough_takes((sender, producer) => {
+    list_every_other_frame(edit producer, first: 0)
+    expect_ok(edit producer, ["reject 1 3000-3001", "reject 1 3002-3003", "trim 1"])
+    expect sender.ask("erasable 1 0") == "ok\n6-10\n"
+  })
+}
+
+test "a trim keeps both sides of a crossfade, and not a frame more" {
+  with_two_rough_takes((sender, producer) => {
+    expect_ok(edit producer, ["passage verse 1 1:0-768 ~2 2:768-1152", "trim 1", "trim 2"])
+    expect sender.ask("erasable 1 0") == "ok\n3-10\n"
+    expect sender.ask("erasable 2 0") == "ok\n0-1\n3-10\n"
+    for cut in ["1:770-771", "2:765-766"] {
+      expect producer.ask("passage tag 2 {cut}") == "refused rejected"
+    }
+
+    expect producer.ask("passage tag 2 1:768-770 2:766-768") == "ok"
+    expect producer.ask("drop tag") == "ok"
+    deliver(edit sender, seconds: 3)
+    expect producer.ask("report") == "ok\nverse finished 1 1 48000 1 1152\n"
+  })
+}
+
 // ## Masters
 
 test "a master is the exact cuts, blended across each crossfade" {
@@ -1122,7 +1270,7 @@ test "neither role can make the other's requests" {
 
     for request in [
       "passage a 1 1:0-1", "drop a", "reject 1 0-1", "listen 1 0", "report", "master a 1 0",
-      "audition a 1 0",
+      "audition a 1 0", "trim 1",
     ] {
       expect sender.ask(request) == "refused not_allowed"
     }

@@ -15,6 +15,7 @@ pub type Command =
   | passage(name: Name, priority: Priority, cuts: List<Cut>)
   | drop(name: Name)
   | reject(take_id: TakeId, frames: Span)
+  | trim(take_id: TakeId)
 
 pub type Query =
   | listen(take_id: TakeId, block: BlockNumber)
@@ -33,7 +34,7 @@ pub fn Request.is_open_to(self, role: Role) -> Bool {
   match self {
     :command(:begin(_, _, _) | :end(_, _) | :lost(_, _) | :found(_)) => role is :sender
     :poll(_) | :query(:erasable(_, _) | :wanted(_)) => role is :sender
-    :command(:passage(_, _, _) | :drop(_) | :reject(_, _)) => role is :producer
+    :command(:passage(_, _, _) | :drop(_) | :reject(_, _) | :trim(_)) => role is :producer
     :query(:listen(_, _) | :master(_, _, _) | :audition(_, _, _)) => role is :producer
     :query(:report(_) | :cuts(_) | :left(some(_))) => role is :producer
     :query(:takes(_) | :left(none)) => true
@@ -77,6 +78,7 @@ pub fn parse(body: [u8]) -> Request? {
       (start, end) = try parse_range(range)
       :command(:reject(try parse_take_id(id), Span { start, end }))
     }
+    ["trim", id] => :command(:trim(try parse_take_id(id)))
     ["erasable", id, from] => :query(:erasable(try parse_take_id(id), try parse_position(from)))
     ["wanted", id] => :query(:wanted(try parse_take_id(id)))
     ["takes"] => :query(:takes(0))

@@ -16,5 +16,6 @@ pub type Refusal =
   | too_many       // There would be too many passages, cuts in one, or rejections in a take.
   | in_use         // A listed passage needs some of those frames.
   | rejected       // The passage needs frames that have been rejected.
+  | unused         // No listed passage has a cut from that take.
   | changed        // The passage has been edited since that revision.
   | unfinished     // The passage isn't exact yet.

@@ -146,5 +146,6 @@ fn apply(edit state: State, command: Command) {
     :passage(name, priority, cuts) => state.list_passage(name, priority, Passage(cuts))
     :drop(name) => state.drop_passage(name)
     :reject(take_id, frames) => state.reject(take_id, frames)
+    :trim(take_id) => state.trim(take_id)
   }
 }

@@ -272,6 +272,22 @@ fn State.is_needed(self, take_id: TakeId, frames: Span) -> Bool {
   @list.all().values().any(listing => listing.passage.needs_any(take_id, frames))
 }
 
+// Rejects all of a take that no listed passage needs.
+pub fn State.trim(edit self, take_id: TakeId) {
+  needed = @needed_frames(take_id)
+  if not @takes.update(take_id, recording => recording.trim(needed)) { fail Refusal.no_such_take }
+}
+
+// This goes by excerpts and not cuts, since a crossfade needs frames beyond its cuts.
+fn State.needed_frames(self, take_id: TakeId) -> Spans {
+  var needed = Spans()
+  for excerpt in @list.all().values().flat_map(listing => listing.passage.excerpts()) {
+    if excerpt.take_id == take_id { needed.add(excerpt.frames) }
+  }
+
+  needed
+}
+
 pub spec fn State.may_erase(self, take_id: TakeId, block: Int) -> Bool {
   @takes.row(take_id) is some(recording) and recording.may_erase(block)
 }

@@ -198,6 +198,16 @@ pub fn Take.reject(edit self, frames: Span) {
   if @rejected.runs.size > max_rejected_runs { fail Refusal.too_many }
 }
 
+// Rejects every frame but those that are needed.
+pub fn Take.trim(edit self, needed: Spans) {
+  length = @length else fail Refusal.still_live
+  if needed.runs.is_empty() { fail Refusal.unused }
+  for frames in needed.gaps_in(Span { start: 0, end: length }) { @rejected.add(frames) }
+
+  // The runs are only counted now, since a later gap may join up earlier rejections.
+  if @rejected.runs.size > max_rejected_runs { fail Refusal.too_many }
+}
+
 // The blocks that the sender needn't keep. It can only send whole blocks, so one that's partly
 // rejected has to stay until it's exact.
 pub fn Take.erasable(self) -> Spans {
