@@ -884,6 +884,36 @@ test "a trim keeps both sides of a crossfade, and not a frame more" {
   })
 }
 
+test "whatever fails, a trim happens whole or not at all" {
+  with_two_rough_takes((sender, producer) => {
+    expect producer.ask(two_cut_verse) == "ok"
+    reply = simulate(() => producer.ask("trim 1"))
+
+    power_loss()
+    start([])
+    if reply != "ok" and sender.ask("erasable 1 0") == "ok" {
+      expect producer.ask("left") == "ok\n0 20 0 13740 0\n"
+    } else {
+      expect_trimmed_to_verse(edit sender, edit producer)
+    }
+  })
+}
+
+test "when one producer lists what another trims, the passage is whole or refused" {
+  with_two_rough_takes((sender, producer) => {
+    expect producer.ask(two_cut_verse) == "ok"
+    requests = ["passage tag 2 1:3456-3840", "trim 1"]
+    replies = simulate(only: [], () => tasks.map_index(2, at => {
+      var other = clients.producer("producer-{at}")
+      other.ask(requests[at])
+    }))
+
+    erasable = sender.ask("erasable 1 0")
+    expect (replies == ["ok", "ok"] and erasable == "ok\n0-1\n2-4\n6-9\n")
+      or (replies == ["refused rejected", "ok"] and erasable == "ok\n0-1\n2-4\n6-10\n")
+  })
+}
+
 // ## Masters
 
 test "a master is the exact cuts, blended across each crossfade" {
@@ -1121,6 +1151,7 @@ test "what's left of a passage counts each block once, until it's stored or lost
 // ## A whole session
 
 type Actions = List<Action> where it.size <= 24
+type FewActions = List<Action> where it.size <= 4
 
 fn ok_with(lines: [Text]) -> Text {
   if lines.is_empty() { "ok" } else { "ok\n{lines.join("\n")}\n" }
@@ -1157,7 +1188,7 @@ fn expect_same_as_model(actions: [Action]) {
       match action {
         :begin(_, _) | :end(_) | :lost(_, _) | :found(_) =>
           expect sender.ask(action.to_request()) == expected
-        :passage(_, _, _, _) | :drop(_) | :reject(_, _) =>
+        :passage(_, _, _, _) | :drop(_) | :reject(_, _) | :trim(_) =>
           expect producer.ask(action.to_request()) == expected
         :sing(take_id, block, singing) => for layer in singing.layers() {
           sender.sing(layer, take_id, [block])
@@ -1179,6 +1210,15 @@ fn expect_same_as_model(actions: [Action]) {
 
 test "after any series of actions, every reply agrees with a plain model" (actions: Actions) {
   expect_same_as_model(actions)
+}
+
+// Few series of actions list a passage and then trim its take, so these all do.
+test "after a trim, every reply agrees with the model" (
+  kept: model.Stretch,
+  before: FewActions,
+  after: FewActions,
+) {
+  expect_same_as_model([Action.passage(0, 0, 1, kept)] + before + [Action.trim(1)] + after)
 }
 
 // Each is a piece, or else `found`.

@@ -25,6 +25,7 @@ pub type Action =
   | passage(name: Bit, priority: Bit, SmallTake, Stretch)
   | drop(name: Bit)
   | reject(SmallTake, Stretch)
+  | trim(SmallTake)
   | restart
 
 pub type Singing = upper | lower | both
@@ -90,6 +91,7 @@ pub fn Action.to_request(self) -> Text {
     :passage(name, priority, take_id, at) => "passage {name} {priority} {take_id}:{range_of(at)}"
     :drop(name) => "drop {name}"
     :reject(take_id, at) => "reject {take_id} {range_of(at)}"
+    :trim(take_id) => "trim {take_id}"
     :sing(_, _, _) | :send(_, _, _) | :restart => panic("that isn't a request")
   }
 }
@@ -116,8 +118,9 @@ pub fn Model.apply(edit self, action: Action) -> Text {
         | :sing(take_id, _, _)
         | :send(take_id, _, _)
         | :passage(_, _, take_id, _)
-        | :reject(take_id, _) if not @begun.has(take_id) => return "refused no_such_take"
-    :passage(_, _, take_id, _) | :reject(take_id, _) if @is_live(take_id) =>
+        | :reject(take_id, _)
+        | :trim(take_id) if not @begun.has(take_id) => return "refused no_such_take"
+    :passage(_, _, take_id, _) | :reject(take_id, _) | :trim(take_id) if @is_live(take_id) =>
       return "refused still_live"
     :end(take_id) => if @is_live(take_id) { @live = none }
     :sing(take_id, block, singing) => for layer in singing.layers() {
@@ -154,6 +157,13 @@ pub fn Model.apply(edit self, action: Action) -> Text {
       }
 
       for frame in frames { @rejected.add((take_id, frame)) }
+    }
+    :trim(take_id) => {
+      users = @listed.values().filter(it => it.take_id == take_id)
+      if users.is_empty() { return "refused unused" }
+      for frame in 0..length {
+        if not users.any(it => it.frames.has(frame)) { @rejected.add((take_id, frame)) }
+      }
     }
     :restart => {}
   }

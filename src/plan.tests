@@ -25,6 +25,7 @@ type Step =
   | list(name: Few, priority: Few, first: SmallTake, second: SmallTake, join: Edge, fade: Few)
   | drop(name: Few)
   | reject(take_id: SmallTake, start: Edge, end: Edge)
+  | trim(take_id: SmallTake)
 
 // The same studio with no spans or tables. A frame is a take's number and a position in it.
 type Model {
@@ -52,6 +53,11 @@ fn Model.apply(edit self, step: Step) -> Bool {
       frames = frames_of(take_id, start.frame(), end.frame())
       if @listed.any((_, entry) => entry.1.any(frame => frames.has(frame))) { return false }
       @rejected.extend(frames)
+    }
+    :trim(take_id) => {
+      needed = Set.of(@listed.values().flat_map(entry => entry.1))
+      if not needed.any(frame => frame.0 == take_id) { return false }
+      @rejected.extend(frames_of(take_id, 0, length).filter(frame => not needed.has(frame)))
     }
   }
 
@@ -113,6 +119,7 @@ fn apply(edit state: State, step: Step) -> Bool {
         return false
       }
     }
+    :trim(take_id) => state.trim(take_id) catch _ { return false }
   }
 
   true
