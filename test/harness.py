@@ -44,6 +44,13 @@ def producer(kind=studio.Client):
     return kind(ADDRESS, b"P", KEYS["PRODUCER_KEY"])
 
 
+def erasable_runs(sender, take):
+    runs = []
+    while page := sender.ask_lines(f"erasable {take} {runs[-1].stop if runs else 0}"):
+        runs += [studio.parse_range(word) for (word,) in page]
+    return runs
+
+
 def store_exact(take, recording):
     """Begins and ends a take, and supplies all of it, faster than it would be sung."""
     client = sender()

@@ -4,7 +4,7 @@ import os
 import time
 
 import harness
-from harness import studio
+from harness import erasable_runs, studio
 
 MAX_BLOCKS = 1 << 20
 MAX_FRAMES = 384 * MAX_BLOCKS
@@ -16,13 +16,6 @@ def is_refused(client, request, reason):
     except studio.Refused as refusal:
         return str(refusal) == f"refused {reason}"
     return False
-
-
-def erasable_runs(sender, take):
-    runs = []
-    while page := sender.ask_lines(f"erasable {take} {runs[-1].stop if runs else 0}"):
-        runs += [studio.parse_range(word) for (word,) in page]
-    return runs
 
 
 with harness.server():
