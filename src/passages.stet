@@ -2,7 +2,7 @@
 import server/store
 import ./audio { Frames, TakeId }
 import ./refusal { Refusal }
-import ./spans { Span }
+import ./spans { Span, Spans }
 
 const max_cuts = 32
 
@@ -102,6 +102,17 @@ pub fn Passage.needs_any(self, take_id: TakeId, frames: Span) -> Bool {
     excerpt.take_id == take_id
       and max(excerpt.frames.start, frames.start) < min(excerpt.frames.end, frames.end)
   })
+}
+
+// Adds the frames that the passage needs of one take, including those of its crossfades.
+pub fn Passage.add_needed(self, take_id: TakeId, edit needed: Spans) {
+  claim every frame: Int {
+    needed.holds(frame) == ((old needed).holds(frame) or @includes(take_id, frame))
+  }
+
+  for excerpt in @excerpts() {
+    if excerpt.take_id == take_id { needed.add(excerpt.frames) }
+  }
 }
 
 // Where a cut starts in the passage. After the last cut, that's the passage's length.

@@ -52,6 +52,10 @@ pub fn parse(body: [u8]) -> Request? {
       and end.parse_digits(10) == frames.end
   }
 
+  claim if result is some(:command(:trim(take_id))) {
+    body.word_list() is [verb, id] and verb == "trim" and id.parse_digits(10) == take_id
+  }
+
   words = (try body.utf8()).words().list()
   match words {
     ["begin", id, rate, channels, live_bits, reserve] => {

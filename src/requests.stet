@@ -62,7 +62,8 @@ fn Responder.carry_out(edit self, signed: Signed) -> List<u8> {
   // A change is the one that the request spells, and only the producer can choose or reject.
   claim before save_command(command) {
     protocol.parse(signed.body) == some(:command(command))
-      and (command is :passage(_, _, _) | :drop(_) | :reject(_, _)) == (signed.role is :producer)
+      and (command is :passage(_, _, _) | :drop(_) | :reject(_, _) | :trim(_))
+        == (signed.role is :producer)
   }
 
   // Only the producer can hear anything.
@@ -106,13 +107,29 @@ fn save_command(command: Command) {
   claim before State.rules(earlier, saved, _) { saved.has_same_audio_as(earlier) }
 
   database.change(rules.no_caller(), (state, _) => {
-    // **Only `reject` rejects anything,** and just the frames that it names.
+    // **Only `reject` and `trim` reject anything.** One rejects just the frames that it names, and
+    // the other just those of its take that no listed passage needs.
     claim if succeeds {
       every take_id: TakeId, frame: Int {
         is_named =
           command is :reject(id, frames) and id == take_id and frames.start <= frame < frames.end
-        state.has_rejected(take_id, frame) == ((old state).has_rejected(take_id, frame) or is_named)
+        is_trimmed = command == :trim(take_id)
+          and (old state).keeps_frame(take_id, frame)
+          and not (old state).needs_frame(take_id, frame)
+        state.has_rejected(take_id, frame)
+          == ((old state).has_rejected(take_id, frame) or is_named or is_trimmed)
       }
+    }
+
+    // A trim changes no other take, and never throws away the whole of its own.
+    claim if succeeds and command is :trim(trimmed) {
+      every take_id: TakeId {
+        if take_id != trimmed { state.takes.row(take_id) == (old state).takes.row(take_id) }
+      }
+    }
+
+    claim if succeeds and command is :trim(trimmed) and (old state).is_valid() {
+      any frame: Int { state.keeps_frame(trimmed, frame) }
     }
 
     claim if command is not :passage(_, _, _) | :drop(_) { state.has_same_list_as(old state) }

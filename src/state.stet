@@ -272,17 +272,34 @@ fn State.is_needed(self, take_id: TakeId, frames: Span) -> Bool {
   @list.all().values().any(listing => listing.passage.needs_any(take_id, frames))
 }
 
-// Rejects all of a take that no listed passage needs.
-pub fn State.trim(edit self, take_id: TakeId) {
-  needed = @needed_frames(take_id)
-  if not @takes.update(take_id, recording => recording.trim(needed)) { fail Refusal.no_such_take }
+// Whether the frame is in a listed passage, inside a cut or on either side of a crossfade.
+pub spec fn State.needs_frame(self, take_id: TakeId, frame: Int) -> Bool {
+  any name: Text {
+    @list.row(name) is some(listing) and listing.passage.includes(take_id, frame)
+  }
 }
 
-// This goes by excerpts and not cuts, since a crossfade needs frames beyond its cuts.
+// Rejects all of a take that no listed passage needs.
+pub fn State.trim(edit self, take_id: TakeId) {
+  claim if succeeds and (old self).keeps_listed_audio() { @keeps_listed_audio() }
+
+  needed = @needed_frames(take_id)
+  if not @takes.update(take_id, recording => recording.trim(needed)) { fail Refusal.no_such_take }
+  prove needed.holds(needed.runs[0].start)
+}
+
 fn State.needed_frames(self, take_id: TakeId) -> Spans {
+  claim every frame: Int { result.holds(frame) == @needs_frame(take_id, frame) }
+
   var needed = Spans()
-  for excerpt in @list.all().values().flat_map(listing => listing.passage.excerpts()) {
-    if excerpt.take_id == take_id { needed.add(excerpt.frames) }
+  listed = @list.all().to_list()
+  prove every entry in listed { @list.row(entry.0) == some(entry.1) }
+  for done, (_, listing) in listed {
+    invariant every frame: Int {
+      needed.holds(frame) == any at in 0..done { listed[at].1.passage.includes(take_id, frame) }
+    }
+
+    listing.passage.add_needed(take_id, edit needed)
   }
 
   needed

@@ -200,6 +200,15 @@ pub fn Take.reject(edit self, frames: Span) {
 
 // Rejects every frame but those that are needed.
 pub fn Take.trim(edit self, needed: Spans) {
+  claim if succeeds {
+    every frame: Int {
+      @rejected.holds(frame)
+        == (old @rejected.holds(frame) or ((old self).keeps(frame) and not needed.holds(frame)))
+    }
+  }
+
+  claim if succeeds { @length is not none and not needed.runs.is_empty() }
+
   length = @length else fail Refusal.still_live
   if needed.runs.is_empty() { fail Refusal.unused }
   for frames in needed.gaps_in(Span { start: 0, end: length }) { @rejected.add(frames) }
