@@ -71,7 +71,7 @@ A body is words and decimal numbers, separated by spaces. A reply's first line i
 | `passage NAME PRIORITY CUTS` | Adds a passage to the list, or replaces it. NAME is up to 32 visible ASCII characters. PRIORITY is 0 to 9999, and lower numbers are collected first. The list holds 256 passages. |
 | `drop NAME` | Takes a passage off the list. That doesn't reject its material. |
 | `reject TAKE START-END` | Gives up frames of an ended take for good. It's refused if a listed passage needs any of them, and no later passage can use them. A take can have 1,024 separate runs of rejected frames. |
-| `trim TAKE` | Rejects every frame of an ended take that no listed passage needs, just as `reject` would, and all at once or not at all. It keeps the cuts, and what their crossfades need beyond them. It goes by the whole list as it stands then, so a later change to the list rejects nothing until the next `trim`. It's refused as `unused` if no listed passage has a cut from that take, and as `too_many` if the take would be left with more than 1,024 runs of rejected frames. |
+| `trim TAKE` | Rejects every frame of an ended take that no listed passage needs, just as `reject` would, and all at once or not at all. It keeps the cuts, and what their crossfades need beyond them. It goes by the whole list as it stands then, so a later change to the list rejects nothing until the next `trim`, which may be this one asked again. It's refused as `unused` if no listed passage has a cut from that take, and as `too_many` if the take would be left with more than 1,024 runs of rejected frames. |
 | `report [AFTER]` | Lists the next 12 passages by name, as lines of `NAME PROGRESS PRIORITY REVISION RATE CHANNELS FRAMES`. PROGRESS is `collecting`, `finished`, or `stuck` if something that it needs counts as lost. REVISION changes when the cuts do. |
 | `cuts NAME` | Gives a passage's CUTS on one line, leaving out any `~0`. |
 | `left NAME` | Says how much of a passage is still to come, as one line of `MISSING ROUGH LOST BYTES AHEAD`. The first three count the blocks that it needs and that aren't exact, each once. LOST count as lost. Of the others, MISSING lack their upper bits and ROUGH have them. BYTES is what the layers that those two kinds lack would cost, as capacity is counted, whether or not they've been requested. AHEAD is the same cost for the passages that are collected before this one, with each block once, leaving out the blocks that this one needs too. |

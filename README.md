@@ -20,11 +20,14 @@ client/studio.py is a small client for both roles. Given two 24-bit WAV files of
 
     client/studio.py 127.0.0.1:9000 send 130000 first.wav second.wav
     client/studio.py 127.0.0.1:9000 ask 'passage verse 1 1:0-48000 ~480 2:48000-144000'
-    client/studio.py 127.0.0.1:9000 ask 'reject 1 48480-144000'
+    client/studio.py 127.0.0.1:9000 ask 'trim 1'
     client/studio.py 127.0.0.1:9000 ask report
     client/studio.py 127.0.0.1:9000 master verse verse.wav
 
 `send` returns when all of its takes may be erased. Make the producer's requests while it's still running to have the verse collected first. The server prints `finished: verse, revision 1` within a second of its becoming exact.
+
+## Giving up the rest of a take
+`reject 1 48480-144000` gives up those frames of take 1. Once the edit is settled, `trim 1` gives up all of it that no listed passage needs, which is everything but the cuts and both sides of their crossfades. Either is final, so list every passage that you want from a take before you trim it. A take that no passage uses is refused as `unused`, and only `reject` can throw it away.
 
 ## Hearing before it's exact
 The producer can hear whatever the studio has, and ask how much is still to come.
@@ -75,7 +78,8 @@ The claims about replies are about their bytes, read as a client would read them
 - **The reserve is the live take's.** It's what that take's `begin` named, it's enough for that take's stream, and only that take's `end` releases it. No other take can begin meanwhile.
 - **Finished means exact.** A line of `report` says `finished` if and only if every frame of that passage's cuts, and of both sides of each crossfade, is in a block that's stored as exact. Only such a passage is announced, or has its master served. A line of `takes` says `finished` if and only if the take has ended, and every frame is stored as exact or was rejected.
 - **Erasure.** Every frame in the blocks that `erasable` lists is stored as exact, or was rejected. A reply that isn't full leaves out no block from there on that's exact or wholly rejected. A block that may be erased stays so.
-- **Only the producer's `reject` rejects anything,** and just the frames that its words name. A rejection is final, and never takes a frame that a listed passage needs.
+- **Only the producer's `reject` and `trim` reject anything.** `reject` takes just the frames that its words name. A rejection is final, and never takes a frame that a listed passage needs.
+- **A trim** rejects every frame of the take that it names, but for those in a listed passage's cuts or on either side of a crossfade. It always leaves some of that take. It's one change to the store, and alters no other take, no stored audio and nothing on the list.
 - **A block is saved as exact** only if both of its layers were sent, and each came with the CRC-32 of the samples that are saved. It's never altered or removed after that, which is also checked at each save. `listen` says `exact` of just those blocks, and gives those samples. That the checksum is of what was sung is the sender's word.
 - **Stored audio is only ever replaced by the exact block that it's part of,** which has the stored layer's checksum and every one of its bits. That holds of every change, and no audio is ever removed.
 - **Crossfades.** A cut's two crossfades don't overlap, and the first cut has none before it. Each frame of a master is assigned the right frames of the right takes, and the right step of its crossfade.
@@ -96,10 +100,11 @@ The proofs rely on the store's library doing what it says. They show that a new 
 - That a valid request is accepted, and which reason a refusal gives.
 - Which lines a page of `report` or `takes` has, and the rest of each line, such as `stuck`. That a finished passage does get announced, and in what words.
 - That the layers join to the very samples that were sung.
-- Parsing, apart from `reject`. So the proofs take a poll's capacity, a take's reserve and length, and a passage's cuts as the parser read them.
+- A trim's limit of 1,024 runs, and that a trim that's refused or interrupted leaves nothing half done.
+- Parsing, apart from `reject` and `trim`. So the proofs take a poll's capacity, a take's reserve and length, and a passage's cuts as the parser read them.
 - That each role's key comes from the right setting, that each start has a new epoch, that the queues between tasks pass on what they're given, and that a reply has the right stamp, tag and address.
 - That a reply stays true through a crash, a power failure or a full or failing disk. Those are simulated.
-- The built server, over a link that loses, repeats and reorders datagrams (test/session.py), and at its limits (test/limits.py). slow/longest_take.py collects a take of 2 h 19 min, which took under three minutes on loopback and about 160 MB of the server's memory. Saving it took 25 seconds in each of the three ways.
+- The built server, over a link that loses, repeats and reorders datagrams (test/session.py), and at its limits (test/limits.py and test/trim.py). slow/longest_take.py collects a take of 2 h 19 min, which took under three minutes on loopback and about 160 MB of the server's memory. Saving it took 25 seconds in each of the three ways.
 - All of the client, including its command line (test/files.py), recorded replies, late requests and noise (test/hostile_link.py), `hear` and `audition` (test/hearing.py), saving from far away without mixing two edits (test/far_producer.py), and `resume` (test/resume.py). That it never sends a block that differs from what was sung is tested on drawn interruptions and damage (test/resume_drawn.py).
 
 The server takes the sender's word for its link's capacity, and can't make it give the live stream priority.

@@ -285,7 +285,7 @@ pub fn State.trim(edit self, take_id: TakeId) {
 
   needed = @needed_frames(take_id)
   if not @takes.update(take_id, recording => recording.trim(needed)) { fail Refusal.no_such_take }
-  prove needed.holds(needed.runs[0].start)
+  prove needed.holds(needed.runs[0].start)  // so at least that frame is kept
 }
 
 fn State.needed_frames(self, take_id: TakeId) -> Spans {
