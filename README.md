@@ -72,24 +72,26 @@ The server can't know which of two pieces is right, so the first piece stored fo
 - **A block with nothing stored has only the sender's word.** If its live piece never arrived, a damaged copy with a fresh checksum becomes exact and erasable, with no warning.
 
 ## What's proved
-The claims about replies are about their bytes, read as a client would read them. Each holds of the saved state that the request was answered from.
+These rules are about the server, and the bytes of its replies. Each reply is true of what was saved when the request had its turn.
 
-- **The reserve.** Every piece that a reply to `poll` asks for is paid for, headers included, out of the capacity beyond the reserve. At most 100 ms of that and one packet can be saved up, and nothing is carried over when a poll finds that the reserve has changed. During a take, old material gets at most 1,250,000 bytes a second, and nothing if the reserve takes the whole link.
-- **The reserve is the live take's.** It's what that take's `begin` named, it's enough for that take's stream, and only that take's `end` releases it. No other take can begin meanwhile.
-- **Finished means exact.** A line of `report` says `finished` if and only if every frame of that passage's cuts, and of both sides of each crossfade, is in a block that's stored as exact. Only such a passage is announced, or has its master served. A line of `takes` says `finished` if and only if the take has ended, and every frame is stored as exact or was rejected.
-- **Erasure.** Every frame in the blocks that `erasable` lists is stored as exact, or was rejected. A reply that isn't full leaves out no block from there on that's exact or wholly rejected. A block that may be erased stays so.
-- **Only the producer's `reject` and `trim` reject anything.** `reject` takes just the frames that its words name. A rejection is final, and never takes a frame that a listed passage needs.
-- **A trim** rejects every frame of the take that it names, but for those in a listed passage's cuts or on either side of a crossfade. It always leaves some of that take. It's one change to the store, and alters no other take, no stored audio and nothing on the list.
-- **A block is saved as exact** only if both of its layers were sent, and each came with the CRC-32 of the samples that are saved. It's never altered or removed after that, which is also checked at each save. `listen` says `exact` of just those blocks, and gives those samples. That the checksum is of what was sung is the sender's word.
-- **Stored audio is only ever replaced by the exact block that it's part of,** which has the stored layer's checksum and every one of its bits. That holds of every change, and no audio is ever removed.
-- **Crossfades.** A cut's two crossfades don't overlap, and the first cut has none before it. Each frame of a master is assigned the right frames of the right takes, and the right step of its crossfade.
-- **What an audition calls `exact` is the master.** Such a reply, and every reply to `master`, is of the revision that was asked for. It has 384 samples or all that are left, each read from the assigned frames of blocks that are stored as exact, and blended linearly. For `master`, that those blocks are exact is checked on every call. No change alters those samples, and a passage whose cuts change gets a revision that's never been used.
-- **Who may do what.** A request is carried out only if it's signed with its role's key, in this epoch and with a new sequence number. Only the producer's requests change the list or are answered from the stored audio. No request stores audio, and `queue_piece` is given only pieces that the sender signed in this epoch. That there's no other way into its queues is only tested.
-- **Asking changes nothing.** Only a request that's read as a change saves anything, and only `poll` alters what has been requested.
+- **Old material stays out of the reserve.** Every piece that `poll` asks for is paid for, headers included, out of the capacity beyond the reserve. At most 100 ms of that and one packet can be saved up, and a poll that finds a new reserve starts from nothing. During a take, old material gets at most 1,250,000 bytes a second, and nothing if the reserve takes the whole link.
+- **The reserve is the live take's.** It's what that take's `begin` named, it's enough for that take's stream, and it holds for as long as the take is live. Only one take is live at a time. That another `begin` is refused, and doesn't end that take, is only tested.
+- **Finished means exact.** `report` calls a passage `finished` if and only if all of its cuts, and both sides of each crossfade, are stored as exact. Only such a passage is announced, or has its master served. `takes` calls a take `finished` if and only if it has ended, and every frame is stored as exact or was rejected.
+- **Only what's stored or rejected may be erased.** Every frame in the blocks that `erasable` lists is stored as exact, or was rejected. A reply of under 64 lines leaves out no exact or wholly rejected block, from the one that was asked for on. A block that may be erased stays so.
+- **Only the producer's `reject` and `trim` reject anything.** `reject` takes just the frames that it names. A rejection is final, and never takes a frame that a listed passage needs.
+- **A trim keeps just what the list needs.** It rejects every frame of its take, but for those in a listed passage's cuts or on either side of a crossfade. It always leaves some of that take. It's saved as one change, and alters no other take, no stored audio and nothing on the list.
+- **Exact means checked.** A block is saved as exact only if both of its layers were sent, each with the CRC-32 of the samples that are saved. `listen` says `exact` of just those blocks, and gives those samples.
+- **Stored audio is never removed.** A layer is only ever replaced by the exact block that it's part of, which has its checksum and every one of its bits. An exact block never changes.
+- **A master follows its cuts.** Each of its frames comes from the right frames of the right takes, blended linearly in a crossfade. A cut's two crossfades don't overlap, and the first cut has none before it. That `master` reads only exact blocks is checked on every call.
+- **What an audition calls `exact` is what the master has, or will have.** Such a reply, and every reply to `master`, is of the revision that was asked for, and has 384 samples or all that are left. Those samples never change, and a passage whose cuts change gets a revision that's never been used.
+- **Who may do what.** A request is carried out only if it's signed with its role's key, in this epoch and with a new sequence number. Only the producer can change the list or hear audio. Only the sender can begin or end a take, or say `lost` or `found`. A piece is accepted only if the sender signed it in this epoch, and no request stores audio.
+- **Asking changes nothing.** A request that only asks saves nothing, and only `poll` alters what has been requested.
 - **A change is answered with `ok`** only after the store has accepted it.
-- **No sum or index in src/ can fail,** short of 2^63 revisions. A few stated assumptions, such as that a listed passage's takes exist, are checked at run time.
+- **No sum or index in src/ can fail,** short of 2^63 revisions. A few stated assumptions, such as that a listed passage's takes exist, are checked as the server runs.
 
-The proofs rely on the store's library doing what it says. They show that a new server's data is consistent, and that every change keeps it so (src/state_rules.stet). They don't cover a data folder that's damaged, or that something else has edited: `finished` and `erasable` go by what was saved, and don't read the audio back.
+All of these share two limits:
+- **They take the sender's word for what was sung.** A take is the length and the samples that the sender gave. So `exact`, `finished` and `erasable` don't show that the studio has all of the sender's file, or that the client read it rightly. Nor can the server check the link's capacity, or make the sender put live pieces ahead of those that it has already asked for.
+- **They trust the store's library and the disk.** A new server's data is consistent, and every change keeps it so (src/state_rules.stet). But `finished` and `erasable` go by what was saved, and don't read the audio back, so they won't notice a data folder that's been damaged or edited.
 
 ## What's only tested
 - That all kept material does become exact, and in the producer's order. A server that never requested anything would keep all the rules above. Over generated sessions, the replies to every change and to `poll`, `report`, `takes`, `wanted`, `left`, `audition` and `erasable` are compared with a frame-by-frame model (src/model.tests).
@@ -97,14 +99,13 @@ The proofs rely on the store's library doing what it says. They show that a new 
 - That old material doesn't cost the live take any audio inside the server, on a slow disk (src/server.tests) or a fast link (slow/fast_link.py).
 - That hearing and asking don't either, behind a slow disk (src/main.tests) or at full speed in a studio with half a million gaps (slow/busy_producer.py).
 - The replies to `cuts` and `left`, and the samples of an audition that's `rough` or `missing`. That it says the right one of those, and does say `exact` when it could.
-- That a valid request is accepted, and which reason a refusal gives.
+- That a valid request is accepted, and which reason a refusal gives. Which role may make the requests that neither change nor play anything, such as `poll` and `report`.
+- That `passage` and `drop` leave the other passages on the list, which a later `trim` relies on. That `drop`, `lost` and `found` do what they say.
 - Which lines a page of `report` or `takes` has, and the rest of each line, such as `stuck`. That a finished passage does get announced, and in what words.
 - That the layers join to the very samples that were sung.
 - A trim's limit of 1,024 runs, and that a trim that's refused or interrupted leaves nothing half done.
 - Parsing, apart from `reject` and `trim`. So the proofs take a poll's capacity, a take's reserve and length, and a passage's cuts as the parser read them.
-- That each role's key comes from the right setting, that each start has a new epoch, that the queues between tasks pass on what they're given, and that a reply has the right stamp, tag and address.
+- That each role's key comes from the right setting, that each start has a new epoch, that the queues between tasks pass on what they're given and nothing else, and that a reply has the right stamp, tag and address.
 - That a reply stays true through a crash, a power failure or a full or failing disk. Those are simulated.
 - The built server, over a link that loses, repeats and reorders datagrams (test/session.py), and at its limits (test/limits.py and test/trim.py). slow/longest_take.py collects a take of 2 h 19 min, which took under three minutes on loopback and about 160 MB of the server's memory. Saving it took 25 seconds in each of the three ways.
 - All of the client, including its command line (test/files.py), recorded replies, late requests and noise (test/hostile_link.py), `hear` and `audition` (test/hearing.py), saving from far away without mixing two edits (test/far_producer.py), and `resume` (test/resume.py). That it never sends a block that differs from what was sung is tested on drawn interruptions and damage (test/resume_drawn.py).
-
-The server takes the sender's word for its link's capacity, and can't make it give the live stream priority.
