@@ -52,3 +52,45 @@ In a scratch copy, I made three slips at once, and `stet prove` still passed all
 - `begin` ends the take that's live, which releases its reserve. README.md called that proved impossible.
 - `drop` removes a second passage too, whose audio a trim would then reject.
 - The producer may `poll`, and so use up the sender's allowance.
+
+## 2027-01-09, second review, at 2923c4e
+Four more bugs: one in the server, and three seen through client/studio.py. I looked where the first review didn't, and didn't try its bugs again.
+
+### Bugs, worst first
+Each starts on a new server, and the files are mono at 48 kHz unless it says otherwise.
+
+1. **Damage to an old take's rough audio makes the server panic, even in the middle of another take.**
+   - Input: `send 1500000 a.wav b.wav`. a.wav is 40 seconds of 192 kHz stereo, which is enough to reach a file in data/store, and b.wav is 60 seconds. As take 2 begins, overwrite 4 kB in the middle of the largest data/store/*.table with zeros. Take 1's blocks there have only their upper bits.
+   - Right: the server keeps running, and goes on recording take 2. NOTES.md says that damaged audio makes `listen`, `audition` and `master` say `down`, and its rule 1 keeps old material from harming the live take.
+   - Seen: 7 seconds later, the server exited with 101 and `Panic at std/runtime.stet:200 "the task gave up"`, from `State.receive` (src/state.stet:142). The log named no damaged file. Take 2 stopped at 353,280 frames, and `send` exited with 1.
+   - A restart doesn't help. With the same damage done while the server was stopped, `resume 5000000 1=a.wav` killed it again after each of two starts, within 2 seconds. So the take can't be collected, though the sender has all of it. An undamaged copy of that folder finished in 6 seconds.
+2. **A moment without a network stops a live take.**
+   - Input: `send 500000 a.wav b.wav`, of 20 seconds and 1. Two seconds in, `sendto` fails with ENETUNREACH for a moment, as when Wi-Fi drops or the sender's address changes. I simulated that with a preloaded library, and left the client as it is.
+   - Right: those pieces are lost and collected later, and the take goes on. PROTOCOL.md lets the sender change its address, and README.md has `send` bear 30 seconds of silence.
+   - Seen: after a break of 200 ms or of 1 s, `send` had exited with 1, with take 1 left live and b.wav never sung. After a break of 12 ms, in three runs of three, it printed a traceback, ended take 1 with 18 seconds still to play, and began take 2 at once. The rest of take 1 never went out live. It was collected later, and `send` exited with 0.
+3. **Old material costs the live take audio on a link that has just the capacity that was named.**
+   - Input: `send 500000 a.wav b.wav`, of 30 seconds each, through a relay that carries 500,000 bytes a second, headers included, and drops what arrives once 50 ms is queued. The round trip is 100 ms, and nothing else is lost.
+   - Right: no live piece is lost, since the take needs under a fifth of that link. SPEC.md says that requests for old material never use the live take's capacity, and PROTOCOL.md has the sender put a live piece ahead of them. README.md says that the server can't enforce that, but this sender is the project's own.
+   - Seen: take 2 lost 26 of its 3,750 live pieces, and 29 in a second run, which is about one dropout a second. Take 1 lost none, and nor did b.wav when it was sung alone. At 250,000 with that queue, or 130,000 with one of 20 ms, take 2 lost 1 or 2. At 250,000 with a queue of 100 ms, or 500,000 with one of 500 ms, it lost none, but live pieces waited up to 67 ms.
+4. **While one producer's client is saving, another gives up and blames the server or the key.**
+   - Input: `hear 1 h.wav` of a ten-minute take, over a 40 ms round trip. A second later, `ask report` over a 100 ms round trip. Neither link loses anything.
+   - Right: the report, at the latest when `hear` ends. README.md says that the slower client "may be kept waiting until it has finished".
+   - Seen: after 30 seconds, `the server is down or unreachable, or the key is wrong`, and exit 1. `hear` went on, and took 75 seconds in all. By itself, that `ask` takes 0.3 seconds.
+
+### For the owner to decide
+Nothing rules these out. I tried them, and they could hurt a user.
+
+- **Should `resume` say `may be erased` of a file that isn't that take?** Take 1 was finished, and take 2 was interrupted. `resume 2000000 1=two.wav`, with the wrong number, printed `take 1 may be erased` and exited with 0. No block of two.wav matched take 1's record, and it was the only whole copy of take 2.
+- **Should `send` check that the file is still what it read?** I replaced a 3-second file with a 10-second one while it was being sung. It printed `may be erased`, though the studio had none of the file that was then there.
+- **Should `send` warn when the live stream doesn't fit the capacity, or send fewer live bits?** A 48 kHz stereo file needs 175,750. On a link of 130,000, as in README.md's example, it lost 23% of its live pieces without a word. With a capacity of 4000, `send` sang a one-second take, and was still waiting in silence at 15 seconds. With 1000000000, it began a take, printed `refused malformed`, and left that take live.
+- **Should a save that fails leave the earlier file?** With a limit on file size standing in for a full disk, `master` over a good master exited with 1, and left 100,000 of its 288,044 bytes, under a header that gave 0 frames.
+
+The first review's bug 4 also shows on a link with a short queue and no other loss. Sending 25 seconds of audio at 250,000 took 92 seconds in all, with a 50 ms queue and a 100 ms round trip. The link could have carried it in about 30.
+
+### Tried, and found right
+- Killing and stopping the server while it collected a 150,000-block take. Each start took under 0.1 s, and every seventh block that had been erasable, and the last 500, were still exact and right.
+- Eight copies of the data folder, made by `cp -a` during a fast collection. Each started, with the finished take intact in every 50th block.
+- Writes that failed for 4 seconds of a live take, and a read that took 12 seconds during a collection. Both takes finished.
+- Damage to audio that's already exact, followed by six new takes of 100,000 blocks. All finished. The log named the file, and warned that writes will stop in the end, which I didn't reach.
+- A data folder written by the build at 0935be1, which has the first saved layout. It opened, could be trimmed, and gave the same master.
+- The same file sung twice, through a symbolic link.
