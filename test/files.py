@@ -1,30 +1,10 @@
 #!/usr/bin/env python3
 """The client's command line, given the WAV files that a user might have."""
 import os
-import struct
 
 import harness
 from harness import run, studio
-
-PCM_GUID = bytes.fromhex("0100000000001000800000aa00389b71")
-
-
-def chunk(name, body):
-    return name + struct.pack("<I", len(body)) + body + bytes(len(body) % 2)
-
-
-def write_wav(path, pcm, rate=48000, channels=1, bits=24, guid=None, silence=0):
-    """With a guid, the header is the extensible kind. `silence` adds that many bytes, sparsely."""
-    frame = channels * bits // 8
-    kind = 0xFFFE if guid else 1
-    layout = struct.pack("<HHIIHH", kind, channels, rate, rate * frame, frame, bits)
-    if guid:
-        layout += struct.pack("<HHI", 22, bits, 0) + guid
-    start = b"WAVE" + chunk(b"bext", b"odd") + chunk(b"fmt ", layout)
-    start += b"data" + struct.pack("<I", len(pcm) + silence) + pcm
-    with open(path, "wb") as file:
-        file.write(b"RIFF" + struct.pack("<I", len(start) + silence) + start)
-        file.truncate(file.tell() + silence)
+from wavs import PCM_GUID, chunk, write_wav
 
 
 def expect_exact_master(pcm, **layout):
@@ -48,7 +28,29 @@ def expect_nothing_sung(**layout):
     assert harness.producer().ask_pages("takes") == before
 
 
+def an_unfinished_header_is_refused():
+    noise = os.urandom(3 * 96_000)
+    for pcm, size in [(noise, 0), (bytes(len(noise)), 0), (noise, 3 * 24_000)]:
+        write_wav("a.wav", pcm, size=size)
+        sent = run("send", "2000000", "a.wav")
+        assert (sent.returncode, sent.stdout) == (1, "") and sent.stderr.startswith("a.wav "), sent
+        assert harness.producer().ask("takes") == b""
+
+
+def expect_sung_whole(take, **layout):
+    write_wav("a.wav", os.urandom(3 * 96_000), **layout)
+    sent = run("send", "2000000", "a.wav")
+    assert sent.returncode == 0, sent.stderr
+    assert sent.stdout == f"take {take} is live\ntake {take} may be erased\n"
+    line = harness.producer().ask(f"takes {take - 1}")
+    assert line == b"%d finished 48000 1 12 96000 250 250\n" % take
+
+
 with harness.server():
+    an_unfinished_header_is_refused()
+    expect_sung_whole(1, after=chunk(b"LIST", b"INFO" + chunk(b"INAM", b"verse")))
+    expect_sung_whole(2, size=4_294_967_295)
+
     for guid in [None, PCM_GUID]:
         for rate, channels in [(8000, 1), (192_000, 2)]:
             pcm = os.urandom(3 * channels * 501)
@@ -64,6 +66,7 @@ with harness.server():
         {"rate": 192_001},
         {"channels": 0},
         {"channels": 3},
+        {"width": 4},
         {"silence": 1152 * (1 << 20) - 15},  # one frame over the limit
     ]:
         expect_nothing_sung(**layout)

@@ -8,6 +8,7 @@ import shutil
 import harness
 from harness import studio
 from relay import Relay
+from wavs import write_wav
 
 dice = random.Random(1)
 link = Relay()
@@ -51,6 +52,24 @@ def a_live_take_is_ended_only_if_every_take_exists():
         assert code == 1 and output.startswith("take 7 "), output
         assert takes().startswith("1 live ")
         expect_finished()
+
+
+def interrupt_ten_seconds():
+    """Kills `send` two seconds into a ten-second a.wav."""
+    studio.save(studio.Recording(dice.randbytes(3 * 480_000)), "a.wav")
+    link.interrupt("send", "2000000", "a.wav", after="upper 1 249 ")
+
+
+def a_send_that_refuses_a_file_leaves_the_take_live():
+    with harness.server():
+        interrupt_ten_seconds()
+        write_wav("c.wav", a.pcm, size=0)
+        for files in [["typo.wav"], ["b.wav", "c.wav"]]:
+            sent = link.run("send", "2000000", *files)
+            assert sent.returncode == 1 and files[-1] in sent.stderr, sent
+            assert takes().startswith("1 live ") and takes().count("\n") == 1, takes()
+        assert resume("1=a.wav", capacity=2_000_000) == (0, "take 1 may be erased\n")
+        assert takes() == "1 finished 48000 1 12 480000 1250 1250\n"
 
 
 def another_file_is_not_sent():
@@ -179,6 +198,7 @@ def a_take_is_sung_even_if_its_record_can_not_be_saved():
 for case in [
     an_ended_take_is_finished_after_a_restart,
     a_live_take_is_ended_only_if_every_take_exists,
+    a_send_that_refuses_a_file_leaves_the_take_live,
     another_file_is_not_sent,
     one_changed_bit_leaves_one_block_stuck,
     nothing_changes_unless_every_file_can_be_checked,
