@@ -35,6 +35,7 @@
 - Pieces that disagree get at most one line of the log a second. It names up to eight blocks, and then says `and more`.
 - An announcement may quote and escape a name that has punctuation, as in `finished: "it's", revision 4`.
 - After a restart, every finished passage is announced again.
+- A 24-bit file whose samples take four bytes each is refused. If a file was cut short within a frame, that part of a frame doesn't count as audio.
 - If `send` can't save a take's record, it warns and sings the take anyway.
 - To `resume`, a file can't be checked if its take's record is missing or damaged, or doesn't fit the take, or if the file has another rate or number of channels. Any other file is checked block by block, even if no block matches.
 - `resume` refuses a take that's named twice.

@@ -26,6 +26,8 @@ client/studio.py is a small client for both roles. Given two 24-bit WAV files of
 
 `send` returns when all of its takes may be erased. Make the producer's requests while it's still running to have the verse collected first. The server prints `finished: verse, revision 1` within a second of its becoming exact.
 
+**Which files are sung.** A recorder that crashes can leave more audio in a file than its header says. So whatever follows the audio has to be whole chunks that aren't audio, such as `LIST`: each with a printable name other than `data`, and within the size that the header gives for the file. A header that gives more audio than there is does no harm, and the file is sung to its end. `send` reads all of its files first. If it refuses one or can't read it, it names that file, exits with 1 and changes nothing at the studio.
+
 ## Giving up the rest of a take
 `reject 1 48480-144000` gives up those frames of take 1. Once the edit is settled, `trim 1` gives up all of it that no listed passage needs, which is everything but the cuts and both sides of their crossfades. Either is final, so list every passage that you want from a take before you trim it. A take that no passage uses is refused as `unused`, and only `reject` can throw it away.
 
@@ -108,4 +110,4 @@ All of these share two limits:
 - That each role's key comes from the right setting, that each start has a new epoch, that the queues between tasks pass on what they're given and nothing else, and that a reply has the right stamp, tag and address.
 - That a reply stays true through a crash, a power failure or a full or failing disk. Those are simulated.
 - The built server, over a link that loses, repeats and reorders datagrams (test/session.py), and at its limits (test/limits.py and test/trim.py). slow/longest_take.py collects a take of 2 h 19 min, which took under three minutes on loopback and about 160 MB of the server's memory. Saving it took 25 seconds in each of the three ways.
-- All of the client, including its command line (test/files.py), recorded replies, late requests and noise (test/hostile_link.py), `hear` and `audition` (test/hearing.py), saving from far away without mixing two edits (test/far_producer.py), and `resume` (test/resume.py). That it never sends a block that differs from what was sung is tested on drawn interruptions and damage (test/resume_drawn.py).
+- All of the client, including its command line (test/files.py), recorded replies, late requests and noise (test/hostile_link.py), `hear` and `audition` (test/hearing.py), saving from far away without mixing two edits (test/far_producer.py), and `resume` (test/resume.py). That it never sends a block that differs from what was sung is tested on drawn interruptions and damage (test/resume_drawn.py), and that `send` sings all of a file or refuses it on drawn files (test/files_drawn.py).

@@ -203,7 +203,23 @@ def seek_chunk(file, name):
     raise wave.Error(f"{file.name} isn't a WAV file")
 
 
+def has_no_more_audio(file, at):
+    """Whether all that follows `at` is whole chunks of other things, which the header counts."""
+    size = os.path.getsize(file.name)
+    file.seek(4)
+    counted = 8 + int.from_bytes(file.read(4), "little")
+    while (at := at + at % 2) < size:
+        file.seek(at)
+        name = file.read(4)
+        at += 8 + int.from_bytes(file.read(4), "little")
+        if name == b"data" or not re.fullmatch(b"[ -~]{4}", name) or at > min(size, counted):
+            return False
+    return True
+
+
 class Recording:
+    is_all_of_file = True  # It's false if the file may hold more audio than its header says.
+
     def __init__(self, pcm, rate=48000, channels=1, live_bits=12):
         self.pcm, self.rate, self.channels, self.live_bits = pcm, rate, channels, live_bits
         self.frames = len(pcm) // (3 * channels)
@@ -217,16 +233,21 @@ class Recording:
         """Before Python 3.12, the wave module can't read an extensible header."""
         with open(path, "rb") as file:
             layout = file.read(seek_chunk(file, b"fmt ")).ljust(16, b"\0")
-            kind, channels, rate, _, _, bits = struct.unpack("<HHIIHH", layout[:16])
+            kind, channels, rate, _, frame_size, bits = struct.unpack("<HHIIHH", layout[:16])
             if bits != 24 or (kind != 1 and (kind, layout[24:40]) != EXTENSIBLE_PCM):
                 raise wave.Error(f"{path} isn't 24-bit")
             if not (8000 <= rate <= 192_000 and channels in (1, 2)):
                 raise wave.Error(f"{path} isn't mono or stereo at 8 to 192 kHz")
+            if frame_size > 3 * channels:
+                raise wave.Error(f"{path} has more than three bytes for each sample")
             size = seek_chunk(file, b"data")
+            end = file.tell() + size
             size -= size % (3 * channels)  # A file that was cut short may end within a frame.
             if size > MAX_BLOCKS * BLOCK_BYTES:
                 raise wave.Error(f"{path} is too long for one take")
-            return Recording(file.read(size), rate, channels)
+            recording = Recording(file.read(size), rate, channels)
+            recording.is_all_of_file = has_no_more_audio(file, end)
+            return recording
 
     def block_pcm(self, block):
         return self.pcm[block * BLOCK_BYTES : (block + 1) * BLOCK_BYTES].ljust(BLOCK_BYTES, b"\0")
@@ -447,14 +468,22 @@ def connect(address, role, key_name):
     return Client((host.strip("[]"), int(port)), role, key)
 
 
+def read_whole(path):
+    recording = Recording.read(path)
+    if not recording.is_all_of_file:
+        raise wave.Error(f"{path} may hold more audio than its header says")
+    return recording
+
+
 def send_files(client, capacity, paths):
+    recordings = [read_whole(path) for path in paths]  # Nothing changes unless all can be sung.
     sender = Sender(client, capacity)
     latest = 0
     for take, progress, _, _, _, frames, _, _ in client.ask_pages("takes"):
         latest = int(take)
         if progress == "live":  # An earlier run was interrupted.
             client.ask(f"end {take} {frames}")
-    for take, recording in enumerate([Recording.read(path) for path in paths], latest + 1):
+    for take, recording in enumerate(recordings, latest + 1):
         write_record(client, take, recording)
         print(f"take {take} is live", flush=True)
         sender.sing(take, recording)
