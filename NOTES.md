@@ -1,7 +1,7 @@
 # Notes
 
 ## Open questions
-- **Should `trim` keep what a crossfade needs beyond its cuts?** Its ticket says to reject every frame that isn't inside a cut. But a crossfade plays frames past the end of one cut and before the start of the next, so that would break rule 4, and the sender could erase audio that the passage can't be finished without. `trim` keeps those frames. With `1:0-768 ~2 2:768-1152` listed, it keeps take 1 up to frame 770, and take 2 from frame 766.
+None.
 
 ## Rules that must always hold
 1. Fetching old material never takes capacity that's reserved for the live take. That reserve lasts until that take ends. Nor does old material crowd the live take out of the server.
@@ -23,7 +23,7 @@
 - Capacity beyond the reserve is used during a take, up to ten megabits a second. The sender names each take's reserve, and one that reserves its whole link is asked for nothing until the take ends.
 - A passage is a named series of cuts from one or more takes, joined by crossfades. "Both sides" of a crossfade are the take that fades out and the take that fades in.
 - All that isn't rejected is kept, and what no passage uses is collected last. A rejection is final.
-- `trim` rejects all of an ended take that no listed passage needs at that moment, just as `reject` would. It's refused if no listed passage has a cut from that take.
+- `trim` rejects all of an ended take that no listed passage needs at that moment, just as `reject` would, so it keeps what a crossfade needs beyond its cuts. It's refused if no listed passage has a cut from that take.
 - A trim's limit of 1,024 runs goes by what the take would be left with, so earlier rejections that it joins up count as one.
 - Only the sender ends a take. If it never comes back, the take stays live.
 - "Stored" means synced to disk, and isn't read back. If the studio's disk damages audio later, `listen`, `audition` and `master` say `down`, but `report` still says `finished` and the sender may still erase it.
