@@ -72,6 +72,27 @@ def a_send_that_refuses_a_file_leaves_the_take_live():
         assert takes() == "1 finished 48000 1 12 480000 1250 1250\n"
 
 
+def the_file_of_a_take_that_was_cut_short_is_kept():
+    with harness.server():
+        interrupt_ten_seconds()
+        assert link.run("send", "2000000", "b.wav").returncode == 0
+        frames = takes().split()[5]
+        outcome = resume("1=a.wav", capacity=2_000_000)
+        assert outcome == (1, "take 1 is finished, but keep a.wav\n"), outcome
+        assert takes().startswith(f"1 finished 48000 1 12 {frames} ") and int(frames) <= 96_000
+
+
+def the_wrong_file_for_a_finished_take_is_kept():
+    with harness.server():
+        assert link.run("send", "2000000", "a.wav").returncode == 0
+        link.interrupt("send", "2000000", "b.wav", after="upper 2 124 ")
+        outcome = resume("1=b.wav")
+        assert outcome == (1, "take 1 is finished, but keep b.wav\n"), outcome
+        assert takes().splitlines()[1].startswith("2 live ")
+        code, output = resume("1=a.wav", "2=b.wav")
+        assert (code, output) == (0, "take 1 may be erased\ntake 2 may be erased\n"), output
+
+
 def another_file_is_not_sent():
     with harness.server():
         link.interrupt("send", "89875", "a.wav", after=ONE_SECOND_IN)
@@ -168,9 +189,12 @@ def other_takes_are_left_alone():
         progress = [line.split()[1] for line in takes().splitlines()]
         assert progress == ["stuck", "stuck", "finished", "live"]
 
-        # What's exact or rejected needn't be in the file.
+        # What's exact or rejected needn't be in the file, but only a take's own may be erased.
         harness.producer().ask("reject 2 0-1000")
-        assert resume("2=1.wav", "3=1.wav") == (0, "take 2 may be erased\ntake 3 may be erased\n")
+        kept = "take 2 is finished, but keep 1.wav\n"
+        assert resume("2=1.wav", "3=1.wav") == (1, kept + "take 3 is finished, but keep 1.wav\n")
+        assert resume("2=1.wav", "3=3.wav") == (1, kept + "take 3 may be erased\n")
+        assert resume("2=2.wav", "3=3.wav") == (0, "take 2 may be erased\ntake 3 may be erased\n")
 
 
 def a_wrong_first_piece_is_stuck_but_the_rest_is_collected():
@@ -199,6 +223,8 @@ for case in [
     an_ended_take_is_finished_after_a_restart,
     a_live_take_is_ended_only_if_every_take_exists,
     a_send_that_refuses_a_file_leaves_the_take_live,
+    the_file_of_a_take_that_was_cut_short_is_kept,
+    the_wrong_file_for_a_finished_take_is_kept,
     another_file_is_not_sent,
     one_changed_bit_leaves_one_block_stuck,
     nothing_changes_unless_every_file_can_be_checked,
