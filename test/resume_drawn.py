@@ -1,12 +1,13 @@
 #!/usr/bin/env python3
 """Wherever a send was interrupted, and whatever became of its file, `resume` supplies every block
-that's as it was sung, and no other."""
+that's as it was sung, and no other. It lets the file be erased only if the studio has all of it."""
 import random
 import time
 
 import harness
 from harness import studio
 from relay import Relay
+from wavs import write_wav
 
 dice = random.Random(1)
 link = Relay()
@@ -26,6 +27,7 @@ DAMAGES = [
     lambda pcm: pcm[: 6 * dice.randrange(len(pcm) // 6)],
     lambda pcm: pcm + dice.randbytes(6 * 500),
     lambda pcm: pcm[1152:] + pcm[:1152],
+    lambda pcm: pcm + bytes(6),  # Its blocks are the same, unless the last was full.
 ]
 
 
@@ -48,16 +50,30 @@ def exact_blocks(take, sung, blocks):
     return exact
 
 
-def expect_resumed(take, sung, frames, pcm):
-    """Resumes a take that should have that many frames, from a file that holds `pcm`."""
+def studio_has(take, pcm):
+    assert harness.run("hear", str(take), "heard.wav").returncode == 0
+    return studio.Recording.read("heard.wav").pcm.startswith(pcm)
+
+
+def expect_resumed(take, sung, frames, pcm, hidden=b""):
+    """Resumes a take that should have that many frames, from a file that holds `pcm`, and then
+    `hidden`, which its header leaves out."""
     blocks = -(-frames * sung.channels // 384)
     within = pcm[: len(sung.pcm)]
     intact = {at for at in range(blocks) if block_of(within, at) == block_of(sung.pcm, at)}
     expected = exact_blocks(take, sung, blocks) | intact
 
-    studio.save(studio.Recording(pcm, sung.rate, sung.channels), "take.wav")
+    write_wav("take.wav", pcm + hidden, sung.rate, sung.channels, size=len(pcm))
     done = link.run("resume", "2000000", f"{take}=take.wav")
-    outcome = (0, "may be erased") if len(expected) == blocks else (1, "is stuck")
+    if "may be erased" in done.stdout:
+        assert studio_has(take, pcm + hidden), "the singer was told to erase the only copy"
+
+    if len(expected) < blocks:
+        outcome = 1, "is stuck"
+    elif pcm + hidden == sung.pcm and frames >= sung.frames:
+        outcome = 0, "may be erased"
+    else:
+        outcome = 1, "is finished, but keep take.wav"
     assert (done.returncode, done.stdout) == (outcome[0], f"take {take} {outcome[1]}\n"), done
     for piece in link.pieces():
         layer, _, block = piece.split()[:3]
@@ -86,4 +102,8 @@ with harness.server():
             frames = int(harness.producer().ask_pages("takes")[take - 1][5])
 
         expect_resumed(take, sung, frames, damage(pcm))
+        if dice.random() < 0.2:
+            expect_resumed(take, sung, frames, pcm, hidden=dice.randbytes(6 * 10))
         expect_resumed(take, sung, frames, pcm)
+        if dice.random() < 0.4:  # The take is finished by now.
+            expect_resumed(take, sung, frames, damage(pcm))
