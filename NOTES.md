@@ -18,6 +18,7 @@ None.
 12. Hearing and asking change nothing that's stored or requested, and never cost the live take any audio.
 13. A saved file never mixes two edits.
 14. A trim happens whole or not at all, even if the server is killed. It changes no other take, and no audio that's stored.
+15. The singer is told that a file may be erased only if every sample in it, as it was when read, is exact at the studio or was rejected.
 
 ## Other rules
 - Capacity beyond the reserve is used during a take, up to ten megabits a second. The sender names each take's reserve, and one that reserves its whole link is asked for nothing until the take ends.
@@ -37,7 +38,7 @@ None.
 - After a restart, every finished passage is announced again.
 - A 24-bit file whose samples take four bytes each is refused. If a file was cut short within a frame, that part of a frame doesn't count as audio.
 - If `send` can't save a take's record, it warns and sings the take anyway.
-- To `resume`, a file can't be checked if its take's record is missing or damaged, or doesn't fit the take, or if the file has another rate or number of channels. Any other file is checked block by block, even if no block matches.
+- To `resume`, a file can't be checked if its take's record is missing or damaged, or doesn't fit the take, or if the file has another rate or number of channels. Any other file is checked block by block, even if no block matches. So one that may hold more audio than its header says, which `send` would refuse, supplies what it can, and is to be kept.
 - `resume` refuses a take that's named twice.
 - `send` waits for a take of its own that's stuck, until it's found or rejected. Only `resume` gives up.
 - The client's `master`, `audition` and `hear` give up, and write nothing, if any part of the audio doesn't come in 30 seconds. A passage that's too long for a WAV file, at 4 GiB, is refused before any is fetched.

@@ -57,7 +57,8 @@ If `send` is interrupted, or hears nothing for 30 seconds, `resume` supplies its
 - A named take that's still live is ended at the full length of the file that was being sung. One that has ended keeps its length. So resume before the next `send`, which ends a live take where it had got to.
 - Whatever was lost of a named take is requested again. Only blocks that are as they were sung are sent, and it says `lost` for the rest, and for other takes' blocks. Another live take is left alone.
 - If a take doesn't exist, or its file can't be read or checked, it says which, and exits with 1 before changing anything.
-- It prints `take N may be erased` for each take, and exits with 0. If only lost blocks remain, it prints `take N is stuck` for each such take, and exits with 1.
+- As each take is finished, it prints `take N may be erased`, but only if the file's audio is just what was sung and the take reaches its end. Otherwise it prints `take N is finished, but keep FILE`, as it does of a file that may hold more than its header says.
+- If only lost blocks remain, it prints `take N is stuck` for each such take. It exits when all its takes are done, with 0 if every file may be erased, and otherwise with 1.
 
 **The record.** Before each take begins, `send` saves its format, its length and each block's SHA-256, which come to 3% of the audio's size. They're in `~/.local/state/live-take/ID/TAKE@HOST:PORT`, or under `$XDG_STATE_HOME` if that's set. ID is derived from the sender's key. `resume` uses the take's record for the server's address, or else the take's only record, so the files may be moved, and so may the server. Records are never removed, and you can delete one once its take may be erased. A take with no record can't be resumed.
 
@@ -65,7 +66,7 @@ The record can't detect:
 - damage that the file already had when `send` read it
 - that it's of another take with the same key, number and format, and at least as many blocks. That can happen if a key is used for a second data folder, or if two senders run at once. Takes have no other identity, which is why each data folder must have its own keys.
 
-It also can't tell you that a file is damaged in a block that the server doesn't request, and it can't repair anything.
+It also can't repair anything.
 
 ## When the sender's copy is damaged
 The server can't know which of two pieces is right, so the first piece stored for a block stands. A later one that disagrees with it is dropped, and the log names its take and block. The block then counts as lost: it isn't requested, and what needs it is `stuck`, until the sender says `found` or sends the right piece. Like `lost`, that's an exception to "everything that's kept becomes exact". It has two limits:
@@ -110,4 +111,4 @@ All of these share two limits:
 - That each role's key comes from the right setting, that each start has a new epoch, that the queues between tasks pass on what they're given and nothing else, and that a reply has the right stamp, tag and address.
 - That a reply stays true through a crash, a power failure or a full or failing disk. Those are simulated.
 - The built server, over a link that loses, repeats and reorders datagrams (test/session.py), and at its limits (test/limits.py and test/trim.py). slow/longest_take.py collects a take of 2 h 19 min, which took under three minutes on loopback and about 160 MB of the server's memory. Saving it took 25 seconds in each of the three ways.
-- All of the client, including its command line (test/files.py), recorded replies, late requests and noise (test/hostile_link.py), `hear` and `audition` (test/hearing.py), saving from far away without mixing two edits (test/far_producer.py), and `resume` (test/resume.py). That it never sends a block that differs from what was sung is tested on drawn interruptions and damage (test/resume_drawn.py), and that `send` sings all of a file or refuses it on drawn files (test/files_drawn.py).
+- All of the client, including its command line (test/files.py), recorded replies, late requests and noise (test/hostile_link.py), `hear` and `audition` (test/hearing.py), saving from far away without mixing two edits (test/far_producer.py), and `resume` (test/resume.py). That it never sends a block that differs from what was sung, or lets a file go that the studio hasn't got, is tested on drawn interruptions and damage (test/resume_drawn.py), and that `send` sings all of a file or refuses it on drawn files (test/files_drawn.py).

@@ -329,10 +329,16 @@ class Copy(Recording):
             self.frames, self.blocks = sung_frames, sung_blocks
         else:
             self.frames, self.blocks = take_frames, take_blocks
+        self.path = path
+        self.fits_take = found.is_all_of_file and found.frames == sung_frames <= self.frames
 
     def is_as_sung(self, block):
         sung = self.digests[block * DIGEST_BYTES : (block + 1) * DIGEST_BYTES]
         return digest(self.block_pcm(block)) == sung
+
+    def is_all_in_take(self):
+        """Whether the file's audio is just what was sung, and the take reaches its end."""
+        return self.fits_take and all(map(self.is_as_sung, range(self.blocks)))
 
 
 class Sender:
@@ -513,13 +519,18 @@ def open_copies(client, arguments):
 
 def resume_files(client, capacity, arguments):
     sender = Sender(client, capacity)
-    for take, copy in open_copies(client, arguments).items():
+    copies = open_copies(client, arguments)
+    for take, copy in copies.items():
         sender.resume(take, copy)
     for take in sender.finish(stops_if_stuck=True):
-        print(f"take {take} may be erased", flush=True)
+        if copies[take].is_all_in_take():
+            del copies[take]
+            print(f"take {take} may be erased", flush=True)
+        else:
+            print(f"take {take} is finished, but keep {copies[take].path}", flush=True)
     for take in sender.kept:
         print(f"take {take} is stuck")
-    sys.exit(1 if sender.kept else 0)
+    sys.exit(1 if copies else 0)
 
 
 def main(arguments):
