@@ -1,0 +1,13 @@
+#!/usr/bin/env python3
+"""Collects one take during the next, over an uplink that has just the capacity that was named."""
+import os
+
+from harness import studio
+from narrow_link import send_two_takes
+
+for path in ["a.wav", "b.wav"]:
+    studio.save(studio.Recording(os.urandom(3 * 480_000)), path)
+
+for capacity in [500_000, 250_000]:
+    exact, live = send_two_takes(capacity, limit=0.05)
+    assert live == 1250 and exact >= 1000, (capacity, live, exact)
