@@ -4,7 +4,7 @@
 None.
 
 ## Rules that must always hold
-1. Fetching old material never takes capacity that's reserved for the live take. That reserve lasts until that take ends. Nor does old material crowd the live take out of the server.
+1. Fetching old material never takes capacity that's reserved for the live take. That reserve lasts until that take ends. Nor does collecting old material cost the live take any audio, in the sender's uplink or in the server.
 2. A passage is called finished only when every sample in it is exact, on both sides of each crossfade.
 3. The sender is only told to erase what's safe on the studio's disk, or what the producer rejected. Neither a rejection nor a permission to erase is ever taken back.
 4. Nothing that a listed passage needs is ever rejected.

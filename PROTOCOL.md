@@ -43,7 +43,7 @@ Each poll earns the capacity beyond the reserve, for the time since the last pol
 
 So a sender should:
 - poll every 50 to 100 ms, during takes too, which also tells it of a new epoch
-- send the pieces that are requested, and always put a live piece ahead of them
+- send the pieces that are requested, and always put a live piece ahead of them. One poll may request more than the link can queue, so spread them out at its capacity
 - keep each block's checksum from when it was sung, and say `lost` in place of sending a block that no longer matches it
 - drop all earlier requests when it sends `begin`, and wait for `ok` before it polls again or sends the take
 

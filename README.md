@@ -28,6 +28,8 @@ client/studio.py is a small client for both roles. Given two 24-bit WAV files of
 
 **Which files are sung.** A recorder that crashes can leave more audio in a file than its header says. So whatever follows the audio has to be whole chunks that aren't audio, such as `LIST`: each with a printable name other than `data`, and within the size that the header gives for the file. A header that gives more audio than there is does no harm, and the file is sung to its end. `send` reads all of its files first. If it refuses one or can't read it, it names that file, exits with 1 and changes nothing at the studio.
 
+**What the uplink needs.** Name no more than the capacity that it really has, counting 48 bytes of headers for each datagram. The client spreads old material out at that rate, and holds it back while it reckons that 4 ms is queued. So old material costs the live take nothing if the uplink can queue at least 20 ms, or 2,600 bytes if that's more, as it is below 130,000 bytes a second. Old material takes under half of that queue. The client can't see other traffic on the link.
+
 ## Giving up the rest of a take
 `reject 1 48480-144000` gives up those frames of take 1. Once the edit is settled, `trim 1` gives up all of it that no listed passage needs, which is everything but the cuts and both sides of their crossfades. Either is final, so list every passage that you want from a take before you trim it. A take that no passage uses is refused as `unused`, and only `reject` can throw it away.
 
@@ -100,6 +102,7 @@ All of these share two limits:
 - That all kept material does become exact, and in the producer's order. A server that never requested anything would keep all the rules above. Over generated sessions, the replies to every change and to `poll`, `report`, `takes`, `wanted`, `left`, `audition` and `erasable` are compared with a frame-by-frame model (src/model.tests).
 - That a piece that disagrees is logged and makes its block count as lost, and that the right one still makes it exact. The model gets damaged pieces too.
 - That old material doesn't cost the live take any audio inside the server, on a slow disk (src/server.tests) or a fast link (slow/fast_link.py).
+- That it doesn't on the sender's uplink either, with a queue of 50 ms (test/short_queue.py) or the shortest that's allowed (slow/shortest_queue.py). How much of the queue it takes is measured on drawn links (test/short_queue_drawn.py).
 - That hearing and asking don't either, behind a slow disk (src/main.tests) or at full speed in a studio with half a million gaps (slow/busy_producer.py).
 - The replies to `cuts` and `left`, and the samples of an audition that's `rough` or `missing`. That it says the right one of those, and does say `exact` when it could.
 - That a valid request is accepted, and which reason a refusal gives. Which role may make the requests that neither change nor play anything, such as `poll` and `report`.

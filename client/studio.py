@@ -16,6 +16,7 @@ import itertools
 import math
 import os
 import pathlib
+import queue
 import re
 import select
 import socket
@@ -30,8 +31,10 @@ BLOCK_SAMPLES = 384
 BLOCK_BYTES = 3 * BLOCK_SAMPLES
 MAX_BLOCKS = 1 << 20
 PIECE_OVERHEAD = 111
+IP_AND_UDP_HEADERS = 48
 CONTROL_RATE = 4000
 POLL_INTERVAL = 0.05
+MAX_UNSENT = 512  # Polls wait for any more pieces than this, or they'd be requested twice.
 MAX_WAV_BYTES = (1 << 32) - 1 - 36  # Its header gives the size in 32 bits.
 RECORD_HEADER = struct.Struct(">IBBI")  # rate, channels, live bits and frames
 DIGEST_BYTES = 32
@@ -51,6 +54,35 @@ class Unchecked(Exception):
     """There's no telling whether a file is as it was sung."""
 
 
+class Uplink:
+    """Works out how many bytes are queued on a link that carries `capacity` of them a second."""
+
+    # Old material may queue for this long. That keeps the link busy if its thread wakes late.
+    old_seconds = 0.004
+
+    def __init__(self, capacity):
+        self.capacity, self.lock = capacity, threading.Lock()
+        self.bytes, self.since = 0, time.monotonic()
+
+    def queued(self):
+        now = time.monotonic()
+        self.bytes, self.since = max(0, self.bytes - self.capacity * (now - self.since)), now
+        return self.bytes
+
+    def carry(self, transmit, datagram):
+        with self.lock:
+            transmit(datagram)
+            self.bytes = self.queued() + len(datagram) + IP_AND_UDP_HEADERS
+
+    def await_room_for_old(self):
+        while True:
+            with self.lock:
+                wait = self.queued() / self.capacity - self.old_seconds
+            if wait <= 0:
+                return
+            time.sleep(wait)
+
+
 class Client:
     """Signs datagrams, and repeats each request until it's answered. The role is b"S" or b"P"."""
 
@@ -63,6 +95,7 @@ class Client:
         self.socket.settimeout(self.reply_timeout)
         self.role, self.key = role, key.encode()
         self.epoch = self.sequence = 0
+        self.uplink = Uplink(0)  # Only a Sender knows the capacity, or waits for room.
         self.last_asked, self.round_trip = -math.inf, math.inf  # That's the shortest yet seen.
 
     def tag(self, message):
@@ -74,7 +107,7 @@ class Client:
     def send(self, body):
         message = self.role + struct.pack(">QQ", self.epoch, self.sequence) + body
         tag = self.tag(message)
-        self.transmit(message + tag)
+        self.uplink.carry(self.transmit, message + tag)
         return tag
 
     def send_request(self, request):
@@ -346,8 +379,15 @@ class Sender:
 
     def __init__(self, client, capacity):
         self.client, self.capacity, self.kept = client, capacity, {}
+        client.uplink = Uplink(capacity)
+
+        # A poll asks for more at once than the link may queue, so a thread spreads that out while
+        # the next poll is on its way.
+        self.requested = queue.Queue()
+        threading.Thread(target=self.send_requested, daemon=True).start()
 
     def sing(self, take, recording):
+        self.requested.join()  # What was requested between takes mustn't use the reserve.
         self.client.ask(
             f"begin {take} {recording.rate} {recording.channels}"
             f" {recording.live_bits} {recording.reserve}"
@@ -372,6 +412,14 @@ class Sender:
             time.sleep(max(0, start + block / recording.blocks_per_second - time.monotonic()))
             self.client.send(recording.piece("upper", take, block))
 
+    def send_requested(self):
+        while True:
+            recording, layer, take, block = self.requested.get()
+            piece = recording.piece(layer, take, block)
+            self.client.uplink.await_room_for_old()
+            self.client.send(piece)
+            self.requested.task_done()
+
     def poll(self):
         next_poll = time.monotonic() + POLL_INTERVAL
         for layer, take, blocks in self.client.ask_lines(f"poll {self.capacity}"):
@@ -380,12 +428,14 @@ class Sender:
             else:
                 self.client.ask(f"lost {take} {blocks}")
         time.sleep(max(0, next_poll - time.monotonic()))
+        while self.requested.qsize() > MAX_UNSENT:
+            time.sleep(0.01)
 
     def supply(self, recording, layer, take, blocks):
         for is_as_sung, run in itertools.groupby(blocks, recording.is_as_sung):
             if is_as_sung:
                 for block in run:
-                    self.client.send(recording.piece(layer, take, block))
+                    self.requested.put((recording, layer, take, block))
             else:
                 lost = list(run)
                 self.client.ask(f"lost {take} {lost[0]}-{lost[-1] + 1}")
