@@ -1,0 +1,87 @@
+#!/usr/bin/env python3
+"""Wherever a break of under 30 seconds falls, and whatever error it gives, each command ends as it
+would have without it. A command gives up only after a longer one."""
+import os
+import random
+import time
+from concurrent.futures import ThreadPoolExecutor
+
+import broken_network
+import harness
+from harness import studio
+
+dice = random.Random(1)
+ERRORS = ["ENETUNREACH", "EHOSTUNREACH", "ENETDOWN", "EADDRNOTAVAIL", "ENOBUFS", "EPERM", "EINVAL"]
+short = studio.Recording(dice.randbytes(3 * 4000))
+long = studio.Recording(dice.randbytes(3 * 8000 * 32), rate=8000)
+studio.save(short, "short.wav")
+studio.save(long, "long.wav")
+sender, producer = harness.sender(), harness.producer()
+
+
+def expect_printed(client, printed):
+    outcome = client.communicate(timeout=60), client.returncode
+    assert outcome == ((printed, ""), 0), (client.args[2:], outcome)
+
+
+def expect_saved(path, recording):
+    assert studio.Recording.read(path).pcm == recording.pcm
+    os.remove(path)
+
+
+def expect_borne(arguments, printed, datagrams):
+    """The break begins at once, or with one of the command's first few datagrams."""
+    count, seconds = dice.randint(0, datagrams), dice.choice([0.001, 0.012, 0.2, 0.7])
+    client = broken_network.start(arguments, seconds, count=count, error=dice.choice(ERRORS))
+    expect_printed(client, printed)
+
+
+def every_command_bears_a_short_break(take):
+    erased = f"take {take} may be erased\n"
+    if take % 2:
+        expect_borne(["send", "2000000", "short.wav"], f"take {take} is live\n" + erased, 30)
+    else:
+        studio.write_record(sender, take, short)
+        sender.ask(f"begin {take} 48000 1 12 {short.reserve}")
+        expect_borne(["resume", "2000000", f"{take}=short.wav"], erased, 30)
+    expect_borne(["ask", f"passage all 1 {take}:0-4000"], "", 2)
+    command, source, printed = [
+        ("master", "all", ""),
+        ("audition", "all", "0-4000 exact\n"),
+        ("hear", str(take), "0-4000 exact\n"),
+    ][take % 3]
+    expect_borne([command, source, "saved.wav"], printed, 13)
+    expect_saved("saved.wav", short)
+
+
+def a_take_outlasts_the_longest_break(take):
+    client = broken_network.start(["send", "2000000", "long.wav"], 29.95, "poll ", count=3)
+    expect_printed(client, f"take {take} is live\ntake {take} may be erased\n")
+    assert harness.run("hear", str(take), "heard.wav").returncode == 0
+    expect_saved("heard.wav", long)
+
+
+def a_save_outlasts_the_longest_break():
+    client = broken_network.start(["hear", "1", "saved.wav"], 29.95, "listen ", count=3)
+    expect_printed(client, "0-4000 exact\n")
+    expect_saved("saved.wav", short)
+
+
+def a_command_gives_up_in_the_end(count):
+    started = time.monotonic()
+    client = broken_network.start(["ask", "report"], 1000, count=count)
+    outcome = client.communicate(timeout=45), client.returncode
+    assert outcome == (("", "the server is down or unreachable, or the key is wrong\n"), 1), outcome
+    assert time.monotonic() - started >= 30
+
+
+with harness.server(), ThreadPoolExecutor() as pool:
+    for take in range(1, 10):
+        every_command_bears_a_short_break(take)
+    for waiting in [
+        pool.submit(a_take_outlasts_the_longest_break, 10),
+        pool.submit(a_save_outlasts_the_longest_break),
+        pool.submit(a_command_gives_up_in_the_end, 0),
+        pool.submit(a_command_gives_up_in_the_end, 1),
+    ]:
+        waiting.result()
