@@ -19,6 +19,7 @@ None.
 13. A saved file never mixes two edits.
 14. A trim happens whole or not at all, even if the server is killed. It changes no other take, and no audio that's stored.
 15. The singer is told that a file may be erased only if every sample in it, as it was when read, is exact at the studio or was rejected.
+16. A break in the network of under 30 seconds never ends a take early.
 
 ## Other rules
 - Capacity beyond the reserve is used during a take, up to ten megabits a second. The sender names each take's reserve, and one that reserves its whole link is asked for nothing until the take ends.
@@ -41,5 +42,6 @@ None.
 - To `resume`, a file can't be checked if its take's record is missing or damaged, or doesn't fit the take, or if the file has another rate or number of channels. Any other file is checked block by block, even if no block matches. So one that may hold more audio than its header says, which `send` would refuse, supplies what it can, and is to be kept.
 - `resume` refuses a take that's named twice.
 - `send` waits for a take of its own that's stuck, until it's found or rejected. Only `resume` gives up.
-- The client's `master`, `audition` and `hear` give up, and write nothing, if any part of the audio doesn't come in 30 seconds. A passage that's too long for a WAV file, at 4 GiB, is refused before any is fetched.
+- A command gives up after 32 seconds without an answer, so that it can ask again after a break of 30. That includes looking up the server's name, unless it's told that there's no such name.
+- The client's `master`, `audition` and `hear` give up, and write nothing, if any part of the audio doesn't come in that time. A passage that's too long for a WAV file, at 4 GiB, is refused before any is fetched.
 - `audition` and `hear` save each part as it was when it was fetched, and print their lines once the file is saved. A take with no frames gives an empty WAV file and no lines.

@@ -30,6 +30,8 @@ client/studio.py is a small client for both roles. Given two 24-bit WAV files of
 
 **What the uplink needs.** Name no more than the capacity that it really has, counting 48 bytes of headers for each datagram. The client spreads old material out at that rate, and holds it back while it reckons that 4 ms is queued. So old material costs the live take nothing if the uplink can queue at least 20 ms, or 2,600 bytes if that's more, as it is below 130,000 bytes a second. Old material takes under half of that queue. The client can't see other traffic on the link.
 
+**If the network goes away,** every command treats what it can't send as lost, and gives up only once it has heard nothing for over 30 seconds. A live take goes on in time, and what was missed is collected later.
+
 ## Giving up the rest of a take
 `reject 1 48480-144000` gives up those frames of take 1. Once the edit is settled, `trim 1` gives up all of it that no listed passage needs, which is everything but the cuts and both sides of their crossfades. Either is final, so list every passage that you want from a take before you trim it. A take that no passage uses is refused as `unused`, and only `reject` can throw it away.
 
@@ -114,4 +116,4 @@ All of these share two limits:
 - That each role's key comes from the right setting, that each start has a new epoch, that the queues between tasks pass on what they're given and nothing else, and that a reply has the right stamp, tag and address.
 - That a reply stays true through a crash, a power failure or a full or failing disk. Those are simulated.
 - The built server, over a link that loses, repeats and reorders datagrams (test/session.py), and at its limits (test/limits.py and test/trim.py). slow/longest_take.py collects a take of 2 h 19 min, which took under three minutes on loopback and about 160 MB of the server's memory. Saving it took 25 seconds in each of the three ways.
-- All of the client, including its command line (test/files.py), recorded replies, late requests and noise (test/hostile_link.py), `hear` and `audition` (test/hearing.py), saving from far away without mixing two edits (test/far_producer.py), and `resume` (test/resume.py). That it never sends a block that differs from what was sung, or lets a file go that the studio hasn't got, is tested on drawn interruptions and damage (test/resume_drawn.py), and that `send` sings all of a file or refuses it on drawn files (test/files_drawn.py).
+- All of the client, including its command line (test/files.py), recorded replies, late requests and noise (test/hostile_link.py), breaks in the network (test/breaks.py and test/breaks_drawn.py), `hear` and `audition` (test/hearing.py), saving from far away without mixing two edits (test/far_producer.py), and `resume` (test/resume.py). That it never sends a block that differs from what was sung, or lets a file go that the studio hasn't got, is tested on drawn interruptions and damage (test/resume_drawn.py), and that `send` sings all of a file or refuses it on drawn files (test/files_drawn.py).

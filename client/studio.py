@@ -10,6 +10,7 @@
 
 The first two need SENDER_KEY, and the others PRODUCER_KEY.
 """
+import contextlib
 import hashlib
 import hmac
 import itertools
@@ -87,10 +88,10 @@ class Client:
     """Signs datagrams, and repeats each request until it's answered. The role is b"S" or b"P"."""
 
     reply_timeout = 0.5
-    patience = 30
+    patience = 32  # After a break of 30 seconds, there has to be time to ask again.
 
     def __init__(self, address, role, key):
-        family, kind, _, _, peer = socket.getaddrinfo(*address, type=socket.SOCK_DGRAM)[0]
+        family, kind, _, _, peer = self.look_up(address)
         self.socket, self.peer = socket.socket(family, kind), peer
         self.socket.settimeout(self.reply_timeout)
         self.role, self.key = role, key.encode()
@@ -98,11 +99,24 @@ class Client:
         self.uplink = Uplink(0)  # Only a Sender knows the capacity, or waits for room.
         self.last_asked, self.round_trip = -math.inf, math.inf  # That's the shortest yet seen.
 
+    def look_up(self, address):
+        deadline = time.monotonic() + self.patience
+        while time.monotonic() < deadline:
+            try:
+                return socket.getaddrinfo(*address, type=socket.SOCK_DGRAM)[0]
+            except socket.gaierror as error:
+                if error.errno != socket.EAI_AGAIN:
+                    raise
+            time.sleep(self.reply_timeout)
+        raise Unanswered
+
     def tag(self, message):
         return hmac.digest(self.key, message, "sha256")[:16]
 
     def transmit(self, datagram):
-        self.socket.sendto(datagram, self.peer)
+        """A datagram that can't be sent, as when Wi-Fi drops, is lost like any other."""
+        with contextlib.suppress(OSError):
+            self.socket.sendto(datagram, self.peer)
 
     def send(self, body):
         message = self.role + struct.pack(">QQ", self.epoch, self.sequence) + body
