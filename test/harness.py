@@ -14,10 +14,11 @@ os.environ["XDG_STATE_HOME"] = os.path.abspath("state")  # where the client keep
 
 
 @contextlib.contextmanager
-def server():
+def server(log=None):
     """The server is killed at the end of the block, unless it has already stopped."""
     command = [os.environ["PROGRAM"], "--listen", "%s:%d" % ADDRESS]
-    with subprocess.Popen(command, env=os.environ | KEYS, stdout=subprocess.PIPE) as process:
+    environment = os.environ | KEYS
+    with subprocess.Popen(command, env=environment, stdout=subprocess.PIPE, stderr=log) as process:
         try:
             assert process.stdout.readline().startswith(b"listening")
             yield process
