@@ -16,6 +16,10 @@ pub data Half { layer: Layer, checksum: u32, packed: List<u8> }
 // What one datagram of audio carries.
 pub data Piece { take_id: TakeId, block: BlockNumber, half: Half }
 
+pub type BlockKey = (TakeId, BlockNumber)
+
+pub fn Piece.key(self) -> BlockKey { (@take_id, @block) }
+
 pub type Block = partial(Half) | exact(Pcm)
 
 // **Exact means checked.** Whether a block may be stored as `kept`, if the studio had `held` and

@@ -102,7 +102,7 @@ fn apply(edit state: State, step: Step) -> Bool {
         packed: singer.packed(samples, layer.name, 12),
       }
 
-      return state.receive_all([Piece { take_id, block, half }]).is_empty()
+      return state.receive_all([Piece { take_id, block, half }], damaged: Set()).is_empty()
     }
     :list(name, priority, first, second, join, fade) => {
       at = join.frame()

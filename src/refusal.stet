@@ -10,6 +10,7 @@ pub type Refusal =
   | past_the_end       // The take isn't that long.
   | wrong_size         // A piece has too many or too few bytes for its take's format.
   | disagrees          // A piece doesn't fit the one that's stored for its block.
+  | damaged            // The disk has damaged what's stored for a piece's block.
   | no_such_passage
   | bad_cut        // A cut is empty, or has no room for its crossfades.
   | mixed_formats  // A passage's takes differ in their sample rate or channels.

@@ -1,4 +1,4 @@
-// Five tasks serve the socket. One receives datagrams and never waits for anything else, one saves
+// Six tasks serve the socket. One receives datagrams and never waits for anything else, two save
 // the audio in batches, one logs the pieces that disagree, one answers requests in turn, and one
 // announces finished passages.
 import net
@@ -7,7 +7,8 @@ import system { unquoted_line }
 import tasks
 import server/rules
 import server/saved_state
-import ./blocks { Piece }
+import ./blocks { BlockKey, Piece }
+import ./damage
 import ./envelope { Keyring, ReplayFilter, Signed }
 import ./link
 import ./protocol
@@ -98,27 +99,32 @@ fn queue_piece(live: PieceQueue, older: PieceQueue, take piece: Piece) {
   _ = if is_live { queue.try_put(live, piece) } else { queue.try_put(older, piece) }
 }
 
+// The live take is saved by itself, so it isn't held up or lost when old audio can't be read.
 fn save_and_log(live: PieceQueue, older: PieceQueue) {
   queue.Queue<Dropped>.new(max_queued_pieces).with_handle(disagreeing => {
-    _ = tasks.all(() => save(live, older, disagreeing), () => log_disagreements(disagreeing))
+    _ = tasks.all(
+      () => save(live, disagreeing),
+      () => save(older, disagreeing),
+      () => log_disagreements(disagreeing),
+    )
   })
 }
 
-fn save(live: PieceQueue, older: PieceQueue, disagreeing: DroppedQueue) {
-  while take queue.pop_either(live, older) is :ok((first_live, first_older)) {
-    batch = with_rest(first_live, live) + with_rest(first_older, older)
-    save_batch(batch, disagreeing) catch e { Log.line("couldn't save {batch.size} pieces: {e}") }
+fn save(pieces: PieceQueue, disagreeing: DroppedQueue) {
+  while queue.wait_for_item(pieces) {
+    var batch = queue.drain(pieces)
+    damaged = damage.read_ahead(edit batch)
+
+    // A read may still fail in the change, and that ends the task that it's in.
+    tasks.isolated(() => save_batch(batch, damaged, disagreeing)) catch e {
+      Log.line("couldn't save {batch.size} pieces: {e}")
+    }
+
     _ = tasks.sleep(save_interval)
   }
 }
 
-fn with_rest(take first: Piece?, rest: PieceQueue) -> List<Piece> {
-  var pieces = queue.drain(rest)
-  if take first is some(piece) { pieces.insert(0, piece) }
-  pieces
-}
-
-fn save_batch(batch: [Piece], disagreeing: DroppedQueue) {
+fn save_batch(batch: [Piece], damaged: Set<BlockKey>, disagreeing: DroppedQueue) {
   claim saved_state.Database.change.calls.size == 1
 
   // Audio never rejects anything, or changes the producer's list or the reserve.
@@ -131,14 +137,19 @@ fn save_batch(batch: [Piece], disagreeing: DroppedQueue) {
   dropped = database.change(rules.no_caller(), (state, _) => {
     claim state.stores_only_checked(old state, batch)
 
-    state.receive_all(batch)
+    state.receive_all(batch, damaged)
   })
 
   for piece in dropped {
     if piece.reason is :disagrees { _ = queue.try_put(disagreeing, piece) }
+    if piece.reason is :damaged {
+      Log.line(
+        "dropped a piece whose stored audio is damaged: take {piece.take_id} block {piece.block}"
+      )
+    }
   }
 
-  unfit = dropped.filter(piece => piece.reason is not :disagrees)
+  unfit = dropped.filter(piece => piece.reason is not :disagrees | :damaged)
   if unfit.first() is some(piece) {
     Log.line("dropped {unfit.size} pieces, the first for {piece.reason.name}")
   }

@@ -1,7 +1,7 @@
 // These tests run the server with room for only a few pieces, so that its queues fill.
 import serving
 import server/saved_state_disk
-import server/scenarios { set_disk_fault, wait }
+import server/scenarios { checkpoint, set_disk_fault, start, wait }
 import ./audio
 import ./clients { producer_key, sender_key }
 
@@ -12,7 +12,9 @@ const few = 3
 fn main() {
   keyring = Keyring.from_settings()
   _serving = serving.begin()
-  with saved_state.Store = saved_state_disk.open_in(database, "data") {
+  var opened = saved_state_disk.open_in(database, "data")
+  if Env.get("FAIL_READS") is some(text) { opened.fail_reads(text) }
+  with saved_state.Store = edit opened {
     database.upkeep().run(() => serve(net.listen_udp("127.0.0.1", 8090), keyring, few))
   }
 }
@@ -48,5 +50,32 @@ test "whatever old material arrives while the disk stalls, all of the live take 
     for block in 0..session.size {
       expect producer.ask("listen 2 {block}").starts_with("ok\nrough\n")
     }
+  })
+}
+
+test "a piece whose block can't be read in time is dropped, but the rest are stored" {
+  keys = ["SENDER_KEY={sender_key}", "PRODUCER_KEY={producer_key}"]
+  scenarios.run(main, settings: [keys[0], keys[1]], () => {
+    var sender = clients.sender()
+    for request in ["begin 1 48000 1 12 100000", "end 1 48000", "begin 2 48000 1 12 100000"] {
+      expect sender.ask(request) == "ok"
+    }
+
+    sender.sing("upper", 1, [89, 90, 91])
+    start(["FAIL_READS=Z"])  // That's the byte 90, in the middle block's key.
+    expect sender.ask("erasable 1 0") == "ok"
+
+    // While the first piece is being saved, the next three gather.
+    since = checkpoint()
+    set_disk_fault(:slow(1s))
+    sender.sing("upper", 1, [0])
+    sender.sing("lower", 1, [89, 90, 91])
+    sender.sing("upper", 2, [0])
+    set_disk_fault(:ok)
+    wait(10s)
+    expect since.was_logged("couldn't be read")
+    expect sender.ask("erasable 1 0") == "ok\n89-90\n91-92\n"
+    expect sender.ask("takes")
+      == "ok\n1 collecting 48000 1 12 48000 4 2\n2 live 48000 1 12 384 1 0\n"
   })
 }

@@ -5,7 +5,7 @@ part state_rules
 import server/saved_state
 import server/store
 import ./audio { BlockNumber, Format, Frames, TakeId }
-import ./blocks { Block, Piece }
+import ./blocks { Block, BlockKey, Piece }
 import ./lines
 import ./link { Rate }
 import ./passages { Name, Passage, Priority }
@@ -107,8 +107,8 @@ pub spec fn State.stores_only_checked(self, earlier: State, pieces: [Piece]) -> 
 // A piece that was left out, and why.
 pub data Dropped { take_id: TakeId, block: BlockNumber, reason: Refusal }
 
-// Stores pieces, whether they came live or were requested.
-pub fn State.receive_all(edit self, pieces: [Piece]) -> List<Dropped> {
+// Stores pieces, whether they came live or were requested. The `damaged` blocks aren't read.
+pub fn State.receive_all(edit self, pieces: [Piece], damaged: Set<BlockKey>) -> List<Dropped> {
   claim @keeps_exact_audio_of(old self) and @stores_only_checked(old self, pieces)
   claim @keeps_stored_audio_of(old self)
   claim if (old self).is_truthful() { @is_truthful() }
@@ -123,7 +123,7 @@ pub fn State.receive_all(edit self, pieces: [Piece]) -> List<Dropped> {
     invariant @stores_only_checked(old self, pieces)
     invariant if (old self).keeps_listed_audio() { @keeps_listed_audio() }
 
-    @receive(piece) catch reason {
+    @receive(piece, damaged) catch reason {
       dropped.push(Dropped { take_id: piece.take_id, block: piece.block, reason })
     }
   }
@@ -131,14 +131,19 @@ pub fn State.receive_all(edit self, pieces: [Piece]) -> List<Dropped> {
   dropped
 }
 
-fn State.receive(edit self, piece: Piece) {
+fn State.receive(edit self, piece: Piece, damaged: Set<BlockKey>) {
   var recording = @takes.get(piece.take_id) else fail Refusal.no_such_take
   if piece.block >= recording.block_limit() { fail Refusal.past_the_end }
   if piece.half.packed.size != recording.format.layer_size(piece.half.layer) {
     fail Refusal.wrong_size
   }
 
-  key = (piece.take_id, piece.block)
+  key = piece.key()
+  if damaged.has(key) {
+    @count_as_lost(piece, recording)
+    fail Refusal.damaged
+  }
+
   match @blocks.get(key) {
     none => {
       @blocks.put(key, :partial(piece.half))
@@ -151,15 +156,19 @@ fn State.receive(edit self, piece: Piece) {
       }
       :repeats => return
       :disagrees => {
-        // The piece is dropped, but the mark stays, since a failure undoes nothing.
-        recording.mark_lost(Span.at(piece.block))
-        @takes.put(piece.take_id, recording)
+        @count_as_lost(piece, recording)
         fail Refusal.disagrees
       }
     }
     some(:exact(_)) => return
   }
 
+  @takes.put(piece.take_id, recording)
+}
+
+// The mark stays though the piece is then dropped, since a failure undoes nothing.
+fn State.count_as_lost(edit self, piece: Piece, take recording: Take) {
+  recording.mark_lost(Span.at(piece.block))
   @takes.put(piece.take_id, recording)
 }
 

@@ -14,7 +14,7 @@ pub type Take {
   pub readonly rejected: Spans = Spans(),  // the frames that the producer has given up
   pub readonly upper: Spans = Spans(),     // the blocks whose upper bits are stored
   lower: Spans = Spans(),
-  lost: Spans = Spans(),  // the blocks that the sender can't supply, or sent a disagreeing piece of
+  lost: Spans = Spans(),  // the blocks that can't be supplied, or that disagreed or were damaged
 }
 
 pub Take is store.Row
