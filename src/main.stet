@@ -14,13 +14,18 @@ import system
 import tasks
 import server/saved_state
 import server/saved_state_disk
+import ./damage
 import ./envelope { Keyring }
 import ./requests
 import ./server
 import ./state { database }
 
-// These two say what their changes may do, so a third way to save would need claims of its own.
-claim never uses saved_state.Database.change except [server.save_batch, requests.save_command]
+// These three say what their changes may do, so a fourth way to save would need claims of its own.
+claim never uses saved_state.Database.change except [
+  server.save_batch,
+  requests.save_command,
+  damage.save_readable,
+]
 
 // Each has one caller, so there's no way round the checks of who is asking.
 claim never uses requests.save_command except [requests.Responder.carry_out]

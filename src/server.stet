@@ -1,14 +1,15 @@
-// Six tasks serve the socket. One receives datagrams and never waits for anything else, two save
-// the audio in batches, one logs the pieces that disagree, one answers requests in turn, and one
-// announces finished passages.
+// Seven tasks serve the socket. One receives datagrams and never waits for anything else, two save
+// the audio in batches, one logs the pieces that disagree, one rechecks damaged blocks, one answers
+// requests in turn, and one announces finished passages.
 import net
 import queue
 import system { unquoted_line }
 import tasks
 import server/rules
 import server/saved_state
+import ./audio
 import ./blocks { BlockKey, Piece }
-import ./damage
+import ./damage { KeyQueue }
 import ./envelope { Keyring, ReplayFilter, Signed }
 import ./link
 import ./protocol
@@ -102,15 +103,18 @@ fn queue_piece(live: PieceQueue, older: PieceQueue, take piece: Piece) {
 // The live take is saved by itself, so it isn't held up or lost when old audio can't be read.
 fn save_and_log(live: PieceQueue, older: PieceQueue) {
   queue.Queue<Dropped>.new(max_queued_pieces).with_handle(disagreeing => {
-    _ = tasks.all(
-      () => save(live, disagreeing),
-      () => save(older, disagreeing),
-      () => log_disagreements(disagreeing),
-    )
+    queue.Queue<BlockKey>.new(audio.max_blocks).with_handle(suspects => {
+      _ = tasks.all(
+        () => save(live, disagreeing, suspects),
+        () => save(older, disagreeing, suspects),
+        () => log_disagreements(disagreeing),
+        () => damage.recheck(suspects),
+      )
+    })
   })
 }
 
-fn save(pieces: PieceQueue, disagreeing: DroppedQueue) {
+fn save(pieces: PieceQueue, disagreeing: DroppedQueue, suspects: KeyQueue) {
   while queue.wait_for_item(pieces) {
     var batch = queue.drain(pieces)
     damaged = damage.read_ahead(edit batch)
@@ -120,6 +124,7 @@ fn save(pieces: PieceQueue, disagreeing: DroppedQueue) {
       Log.line("couldn't save {batch.size} pieces: {e}")
     }
 
+    for key in damaged { _ = queue.try_put(suspects, key) }
     _ = tasks.sleep(save_interval)
   }
 }

@@ -164,3 +164,13 @@ pub fn Spans.add(edit self, span: Span) {
   @runs.remove_range(first, after)
   @runs.insert(first, merged)
 }
+
+pub fn Spans.remove(edit self, span: Span) {
+  var rest = Spans()
+  for run in @runs {
+    rest.add(Span { start: run.start, end: min(run.end, span.start) })
+    rest.add(Span { start: max(run.start, span.end), end: run.end })
+  }
+
+  self = rest
+}

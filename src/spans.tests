@@ -31,3 +31,17 @@ test "runs that touch become one" {
   for position in [5, 3, 4] { set.add(Span.at(position)) }
   expect set.runs == [Span { start: 3, end: 6 }]
 }
+
+test "removing a span leaves just the rest" (
+  added: List<(Small, Small)>,
+  start: Small,
+  end: Small,
+) {
+  var set = Spans()
+  for (from, to) in added { set.add(Span { start: from, end: to }) }
+  var rest = copy set
+  rest.remove(Span { start, end })
+  for at in 0..size {
+    expect rest.covers(Span.at(at)) == (set.covers(Span.at(at)) and not (start <= at < end))
+  }
+}

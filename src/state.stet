@@ -83,6 +83,13 @@ pub fn State.mark_found(edit self, take_id: TakeId) {
   if not @takes.update(take_id, recording => recording.mark_found()) { fail Refusal.no_such_take }
 }
 
+// A block that seemed to be damaged no longer counts as lost.
+pub fn State.mark_readable(edit self, key: BlockKey) {
+  claim if (old self).keeps_listed_audio() { @keeps_listed_audio() }
+
+  _ = @takes.update(key.0, recording => recording.mark_readable(key.1))
+}
+
 // How much of the sender's link old material mustn't use.
 pub fn State.reserve(self) -> Rate { @live?.reserve else link.control_rate }
 

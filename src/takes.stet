@@ -156,6 +156,8 @@ pub fn Take.mark_lost(edit self, blocks: Span) {
 
 pub fn Take.mark_found(edit self) { @lost = Spans() }
 
+pub fn Take.mark_readable(edit self, block: BlockNumber) { @lost.remove(Span.at(block)) }
+
 // Whether some of these frames can't become exact, because they count as lost.
 pub fn Take.is_stuck_in(self, frames: Span) -> Bool {
   blocks = @format.blocks_touching(frames)
