@@ -373,6 +373,23 @@ test "audio that couldn't be saved isn't erasable" {
   })
 }
 
+test "while the store takes no audio, the sender is told that it's down" {
+  with_server(() => {
+    var sender = clients.sender(), producer = clients.producer()
+    record(edit sender, 1)
+    set_disk_fault(:error)
+    for block in [0, 1] { sender.sing("lower", 1, [block]) }
+    wait(30s)
+    for request in ["poll 0", "begin 2 48000 1 12 100000"] { expect sender.ask(request) == "down" }
+    expect producer.ask("takes") == "ok\n1 collecting 48000 1 12 1500 4 0\n"
+
+    set_disk_fault(:ok)
+    wait(30s)
+    for request in ["poll 0", "begin 2 48000 1 12 100000"] { expect sender.ask(request) == "ok" }
+    expect producer.ask_for_bytes("listen 1 1") == exact_reply(1, 1)
+  })
+}
+
 test "audio isn't erasable until the disk has synced it" {
   with_server(() => {
     var sender = clients.sender()

@@ -1,0 +1,78 @@
+#!/usr/bin/env python3
+"""Goes on recording over a damaged file until no audio can be saved, and then mends it as README.md
+says.
+
+Run it in an empty folder with 2 GB free, with the built server in PROGRAM and a free port in PORT.
+"""
+import os
+import pathlib
+import sys
+import time
+
+sys.path.append(str(pathlib.Path(__file__).resolve().parent.parent / "test"))
+import disk
+import harness
+from harness import studio
+
+BLOCKS = 100_000
+
+# Every block has the same samples, since packing them would otherwise take most of the time.
+recording = studio.Recording(os.urandom(1152))
+pieces = {layer: recording.piece(layer, 1, 0) for layer in ["upper", "lower"]}
+sender, producer = harness.sender(), harness.producer()
+
+
+def send(layer, take, block):
+    sender.send(pieces[layer].replace(b" 1 0 ", b" %d %d " % (take, block), 1))
+
+
+def is_down(request):
+    status = b""
+    while not status:
+        _, status, _ = sender.await_reply([sender.send_request(request)])
+    return status == b"down"
+
+
+def sing(take):
+    """Supplies the take before it meanwhile. Returns whether all of it was heard."""
+    sender.ask(f"begin {take} 48000 1 12 100000")
+    for block in range(BLOCKS):
+        send("upper", take, block)
+        if take > 1:
+            send("lower", take - 1, block)
+        if block % 20 == 0:
+            time.sleep(0.003)
+    time.sleep(1)
+    sender.ask(f"end {take} {384 * BLOCKS}")
+    return int(producer.ask_lines(f"takes {take - 1}")[0][6]) > 0.99 * BLOCKS
+
+
+with open("server.log", "w") as log, harness.server(log) as server:
+    assert sing(1)
+    table = disk.largest_table()
+    backup = table.read_bytes()
+    disk.overwrite(table, 0.5, bytes(4096))
+    take = next(take for take in range(2, 20) if not sing(take))
+
+    deadline = time.monotonic() + 30
+    while not is_down("poll 0"):
+        assert time.monotonic() < deadline, "nothing is being saved, and the server says `ok`"
+        time.sleep(0.1)
+    assert is_down(f"begin {take + 1} 48000 1 12 100000")
+    assert f"{table.name} is damaged" in pathlib.Path("server.log").read_text()
+    heard = sum(int(line[6]) for line in producer.ask_lines("takes 1"))
+    print(f"saving stopped {heard} blocks after the damage")
+
+    # The producer can still save what's exact.
+    producer.ask("passage verse 1 1:0-384")
+    assert studio.fetch_master(producer, "verse").pcm == recording.pcm
+
+table.write_bytes(backup)
+with harness.server():
+    sender.ask("found 1")
+    while producer.ask_lines("takes")[0][1] != "finished":
+        for layer, number, blocks in sender.ask_lines("poll 1000000"):
+            for block in studio.parse_range(blocks):
+                send(layer, int(number), block)
+        time.sleep(0.05)
+    assert sing(take + 1)
