@@ -10,9 +10,9 @@ import ./state { database, State }
 pub type KeyQueue = concurrent fn(take queue.Request<BlockKey>) -> queue.Response<BlockKey>
 
 // One read that fails would stop a whole change, and all other changes wait for one that's slow. So
-// this reads the pieces' blocks first, and returns those that are damaged. It drops the pieces of
-// any that can't be read for another reason, and they're requested again.
-pub fn read_ahead(edit batch: List<Piece>) -> Set<BlockKey> {
+// this reads the pieces' blocks first, and returns the pieces and the blocks that are damaged. It
+// leaves out a piece whose block can't be read for another reason, which is requested again.
+pub fn read_ahead(batch: [Piece]) -> (List<Piece>, Set<BlockKey>) {
   keys = Set.of(batch.map(piece => piece.key())).keys()
   var damaged = Set<BlockKey>(), unread = Set<BlockKey>()
   read_blocks(keys) catch _ {
@@ -27,8 +27,7 @@ pub fn read_ahead(edit batch: List<Piece>) -> Set<BlockKey> {
     Log.line("dropped the pieces of {unread.size} blocks that couldn't be read")
   }
 
-  batch.retain(piece => not unread.has(piece.key()))
-  damaged
+  (batch.filter(piece => not unread.has(piece.key())), damaged)
 }
 
 fn read_blocks(keys: [BlockKey]) {

@@ -12,6 +12,7 @@ import ./passages { Passage }
 import ./protocol { Command, Query }
 import ./queries
 import ./refusal { Refusal }
+import ./stalls { Stalls }
 import ./state { database, Live, State }
 
 pub type Responder { collector: Collector, started: MonotonicTime }
@@ -73,6 +74,10 @@ fn Responder.carry_out(edit self, signed: Signed) -> List<u8> {
 
   request = protocol.parse(signed.body) else fail Refusal.malformed
   if not request.is_open_to(signed.role) { fail Refusal.not_allowed }
+  if request is :poll(_) | :command(:begin(_, _, _)) and Stalls.are_any() {
+    fail error.unavailable("it isn't taking any audio")
+  }
+
   match request {
     :command(command) => {
       save_command(command)

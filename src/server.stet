@@ -1,6 +1,7 @@
 // Seven tasks serve the socket. One receives datagrams and never waits for anything else, two save
 // the audio in batches, one logs the pieces that disagree, one rechecks damaged blocks, one answers
 // requests in turn, and one announces finished passages.
+import error
 import net
 import queue
 import system { unquoted_line }
@@ -14,6 +15,7 @@ import ./envelope { Keyring, ReplayFilter, Signed }
 import ./link
 import ./protocol
 import ./requests { Responder }
+import ./stalls { StalledTasks, Stalls }
 import ./state { database, Dropped, State }
 
 // When a queue is full its datagrams are dropped, which the protocol treats like any other loss.
@@ -22,6 +24,7 @@ const max_queued_requests = 1024
 
 // Audio gathers for this long between saves, so that a live take doesn't sync for every packet.
 const save_interval = 20ms
+const stall_interval = 1s  // between offers of audio that the store has turned away
 const announce_interval = 1s
 
 // Every block of a damaged take may disagree, so the log gets one short line in this time.
@@ -44,11 +47,13 @@ pub fn serve(socket: net.Socket, keyring: Keyring, queue_size: Size = max_queued
         tasks.cancel_when(
           () => receive(socket, keyring, epoch, live, older, asked),
           () => {
-            _ = tasks.all(
-              () => save_and_log(live, older),
-              () => answer(socket, keyring, epoch, asked),
-              announce_finished,
-            )
+            with Stalls = StalledTasks {} {
+              _ = tasks.all(
+                () => save_and_log(live, older),
+                () => answer(socket, keyring, epoch, asked),
+                announce_finished,
+              )
+            }
           },
         )
       })
@@ -116,17 +121,34 @@ fn save_and_log(live: PieceQueue, older: PieceQueue) {
 
 fn save(pieces: PieceQueue, disagreeing: DroppedQueue, suspects: KeyQueue) {
   while queue.wait_for_item(pieces) {
-    var batch = queue.drain(pieces)
-    damaged = damage.read_ahead(edit batch)
+    batch = queue.drain(pieces)
+    if offer(batch, disagreeing, suspects) is :turned_away {
+      Stalls.begin()
+      while tasks.sleep(stall_interval) is :woke {
+        if offer(batch, disagreeing, suspects) is :done { break }
+      }
 
-    // A read may still fail in the change, and that ends the task that it's in.
-    tasks.isolated(() => save_batch(batch, damaged, disagreeing)) catch e {
-      Log.line("couldn't save {batch.size} pieces: {e}")
+      Stalls.end()
     }
 
-    for key in damaged { _ = queue.try_put(suspects, key) }
     _ = tasks.sleep(save_interval)
   }
+}
+
+// A batch is `done` with once it has been saved, or dropped.
+type Offer = done | turned_away
+
+fn offer(batch: [Piece], disagreeing: DroppedQueue, suspects: KeyQueue) -> Offer {
+  (pieces, damaged) = damage.read_ahead(batch)
+
+  // A read may still fail in the change, and that ends the task that it's in.
+  tasks.isolated(() => save_batch(pieces, damaged, disagreeing)) catch e {
+    Log.line("couldn't save {pieces.size} pieces: {e}")
+    if e is error.Error(failure) and failure.cause is :down { return :turned_away }
+  }
+
+  for key in damaged { _ = queue.try_put(suspects, key) }
+  :done
 }
 
 fn save_batch(batch: [Piece], damaged: Set<BlockKey>, disagreeing: DroppedQueue) {
