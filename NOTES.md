@@ -1,15 +1,15 @@
 # Notes
 
 ## Open questions
-None.
+- **Should audio that the disk damages after it's exact stop being erasable?** Rule 15 would say so, but rule 3 never takes a permission back, and the server doesn't read exact audio again. So it stays erasable, and README.md tells the studio to have the singer keep every file once the log names damage.
 
 ## Rules that must always hold
-1. Fetching old material never takes capacity that's reserved for the live take. That reserve lasts until that take ends. Nor does collecting old material cost the live take any audio, in the sender's uplink or in the server.
+1. Fetching old material never takes capacity that's reserved for the live take. That reserve lasts until that take ends. Nor does collecting old material, damaged or not, cost the live take any audio, in the sender's uplink or in the server.
 2. A passage is called finished only when every sample in it is exact, on both sides of each crossfade.
 3. The sender is only told to erase what's safe on the studio's disk, or what the producer rejected. Neither a rejection nor a permission to erase is ever taken back.
 4. Nothing that a listed passage needs is ever rejected.
 5. Audio is exact only if it matches its checksum, and then never changes, whatever arrives later.
-6. Everything that's kept becomes exact in the end, and the producer's list comes first. The exception is a block that counts as lost, because the sender said `lost` or sent a piece that disagrees with the first one stored.
+6. Everything that's kept becomes exact in the end, and the producer's list comes first. The exception is a block that counts as lost, because the sender said `lost` or sent a piece that disagrees with the first one stored, or because the studio's disk has damaged it.
 7. Only the sender can supply audio, and only the producer can choose, reject or hear it.
 8. Audio that the studio has stored is only ever replaced by the exact block that it's part of.
 9. `resume` never sends a block that differs from what was sung.
@@ -28,13 +28,16 @@ None.
 - `trim` rejects all of an ended take that no listed passage needs at that moment, just as `reject` would, so it keeps what a crossfade needs beyond its cuts. It's refused if no listed passage has a cut from that take.
 - A trim's limit of 1,024 runs goes by what the take would be left with, so earlier rejections that it joins up count as one.
 - Only the sender ends a take. If it never comes back, the take stays live.
-- "Stored" means synced to disk, and isn't read back. If the studio's disk damages audio later, `listen`, `audition` and `master` say `down`, but `report` still says `finished` and the sender may still erase it.
+- "Stored" means synced to disk, and exact audio isn't read back. If the studio's disk damages that later, `listen`, `audition` and `master` say `down`, but `report` still says `finished` and the sender may still erase it.
 - A take's lost packets are requested only once it has ended, and only then can it be cut or rejected.
 - Passages with the same priority are collected in the order of their names. After the list, takes go by number.
 - Within a passage, and again within all that no passage uses, dropouts are requested before lower bits.
 - Rejected audio that has already arrived stays at the studio. It can be heard, but not used in a passage.
 - Audio that arrives as the server stops, or faster than it can be saved, is dropped and requested later.
 - Pieces that disagree get at most one line of the log a second. It names up to eight blocks, and then says `and more`.
+- Each piece for a damaged block gets a line of the log. One whose block can't be read in time is only dropped, and is requested again.
+- A block that seemed damaged and can be read again stops counting as lost, even if the sender had said `lost` too.
+- `begin` and `poll` get `down` whenever the store turns audio away, whether a file is damaged or the disk fails to sync, and even during a take. A full disk doesn't make `poll` say `down`.
 - An announcement may quote and escape a name that has punctuation, as in `finished: "it's", revision 4`.
 - After a restart, every finished passage is announced again.
 - A 24-bit file whose samples take four bytes each is refused. If a file was cut short within a frame, that part of a frame doesn't count as audio.

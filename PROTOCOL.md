@@ -32,6 +32,8 @@ CHECKSUM is the CRC-32 of the whole block as a WAV file has it, with three bytes
 
 **The first piece stored for a block stands.** Until the block is exact, a later piece *disagrees* if it has another checksum, repeats the stored layer with other bits, or completes samples that don't match the checksum. It's dropped, and the block counts as lost, just as if the sender had said `lost`. The right piece still makes the block exact, whenever it comes. Pieces for an exact block are ignored.
 
+A piece is also dropped if the studio's disk has damaged what's stored for its block. That block counts as lost too, until it can be read again.
+
 A piece gets no reply, even if it's malformed. It needs the right epoch, but any sequence number will do.
 
 ## Capacity
@@ -51,7 +53,7 @@ So a sender should:
 A body is words and decimal numbers, separated by spaces. A reply's first line is one of these:
 - `ok`. Any change is on disk. If there's more to say, it follows a newline.
 - `refused REASON`. Nothing changed. src/refusal.stet explains the reasons.
-- `down`. The disk is full or failing, and a change may or may not have been saved. Try again later.
+- `down`. The disk is full or failing, and a change may or may not have been saved. `begin` and `poll` also get this for as long as the store turns all audio away. Try again later.
 
 ### The sender's
 | Request | Meaning |
@@ -60,7 +62,7 @@ A body is words and decimal numbers, separated by spaces. A reply's first line i
 | `end TAKE FRAMES` | Ends a take, and gives its length. |
 | `poll CAPACITY` | Asks what to send, and says what the link can carry now, up to 125,000,000. The reply has up to 40 lines of `LAYER TAKE START-END`, in blocks, with the most urgent first. |
 | `lost TAKE START-END` | Says that the sender can't supply those blocks, as when its copy no longer matches its checksum. They aren't requested again. |
-| `found TAKE` | Withdraws every `lost` for that take, including those that came of a piece that disagreed. |
+| `found TAKE` | Withdraws every `lost` for that take, including those that came of a piece that disagreed, or of damage. |
 | `wanted TAKE` | Gives the number of blocks of an ended take that the server still wants: those that aren't exact, wholly rejected or lost. At 0, whatever can't be erased is lost. |
 | `erasable TAKE BLOCK` | Lists the next 64 runs of blocks that the sender may erase, as lines of `START-END`, from the first that ends after BLOCK, which can be the last END of the page before. Each of those blocks is exact and on disk, or has had every frame rejected. The permission is never withdrawn. |
 

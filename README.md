@@ -78,6 +78,16 @@ The server can't know which of two pieces is right, so the first piece stored fo
 - **A wrong first piece leaves its block stuck,** since the right ones disagree with it. All that the producer can do is cut around it and reject it.
 - **A block with nothing stored has only the sender's word.** If its live piece never arrived, a damaged copy with a fresh checksum becomes exact and erasable, with no warning.
 
+## When the studio's disk is damaged
+The server stays up, and goes on recording and collecting. A piece for a block whose stored audio can't be read is dropped. The log names its take and block, and the store's file that's at fault. That block counts as lost, so what needs it is `stuck`, and the sender keeps its file. In case the read failed only for a while, the server tries it again after a second, and then after twice as long each time. If it works, the block is collected after all. A restart ends those tries, and `resume` begins them again.
+
+**That doesn't last.** The store can't merge a damaged file with newer ones, so in the end it takes no more audio, even after a restart. With each take being collected during the next, that came about 350,000 blocks after the damage, which is 47 minutes in mono at 48 kHz and 6 in stereo at 192 kHz. It depends on what's being saved, so it may come sooner. Ten seconds after the first piece that it can't save, the server starts to answer `begin` and `poll` with `down`, so `send` and `resume` give up. The producer can still hear and save whatever can be read. And if the damage is to the index at the end of a file, the server won't start again until that's mended.
+
+So when the log says that a file is damaged, act before the next take:
+1. Have the singer keep every file. Audio that was exact before the damage still counts as erasable, though it may no longer be readable.
+2. Stop the server, copy the file of that name from a backup into the data folder's store/, and start it again. Then `resume` any take that's stuck or was interrupted.
+3. If no backup has that file, leave the server running while you save every master and take that you can. Then start a new data folder on a sound disk, with new keys, and send the singer's files again.
+
 ## What's proved
 These rules are about the server, and the bytes of its replies. Each reply is true of what was saved when the request had its turn.
 
@@ -94,7 +104,7 @@ These rules are about the server, and the bytes of its replies. Each reply is tr
 - **Who may do what.** A request is carried out only if it's signed with its role's key, in this epoch and with a new sequence number. Only the producer can change the list or hear audio. Only the sender can begin or end a take, or say `lost` or `found`. A piece is accepted only if the sender signed it in this epoch, and no request stores audio.
 - **Asking changes nothing.** A request that only asks saves nothing, and only `poll` alters what has been requested.
 - **A change is answered with `ok`** only after the store has accepted it.
-- **No sum or index in src/ can fail,** short of 2^63 revisions. A few stated assumptions, such as that a listed passage's takes exist, are checked as the server runs.
+- **No sum or index in src/ can fail,** short of counting to 2^63. A few stated assumptions, such as that a listed passage's takes exist, are checked as the server runs.
 
 All of these share two limits:
 - **They take the sender's word for what was sung.** A take is the length and the samples that the sender gave. So `exact`, `finished` and `erasable` don't show that the studio has all of the sender's file, or that the client read it rightly. Nor can the server check the link's capacity, or make the sender put live pieces ahead of those that it has already asked for.
@@ -103,6 +113,7 @@ All of these share two limits:
 ## What's only tested
 - That all kept material does become exact, and in the producer's order. A server that never requested anything would keep all the rules above. Over generated sessions, the replies to every change and to `poll`, `report`, `takes`, `wanted`, `left`, `audition` and `erasable` are compared with a frame-by-frame model (src/model.tests).
 - That a piece that disagrees is logged and makes its block count as lost, and that the right one still makes it exact. The model gets damaged pieces too.
+- That damage on the studio's disk doesn't stop the server or cost the live take any audio, and makes just the blocks that can't be read count as lost, and only for as long as it lasts (test/damaged_disk.py and slow/damaged_take.py). That the server says `down` once it can save no audio, and that a file from a backup mends it (slow/damage_stops_saving.py).
 - That old material doesn't cost the live take any audio inside the server, on a slow disk (src/server.tests) or a fast link (slow/fast_link.py).
 - That it doesn't on the sender's uplink either, with a queue of 50 ms (test/short_queue.py) or the shortest that's allowed (slow/shortest_queue.py). How much of the queue it takes is measured on drawn links (test/short_queue_drawn.py).
 - That hearing and asking don't either, behind a slow disk (src/main.tests) or at full speed in a studio with half a million gaps (slow/busy_producer.py).
