@@ -13,8 +13,8 @@ import sys
 import time
 
 sys.path.append(str(pathlib.Path(__file__).resolve().parent.parent / "test"))
-import harness
-from harness import studio
+from helpers import harness
+from helpers.harness import studio
 
 OLD_TAKES = 500
 LIVE_BLOCKS = 4000  # four seconds

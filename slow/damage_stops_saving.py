@@ -10,9 +10,8 @@ import sys
 import time
 
 sys.path.append(str(pathlib.Path(__file__).resolve().parent.parent / "test"))
-import disk
-import harness
-from harness import studio
+from helpers import disk, harness
+from helpers.harness import studio
 
 BLOCKS = 100_000
 

@@ -6,14 +6,12 @@ PORT. It sings for 100 seconds, so it isn't one of the gate's scripts.
 """
 import os
 import pathlib
-import subprocess
 import sys
 
 sys.path.append(str(pathlib.Path(__file__).resolve().parent.parent / "test"))
-import disk
-import harness
-from harness import studio
-from relay import Relay
+from helpers import disk, harness
+from helpers.harness import studio
+from helpers.relay import Relay
 
 a = studio.Recording(os.urandom(6 * 192_000 * 40), rate=192_000, channels=2)
 studio.save(a, "a.wav")
@@ -21,15 +19,10 @@ studio.save(studio.Recording(os.urandom(3 * 48_000 * 60)), "b.wav")
 link, producer = Relay(), harness.producer()
 
 with open("server.log", "w") as log, harness.server(log) as server:
-    command = harness.client_command(["send", "1500000", "a.wav", "b.wav"], link.address)
-    environment = os.environ | harness.KEYS
-    with subprocess.Popen(command, env=environment, stdout=subprocess.PIPE, text=True) as client:
-        try:
-            assert "take 2 is live\n" in client.stdout
-            disk.overwrite(disk.largest_table(), 0.5, bytes(4096))
-            assert "take 2 may be erased\n" in client.stdout, server.poll()
-        finally:
-            client.kill()
+    with harness.client("send", "1500000", "a.wav", "b.wav", address=link.address) as client:
+        assert "take 2 is live\n" in client.stdout
+        disk.overwrite(disk.largest_table(), 0.5, bytes(4096))
+        assert "take 2 may be erased\n" in client.stdout, server.poll()
 
     # Any live piece that wasn't stored would have been sent again.
     assert sum(piece.startswith(b"upper 2 ") for piece in link.pieces()) == 7500

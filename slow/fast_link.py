@@ -11,8 +11,8 @@ import sys
 import time
 
 sys.path.append(str(pathlib.Path(__file__).resolve().parent.parent / "test"))
-import harness
-from harness import studio
+from helpers import harness
+from helpers.harness import studio
 
 CAPACITY = 125_000_000
 LIVE_BLOCKS = 1250  # ten seconds

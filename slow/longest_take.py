@@ -6,13 +6,12 @@ Run it in an empty folder with 7 GB free, with the built server in PROGRAM and a
 """
 import os
 import pathlib
-import subprocess
 import sys
 import time
 
 sys.path.append(str(pathlib.Path(__file__).resolve().parent.parent / "test"))
-import harness
-from harness import studio
+from helpers import harness
+from helpers.harness import studio
 
 BLOCKS = 1 << 20
 
@@ -64,9 +63,9 @@ with harness.server():
 
     producer.ask(f"passage all 1 9999:0-{384 * BLOCKS}")
     for command, source in [("hear", "9999"), ("audition", "all"), ("master", "all")]:
-        arguments = harness.client_command([command, source, "all.wav"])
-        printed = subprocess.check_output(arguments, env=os.environ | harness.KEYS, text=True)
-        assert printed == ("" if command == "master" else f"0-{384 * BLOCKS} exact\n")
+        done = harness.run(command, source, "all.wav", timeout=None)
+        printed = "" if command == "master" else f"0-{384 * BLOCKS} exact\n"
+        assert (done.returncode, done.stdout) == (0, printed), done
         saved = studio.Recording.read("all.wav")
         assert saved.blocks == BLOCKS
         assert all(saved.block_pcm(block) == recording.pcm for block in range(BLOCKS))

@@ -10,8 +10,8 @@ import pathlib
 import sys
 
 sys.path.append(str(pathlib.Path(__file__).resolve().parent.parent / "test"))
-from harness import studio
-from narrow_link import send_two_takes
+from helpers.harness import studio
+from helpers.narrow_link import send_two_takes
 
 for capacity, rate, channels, round_trip in [
     (25_000, 8000, 1, 0.1),

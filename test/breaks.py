@@ -4,10 +4,9 @@ import os
 import shutil
 import time
 
-import broken_network
-import harness
-from harness import studio
-from relay import Relay
+from helpers import broken_network, harness
+from helpers.harness import studio
+from helpers.relay import Relay
 
 a = studio.Recording(os.urandom(3 * 8 * 48_000))
 studio.save(a, "a.wav")
@@ -18,14 +17,14 @@ for seconds in [0.012, 0.2, 3]:
     with harness.server():
         link, started = Relay(), time.monotonic()
         arguments = ["send", "500000", "a.wav", "b.wav"]
-        client = broken_network.start(arguments, seconds, "upper 1 250 ", address=link.address)
-        printed = [client.stdout.readline(), client.stdout.readline()]
-        assert printed == ["take 1 is live\n", "take 2 is live\n"], client.communicate()
-        assert time.monotonic() - started >= 8, "the take ended early"
-
-        printed, errors = client.communicate(timeout=30)
-        assert (client.returncode, errors) == (0, ""), errors
-        assert sorted(printed.splitlines()) == ["take 1 may be erased", "take 2 may be erased"]
+        broken = broken_network.wrapper(seconds, "upper 1 250 ")
+        with harness.client(*arguments, address=link.address, wrapper=broken) as client:
+            printed = [client.stdout.readline(), client.stdout.readline()]
+            assert printed == ["take 1 is live\n", "take 2 is live\n"], client.communicate()
+            assert time.monotonic() - started >= 8, "the take ended early"
+            sent = harness.outcome(client)
+        assert (sent.returncode, sent.stderr) == (0, ""), sent
+        assert sorted(sent.stdout.splitlines()) == ["take 1 may be erased", "take 2 may be erased"]
 
         while_live = set(link.sent[: link.sent.index(b"end 1 384000")])
         assert a.piece("upper", 1, 250) not in while_live

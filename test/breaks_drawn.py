@@ -6,9 +6,8 @@ import random
 import time
 from concurrent.futures import ThreadPoolExecutor
 
-import broken_network
-import harness
-from harness import studio
+from helpers import broken_network, harness
+from helpers.harness import studio
 
 dice = random.Random(1)
 ERRORS = ["ENETUNREACH", "EHOSTUNREACH", "ENETDOWN", "EADDRNOTAVAIL", "ENOBUFS", "EPERM", "EINVAL"]
@@ -19,9 +18,9 @@ studio.save(long, "long.wav")
 sender, producer = harness.sender(), harness.producer()
 
 
-def expect_printed(client, printed):
-    outcome = client.communicate(timeout=60), client.returncode
-    assert outcome == ((printed, ""), 0), (client.args[2:], outcome)
+def expect_printed(arguments, broken, printed):
+    done = harness.run(*arguments, wrapper=broken, timeout=60)
+    assert (done.returncode, done.stdout, done.stderr) == (0, printed, ""), done
 
 
 def expect_saved(path, recording):
@@ -32,8 +31,8 @@ def expect_saved(path, recording):
 def expect_borne(arguments, printed, datagrams):
     """The break begins at once, or with one of the command's first few datagrams."""
     count, seconds = dice.randint(0, datagrams), dice.choice([0.001, 0.012, 0.2, 0.7])
-    client = broken_network.start(arguments, seconds, count=count, error=dice.choice(ERRORS))
-    expect_printed(client, printed)
+    broken = broken_network.wrapper(seconds, count=count, error=dice.choice(ERRORS))
+    expect_printed(arguments, broken, printed)
 
 
 def every_command_bears_a_short_break(take):
@@ -55,23 +54,25 @@ def every_command_bears_a_short_break(take):
 
 
 def a_take_outlasts_the_longest_break(take):
-    client = broken_network.start(["send", "2000000", "long.wav"], 29.95, "poll ", count=3)
-    expect_printed(client, f"take {take} is live\ntake {take} may be erased\n")
+    broken = broken_network.wrapper(29.95, "poll ", count=3)
+    printed = f"take {take} is live\ntake {take} may be erased\n"
+    expect_printed(["send", "2000000", "long.wav"], broken, printed)
     assert harness.run("hear", str(take), "heard.wav").returncode == 0
     expect_saved("heard.wav", long)
 
 
 def a_save_outlasts_the_longest_break():
-    client = broken_network.start(["hear", "1", "saved.wav"], 29.95, "listen ", count=3)
-    expect_printed(client, "0-4000 exact\n")
+    broken = broken_network.wrapper(29.95, "listen ", count=3)
+    expect_printed(["hear", "1", "saved.wav"], broken, "0-4000 exact\n")
     expect_saved("saved.wav", short)
 
 
 def a_command_gives_up_in_the_end(count):
     started = time.monotonic()
-    client = broken_network.start(["ask", "report"], 1000, count=count)
-    outcome = client.communicate(timeout=45), client.returncode
-    assert outcome == (("", "the server is down or unreachable, or the key is wrong\n"), 1), outcome
+    broken = broken_network.wrapper(1000, count=count)
+    done = harness.run("ask", "report", wrapper=broken, timeout=45)
+    assert (done.returncode, done.stdout) == (1, ""), done
+    assert done.stderr == "the server is down or unreachable, or the key is wrong\n", done
     assert time.monotonic() - started >= 30
 
 

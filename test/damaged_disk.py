@@ -8,9 +8,8 @@ import shutil
 import threading
 import time
 
-import disk
-import harness
-from harness import studio
+from helpers import disk, harness
+from helpers.harness import studio
 
 dice = random.Random(1)
 old = studio.Recording(dice.randbytes(1152 * 30_000))  # enough to reach a table file

@@ -1,14 +1,14 @@
 #!/usr/bin/env python3
 """The producer saves audio from far away, while the edit changes or the server restarts."""
+import contextlib
 import itertools
 import os
 import pathlib
-import subprocess
 import time
 
-import harness
-from far_link import FarLink
-from harness import studio
+from helpers import harness
+from helpers.far_link import FarLink
+from helpers.harness import studio
 
 FRAMES = 480_000
 song = studio.Recording(os.urandom(6 * FRAMES), channels=2)
@@ -22,18 +22,13 @@ def expect_saved(pcm):
     wav.unlink()
 
 
-def start_fetching(command, source):
-    """Returns once the client has had its first samples."""
+@contextlib.contextmanager
+def fetching(command, source):
+    """The block begins once the client has had its first samples."""
     link = FarLink()
-    process = subprocess.Popen(
-        harness.client_command([command, source, wav], link.address),
-        env=os.environ | harness.KEYS,
-        stdout=subprocess.PIPE,
-        stderr=subprocess.PIPE,
-        text=True,
-    )
-    assert link.has_carried_samples.wait(30)
-    return process
+    with harness.client(command, source, wav, address=link.address) as process:
+        assert link.has_carried_samples.wait(30)
+        yield process
 
 
 def saves_faster_than_it_plays(command, source, printed):
@@ -56,22 +51,23 @@ def saves_nothing_after(change, command, reason, existing=None):
     producer.ask(f"passage song 1 1:0-{FRAMES}")
     if existing:
         wav.write_bytes(existing)
-    process = start_fetching(command, "song")
-    producer.ask(change)
-    assert process.communicate(timeout=30) == ("", f"refused {reason}\n")
-    assert process.returncode == 1
+    with fetching(command, "song") as process:
+        producer.ask(change)
+        done = harness.outcome(process)
+    assert (done.returncode, done.stdout, done.stderr) == (1, "", f"refused {reason}\n"), done
     assert (wav.read_bytes() if wav.exists() else None) == existing
     wav.unlink(missing_ok=True)
 
 
 def carries_on_through_a_restart(command, source, printed, pcm):
-    with harness.server():
-        process = start_fetching(command, source)
-    time.sleep(1)
-    assert process.poll() is None
-    with harness.server():
-        assert process.communicate(timeout=30) == (printed, "")
-    assert process.returncode == 0
+    with harness.server() as first_server, fetching(command, source) as process:
+        first_server.kill()
+        first_server.wait()
+        time.sleep(1)
+        assert process.poll() is None
+        with harness.server():
+            done = harness.outcome(process)
+    assert (done.returncode, done.stdout, done.stderr) == (0, printed, ""), done
     expect_saved(pcm)
 
 

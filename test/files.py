@@ -2,9 +2,9 @@
 """The client's command line, given the WAV files that a user might have."""
 import os
 
-import harness
-from harness import run, studio
-from wavs import PCM_GUID, chunk, write_wav
+from helpers import harness
+from helpers.harness import run, studio
+from helpers.wavs import PCM_GUID, chunk, write_wav
 
 
 def expect_exact_master(pcm, **layout):

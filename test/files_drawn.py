@@ -4,8 +4,8 @@ every sample that was recorded. A file that was finished properly is always sung
 import pathlib
 import random
 
-import harness
-from wavs import PCM_GUID, chunk, write_wav
+from helpers import harness
+from helpers.wavs import PCM_GUID, chunk, write_wav
 
 dice = random.Random(1)
 wav = pathlib.Path("take.wav")

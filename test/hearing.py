@@ -3,8 +3,8 @@
 import pathlib
 import time
 
-import harness
-from harness import run, studio
+from helpers import harness
+from helpers.harness import run, studio
 
 sender, producer = harness.sender(), harness.producer()
 wav = pathlib.Path("t.wav")

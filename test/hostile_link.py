@@ -5,8 +5,8 @@ import socket
 import threading
 import time
 
-import harness
-from harness import studio
+from helpers import harness
+from helpers.harness import studio
 
 dice = random.Random(1)
 

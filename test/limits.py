@@ -3,8 +3,8 @@
 import os
 import time
 
-import harness
-from harness import erasable_runs, studio
+from helpers import harness
+from helpers.harness import erasable_runs, studio
 
 MAX_BLOCKS = 1 << 20
 MAX_FRAMES = 384 * MAX_BLOCKS

@@ -5,10 +5,10 @@ import pathlib
 import random
 import shutil
 
-import harness
-from harness import studio
-from relay import Relay
-from wavs import write_wav
+from helpers import harness
+from helpers.harness import studio
+from helpers.relay import Relay
+from helpers.wavs import write_wav
 
 dice = random.Random(1)
 link = Relay()

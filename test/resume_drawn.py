@@ -4,10 +4,10 @@ that's as it was sung, and no other. It lets the file be erased only if the stud
 import random
 import time
 
-import harness
-from harness import studio
-from relay import Relay
-from wavs import write_wav
+from helpers import harness
+from helpers.harness import studio
+from helpers.relay import Relay
+from helpers.wavs import write_wav
 
 dice = random.Random(1)
 link = Relay()

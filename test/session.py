@@ -3,8 +3,8 @@
 import random
 import time
 
-import harness
-from harness import studio
+from helpers import harness
+from helpers.harness import studio
 
 CAPACITY = 130_000  # Full quality would take 144,000 before any headers.
 dice = random.Random(1)

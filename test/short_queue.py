@@ -2,8 +2,8 @@
 """Collects one take during the next, over an uplink that has just the capacity that was named."""
 import os
 
-from harness import studio
-from narrow_link import send_two_takes
+from helpers.harness import studio
+from helpers.narrow_link import send_two_takes
 
 for path in ["a.wav", "b.wav"]:
     studio.save(studio.Recording(os.urandom(3 * 480_000)), path)

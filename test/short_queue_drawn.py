@@ -5,9 +5,9 @@ even if this machine is too busy to sing evenly."""
 import math
 import random
 
-import harness
-from harness import studio
-from narrow_link import NarrowLink, Queue
+from helpers import harness
+from helpers.harness import studio
+from helpers.narrow_link import NarrowLink, Queue
 
 dice = random.Random(1)
 

@@ -1,7 +1,7 @@
 #!/usr/bin/env python3
 """Trims the longest take from the client's command line, with as many cuts as the list can hold."""
-import harness
-from harness import run
+from helpers import harness
+from helpers.harness import run
 
 MAX_BLOCKS = 1 << 20
 STRIDE = 384 * MAX_BLOCKS // 8192  # Each cut has a stretch of 128 blocks.

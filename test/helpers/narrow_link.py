@@ -1,16 +1,14 @@
 """Stands between the client and the server, as an uplink with a limited rate and a short queue."""
 import heapq
 import itertools
-import os
 import select
 import shutil
 import socket
 import struct
-import subprocess
 import threading
 import time
 
-import harness
+from helpers import harness
 
 SO_TIMESTAMP = 29  # The system notes when each datagram came, so this thread may run late.
 
@@ -67,13 +65,9 @@ def send_two_takes(capacity, limit, round_trip=0.1):
     """Sings a.wav and b.wav on a new server. As the second ends, returns how many blocks of the
     first are exact, and how many of the second have arrived."""
     link = NarrowLink(capacity, limit, round_trip, last=b"end 2 ")
-    command = harness.client_command(["send", str(capacity), "a.wav", "b.wav"], link.address)
     with harness.server():
-        environment = os.environ | harness.KEYS
-        with subprocess.Popen(command, env=environment, stdout=subprocess.DEVNULL) as process:
-            was_cut = link.was_cut.wait(120)
-            process.kill()
-        assert was_cut
+        with harness.client("send", str(capacity), "a.wav", "b.wav", address=link.address):
+            assert link.was_cut.wait(120)
         time.sleep(2)  # What's on its way is saved.
         first, second = harness.producer().ask_lines("takes")
     shutil.rmtree("data")

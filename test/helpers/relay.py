@@ -1,11 +1,9 @@
 """Stands between the client and the server, to see what it sends and to interrupt it."""
-import os
 import socket
-import subprocess
 import threading
 import time
 
-import harness
+from helpers import harness
 
 
 class Relay:
@@ -43,12 +41,8 @@ class Relay:
     def interrupt(self, *arguments, after):
         """Runs the client until it sends a body that starts with `after`, and then kills it."""
         self.sent, self.last = [], after.encode()
-        command = harness.client_command(arguments, self.address)
-        environment = os.environ | harness.KEYS
-        with subprocess.Popen(command, env=environment, stdout=subprocess.DEVNULL) as process:
-            was_cut = self.was_cut.wait(30)
-            process.kill()
-        assert was_cut, after
+        with harness.client(*arguments, address=self.address):
+            assert self.was_cut.wait(30), after
 
         # An empty datagram mends the link, after whatever else the client sent has been dropped.
         self.socket.sendto(b"", self.address)

@@ -6,7 +6,7 @@ import socket
 import threading
 import time
 
-import harness
+from helpers import harness
 
 
 class FarLink:

@@ -1,7 +1,7 @@
 """Damages the files in the server's data folder."""
 import pathlib
 
-import harness
+from helpers import harness
 
 
 def largest_table():

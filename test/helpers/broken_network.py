@@ -1,27 +1,18 @@
-"""Runs the client on a machine whose network goes away for a while. `start` runs this file as
-`broken_network.py ERROR SECONDS COUNT FIRST ARGUMENTS…`."""
+"""Runs the client on a machine whose network goes away for a while. The command line is
+`broken_network.py ERROR SECONDS COUNT FIRST CLIENT ARGUMENTS…`."""
 import errno
 import math
 import os
 import runpy
 import socket
-import subprocess
 import sys
 import time
 
-import harness
 
-
-def start(arguments, seconds, first="", count=1, error="ENETUNREACH", address=harness.ADDRESS):
-    """The break begins with the `count`th body that starts with `first`, or at once if that's 0."""
-    python, *client = harness.client_command(arguments, address)
-    return subprocess.Popen(
-        [python, __file__, error, str(seconds), str(count), first, *client],
-        env=os.environ | harness.KEYS,
-        stdout=subprocess.PIPE,
-        stderr=subprocess.PIPE,
-        text=True,
-    )
+def wrapper(seconds, first="", count=1, error="ENETUNREACH"):
+    """For `harness.client`. The break begins with the `count`th body that starts with `first`, or
+    at once if that's 0."""
+    return [__file__, error, str(seconds), str(count), first]
 
 
 def break_network(error, seconds, count, first):

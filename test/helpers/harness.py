@@ -1,12 +1,11 @@
-"""Starts the built server for the scripts beside this file."""
+"""Starts the built server and the client."""
 import contextlib
 import os
-import pathlib
 import subprocess
 import sys
 
-sys.path.append(str(pathlib.Path(__file__).resolve().parent.parent / "client"))
 import studio
+from helpers import CLIENT
 
 ADDRESS = ("127.0.0.1", int(os.environ["PORT"]))
 KEYS = {"SENDER_KEY": os.urandom(16).hex(), "PRODUCER_KEY": os.urandom(16).hex()}
@@ -26,15 +25,28 @@ def server(log=None):
             process.kill()
 
 
-def client_command(arguments, address=ADDRESS):
-    return [sys.executable, studio.__file__, "%s:%d" % address, *arguments]
+@contextlib.contextmanager
+def client(*arguments, address=ADDRESS, wrapper=()):
+    """Starts the client from its command line, by way of `wrapper` if there is one. It's killed at
+    the end of the block, unless it has already stopped."""
+    command = [sys.executable, *wrapper, CLIENT / "studio.py", "%s:%d" % address, *arguments]
+    pipes = {"stdout": subprocess.PIPE, "stderr": subprocess.PIPE, "text": True}
+    with subprocess.Popen(command, env=os.environ | KEYS, **pipes) as process:
+        try:
+            yield process
+        finally:
+            process.kill()
 
 
-def run(*arguments, address=ADDRESS):
-    """Runs the client from its command line."""
-    command = client_command(arguments, address)
-    environment = os.environ | KEYS
-    return subprocess.run(command, env=environment, capture_output=True, text=True, timeout=30)
+def outcome(process, timeout=30):
+    """Waits for a client to end."""
+    stdout, stderr = process.communicate(timeout=timeout)
+    return subprocess.CompletedProcess(process.args, process.returncode, stdout, stderr)
+
+
+def run(*arguments, timeout=30, **options):
+    with client(*arguments, **options) as process:
+        return outcome(process, timeout)
 
 
 def sender(kind=studio.Client):
