@@ -11,7 +11,7 @@ import sys
 sys.path.append(str(pathlib.Path(__file__).resolve().parent.parent / "test"))
 from helpers import disk, harness
 from helpers.harness import studio
-from helpers.relay import Relay
+from helpers.links import Relay
 
 a = studio.Recording(os.urandom(6 * 192_000 * 40), rate=192_000, channels=2)
 studio.save(a, "a.wav")

@@ -11,7 +11,7 @@ import sys
 
 sys.path.append(str(pathlib.Path(__file__).resolve().parent.parent / "test"))
 from helpers.harness import studio
-from helpers.narrow_link import send_two_takes
+from helpers.two_takes import send_two_takes
 
 for capacity, rate, channels, round_trip in [
     (25_000, 8000, 1, 0.1),

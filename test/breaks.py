@@ -6,7 +6,7 @@ import time
 
 from helpers import broken_network, harness
 from helpers.harness import studio
-from helpers.relay import Relay
+from helpers.links import Relay
 
 a = studio.Recording(os.urandom(3 * 8 * 48_000))
 studio.save(a, "a.wav")

@@ -7,8 +7,8 @@ import pathlib
 import time
 
 from helpers import harness
-from helpers.far_link import FarLink
 from helpers.harness import studio
+from helpers.links import FarLink
 
 FRAMES = 480_000
 song = studio.Recording(os.urandom(6 * FRAMES), channels=2)

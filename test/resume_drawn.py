@@ -6,7 +6,7 @@ import time
 
 from helpers import harness
 from helpers.harness import studio
-from helpers.relay import Relay
+from helpers.links import Relay
 from helpers.wavs import write_wav
 
 dice = random.Random(1)

@@ -3,7 +3,7 @@
 import os
 
 from helpers.harness import studio
-from helpers.narrow_link import send_two_takes
+from helpers.two_takes import send_two_takes
 
 for path in ["a.wav", "b.wav"]:
     studio.save(studio.Recording(os.urandom(3 * 480_000)), path)

@@ -7,7 +7,7 @@ import random
 
 from helpers import harness
 from helpers.harness import studio
-from helpers.narrow_link import NarrowLink, Queue
+from helpers.links import NarrowLink, Queue
 
 dice = random.Random(1)
 
