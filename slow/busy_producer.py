@@ -15,13 +15,12 @@ import time
 sys.path.append(str(pathlib.Path(__file__).resolve().parent.parent / "test"))
 from helpers import harness
 from helpers.harness import studio
+from helpers.repeated import RepeatedBlock
 
 OLD_TAKES = 500
 LIVE_BLOCKS = 4000  # four seconds
 
-# Every block has the same samples, since packing them would otherwise take most of the time.
-live_take = studio.Recording(os.urandom(1152), rate=192_000, channels=2, live_bits=23)
-piece = live_take.piece("upper", 1, 0)
+noise = RepeatedBlock(rate=192_000, channels=2, live_bits=23)
 sender, producer = harness.sender(), harness.producer()
 
 
@@ -34,8 +33,8 @@ def bytes_in_socket():
 def sing(take, fullest):
     start = time.monotonic()
     for block in range(LIVE_BLOCKS):
-        time.sleep(max(0, start + block / live_take.blocks_per_second - time.monotonic()))
-        sender.send(piece.replace(b" 1 0 ", b" %d %d " % (take, block), 1))
+        time.sleep(max(0, start + block / noise.recording.blocks_per_second - time.monotonic()))
+        sender.send(noise.piece("upper", take, block))
         if block % 10 == 0:
             fullest.value = max(fullest.value, bytes_in_socket())
 
@@ -52,7 +51,7 @@ with harness.server():
 
     requests = ["listen 1 0", "audition choppy 1 0", "cuts choppy", "left choppy", "left"]
     for take, request in enumerate(requests, 2 + OLD_TAKES):
-        sender.ask(f"begin {take} 192000 2 23 {live_take.reserve}")
+        sender.ask(f"begin {take} 192000 2 23 {noise.recording.reserve}")
         fullest = multiprocessing.Value("q")
         live = multiprocessing.get_context("fork").Process(target=sing, args=(take, fullest))
         live.start()

@@ -4,7 +4,6 @@ says.
 
 Run it in an empty folder with 2 GB free, with the built server in PROGRAM and a free port in PORT.
 """
-import os
 import pathlib
 import sys
 import time
@@ -12,17 +11,12 @@ import time
 sys.path.append(str(pathlib.Path(__file__).resolve().parent.parent / "test"))
 from helpers import disk, harness
 from helpers.harness import studio
+from helpers.repeated import RepeatedBlock
 
 BLOCKS = 100_000
 
-# Every block has the same samples, since packing them would otherwise take most of the time.
-recording = studio.Recording(os.urandom(1152))
-pieces = {layer: recording.piece(layer, 1, 0) for layer in ["upper", "lower"]}
+noise = RepeatedBlock()
 sender, producer = harness.sender(), harness.producer()
-
-
-def send(layer, take, block):
-    sender.send(pieces[layer].replace(b" 1 0 ", b" %d %d " % (take, block), 1))
 
 
 def is_down(request):
@@ -36,9 +30,9 @@ def sing(take):
     """Supplies the take before it meanwhile. Returns whether all of it was heard."""
     sender.ask(f"begin {take} 48000 1 12 100000")
     for block in range(BLOCKS):
-        send("upper", take, block)
+        sender.send(noise.piece("upper", take, block))
         if take > 1:
-            send("lower", take - 1, block)
+            sender.send(noise.piece("lower", take - 1, block))
         if block % 20 == 0:
             time.sleep(0.003)
     time.sleep(1)
@@ -53,10 +47,9 @@ with open("server.log", "w") as log, harness.server(log) as server:
     disk.overwrite(table, 0.5, bytes(4096))
     take = next(take for take in range(2, 20) if not sing(take))
 
-    deadline = time.monotonic() + 30
-    while not is_down("poll 0"):
-        assert time.monotonic() < deadline, "nothing is being saved, and the server says `ok`"
-        time.sleep(0.1)
+    harness.wait_until(
+        lambda: is_down("poll 0"), why=lambda: "nothing is being saved, and the server says `ok`"
+    )
     assert is_down(f"begin {take + 1} 48000 1 12 100000")
     assert f"{table.name} is damaged" in pathlib.Path("server.log").read_text()
     heard = sum(int(line[6]) for line in producer.ask_lines("takes 1"))
@@ -64,7 +57,7 @@ with open("server.log", "w") as log, harness.server(log) as server:
 
     # The producer can still save what's exact.
     producer.ask("passage verse 1 1:0-384")
-    assert studio.fetch_master(producer, "verse").pcm == recording.pcm
+    assert studio.fetch_master(producer, "verse").pcm == noise.recording.pcm
 
 table.write_bytes(backup)
 with harness.server():
@@ -72,6 +65,6 @@ with harness.server():
     while producer.ask_lines("takes")[0][1] != "finished":
         for layer, number, blocks in sender.ask_lines("poll 1000000"):
             for block in studio.parse_range(blocks):
-                send(layer, int(number), block)
+                sender.send(noise.piece(layer, int(number), block))
         time.sleep(0.05)
     assert sing(take + 1)

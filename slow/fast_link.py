@@ -5,7 +5,6 @@ Run it in an empty folder on an idle machine, with the built server in PROGRAM a
 PORT. It depends on timing, so it isn't one of the gate's scripts.
 """
 import multiprocessing
-import os
 import pathlib
 import sys
 import time
@@ -13,24 +12,19 @@ import time
 sys.path.append(str(pathlib.Path(__file__).resolve().parent.parent / "test"))
 from helpers import harness
 from helpers.harness import studio
+from helpers.repeated import RepeatedBlock
 
 CAPACITY = 125_000_000
 LIVE_BLOCKS = 1250  # ten seconds
 
-# Every block has the same samples, since packing them would otherwise take most of the time.
-recording = studio.Recording(os.urandom(1152))
-pieces = {layer: recording.piece(layer, 1, 0) for layer in ["upper", "lower"]}
+noise = RepeatedBlock()
 sender = harness.sender()
-
-
-def send(layer, take, block):
-    sender.send(pieces[layer].replace(b" 1 0 ", b" %d %d " % (take, block), 1))
 
 
 def sing():
     for block in range(LIVE_BLOCKS):
-        send("upper", 2, block)
-        time.sleep(1 / recording.blocks_per_second)
+        sender.send(noise.piece("upper", 2, block))
+        time.sleep(1 / noise.recording.blocks_per_second)
 
 
 with harness.server():
@@ -43,7 +37,7 @@ with harness.server():
         next_poll = time.monotonic() + studio.POLL_INTERVAL
         for layer, _, blocks in sender.ask_lines(f"poll {CAPACITY}"):
             for block in studio.parse_range(blocks):
-                send(layer, 1, block)
+                sender.send(noise.piece(layer, 1, block))
         time.sleep(max(0, next_poll - time.monotonic()))
 
     time.sleep(2)

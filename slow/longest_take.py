@@ -12,18 +12,13 @@ import time
 sys.path.append(str(pathlib.Path(__file__).resolve().parent.parent / "test"))
 from helpers import harness
 from helpers.harness import studio
+from helpers.repeated import RepeatedBlock
 
 BLOCKS = 1 << 20
 
-# Every block has the same samples, since packing them would otherwise take most of the time.
-recording = studio.Recording(os.urandom(1152))
-pieces = {layer: recording.piece(layer, 9999, 0) for layer in ["upper", "lower"]}
+noise = RepeatedBlock()
 sender, producer = harness.sender(), harness.producer()
 start = time.monotonic()
-
-
-def send(layer, block):
-    sender.send(pieces[layer].replace(b" 0 ", b" %d " % block, 1))
 
 
 def show(stage):
@@ -43,7 +38,7 @@ with harness.server():
 
     for block in range(BLOCKS):
         if block % 50:
-            send("upper", block)
+            sender.send(noise.piece("upper", 9999, block))
         else:
             time.sleep(0.002)
     sender.ask(f"end 9999 {384 * BLOCKS}")
@@ -52,13 +47,13 @@ with harness.server():
     while producer.ask_lines("takes 9998")[0][1] != "finished":
         for layer, _, blocks in sender.ask_lines("poll 12500000"):
             for block in studio.parse_range(blocks):
-                send(layer, block)
+                sender.send(noise.piece(layer, 9999, block))
     show("collected")
 
 with harness.server():
     assert sender.ask("erasable 9999 0") == b"0-%d\n" % BLOCKS
     for block in range(0, BLOCKS, 101):
-        assert producer.ask(f"listen 9999 {block}") == b"exact\n" + recording.pcm
+        assert producer.ask(f"listen 9999 {block}") == b"exact\n" + noise.recording.pcm
     show("checked after a kill")
 
     producer.ask(f"passage all 1 9999:0-{384 * BLOCKS}")
@@ -68,6 +63,6 @@ with harness.server():
         assert (done.returncode, done.stdout) == (0, printed), done
         saved = studio.Recording.read("all.wav")
         assert saved.blocks == BLOCKS
-        assert all(saved.block_pcm(block) == recording.pcm for block in range(BLOCKS))
+        assert all(saved.block_pcm(block) == noise.recording.pcm for block in range(BLOCKS))
         os.remove("all.wav")
         show(f"saved by {command}")

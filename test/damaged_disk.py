@@ -37,10 +37,7 @@ def keep_only(blocks):
 
 
 def collect_until(sender, is_done):
-    deadline = time.monotonic() + 30
-    while not is_done():
-        assert time.monotonic() < deadline, producer.ask("takes")
-        sender.poll()
+    harness.wait_until(is_done, meanwhile=sender.poll, why=lambda: producer.ask("takes"))
 
 
 def expect_borne(server, share, damage, seconds):
@@ -59,9 +56,10 @@ def expect_borne(server, share, damage, seconds):
     assert server.poll() is None, "the server has stopped"
 
     # Nothing is requested without a poll, so these are the pieces that came live.
-    deadline = time.monotonic() + 30
-    while int(producer.ask_lines("takes 1")[0][6]) < live.blocks:
-        assert time.monotonic() < deadline, "the live take lost audio"
+    harness.wait_until(
+        lambda: int(producer.ask_lines("takes 1")[0][6]) >= live.blocks,
+        why=lambda: "the live take lost audio",
+    )
 
     lost = set() if seconds else unreadable
     collect_until(sender, lambda: disk.erasable_blocks(2) == set(range(live.blocks)))

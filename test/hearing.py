@@ -1,7 +1,6 @@
 #!/usr/bin/env python3
 """The client's `audition` and `hear`, on takes that are missing, rough and exact in places."""
 import pathlib
-import time
 
 from helpers import harness
 from helpers.harness import run, studio
@@ -21,9 +20,7 @@ def sing(take, recording, pieces, until):
     sender.ask(f"begin {take} {layout} {recording.reserve}")
     for layer, block in pieces:
         sender.send(recording.piece(layer, take, block))
-    deadline = time.monotonic() + 30
-    while not sender.ask(f"takes {take - 1}").decode().endswith(f" {until}\n"):
-        assert time.monotonic() < deadline
+    harness.wait_until(lambda: sender.ask(f"takes {take - 1}").decode().endswith(f" {until}\n"))
 
 
 def expect_saved(command, source, lines, pcm, rate=48000, channels=1):

@@ -5,6 +5,7 @@ import time
 
 from helpers import harness
 from helpers.harness import erasable_runs, studio
+from helpers.repeated import RepeatedBlock
 
 MAX_BLOCKS = 1 << 20
 MAX_FRAMES = 384 * MAX_BLOCKS
@@ -56,24 +57,23 @@ with harness.server():
     assert erasable_runs(sender, 9950) == []
 
     # The largest pieces, for every other block at the very end of a take.
-    recording = studio.Recording(os.urandom(1152), live_bits=23)
+    noise = RepeatedBlock(live_bits=23)
     blocks = range(MAX_BLOCKS - 400, MAX_BLOCKS, 2)
     for block in blocks:
         for layer in ["upper", "lower"]:
-            sender.send(recording.piece(layer, 9999, 0).replace(b" 0 ", b" %d " % block, 1))
+            sender.send(noise.piece(layer, 9999, block))
         sender.ask("poll 0")  # This keeps the pieces from overflowing the socket's buffer.
-    deadline = time.monotonic() + 30
-    while erasable_runs(sender, 9999) != [range(block, block + 1) for block in blocks]:
-        assert time.monotonic() < deadline
+    sent_runs = [range(block, block + 1) for block in blocks]
+    harness.wait_until(lambda: erasable_runs(sender, 9999) == sent_runs)
 
     assert int(sender.ask("wanted 9999")) == MAX_BLOCKS - len(blocks)
 
     producer.ask(f"passage {names[0]} 0 9999:{384 * blocks[0]}-{MAX_FRAMES}")
     producer.ask(f"passage {names[1]} 0 9999:{384 * blocks[-1]}-{384 * blocks[-1] + 384}")
-    assert studio.fetch_master(producer, names[1]).pcm == recording.pcm
+    assert studio.fetch_master(producer, names[1]).pcm == noise.recording.pcm
     time.sleep(0.1)
     assert len(sender.ask_lines("poll 125000000")) == 40
 
     for size in [*range(1300), 65_000] * 20:
         sender.transmit(b"S"[:size] + os.urandom(max(size - 1, 0)))
-    assert producer.ask(f"listen 9999 {blocks[0]}") == b"exact\n" + recording.pcm
+    assert producer.ask(f"listen 9999 {blocks[0]}") == b"exact\n" + noise.recording.pcm

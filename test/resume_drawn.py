@@ -2,7 +2,6 @@
 """Wherever a send was interrupted, and whatever became of its file, `resume` supplies every block
 that's as it was sung, and no other. It lets the file be erased only if the studio has all of it."""
 import random
-import time
 
 from helpers import harness
 from helpers.harness import studio
@@ -38,9 +37,7 @@ def block_of(pcm, block):
 def await_live_pieces(take):
     """The server answers requests while it's still saving what came before them."""
     count = sum(piece.startswith(b"upper %d " % take) for piece in link.pieces())
-    deadline = time.monotonic() + 30
-    while int(harness.producer().ask_pages("takes")[take - 1][6]) < count:
-        assert time.monotonic() < deadline
+    harness.wait_until(lambda: int(harness.producer().ask_pages("takes")[take - 1][6]) >= count)
 
 
 def exact_blocks(take, sung, blocks):

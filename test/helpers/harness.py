@@ -3,6 +3,7 @@ import contextlib
 import os
 import subprocess
 import sys
+import time
 
 import studio
 from helpers import CLIENT
@@ -55,6 +56,13 @@ def sender(kind=studio.Client):
 
 def producer(kind=studio.Client):
     return kind(ADDRESS, b"P", KEYS["PRODUCER_KEY"])
+
+
+def wait_until(is_done, meanwhile=lambda: time.sleep(0.01), why=lambda: "it took too long"):
+    deadline = time.monotonic() + 30
+    while not is_done():
+        assert time.monotonic() < deadline, why()
+        meanwhile()
 
 
 def erasable_runs(sender, take):

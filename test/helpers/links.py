@@ -95,8 +95,7 @@ class Relay(Link):
 
         # An empty datagram mends the link, after whatever else the client sent has been dropped.
         self.socket.sendto(b"", self.address)
-        while self.was_cut.is_set():
-            time.sleep(0.01)
+        harness.wait_until(lambda: not self.was_cut.is_set())
 
 
 class FarLink(Link):
