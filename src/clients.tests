@@ -54,6 +54,10 @@ fn Client.is_reply_to(self, request: [u8], reply: [u8]) -> Bool {
 
 pub fn Client.ask(edit self, request: Str) -> Text { @ask_for_bytes(request).utf8_lossy() }
 
+pub fn Client.expect_ok(edit self, requests: [Str]) {
+  for request in requests { expect "{request}: {@ask(request)}" == "{request}: ok" }
+}
+
 // Sends audio, which gets no reply, and allows time for it to be saved.
 pub fn Client.send(edit self, body: [u8]) { _ = @exchange(@seal(body), timeout: 30ms) }
 

@@ -9,7 +9,7 @@ import ./singer
 
 with scenarios
 
-fn with_server(scene: fn()) {
+fn with_server(scene: fn(edit Client, edit Client)) {
   scenarios.run(
     main,
     settings: [
@@ -18,28 +18,28 @@ fn with_server(scene: fn()) {
       "--listen",
       "127.0.0.1:8090",
     ],
-    scene,
+    () => {
+      var sender = clients.sender(), producer = clients.producer()
+      scene(edit sender, edit producer)
+    },
   )
 }
 
 test "one take is live at a time, even across a power failure" {
-  with_server(() => {
-    var sender = clients.sender()
-    expect sender.ask("begin 1 48000 1 12 100000") == "ok"
+  with_server((sender, _) => {
+    sender.expect_ok(["begin 1 48000 1 12 100000"])
     power_loss()
     start([])
     expect sender.ask("begin 2 48000 1 12 100000") == "refused still_live"
-    expect sender.ask("end 1 1000") == "ok"
-    expect sender.ask("begin 2 48000 1 12 100000") == "ok"
+    sender.expect_ok(["end 1 1000", "begin 2 48000 1 12 100000"])
   })
 }
 
 test "a request can be repeated, but a take's number can't be used again" {
-  with_server(() => {
-    var sender = clients.sender()
-    for _ in 0..2 { expect sender.ask("begin 1 48000 1 12 100000") == "ok" }
+  with_server((sender, _) => {
+    for _ in 0..2 { sender.expect_ok(["begin 1 48000 1 12 100000"]) }
     expect sender.ask("begin 1 44100 1 12 100000") == "refused take_exists"
-    for _ in 0..2 { expect sender.ask("end 1 1000") == "ok" }
+    for _ in 0..2 { sender.expect_ok(["end 1 1000"]) }
     expect sender.ask("end 1 999") == "refused wrong_length"
     expect sender.ask("end 2 1000") == "refused no_such_take"
     expect sender.ask("begin 1 48000 1 12 100000") == "refused take_exists"
@@ -47,16 +47,14 @@ test "a request can be repeated, but a take's number can't be used again" {
 }
 
 test "a take has to reserve enough for its live stream" {
-  with_server(() => {
-    var sender = clients.sender()
+  with_server((sender, _) => {
     expect sender.ask("begin 1 48000 1 12 89874") == "refused reserve_too_small"
-    expect sender.ask("begin 1 48000 1 12 89875") == "ok"
+    sender.expect_ok(["begin 1 48000 1 12 89875"])
   })
 }
 
 test "a number that's out of range is refused" {
-  with_server(() => {
-    var sender = clients.sender()
+  with_server((sender, _) => {
     for request in ["begin 0 48000 1 12 100000", "begin 1 48000 1 24 900000", "end 1 -1", "sing"] {
       expect sender.ask(request) == "refused malformed"
     }
@@ -64,9 +62,8 @@ test "a number that's out of range is refused" {
 }
 
 test "the server stops promptly when it's told to" {
-  with_server(() => {
-    var sender = clients.sender()
-    expect sender.ask("begin 1 48000 1 12 100000") == "ok"
+  with_server((sender, _) => {
+    sender.expect_ok(["begin 1 48000 1 12 100000"])
     since = checkpoint()
     send_sigterm()
     expect since.exit_codes() == [0] and checkpoint().at - since.at < 1000
@@ -80,9 +77,8 @@ fn exact_reply(take_id: Int, block: Int) -> List<u8> {
 }
 
 test "a block is missing, then rough, and then exact" {
-  with_server(() => {
-    var sender = clients.sender(), producer = clients.producer()
-    expect sender.ask("begin 1 48000 1 12 100000") == "ok"
+  with_server((sender, producer) => {
+    sender.expect_ok(["begin 1 48000 1 12 100000"])
     expect producer.ask("listen 1 0") == "ok\nmissing\n"
 
     sender.sing("upper", 1, [0])
@@ -96,9 +92,8 @@ test "a block is missing, then rough, and then exact" {
 }
 
 test "exact audio isn't replaced by anything that comes later" {
-  with_server(() => {
-    var sender = clients.sender(), producer = clients.producer()
-    expect sender.ask("begin 1 48000 1 12 100000") == "ok"
+  with_server((sender, producer) => {
+    sender.expect_ok(["begin 1 48000 1 12 100000"])
     for layer in ["lower", "upper"] { sender.sing(layer, 1, [0]) }
     for layer in ["upper", "lower"] { sender.send(singer.piece(layer, 1, 0, singer.samples(7, 7))) }
     expect producer.ask_for_bytes("listen 1 0") == exact_reply(1, 0)
@@ -106,9 +101,8 @@ test "exact audio isn't replaced by anything that comes later" {
 }
 
 test "two layers aren't exact unless each came with the block's checksum" {
-  with_server(() => {
-    var sender = clients.sender(), producer = clients.producer()
-    expect sender.ask("begin 1 48000 1 12 100000") == "ok"
+  with_server((sender, producer) => {
+    sender.expect_ok(["begin 1 48000 1 12 100000"])
     samples = singer.samples(1, 0)
     wrong = each(["upper"], ["lower"], ["upper", "lower"])
     layers = each(["lower", "upper"], ["upper", "lower"])
@@ -124,13 +118,12 @@ test "two layers aren't exact unless each came with the block's checksum" {
 }
 
 test "audio has to fit its take, and a take its audio" {
-  with_server(() => {
-    var sender = clients.sender(), producer = clients.producer()
+  with_server((sender, producer) => {
     since = checkpoint()
-    expect sender.ask("begin 1 48000 1 12 100000") == "ok"
+    sender.expect_ok(["begin 1 48000 1 12 100000"])
     sender.sing("upper", 1, [2])
     expect sender.ask("end 1 768") == "refused wrong_length"
-    expect sender.ask("end 1 769") == "ok"
+    sender.expect_ok(["end 1 769"])
 
     sender.sing("upper", 1, [3])
     sender.sing("upper", 2, [0])
@@ -146,12 +139,11 @@ test "audio has to fit its take, and a take its audio" {
 }
 
 test "a take that's sung past the limit can still be ended" {
-  with_server(() => {
-    var sender = clients.sender()
-    expect sender.ask("begin 1 48000 1 12 100000") == "ok"
+  with_server((sender, _) => {
+    sender.expect_ok(["begin 1 48000 1 12 100000"])
     piece = singer.piece("upper", 1, 1 << 20, singer.samples(1, 0))
     expect sender.exchange(sender.seal_with(u64.max_value(), piece)).is_empty()
-    expect sender.ask("end 1 402653184") == "ok"
+    sender.expect_ok(["end 1 402653184"])
   })
 }
 
@@ -161,9 +153,8 @@ test "no piece, good or bad, is answered or uses up a sequence number" (
   packed: List<u8>?,
   sequence: u64,
 ) {
-  with_server(() => {
-    var sender = clients.sender()
-    expect sender.ask("begin 1 48000 1 12 100000") == "ok"
+  with_server((sender, _) => {
+    sender.expect_ok(["begin 1 48000 1 12 100000"])
     line = "{layer.name}{numbers.first_items(4).map(number => " {number}").join("")}"
     piece = concat([line, packed.map(bytes => concat(["\n", bytes])) else []])
     expect sender.exchange(sender.seal_with(sequence, piece)).is_empty()
@@ -175,24 +166,23 @@ test "no piece, good or bad, is answered or uses up a sequence number" (
 
 // Records a mono take of four blocks, whose upper bits all arrive.
 fn record(edit sender: Client, take_id: Int) {
-  expect sender.ask("begin {take_id} 48000 1 12 100000") == "ok"
+  sender.expect_ok(["begin {take_id} 48000 1 12 100000"])
   sender.sing("upper", take_id, [0, 1, 2, 3])
-  expect sender.ask("end {take_id} 1500") == "ok"
+  sender.expect_ok(["end {take_id} 1500"])
 }
 
 test "a passage is finished only when both sides of its crossfade are exact" {
-  with_server(() => {
-    var sender = clients.sender(), producer = clients.producer()
+  with_server((sender, producer) => {
     since = checkpoint()
     for take_id in [1, 2] { record(edit sender, take_id) }
     sender.sing("lower", 1, [0, 1])
     sender.sing("lower", 2, [2, 3])
-    expect producer.ask("passage verse 5 1:0-768 2:768-1500") == "ok"
+    producer.expect_ok(["passage verse 5 1:0-768 2:768-1500"])
     expect producer.ask("report") == "ok\nverse finished 5 1 48000 1 1500\n"
 
     // Even the shortest crossfade reaches into one more block of each take.
     for _ in 0..2 {
-      expect producer.ask("passage verse 5 1:0-768 ~1 2:768-1500") == "ok"
+      producer.expect_ok(["passage verse 5 1:0-768 ~1 2:768-1500"])
     }
 
     for (take_id, block) in each([(1, 2), (2, 1)], [(2, 1), (1, 2)]) {
@@ -206,24 +196,21 @@ test "a passage is finished only when both sides of its crossfade are exact" {
     wait(5s)
     expect since.output().count("finished: verse, revision 2\n") == 1
 
-    for _ in 0..2 { expect producer.ask("drop verse") == "ok" }
+    for _ in 0..2 { producer.expect_ok(["drop verse"]) }
     expect producer.ask("report") == "ok"
   })
 }
 
 test "a passage that can't be played is refused" {
-  with_server(() => {
-    var sender = clients.sender(), producer = clients.producer()
+  with_server((sender, producer) => {
     record(edit sender, 1)
-    for request in [
+    sender.expect_ok([
       "begin 2 44100 1 12 100000",
       "end 2 900",
       "begin 3 48000 2 4 100000",
       "end 3 900",
       "begin 4 48000 1 12 100000",
-    ] {
-      expect sender.ask(request) == "ok"
-    }
+    ])
 
     for (cuts, reason) in [
       ("", "bad_cut"),
@@ -250,30 +237,26 @@ test "a passage that can't be played is refused" {
 // ## Rejecting and erasing
 
 test "the sender may erase only blocks that are exact or wholly rejected" {
-  with_server(() => {
-    var sender = clients.sender(), producer = clients.producer()
+  with_server((sender, producer) => {
     record(edit sender, 1)
     expect sender.ask("erasable 1 0") == "ok"
     sender.sing("lower", 1, [0])
     expect sender.ask("erasable 1 0") == "ok\n0-1\n"
 
-    expect producer.ask("reject 1 385-1499") == "ok"
+    producer.expect_ok(["reject 1 385-1499"])
     expect sender.ask("erasable 1 0") == "ok\n0-1\n2-3\n"
-    expect producer.ask("reject 1 1499-1500") == "ok"
+    producer.expect_ok(["reject 1 1499-1500"])
     expect sender.ask("erasable 1 1") == "ok\n2-4\n"
-    expect producer.ask("reject 1 384-385") == "ok"
+    producer.expect_ok(["reject 1 384-385"])
     expect sender.ask("erasable 1 0") == "ok\n0-4\n"
   })
 }
 
 test "the list of what may be erased can be read to the end of the longest take" {
-  with_server(() => {
-    var sender = clients.sender(), producer = clients.producer()
-    for request in ["begin 1 48000 1 12 100000", "end 1 402653184"] {
-      expect sender.ask(request) == "ok"
-    }
+  with_server((sender, producer) => {
+    sender.expect_ok(["begin 1 48000 1 12 100000", "end 1 402653184"])
 
-    expect producer.ask("reject 1 0-402653184") == "ok"
+    producer.expect_ok(["reject 1 0-402653184"])
     expect sender.ask("erasable 1 0") == "ok\n0-1048576\n"
     expect sender.ask("erasable 1 1048576") == "ok"
   })
@@ -282,51 +265,42 @@ test "the list of what may be erased can be read to the end of the longest take"
 type TakeBlocks = Int where 1 <= it <= 1 << 20
 
 test "wherever a page of `erasable` ends, the next can be asked for" (blocks: TakeBlocks) {
-  with_server(() => {
-    var sender = clients.sender(), producer = clients.producer()
-    for request in ["begin 1 48000 1 12 100000", "end 1 {384 * blocks}"] {
-      expect sender.ask(request) == "ok"
-    }
+  with_server((sender, producer) => {
+    sender.expect_ok(["begin 1 48000 1 12 100000", "end 1 {384 * blocks}"])
 
-    expect producer.ask("reject 1 0-{384 * blocks}") == "ok"
+    producer.expect_ok(["reject 1 0-{384 * blocks}"])
     expect sender.ask("erasable 1 {blocks - 1}") == "ok\n0-{blocks}\n"
     expect sender.ask("erasable 1 {blocks}") == "ok"
   })
 }
 
 test "a passage and a rejection never share a frame, even in a crossfade" {
-  with_server(() => {
-    var sender = clients.sender(), producer = clients.producer()
+  with_server((sender, producer) => {
     for take_id in [1, 2] { record(edit sender, take_id) }
-    expect producer.ask("passage verse 1 1:0-700 ~50 2:700-1500") == "ok"
+    producer.expect_ok(["passage verse 1 1:0-700 ~50 2:700-1500"])
     for range in ["1 749-1500", "2 0-651"] {
       expect producer.ask("reject {range}") == "refused in_use"
     }
 
-    for range in ["1 750-1500", "2 0-650"] { expect producer.ask("reject {range}") == "ok" }
+    producer.expect_ok(["reject 1 750-1500", "reject 2 0-650"])
     expect producer.ask("passage verse 1 1:0-700 ~51 2:700-1500") == "refused rejected"
     expect producer.ask("reject 1 750-1501") == "refused past_the_end"
 
     // Dropping a passage doesn't reject it.
-    expect producer.ask("drop verse") == "ok"
+    producer.expect_ok(["drop verse"])
     expect sender.ask("erasable 1 0") == "ok\n2-4\n"
   })
 }
 
 test "nothing takes back a rejection, or the permission to erase" {
-  with_server(() => {
-    var sender = clients.sender(), producer = clients.producer()
+  with_server((sender, producer) => {
     record(edit sender, 1)
     sender.sing("lower", 1, [0])
-    expect producer.ask("reject 1 768-1500") == "ok"
+    producer.expect_ok(["reject 1 768-1500"])
 
-    for request in ["lost 1 0-4", "found 1", "end 1 1500", "begin 2 48000 1 12 100000"] {
-      expect sender.ask(request) == "ok"
-    }
+    sender.expect_ok(["lost 1 0-4", "found 1", "end 1 1500", "begin 2 48000 1 12 100000"])
 
-    for request in ["reject 1 800-900", "passage a 1 1:0-768", "drop a"] {
-      expect producer.ask(request) == "ok"
-    }
+    producer.expect_ok(["reject 1 800-900", "passage a 1 1:0-768", "drop a"])
 
     for block in [0, 2] {
       sender.send(singer.piece("lower", 1, block, singer.samples(7, 7)))
@@ -340,8 +314,7 @@ test "nothing takes back a rejection, or the permission to erase" {
 }
 
 test "when one producer lists what another rejects, just one of them succeeds" {
-  with_server(() => {
-    var sender = clients.sender()
+  with_server((sender, _) => {
     record(edit sender, 1)
     requests = ["passage verse 1 1:0-1500", "reject 1 0-1500"]
     replies = simulate(only: [], () => tasks.map_index(2, at => {
@@ -356,8 +329,7 @@ test "when one producer lists what another rejects, just one of them succeeds" {
 }
 
 test "audio that couldn't be saved isn't erasable" {
-  with_server(() => {
-    var sender = clients.sender(), producer = clients.producer()
+  with_server((sender, producer) => {
     record(edit sender, 1)
     set_disk_fault(each(:full, :error))
     sender.sing("lower", 1, [0])
@@ -374,8 +346,7 @@ test "audio that couldn't be saved isn't erasable" {
 }
 
 test "while the store takes no audio, the sender is told that it's down" {
-  with_server(() => {
-    var sender = clients.sender(), producer = clients.producer()
+  with_server((sender, producer) => {
     record(edit sender, 1)
     set_disk_fault(:error)
     for block in [0, 1] { sender.sing("lower", 1, [block]) }
@@ -385,14 +356,13 @@ test "while the store takes no audio, the sender is told that it's down" {
 
     set_disk_fault(:ok)
     wait(30s)
-    for request in ["poll 0", "begin 2 48000 1 12 100000"] { expect sender.ask(request) == "ok" }
+    sender.expect_ok(["poll 0", "begin 2 48000 1 12 100000"])
     expect producer.ask_for_bytes("listen 1 1") == exact_reply(1, 1)
   })
 }
 
 test "audio isn't erasable until the disk has synced it" {
-  with_server(() => {
-    var sender = clients.sender()
+  with_server((sender, _) => {
     record(edit sender, 1)
     set_disk_fault(:slow(2s))
     sender.sing("lower", 1, [0])
@@ -403,10 +373,9 @@ test "audio isn't erasable until the disk has synced it" {
 }
 
 test "whatever fails, audio that was called erasable or finished is on the disk" {
-  with_server(() => {
-    var sender = clients.sender(), producer = clients.producer()
+  with_server((sender, producer) => {
     record(edit sender, 1)
-    expect producer.ask("passage word 1 1:0-384") == "ok"
+    producer.expect_ok(["passage word 1 1:0-384"])
     (erasable, report) = simulate(() => {
       sender.sing("lower", 1, [0])
       (sender.ask("erasable 1 0"), producer.ask("report"))
@@ -423,15 +392,12 @@ test "whatever fails, audio that was called erasable or finished is on the disk"
 // ## Collecting
 
 test "gaps and detail are requested in the producer's order, and again if they don't come" {
-  with_server(() => {
-    var sender = clients.sender(), producer = clients.producer()
+  with_server((sender, producer) => {
     record(edit sender, 1)
-    expect sender.ask("begin 2 48000 1 12 100000") == "ok"
+    sender.expect_ok(["begin 2 48000 1 12 100000"])
     sender.sing("upper", 2, [1, 3])
-    expect sender.ask("end 2 1500") == "ok"
-    for request in ["passage a 2 1:0-10", "passage b 1 2:768-1500", "reject 1 768-1500"] {
-      expect producer.ask(request) == "ok"
-    }
+    sender.expect_ok(["end 2 1500"])
+    producer.expect_ok(["passage a 2 1:0-10", "passage b 1 2:768-1500", "reject 1 768-1500"])
 
     expect sender.ask("poll 100000") == "ok"  // Nothing has been earned yet.
     wait(100ms)
@@ -466,16 +432,13 @@ fn expect_requests_at(edit sender: Client, capacity: Int, rate: Int) {
 }
 
 test "old material fills the spare capacity but never the reserve, even after a restart" {
-  with_server(() => {
-    var sender = clients.sender()
-    for request in ["begin 1 48000 1 12 100000", "end 1 4800000"] {
-      expect sender.ask(request) == "ok"
-    }
+  with_server((sender, _) => {
+    sender.expect_ok(["begin 1 48000 1 12 100000", "end 1 4800000"])
 
     expect_requests_at(edit sender, capacity: 110_000, rate: 106_000)
 
     wait(10s)
-    expect sender.ask("begin 2 48000 1 12 100000") == "ok"
+    sender.expect_ok(["begin 2 48000 1 12 100000"])
     expect_requests_at(edit sender, capacity: 110_000, rate: 10_000)
     expect_requests_at(edit sender, capacity: each(100_000, 50_000), rate: 0)
 
@@ -486,47 +449,38 @@ test "old material fills the spare capacity but never the reserve, even after a 
 }
 
 test "a very fast link is used in full only between takes" {
-  with_server(() => {
-    var sender = clients.sender()
-    for request in ["begin 1 48000 1 12 100000", "end 1 48000000"] {
-      expect sender.ask(request) == "ok"
-    }
+  with_server((sender, _) => {
+    sender.expect_ok(["begin 1 48000 1 12 100000", "end 1 48000000"])
 
     expect_requests_at(edit sender, capacity: 3_000_000, rate: 2_996_000)
-    expect sender.ask("begin 2 48000 1 12 100000") == "ok"
+    sender.expect_ok(["begin 2 48000 1 12 100000"])
     expect_requests_at(edit sender, capacity: 3_000_000, rate: 1_250_000)
   })
 }
 
 test "a take keeps its reserve whatever is said of an earlier one" {
-  with_server(() => {
-    var sender = clients.sender()
-    for request in [
+  with_server((sender, _) => {
+    sender.expect_ok([
       "begin 1 48000 1 12 100000",
       "end 1 480000",
       "begin 2 48000 1 12 100000",
       each("end 1 480000", "lost 1 0-1", "found 1"),
-    ] {
-      expect sender.ask(request) == "ok"
-    }
+    ])
 
     expect_requests_at(edit sender, capacity: 100_000, rate: 0)
     expect sender.ask("begin 2 48000 1 12 90000") == "refused take_exists"
     expect sender.ask("begin 3 48000 1 12 90000") == "refused still_live"
     expect_requests_at(edit sender, capacity: 100_000, rate: 0)
 
-    expect sender.ask("end 2 480000") == "ok"
+    sender.expect_ok(["end 2 480000"])
     expect_requests_at(edit sender, capacity: 100_000, rate: 96_000)
   })
 }
 
 test "old material that's waiting for a slow disk doesn't cost the live take any audio" {
   set_time_limit(120s)
-  with_server(() => {
-    var sender = clients.sender(), producer = clients.producer()
-    for request in ["begin 1 48000 1 12 100000", "end 1 4800000", "begin 2 48000 1 12 100000"] {
-      expect sender.ask(request) == "ok"
-    }
+  with_server((sender, producer) => {
+    sender.expect_ok(["begin 1 48000 1 12 100000", "end 1 4800000", "begin 2 48000 1 12 100000"])
 
     // On a link of 100 Mbit/s, this is less than a second of what the server requests.
     set_disk_fault(:slow(10m))
@@ -549,8 +503,7 @@ fn deliver(edit sender: Client, seconds: Int) {
 }
 
 test "a layer that doesn't match its checksum is requested again once it's found" {
-  with_server(() => {
-    var sender = clients.sender(), producer = clients.producer()
+  with_server((sender, producer) => {
     record(edit sender, 1)
     var wrong = singer.piece(each("upper", "lower"), 1, 0, singer.samples(1, 0))
     wrong[100] ^= 1
@@ -560,22 +513,19 @@ test "a layer that doesn't match its checksum is requested again once it's found
     deliver(edit sender, seconds: 4)
     expect sender.ask("erasable 1 0") == "ok\n1-4\n"
 
-    expect sender.ask("found 1") == "ok"
+    sender.expect_ok(["found 1"])
     deliver(edit sender, seconds: 2)
     expect producer.ask_for_bytes("listen 1 0") == exact_reply(1, 0)
   })
 }
 
 test "what the sender has lost is reported, and doesn't hold up the rest" {
-  with_server(() => {
-    var sender = clients.sender(), producer = clients.producer()
+  with_server((sender, producer) => {
     record(edit sender, 1)
-    for request in ["passage a 1 1:0-385", "passage b 2 1:0-384"] {
-      expect producer.ask(request) == "ok"
-    }
+    producer.expect_ok(["passage a 1 1:0-385", "passage b 2 1:0-384"])
 
     expect sender.ask("lost 1 1-5") == "refused past_the_end"
-    expect sender.ask("lost 1 1-2") == "ok"
+    sender.expect_ok(["lost 1 1-2"])
     expect sender.ask("wanted 1") == "ok\n3\n"
     deliver(edit sender, seconds: 3)
     expect sender.ask("wanted 1") == "ok\n0\n"
@@ -583,17 +533,16 @@ test "what the sender has lost is reported, and doesn't hold up the rest" {
     expect producer.ask("takes") == "ok\n1 stuck 48000 1 12 1500 4 3\n"
     expect sender.ask("erasable 1 0") == "ok\n0-1\n2-4\n"
 
-    expect sender.ask("found 1") == "ok"
+    sender.expect_ok(["found 1"])
     deliver(edit sender, seconds: 2)
     expect producer.ask("takes") == "ok\n1 finished 48000 1 12 1500 4 4\n"
   })
 }
 
 test "either role can see how far each take has got" {
-  with_server(() => {
-    var sender = clients.sender(), producer = clients.producer()
+  with_server((sender, producer) => {
     record(edit sender, 1)
-    expect sender.ask("begin 2 48000 2 12 200000") == "ok"
+    sender.expect_ok(["begin 2 48000 2 12 200000"])
     sender.sing("upper", 2, [0, 4])
     expect producer.ask("takes")
       == "ok\n1 collecting 48000 1 12 1500 4 0\n2 live 48000 2 12 960 2 0\n"
@@ -602,23 +551,21 @@ test "either role can see how far each take has got" {
 }
 
 test "a take is finished once it has ended, and its last kept frame is exact or rejected" {
-  with_server(() => {
-    var sender = clients.sender(), producer = clients.producer()
-    expect sender.ask("begin 1 48000 1 12 100000") == "ok"
+  with_server((sender, producer) => {
+    sender.expect_ok(["begin 1 48000 1 12 100000"])
     for layer in ["upper", "lower"] { sender.sing(layer, 1, [0]) }
     expect producer.ask("takes") == "ok\n1 live 48000 1 12 384 1 1\n"
-    expect sender.ask("end 1 386") == "ok"
-    expect producer.ask("reject 1 385-386") == "ok"
+    sender.expect_ok(["end 1 386"])
+    producer.expect_ok(["reject 1 385-386"])
     expect producer.ask("takes") == "ok\n1 collecting 48000 1 12 386 1 1\n"
-    expect producer.ask("reject 1 384-385") == "ok"
+    producer.expect_ok(["reject 1 384-385"])
     expect producer.ask("takes") == "ok\n1 finished 48000 1 12 386 1 1\n"
   })
 }
 
 test "whatever fails, a kept take becomes exact in the end" {
-  with_server(() => {
-    var sender = clients.sender(), producer = clients.producer()
-    for request in ["begin 1 48000 1 12 100000", "end 1 400"] { expect sender.ask(request) == "ok" }
+  with_server((sender, producer) => {
+    sender.expect_ok(["begin 1 48000 1 12 100000", "end 1 400"])
     simulate(() => deliver(edit sender, seconds: 2))
 
     deliver(edit sender, seconds: 4)
@@ -647,12 +594,11 @@ const silence = 0
 
 // The verse is one block, whose upper bits were heard live.
 fn with_rough_verse(scene: fn(edit Client, edit Client)) {
-  with_server(() => {
-    var sender = clients.sender(), producer = clients.producer()
-    expect sender.ask("begin 1 48000 1 12 89875") == "ok"
+  with_server((sender, producer) => {
+    sender.expect_ok(["begin 1 48000 1 12 89875"])
     send_flat(edit sender, "upper", sung, checksum_of: sung)
-    expect sender.ask("end 1 384") == "ok"
-    expect producer.ask("passage verse 1 1:0-384") == "ok"
+    sender.expect_ok(["end 1 384"])
+    producer.expect_ok(["passage verse 1 1:0-384"])
     scene(edit sender, edit producer)
   })
 }
@@ -685,7 +631,7 @@ test "a damaged copy leaves what was heard live, and the right piece still finis
       start([])
     }
 
-    expect sender.ask("found 1") == "ok"
+    sender.expect_ok(["found 1"])
     expect_rough_verse(edit producer, "collecting")
     expect sender.ask("poll 400000") == "ok"  // Nothing has been earned yet.
     wait(100ms)
@@ -710,7 +656,7 @@ test "a layer may be repeated, but not with other bits" {
 test "the right piece counts, even when it's saved together with wrong ones" {
   with_rough_verse((sender, producer) => {
     // While a piece of another take is being saved, the next three gather.
-    expect sender.ask("begin 2 48000 1 12 89875") == "ok"
+    sender.expect_ok(["begin 2 48000 1 12 89875"])
     set_disk_fault(:slow(1s))
     sender.sing("upper", 2, [0])
     for (layer, sample) in [("lower", silence), ("lower", sung), ("upper", silence)] {
@@ -724,10 +670,9 @@ test "the right piece counts, even when it's saved together with wrong ones" {
 }
 
 test "the log names the blocks that disagree, in at most a line a second" {
-  with_server(() => {
-    var sender = clients.sender()
+  with_server((sender, _) => {
     many = List.filled_by(100, block => block)
-    expect sender.ask("begin 7 48000 1 12 100000") == "ok"
+    sender.expect_ok(["begin 7 48000 1 12 100000"])
     sender.sing("upper", 7, many)
     since = checkpoint()
     sender.sing("upper", 7, [5])
@@ -757,20 +702,15 @@ test "the log names the blocks that disagree, in at most a line a second" {
 
 // Takes 1 and 2 have ten blocks each, with only their upper bits.
 fn with_two_rough_takes(scene: fn(edit Client, edit Client)) {
-  with_server(() => {
-    var sender = clients.sender(), producer = clients.producer()
+  with_server((sender, producer) => {
     for take_id in [1, 2] {
-      expect sender.ask("begin {take_id} 48000 1 12 100000") == "ok"
+      sender.expect_ok(["begin {take_id} 48000 1 12 100000"])
       sender.sing("upper", take_id, List.filled_by(10, block => block))
-      expect sender.ask("end {take_id} 3840") == "ok"
+      sender.expect_ok(["end {take_id} 3840"])
     }
 
     scene(edit sender, edit producer)
   })
-}
-
-fn expect_ok(edit client: Client, requests: [Str]) {
-  for request in requests { expect client.ask(request) == "ok" }
 }
 
 const two_cut_verse = "passage verse 1 1:384-768 1:1536-2304"
@@ -786,9 +726,9 @@ fn expect_trimmed_to_verse(edit sender: Client, edit producer: Client) {
 
 test "a trim rejects what's outside the cuts, can be repeated, and outlasts a restart" {
   with_two_rough_takes((sender, producer) => {
-    expect producer.ask(two_cut_verse) == "ok"
+    producer.expect_ok([two_cut_verse])
     for _ in 0..2 {
-      expect producer.ask("trim 1") == "ok"
+      producer.expect_ok(["trim 1"])
       expect_trimmed_to_verse(edit sender, edit producer)
     }
 
@@ -800,7 +740,7 @@ test "a trim rejects what's outside the cuts, can be repeated, and outlasts a re
 
 test "only what a trim kept is requested, and that finishes the passage and the take" {
   with_two_rough_takes((sender, producer) => {
-    expect_ok(edit producer, [two_cut_verse, "trim 1"])
+    producer.expect_ok([two_cut_verse, "trim 1"])
     expect sender.ask("poll 1000000") == "ok"  // Nothing has been earned yet.
     wait(100ms)
     expect sender.ask("poll 1000000") == "ok\nlower 1 1-2\nlower 1 4-6\nlower 2 0-10\n"
@@ -814,34 +754,37 @@ test "only what a trim kept is requested, and that finishes the passage and the 
 
 test "a trim goes by frames, and earlier rejections stand" {
   with_two_rough_takes((sender, producer) => {
-    expect_ok(edit producer, ["reject 1 0-100", "passage verse 1 1:400-800", "trim 1"])
+    producer.expect_ok(["reject 1 0-100", "passage verse 1 1:400-800", "trim 1"])
     expect sender.ask("erasable 1 0") == "ok\n0-1\n3-10\n"
     for cut in ["1:399-800", "1:400-801"] {
       expect producer.ask("passage tag 2 {cut}") == "refused rejected"
     }
 
-    expect producer.ask("passage tag 2 1:400-800") == "ok"
+    producer.expect_ok(["passage tag 2 1:400-800"])
   })
 }
 
 test "a trim goes by the whole list as it stands" {
   with_two_rough_takes((sender, producer) => {
-    expect producer.ask("passage verse 1 1:0-768 2:1536-1920") == "ok"
-    expect_ok(edit producer, ["passage chorus 9 1:3456-3840 1:700-1152", "trim 1"])
+    producer.expect_ok([
+      "passage verse 1 1:0-768 2:1536-1920",
+      "passage chorus 9 1:3456-3840 1:700-1152",
+      "trim 1",
+    ])
     expect sender.ask("erasable 1 0") == "ok\n3-9\n"
-    expect producer.ask("trim 2") == "ok"
+    producer.expect_ok(["trim 2"])
     expect sender.ask("erasable 2 0") == "ok\n0-4\n5-10\n"
-    expect producer.ask("drop chorus") == "ok"
+    producer.expect_ok(["drop chorus"])
     expect sender.ask("erasable 1 0") == "ok\n3-9\n"
-    expect producer.ask("trim 1") == "ok"
+    producer.expect_ok(["trim 1"])
     expect sender.ask("erasable 1 0") == "ok\n2-10\n"
   })
 }
 
 test "only the producer can trim, and only an ended take that a passage uses" {
   with_two_rough_takes((sender, producer) => {
-    expect producer.ask("passage verse 1 1:0-3840") == "ok"
-    expect sender.ask("begin 3 48000 1 12 100000") == "ok"
+    producer.expect_ok(["passage verse 1 1:0-3840"])
+    sender.expect_ok(["begin 3 48000 1 12 100000"])
     for (request, reason) in [
       ("trim 9", "no_such_take"),
       ("trim 3", "still_live"),
@@ -853,7 +796,7 @@ test "only the producer can trim, and only an ended take that a passage uses" {
     }
 
     expect sender.ask("trim 1") == "refused not_allowed"
-    expect producer.ask("trim 1") == "ok"
+    producer.expect_ok(["trim 1"])
     expect producer.ask("left") == "ok\n0 20 0 13740 0\n"
   })
 }
@@ -863,7 +806,7 @@ fn list_every_other_frame(edit producer: Client, first: Int) {
   starts = List.filled_by(1024, at => first + 2 * at)
   for at, group in starts.chunks(32).list() {
     cuts = group.map(frame => "1:{frame}-{frame + 1}")
-    expect producer.ask("passage p{at} 1 {cuts.join(" ")}") == "ok"
+    producer.expect_ok(["passage p{at} 1 {cuts.join(" ")}"])
   }
 }
 
@@ -872,7 +815,7 @@ test "a trim that would leave too many runs rejects nothing" {
     list_every_other_frame(edit producer, first: 1)
     expect producer.ask("trim 1") == "refused too_many"
     expect sender.ask("erasable 1 0") == "ok"
-    expect_ok(edit producer, ["passage head 1 1:0-1", "trim 1"])
+    producer.expect_ok(["passage head 1 1:0-1", "trim 1"])
     expect sender.ask("erasable 1 0") == "ok\n6-10\n"
   })
 }
@@ -880,22 +823,21 @@ test "a trim that would leave too many runs rejects nothing" {
 test "earlier rejections that a trim joins up count as one run" {
   with_two_rough_takes((sender, producer) => {
     list_every_other_frame(edit producer, first: 0)
-    expect_ok(edit producer, ["reject 1 3000-3001", "reject 1 3002-3003", "trim 1"])
+    producer.expect_ok(["reject 1 3000-3001", "reject 1 3002-3003", "trim 1"])
     expect sender.ask("erasable 1 0") == "ok\n6-10\n"
   })
 }
 
 test "a trim keeps both sides of a crossfade, and not a frame more" {
   with_two_rough_takes((sender, producer) => {
-    expect_ok(edit producer, ["passage verse 1 1:0-768 ~2 2:768-1152", "trim 1", "trim 2"])
+    producer.expect_ok(["passage verse 1 1:0-768 ~2 2:768-1152", "trim 1", "trim 2"])
     expect sender.ask("erasable 1 0") == "ok\n3-10\n"
     expect sender.ask("erasable 2 0") == "ok\n0-1\n3-10\n"
     for cut in ["1:770-771", "2:765-766"] {
       expect producer.ask("passage tag 2 {cut}") == "refused rejected"
     }
 
-    expect producer.ask("passage tag 2 1:768-770 2:766-768") == "ok"
-    expect producer.ask("drop tag") == "ok"
+    producer.expect_ok(["passage tag 2 1:768-770 2:766-768", "drop tag"])
     deliver(edit sender, seconds: 3)
     expect producer.ask("report") == "ok\nverse finished 1 1 48000 1 1152\n"
   })
@@ -903,7 +845,7 @@ test "a trim keeps both sides of a crossfade, and not a frame more" {
 
 test "whatever fails, a trim happens whole or not at all" {
   with_two_rough_takes((sender, producer) => {
-    expect producer.ask(two_cut_verse) == "ok"
+    producer.expect_ok([two_cut_verse])
     reply = simulate(() => producer.ask("trim 1"))
 
     power_loss()
@@ -918,7 +860,7 @@ test "whatever fails, a trim happens whole or not at all" {
 
 test "when one producer lists what another trims, the passage is whole or refused" {
   with_two_rough_takes((sender, producer) => {
-    expect producer.ask(two_cut_verse) == "ok"
+    producer.expect_ok([two_cut_verse])
     requests = ["passage tag 2 1:3456-3840", "trim 1"]
     replies = simulate(only: [], () => tasks.map_index(2, at => {
       var other = clients.producer("producer-{at}")
@@ -934,15 +876,13 @@ test "when one producer lists what another trims, the passage is whole or refuse
 // ## Masters
 
 test "a master is the exact cuts, blended across each crossfade" {
-  with_server(() => {
-    var sender = clients.sender(), producer = clients.producer()
+  with_server((sender, producer) => {
     channels = each(1, 2)
     for take_id in [1, 2] {
-      expect sender.ask("begin {take_id} 48000 {channels} 12 200000") == "ok"
-      expect sender.ask("end {take_id} 700") == "ok"
+      sender.expect_ok(["begin {take_id} 48000 {channels} 12 200000", "end {take_id} 700"])
     }
 
-    expect producer.ask("passage verse 1 1:100-380 ~20 2:390-600 1:5-15") == "ok"
+    producer.expect_ok(["passage verse 1 1:100-380 ~20 2:390-600 1:5-15"])
     expect producer.ask("master verse 1 0") == "refused unfinished"
     deliver(edit sender, seconds: 3)
 
@@ -966,9 +906,9 @@ test "a master is the exact cuts, blended across each crossfade" {
     }
 
     expect producer.ask("master verse 1 500") == "refused past_the_end"
-    expect producer.ask("drop verse") == "ok"
+    producer.expect_ok(["drop verse"])
     expect producer.ask("master verse 1 0") == "refused no_such_passage"
-    expect producer.ask("passage verse 1 1:0-10") == "ok"
+    producer.expect_ok(["passage verse 1 1:0-10"])
     expect producer.ask("master verse 1 0") == "refused changed"
   })
 }
@@ -985,16 +925,14 @@ fn send_pieces(edit sender: Client, pieces: [(Str, Int, Int)]) {
 
 // Take 1's blocks are exact, rough and rough. Take 2's have nothing, lower bits and upper bits.
 fn with_patchy_verse(scene: fn(edit Client, edit Client)) {
-  with_server(() => {
-    var sender = clients.sender(), producer = clients.producer()
+  with_server((sender, producer) => {
     for (take_id, live_bits) in [(1, 12), (2, 8)] {
-      expect sender.ask("begin {take_id} 48000 1 {live_bits} 100000") == "ok"
-      expect sender.ask("end {take_id} 1152") == "ok"
+      sender.expect_ok(["begin {take_id} 48000 1 {live_bits} 100000", "end {take_id} 1152"])
     }
 
     send_pieces(edit sender, [("upper", 1, 0), ("lower", 1, 0), ("upper", 1, 1), ("upper", 1, 2)])
     send_pieces(edit sender, [("lower", 2, 1), ("upper", 2, 2)])
-    expect producer.ask("passage verse 1 1:0-768 ~2 2:768-1152") == "ok"
+    producer.expect_ok(["passage verse 1 1:0-768 ~2 2:768-1152"])
     scene(edit sender, edit producer)
   })
 }
@@ -1046,7 +984,7 @@ test "while the last pieces arrive and the cuts change, an audition is of one ed
         () => {
           var editor = clients.producer("editor")
           wait(delay)
-          expect editor.ask("passage verse 1 2:0-1152") == "ok"
+          editor.expect_ok(["passage verse 1 2:0-1152"])
         },
         () => {
           var listener = clients.producer("listener"), replies = List<List<u8>>()
@@ -1088,7 +1026,7 @@ test "hearing and asking write nothing, and leave the same pieces to be requeste
 
 test "a flood of hearing and asking, behind a slow disk, doesn't cost the live take any audio" {
   with_patchy_verse((sender, producer) => {
-    expect sender.ask("begin 3 48000 1 12 100000") == "ok"
+    sender.expect_ok(["begin 3 48000 1 12 100000"])
 
     // The rest wait behind this change, until there's no room for more.
     set_disk_fault(:slow(10m))
@@ -1121,7 +1059,7 @@ test "an audition is refused as a master is" {
 test "a passage's cuts are given as they're listed, without crossfades of no length" {
   with_patchy_verse((sender, producer) => {
     expect producer.ask("cuts verse") == "ok\n1:0-768 ~2 2:768-1152\n"
-    expect producer.ask("passage tag 5 1:0-10 ~0 1:20-30") == "ok"
+    producer.expect_ok(["passage tag 5 1:0-10 ~0 1:20-30"])
     expect producer.ask("cuts tag") == "ok\n1:0-10 1:20-30\n"
     expect producer.ask("cuts chorus") == "refused no_such_passage"
     expect sender.ask("cuts verse") == "refused not_allowed"
@@ -1135,10 +1073,10 @@ test "only the producer may ask what's left of a passage, but either role of the
     expect sender.ask("left") == "ok\n2 3 0 4122 0\n"
 
     // A take counts only once it has ended.
-    expect sender.ask("begin 3 48000 2 12 200000") == "ok"
+    sender.expect_ok(["begin 3 48000 2 12 200000"])
     sender.sing("upper", 3, [0, 2])
     expect producer.ask("left") == "ok\n2 3 0 4122 0\n"
-    expect sender.ask("end 3 500") == "ok"
+    sender.expect_ok(["end 3 500"])
     expect producer.ask("left") == "ok\n3 5 0 6870 0\n"
   })
 }
@@ -1146,7 +1084,7 @@ test "only the producer may ask what's left of a passage, but either role of the
 test "what's left of a passage counts each block once, until it's stored or lost" {
   with_patchy_verse((sender, producer) => {
     expect producer.ask("left verse") == "ok\n1 3 0 2748 0\n"
-    expect producer.ask("passage intro 0 2:0-768") == "ok"
+    producer.expect_ok(["passage intro 0 2:0-768"])
     for requested in [0, 6] {
       expect sender.poll(1_000_000).size == requested
       expect producer.ask("left intro") == "ok\n2 0 0 1869 0\n"
@@ -1154,11 +1092,11 @@ test "what's left of a passage counts each block once, until it's stored or lost
       wait(100ms)
     }
 
-    expect sender.ask("lost 2 1-2") == "ok"
+    sender.expect_ok(["lost 2 1-2"])
     expect producer.ask("left intro") == "ok\n1 0 1 1374 0\n"
     expect producer.ask("left verse") == "ok\n0 3 1 2253 1374\n"
 
-    for request in ["drop intro", "reject 2 0-384"] { expect producer.ask(request) == "ok" }
+    producer.expect_ok(["drop intro", "reject 2 0-384"])
     kill()
     start([])
     for request in ["left verse", "left"] { expect producer.ask(request) == "ok\n0 3 1 2253 0\n" }
@@ -1197,8 +1135,8 @@ fn expect_agreement(edit sender: Client, edit producer: Client, model: Model) {
 }
 
 fn expect_same_as_model(actions: [Action]) {
-  with_server(() => {
-    var sender = clients.sender(), producer = clients.producer(), model = Model()
+  with_server((sender, producer) => {
+    var model = Model()
     opening: List<Action> = [:begin(1, 0), :end(1), :begin(2, 0)]
     for action in opening + actions {
       expected = model.apply(action)
@@ -1253,9 +1191,8 @@ test "whatever pieces come for a block, the first stands" (arrivals: Arrivals, i
 // ## Who may do what
 
 test "a datagram that isn't properly signed gets no reply" {
-  with_server(() => {
-    var sender = clients.sender()
-    expect sender.ask("begin 1 48000 1 12 100000") == "ok"
+  with_server((sender, _) => {
+    sender.expect_ok(["begin 1 48000 1 12 100000"])
     datagram = sender.seal("end 1 1000")
     for at in 0..datagram.size {
       var forged = copy datagram
@@ -1269,8 +1206,8 @@ test "a datagram that isn't properly signed gets no reply" {
 }
 
 test "one role's key doesn't sign for the other" {
-  with_server(() => {
-    var sender = clients.sender(), as_producer = clients.forger('P', sender_key)
+  with_server((sender, _) => {
+    var as_producer = clients.forger('P', sender_key)
     var as_sender = clients.forger('S', producer_key)
     record(edit sender, 1)
     for request in ["listen 1 0", "reject 1 0-1500"] { expect as_producer.ask(request) == "" }
@@ -1280,13 +1217,12 @@ test "one role's key doesn't sign for the other" {
 }
 
 test "a request that's overtaken, repeated or from before a restart does nothing" {
-  with_server(() => {
-    var sender = clients.sender()
+  with_server((sender, _) => {
     expect sender.ask("end 1 1000") == "refused no_such_take"
     overtaken = sender.seal("end 1 1000")
     repeated = sender.seal("end 1 1000")
     expect sender.exchange(repeated).contains("refused no_such_take")
-    expect sender.ask("begin 1 48000 1 12 100000") == "ok"
+    sender.expect_ok(["begin 1 48000 1 12 100000"])
     for stale in [overtaken, repeated] { expect sender.exchange(stale).size == 33 }
 
     unsent = sender.seal("end 1 1000")
@@ -1298,9 +1234,8 @@ test "a request that's overtaken, repeated or from before a restart does nothing
 }
 
 test "audio counts only if the sender signed it in this run of the server" {
-  with_server(() => {
-    var sender = clients.sender(), producer = clients.producer()
-    expect sender.ask("begin 1 48000 1 12 100000") == "ok"
+  with_server((sender, producer) => {
+    sender.expect_ok(["begin 1 48000 1 12 100000"])
     expect producer.ask("listen 1 0") == "ok\nmissing\n"
     producer.sing("upper", 1, [0])
     kill()
@@ -1311,8 +1246,7 @@ test "audio counts only if the sender signed it in this run of the server" {
 }
 
 test "neither role can make the other's requests" {
-  with_server(() => {
-    var sender = clients.sender(), producer = clients.producer()
+  with_server((sender, producer) => {
     for request in [
       "begin 1 48000 1 12 100000",
       "end 1 9",

@@ -32,9 +32,7 @@ test "whatever old material arrives while the disk stalls, all of the live take 
   keys = ["SENDER_KEY={sender_key}", "PRODUCER_KEY={producer_key}"]
   scenarios.run(main, settings: [keys[0], keys[1]], () => {
     var sender = clients.sender(), producer = clients.producer()
-    for request in ["begin 1 48000 1 12 100000", "end 1 48000", "begin 2 48000 1 12 100000"] {
-      expect sender.ask(request) == "ok"
-    }
+    sender.expect_ok(["begin 1 48000 1 12 100000", "end 1 48000", "begin 2 48000 1 12 100000"])
 
     set_disk_fault(:slow(5s), optional: true)
     for live_block, traffic in session {
@@ -57,9 +55,7 @@ test "a piece whose block can't be read in time is dropped, but the rest are sto
   keys = ["SENDER_KEY={sender_key}", "PRODUCER_KEY={producer_key}"]
   scenarios.run(main, settings: [keys[0], keys[1]], () => {
     var sender = clients.sender()
-    for request in ["begin 1 48000 1 12 100000", "end 1 48000", "begin 2 48000 1 12 100000"] {
-      expect sender.ask(request) == "ok"
-    }
+    sender.expect_ok(["begin 1 48000 1 12 100000", "end 1 48000", "begin 2 48000 1 12 100000"])
 
     sender.sing("upper", 1, [89, 90, 91])
     start(["FAIL_READS=Z"])  // That's the byte 90, in the middle block's key.
