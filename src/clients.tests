@@ -1,7 +1,7 @@
 // A sender and a producer for scenes. They follow PROTOCOL.md, and share no code with the server.
 import sha256
 import server/scenarios { udp_connect_to, write_bytes }
-import ./singer
+import ./singer { Voice }
 
 pub const sender_key = "the-sender's-own-key"
 pub const producer_key = "the-producer's-own-key"
@@ -61,10 +61,22 @@ pub fn Client.expect_ok(edit self, requests: [Str]) {
 // Sends audio, which gets no reply, and allows time for it to be saved.
 pub fn Client.send(edit self, body: [u8]) { _ = @exchange(@seal(body), timeout: 30ms) }
 
-pub fn Client.sing(edit self, layer: Str, take_id: Int, blocks: [Int]) {
-  for block in blocks {
-    @send(singer.piece(layer, take_id, block, singer.samples(take_id, block)))
-  }
+pub fn Client.sing(edit self, layer: Str, take_id: Int, blocks: [Int], voice: Voice = Voice {}) {
+  for block in blocks { @send(voice.piece(layer, take_id, block)) }
+}
+
+// Begins a mono take, sings the upper bits of the blocks that are `heard` live, and ends it. By
+// default it has four blocks, and all are heard.
+pub fn Client.record(
+  edit self,
+  take_id: Int,
+  frames: Int = 1500,
+  heard: List<Int>? = none,
+  voice: Voice = Voice {},
+) {
+  @expect_ok(["begin {take_id} 48000 1 {voice.live_bits} 100000"])
+  @sing("upper", take_id, heard else List.filled_by(frames.ceil_div(384), block => block), voice)
+  @expect_ok(["end {take_id} {frames}"])
 }
 
 // Polls, and returns each piece that's requested, as its layer, take and block.

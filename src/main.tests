@@ -5,7 +5,7 @@ import server/scenarios {
 import ./audio
 import ./clients { Client, producer_key, sender_key }
 import ./model { Action, Model, Sent }
-import ./singer
+import ./singer { Voice, pcm_of_runs }
 
 with scenarios
 
@@ -108,7 +108,7 @@ test "two layers aren't exact unless each came with the block's checksum" {
     layers = each(["lower", "upper"], ["upper", "lower"])
     for layer in layers {
       checksum = singer.checksum(samples) ^ if wrong.has(layer) { 1 } else { 0 }
-      sender.send(concat(["{layer} 1 0 {checksum}\n", singer.packed(samples, layer, 12)]))
+      sender.send(singer.piece(layer, 1, 0, samples, given: checksum))
     }
 
     heard = if layers[0] == "upper" { "rough" } else { "missing" }
@@ -164,17 +164,10 @@ test "no piece, good or bad, is answered or uses up a sequence number" (
 
 // ## Passages
 
-// Records a mono take of four blocks, whose upper bits all arrive.
-fn record(edit sender: Client, take_id: Int) {
-  sender.expect_ok(["begin {take_id} 48000 1 12 100000"])
-  sender.sing("upper", take_id, [0, 1, 2, 3])
-  sender.expect_ok(["end {take_id} 1500"])
-}
-
 test "a passage is finished only when both sides of its crossfade are exact" {
   with_server((sender, producer) => {
     since = checkpoint()
-    for take_id in [1, 2] { record(edit sender, take_id) }
+    for take_id in [1, 2] { sender.record(take_id) }
     sender.sing("lower", 1, [0, 1])
     sender.sing("lower", 2, [2, 3])
     producer.expect_ok(["passage verse 5 1:0-768 2:768-1500"])
@@ -203,7 +196,7 @@ test "a passage is finished only when both sides of its crossfade are exact" {
 
 test "a passage that can't be played is refused" {
   with_server((sender, producer) => {
-    record(edit sender, 1)
+    sender.record(1)
     sender.expect_ok([
       "begin 2 44100 1 12 100000",
       "end 2 900",
@@ -238,7 +231,7 @@ test "a passage that can't be played is refused" {
 
 test "the sender may erase only blocks that are exact or wholly rejected" {
   with_server((sender, producer) => {
-    record(edit sender, 1)
+    sender.record(1)
     expect sender.ask("erasable 1 0") == "ok"
     sender.sing("lower", 1, [0])
     expect sender.ask("erasable 1 0") == "ok\n0-1\n"
@@ -254,7 +247,7 @@ test "the sender may erase only blocks that are exact or wholly rejected" {
 
 test "the list of what may be erased can be read to the end of the longest take" {
   with_server((sender, producer) => {
-    sender.expect_ok(["begin 1 48000 1 12 100000", "end 1 402653184"])
+    sender.record(1, frames: 402_653_184, heard: [])
 
     producer.expect_ok(["reject 1 0-402653184"])
     expect sender.ask("erasable 1 0") == "ok\n0-1048576\n"
@@ -266,7 +259,7 @@ type TakeBlocks = Int where 1 <= it <= 1 << 20
 
 test "wherever a page of `erasable` ends, the next can be asked for" (blocks: TakeBlocks) {
   with_server((sender, producer) => {
-    sender.expect_ok(["begin 1 48000 1 12 100000", "end 1 {384 * blocks}"])
+    sender.record(1, frames: 384 * blocks, heard: [])
 
     producer.expect_ok(["reject 1 0-{384 * blocks}"])
     expect sender.ask("erasable 1 {blocks - 1}") == "ok\n0-{blocks}\n"
@@ -276,7 +269,7 @@ test "wherever a page of `erasable` ends, the next can be asked for" (blocks: Ta
 
 test "a passage and a rejection never share a frame, even in a crossfade" {
   with_server((sender, producer) => {
-    for take_id in [1, 2] { record(edit sender, take_id) }
+    for take_id in [1, 2] { sender.record(take_id) }
     producer.expect_ok(["passage verse 1 1:0-700 ~50 2:700-1500"])
     for range in ["1 749-1500", "2 0-651"] {
       expect producer.ask("reject {range}") == "refused in_use"
@@ -294,7 +287,7 @@ test "a passage and a rejection never share a frame, even in a crossfade" {
 
 test "nothing takes back a rejection, or the permission to erase" {
   with_server((sender, producer) => {
-    record(edit sender, 1)
+    sender.record(1)
     sender.sing("lower", 1, [0])
     producer.expect_ok(["reject 1 768-1500"])
 
@@ -315,7 +308,7 @@ test "nothing takes back a rejection, or the permission to erase" {
 
 test "when one producer lists what another rejects, just one of them succeeds" {
   with_server((sender, _) => {
-    record(edit sender, 1)
+    sender.record(1)
     requests = ["passage verse 1 1:0-1500", "reject 1 0-1500"]
     replies = simulate(only: [], () => tasks.map_index(2, at => {
       var producer = clients.producer("producer-{at}")
@@ -330,7 +323,7 @@ test "when one producer lists what another rejects, just one of them succeeds" {
 
 test "audio that couldn't be saved isn't erasable" {
   with_server((sender, producer) => {
-    record(edit sender, 1)
+    sender.record(1)
     set_disk_fault(each(:full, :error))
     sender.sing("lower", 1, [0])
     expect producer.ask("reject 1 0-1500") == "down"
@@ -347,7 +340,7 @@ test "audio that couldn't be saved isn't erasable" {
 
 test "while the store takes no audio, the sender is told that it's down" {
   with_server((sender, producer) => {
-    record(edit sender, 1)
+    sender.record(1)
     set_disk_fault(:error)
     for block in [0, 1] { sender.sing("lower", 1, [block]) }
     wait(30s)
@@ -363,7 +356,7 @@ test "while the store takes no audio, the sender is told that it's down" {
 
 test "audio isn't erasable until the disk has synced it" {
   with_server((sender, _) => {
-    record(edit sender, 1)
+    sender.record(1)
     set_disk_fault(:slow(2s))
     sender.sing("lower", 1, [0])
     expect sender.ask("erasable 1 0") == "ok"
@@ -374,7 +367,7 @@ test "audio isn't erasable until the disk has synced it" {
 
 test "whatever fails, audio that was called erasable or finished is on the disk" {
   with_server((sender, producer) => {
-    record(edit sender, 1)
+    sender.record(1)
     producer.expect_ok(["passage word 1 1:0-384"])
     (erasable, report) = simulate(() => {
       sender.sing("lower", 1, [0])
@@ -393,10 +386,8 @@ test "whatever fails, audio that was called erasable or finished is on the disk"
 
 test "gaps and detail are requested in the producer's order, and again if they don't come" {
   with_server((sender, producer) => {
-    record(edit sender, 1)
-    sender.expect_ok(["begin 2 48000 1 12 100000"])
-    sender.sing("upper", 2, [1, 3])
-    sender.expect_ok(["end 2 1500"])
+    sender.record(1)
+    sender.record(2, heard: [1, 3])
     producer.expect_ok(["passage a 2 1:0-10", "passage b 1 2:768-1500", "reject 1 768-1500"])
 
     expect sender.ask("poll 100000") == "ok"  // Nothing has been earned yet.
@@ -433,7 +424,7 @@ fn expect_requests_at(edit sender: Client, capacity: Int, rate: Int) {
 
 test "old material fills the spare capacity but never the reserve, even after a restart" {
   with_server((sender, _) => {
-    sender.expect_ok(["begin 1 48000 1 12 100000", "end 1 4800000"])
+    sender.record(1, frames: 4_800_000, heard: [])
 
     expect_requests_at(edit sender, capacity: 110_000, rate: 106_000)
 
@@ -450,7 +441,7 @@ test "old material fills the spare capacity but never the reserve, even after a 
 
 test "a very fast link is used in full only between takes" {
   with_server((sender, _) => {
-    sender.expect_ok(["begin 1 48000 1 12 100000", "end 1 48000000"])
+    sender.record(1, frames: 48_000_000, heard: [])
 
     expect_requests_at(edit sender, capacity: 3_000_000, rate: 2_996_000)
     sender.expect_ok(["begin 2 48000 1 12 100000"])
@@ -504,7 +495,7 @@ fn deliver(edit sender: Client, seconds: Int) {
 
 test "a layer that doesn't match its checksum is requested again once it's found" {
   with_server((sender, producer) => {
-    record(edit sender, 1)
+    sender.record(1)
     var wrong = singer.piece(each("upper", "lower"), 1, 0, singer.samples(1, 0))
     wrong[100] ^= 1
     sender.send(wrong)
@@ -521,7 +512,7 @@ test "a layer that doesn't match its checksum is requested again once it's found
 
 test "what the sender has lost is reported, and doesn't hold up the rest" {
   with_server((sender, producer) => {
-    record(edit sender, 1)
+    sender.record(1)
     producer.expect_ok(["passage a 1 1:0-385", "passage b 2 1:0-384"])
 
     expect sender.ask("lost 1 1-5") == "refused past_the_end"
@@ -541,7 +532,7 @@ test "what the sender has lost is reported, and doesn't hold up the rest" {
 
 test "either role can see how far each take has got" {
   with_server((sender, producer) => {
-    record(edit sender, 1)
+    sender.record(1)
     sender.expect_ok(["begin 2 48000 2 12 200000"])
     sender.sing("upper", 2, [0, 4])
     expect producer.ask("takes")
@@ -565,7 +556,7 @@ test "a take is finished once it has ended, and its last kept frame is exact or 
 
 test "whatever fails, a kept take becomes exact in the end" {
   with_server((sender, producer) => {
-    sender.expect_ok(["begin 1 48000 1 12 100000", "end 1 400"])
+    sender.record(1, frames: 400, heard: [])
     simulate(() => deliver(edit sender, seconds: 2))
 
     deliver(edit sender, seconds: 4)
@@ -580,45 +571,36 @@ test "whatever fails, a kept take becomes exact in the end" {
 
 // ## Pieces that disagree
 
-// Sends a block whose samples all have one value, with the checksum of another such block.
-fn send_flat(edit sender: Client, layer: Str, sample: Int, checksum_of: Int) {
-  checksum = singer.checksum(List.filled(384, checksum_of))
-  packed = singer.packed(List.filled(384, sample), layer, 12)
-  sender.send(concat(["{layer} 1 0 {checksum}\n", packed]))
-}
-
-fn flat_pcm(sample: Int) -> List<u8> { singer.pcm(List.filled(384, sample)) }
-
-const sung = 0x123456
-const silence = 0
+const sung = Voice { level: 0x123456 }
+const silence = Voice { level: 0 }
 
 // The verse is one block, whose upper bits were heard live.
 fn with_rough_verse(scene: fn(edit Client, edit Client)) {
   with_server((sender, producer) => {
-    sender.expect_ok(["begin 1 48000 1 12 89875"])
-    send_flat(edit sender, "upper", sung, checksum_of: sung)
-    sender.expect_ok(["end 1 384"])
+    sender.record(1, frames: 384, voice: sung)
     producer.expect_ok(["passage verse 1 1:0-384"])
     scene(edit sender, edit producer)
   })
 }
 
 fn expect_rough_verse(edit producer: Client, progress: Str) {
-  expect producer.ask_for_bytes("listen 1 0") == concat(["ok\nrough\n", flat_pcm(0x123000)])
+  expect producer.ask_for_bytes("listen 1 0")
+    == concat(["ok\nrough\n", pcm_of_runs([(384, 0x123000)])])
   expect producer.ask("report") == "ok\nverse {progress} 1 1 48000 1 384\n"
   expect producer.ask("takes") == "ok\n1 {progress} 48000 1 12 384 1 0\n"
 }
 
 fn expect_finished_verse(edit sender: Client, edit producer: Client) {
   expect producer.ask("report") == "ok\nverse finished 1 1 48000 1 384\n"
-  expect producer.ask_for_bytes("master verse 1 0") == concat(["ok\n", flat_pcm(sung)])
+  expect producer.ask_for_bytes("master verse 1 0")
+    == concat(["ok\n", pcm_of_runs([(384, 0x123456)])])
   expect sender.ask("erasable 1 0") == "ok\n0-1\n"
 }
 
 test "a damaged copy leaves what was heard live, and the right piece still finishes it" {
   with_rough_verse((sender, producer) => {
-    checksum_of = each(silence, sung)
-    for layer in ["lower", "upper"] { send_flat(edit sender, layer, silence, checksum_of) }
+    damaged = Voice { ..silence, checksum_of: each(silence.level, sung.level) }
+    for layer in ["lower", "upper"] { sender.sing(layer, 1, [0], damaged) }
     for _ in 0..2 {
       expect_rough_verse(edit producer, "stuck")
       expect sender.ask("erasable 1 0") == "ok"
@@ -637,18 +619,18 @@ test "a damaged copy leaves what was heard live, and the right piece still finis
     wait(100ms)
     expect sender.ask("poll 400000") == "ok\nlower 1 0-1\n"
 
-    send_flat(edit sender, "lower", sung + 1, checksum_of: sung)
+    sender.sing("lower", 1, [0], Voice { level: 0x123457, checksum_of: sung.level })
     expect_rough_verse(edit producer, "stuck")
-    send_flat(edit sender, "lower", sung, checksum_of: sung)
+    sender.sing("lower", 1, [0], sung)
     expect_finished_verse(edit sender, edit producer)
   })
 }
 
 test "a layer may be repeated, but not with other bits" {
   with_rough_verse((sender, producer) => {
-    send_flat(edit sender, "upper", sung, checksum_of: sung)
+    sender.sing("upper", 1, [0], sung)
     expect_rough_verse(edit producer, "collecting")
-    send_flat(edit sender, "upper", silence, checksum_of: sung)
+    sender.sing("upper", 1, [0], Voice { ..silence, checksum_of: sung.level })
     expect_rough_verse(edit producer, "stuck")
   })
 }
@@ -659,8 +641,8 @@ test "the right piece counts, even when it's saved together with wrong ones" {
     sender.expect_ok(["begin 2 48000 1 12 89875"])
     set_disk_fault(:slow(1s))
     sender.sing("upper", 2, [0])
-    for (layer, sample) in [("lower", silence), ("lower", sung), ("upper", silence)] {
-      send_flat(edit sender, layer, sample, checksum_of: sample)
+    for (layer, voice) in [("lower", silence), ("lower", sung), ("upper", silence)] {
+      sender.sing(layer, 1, [0], voice)
     }
 
     set_disk_fault(:ok)
@@ -703,12 +685,7 @@ test "the log names the blocks that disagree, in at most a line a second" {
 // Takes 1 and 2 have ten blocks each, with only their upper bits.
 fn with_two_rough_takes(scene: fn(edit Client, edit Client)) {
   with_server((sender, producer) => {
-    for take_id in [1, 2] {
-      sender.expect_ok(["begin {take_id} 48000 1 12 100000"])
-      sender.sing("upper", take_id, List.filled_by(10, block => block))
-      sender.expect_ok(["end {take_id} 3840"])
-    }
-
+    for take_id in [1, 2] { sender.record(take_id, frames: 3840) }
     scene(edit sender, edit producer)
   })
 }
@@ -915,31 +892,21 @@ test "a master is the exact cuts, blended across each crossfade" {
 
 // ## Hearing a passage before it's exact
 
-// Every sample of take 1 is 0x123456, with 12 live bits. Take 2 has 0x20ffff, with 8.
-fn send_pieces(edit sender: Client, pieces: [(Str, Int, Int)]) {
-  for (layer, take_id, block) in pieces {
-    (sample, live_bits) = if take_id == 1 { (0x123456, 12) } else { (0x20ffff, 8) }
-    sender.send(singer.piece(layer, take_id, block, List.filled(384, sample), live_bits))
-  }
-}
+const first_voice = Voice { level: 0x123456 }
+const second_voice = Voice { level: 0x20ffff, live_bits: 8 }
 
 // Take 1's blocks are exact, rough and rough. Take 2's have nothing, lower bits and upper bits.
 fn with_patchy_verse(scene: fn(edit Client, edit Client)) {
   with_server((sender, producer) => {
-    for (take_id, live_bits) in [(1, 12), (2, 8)] {
-      sender.expect_ok(["begin {take_id} 48000 1 {live_bits} 100000", "end {take_id} 1152"])
-    }
-
-    send_pieces(edit sender, [("upper", 1, 0), ("lower", 1, 0), ("upper", 1, 1), ("upper", 1, 2)])
-    send_pieces(edit sender, [("lower", 2, 1), ("upper", 2, 2)])
+    sender.record(1, frames: 1152, heard: [], voice: first_voice)
+    sender.record(2, frames: 1152, heard: [], voice: second_voice)
+    sender.sing("upper", 1, [0, 1, 2], first_voice)
+    sender.sing("lower", 1, [0], first_voice)
+    sender.sing("lower", 2, [1], second_voice)
+    sender.sing("upper", 2, [2], second_voice)
     producer.expect_ok(["passage verse 1 1:0-768 ~2 2:768-1152"])
     scene(edit sender, edit producer)
   })
-}
-
-// Each run is a number of samples, and their value.
-fn pcm_of_runs(runs: [(Size, Int)]) -> List<u8> {
-  singer.pcm(runs.flat_map(((count, sample)) => List.filled(count, sample)))
 }
 
 fn expect_audition(edit producer: Client, from: Int, quality: Str, runs: [(Size, Int)]) {
@@ -959,15 +926,16 @@ test "an audition plays the best that's stored, and names the worst block that i
 
 test "what an audition calls exact is what the master will have" {
   with_patchy_verse((sender, producer) => {
-    send_pieces(edit sender, [("lower", 1, 1), ("upper", 2, 1), ("lower", 2, 2)])
-    send_pieces(edit sender, [("upper", 2, 0), ("lower", 2, 0)])
+    sender.sing("lower", 1, [1], first_voice)
+    sender.sing("upper", 2, [0, 1], second_voice)
+    sender.sing("lower", 2, [0, 2], second_voice)
     fading = producer.ask_for_bytes("audition verse 1 384").strip_prefix("ok\nexact\n")
       else panic("both sides of the first half of the crossfade are exact")
     expect producer.ask("audition verse 1 768").starts_with("ok\nrough\n")
     expect_audition(edit producer, 770, "exact", [(382, 0x20ffff)])
     expect producer.ask("master verse 1 384") == "refused unfinished"
 
-    send_pieces(edit sender, [("lower", 1, 2)])
+    sender.sing("lower", 1, [2], first_voice)
     expect producer.ask_for_bytes("master verse 1 384") == concat(["ok\n", fading])
     expect producer.ask_for_bytes("master verse 1 770")
       == concat(["ok\n", pcm_of_runs([(382, 0x20ffff)])])
@@ -980,7 +948,10 @@ test "while the last pieces arrive and the cuts change, an audition is of one ed
     (_, _, heard) = simulate(
       only: [],
       () => tasks.all(
-        () => send_pieces(edit sender, [("lower", 1, 1), ("upper", 2, 1)]),
+        () => {
+          sender.sing("lower", 1, [1], first_voice)
+          sender.sing("upper", 2, [1], second_voice)
+        },
         () => {
           var editor = clients.producer("editor")
           wait(delay)
@@ -1209,7 +1180,7 @@ test "one role's key doesn't sign for the other" {
   with_server((sender, _) => {
     var as_producer = clients.forger('P', sender_key)
     var as_sender = clients.forger('S', producer_key)
-    record(edit sender, 1)
+    sender.record(1)
     for request in ["listen 1 0", "reject 1 0-1500"] { expect as_producer.ask(request) == "" }
     expect as_sender.ask("begin 2 48000 1 12 100000") == ""
     expect sender.ask("takes") == "ok\n1 collecting 48000 1 12 1500 4 0\n"

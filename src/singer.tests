@@ -12,6 +12,11 @@ pub fn pcm(values: [Int]) -> List<u8> {
   values.flat_map(value => [0, 8, 16].map(shift => u8.wrap(value >> shift)))
 }
 
+// Each run is a number of samples, and their value.
+pub fn pcm_of_runs(runs: [(Size, Int)]) -> List<u8> {
+  pcm(runs.flat_map(((count, sample)) => List.filled(count, sample)))
+}
+
 pub fn checksum(values: [Int]) -> u32 { crc.crc32(0, pcm(values)) }
 
 pub fn packed(values: [Int], layer: Str, live_bits: Int) -> List<u8> {
@@ -28,7 +33,26 @@ pub fn packed(values: [Int], layer: Str, live_bits: Int) -> List<u8> {
   bytes
 }
 
-// The body of the datagram for one layer of a block.
-pub fn piece(layer: Str, take_id: Int, block: Int, values: [Int], live_bits: Int = 12) -> List<u8> {
-  concat(["{layer} {take_id} {block} {checksum(values)}\n", packed(values, layer, live_bits)])
+// The body of the datagram for one layer of a block. It has the right checksum, unless it's `given`
+// another.
+pub fn piece(
+  layer: Str,
+  take_id: Int,
+  block: Int,
+  values: [Int],
+  live_bits: Int = 12,
+  given: u32? = none,
+) -> List<u8> {
+  line = "{layer} {take_id} {block} {given else checksum(values)}\n"
+  concat([line, packed(values, layer, live_bits)])
+}
+
+// How a take sounds. It's noise, unless all of its samples have one `level`. With `checksum_of`,
+// its pieces carry the checksum that they'd have at that level.
+pub data Voice { live_bits: Int = 12, level: Int? = none, checksum_of: Int? = none }
+
+pub fn Voice.piece(self, layer: Str, take_id: Int, block: Int) -> List<u8> {
+  values = @level.map(level => List.filled(384, level)) else samples(take_id, block)
+  given = @checksum_of.map(level => checksum(List.filled(384, level)))
+  piece(layer, take_id, block, values, @live_bits, given)
 }
