@@ -1,4 +1,5 @@
-// These tests run the real main on a simulated network, disk and clock.
+// A scene runs the real main on a simulated network, disk and clock. The files in scenes/ each have
+// those for one rule.
 import server/scenarios {
   checkpoint, kill, power_loss, run_command, send_sigterm, set_disk_fault, start, wait,
 }
@@ -6,10 +7,11 @@ import ./audio
 import ./clients { Client, producer_key, sender_key }
 import ./model { Action, Model, Sent }
 import ./singer { Voice, pcm_of_runs }
+import ./scenes/helpers { deliver, exact_reply, first_voice, second_voice, with_patchy_verse }
 
 with scenarios
 
-fn with_server(scene: fn(edit Client, edit Client)) {
+pub fn with_server(scene: fn(edit Client, edit Client)) {
   scenarios.run(
     main,
     settings: [
@@ -71,10 +73,6 @@ test "the server stops promptly when it's told to" {
 }
 
 // ## Audio
-
-fn exact_reply(take_id: Int, block: Int) -> List<u8> {
-  concat(["ok\nexact\n", singer.pcm(singer.samples(take_id, block))])
-}
 
 test "a block is missing, then rough, and then exact" {
   with_server((sender, producer) => {
@@ -229,115 +227,6 @@ test "a passage that can't be played is refused" {
 
 // ## Rejecting and erasing
 
-test "the sender may erase only blocks that are exact or wholly rejected" {
-  with_server((sender, producer) => {
-    sender.record(1)
-    expect sender.ask("erasable 1 0") == "ok"
-    sender.sing("lower", 1, [0])
-    expect sender.ask("erasable 1 0") == "ok\n0-1\n"
-
-    producer.expect_ok(["reject 1 385-1499"])
-    expect sender.ask("erasable 1 0") == "ok\n0-1\n2-3\n"
-    producer.expect_ok(["reject 1 1499-1500"])
-    expect sender.ask("erasable 1 1") == "ok\n2-4\n"
-    producer.expect_ok(["reject 1 384-385"])
-    expect sender.ask("erasable 1 0") == "ok\n0-4\n"
-  })
-}
-
-test "the list of what may be erased can be read to the end of the longest take" {
-  with_server((sender, producer) => {
-    sender.record(1, frames: 402_653_184, heard: [])
-
-    producer.expect_ok(["reject 1 0-402653184"])
-    expect sender.ask("erasable 1 0") == "ok\n0-1048576\n"
-    expect sender.ask("erasable 1 1048576") == "ok"
-  })
-}
-
-type TakeBlocks = Int where 1 <= it <= 1 << 20
-
-test "wherever a page of `erasable` ends, the next can be asked for" (blocks: TakeBlocks) {
-  with_server((sender, producer) => {
-    sender.record(1, frames: 384 * blocks, heard: [])
-
-    producer.expect_ok(["reject 1 0-{384 * blocks}"])
-    expect sender.ask("erasable 1 {blocks - 1}") == "ok\n0-{blocks}\n"
-    expect sender.ask("erasable 1 {blocks}") == "ok"
-  })
-}
-
-test "a passage and a rejection never share a frame, even in a crossfade" {
-  with_server((sender, producer) => {
-    for take_id in [1, 2] { sender.record(take_id) }
-    producer.expect_ok(["passage verse 1 1:0-700 ~50 2:700-1500"])
-    for range in ["1 749-1500", "2 0-651"] {
-      expect producer.ask("reject {range}") == "refused in_use"
-    }
-
-    producer.expect_ok(["reject 1 750-1500", "reject 2 0-650"])
-    expect producer.ask("passage verse 1 1:0-700 ~51 2:700-1500") == "refused rejected"
-    expect producer.ask("reject 1 750-1501") == "refused past_the_end"
-
-    // Dropping a passage doesn't reject it.
-    producer.expect_ok(["drop verse"])
-    expect sender.ask("erasable 1 0") == "ok\n2-4\n"
-  })
-}
-
-test "nothing takes back a rejection, or the permission to erase" {
-  with_server((sender, producer) => {
-    sender.record(1)
-    sender.sing("lower", 1, [0])
-    producer.expect_ok(["reject 1 768-1500"])
-
-    sender.expect_ok(["lost 1 0-4", "found 1", "end 1 1500", "begin 2 48000 1 12 100000"])
-
-    producer.expect_ok(["reject 1 800-900", "passage a 1 1:0-768", "drop a"])
-
-    for block in [0, 2] {
-      sender.send(singer.piece("lower", 1, block, singer.samples(7, 7)))
-    }
-
-    power_loss()
-    start([])
-    expect sender.ask("erasable 1 0") == "ok\n0-1\n2-4\n"
-    expect producer.ask("passage a 1 1:0-769") == "refused rejected"
-  })
-}
-
-test "when one producer lists what another rejects, just one of them succeeds" {
-  with_server((sender, _) => {
-    sender.record(1)
-    requests = ["passage verse 1 1:0-1500", "reject 1 0-1500"]
-    replies = simulate(only: [], () => tasks.map_index(2, at => {
-      var producer = clients.producer("producer-{at}")
-      producer.ask(requests[at])
-    }))
-
-    erasable = sender.ask("erasable 1 0")
-    expect (replies == ["ok", "refused in_use"] and erasable == "ok")
-      or (replies == ["refused rejected", "ok"] and erasable == "ok\n0-4\n")
-  })
-}
-
-test "audio that couldn't be saved isn't erasable" {
-  with_server((sender, producer) => {
-    sender.record(1)
-    set_disk_fault(each(:full, :error))
-    sender.sing("lower", 1, [0])
-    expect producer.ask("reject 1 0-1500") == "down"
-    wait(2s)
-    expect sender.ask("poll 0") == "ok"
-    expect sender.ask("erasable 1 0") == "ok"
-
-    set_disk_fault(:ok)
-    wait(10s)
-    sender.sing("lower", 1, [0])
-    expect sender.ask("erasable 1 0") == "ok\n0-1\n"
-  })
-}
-
 test "while the store takes no audio, the sender is told that it's down" {
   with_server((sender, producer) => {
     sender.record(1)
@@ -351,34 +240,6 @@ test "while the store takes no audio, the sender is told that it's down" {
     wait(30s)
     sender.expect_ok(["poll 0", "begin 2 48000 1 12 100000"])
     expect producer.ask_for_bytes("listen 1 1") == exact_reply(1, 1)
-  })
-}
-
-test "audio isn't erasable until the disk has synced it" {
-  with_server((sender, _) => {
-    sender.record(1)
-    set_disk_fault(:slow(2s))
-    sender.sing("lower", 1, [0])
-    expect sender.ask("erasable 1 0") == "ok"
-    wait(10s)
-    expect sender.ask("erasable 1 0") == "ok\n0-1\n"
-  })
-}
-
-test "whatever fails, audio that was called erasable or finished is on the disk" {
-  with_server((sender, producer) => {
-    sender.record(1)
-    producer.expect_ok(["passage word 1 1:0-384"])
-    (erasable, report) = simulate(() => {
-      sender.sing("lower", 1, [0])
-      (sender.ask("erasable 1 0"), producer.ask("report"))
-    })
-
-    power_loss()
-    start([])
-    if erasable.contains("0-1") or report.contains("finished") {
-      expect producer.ask_for_bytes("listen 1 0") == exact_reply(1, 0)
-    }
   })
 }
 
@@ -483,14 +344,6 @@ test "old material that's waiting for a slow disk doesn't cost the live take any
     wait(20m)
     expect producer.ask("takes 1") == "ok\n2 live 48000 1 12 1152 3 0\n"
   })
-}
-
-// Polls once a second, and sends what's requested.
-fn deliver(edit sender: Client, seconds: Int) {
-  for _ in 0..seconds {
-    for (layer, take_id, block) in sender.poll(100_000) { sender.sing(layer, take_id, [block]) }
-    wait(1s)
-  }
 }
 
 test "a layer that doesn't match its checksum is requested again once it's found" {
@@ -680,176 +533,6 @@ test "the log names the blocks that disagree, in at most a line a second" {
   })
 }
 
-// ## Trimming
-
-// Takes 1 and 2 have ten blocks each, with only their upper bits.
-fn with_two_rough_takes(scene: fn(edit Client, edit Client)) {
-  with_server((sender, producer) => {
-    for take_id in [1, 2] { sender.record(take_id, frames: 3840) }
-    scene(edit sender, edit producer)
-  })
-}
-
-const two_cut_verse = "passage verse 1 1:384-768 1:1536-2304"
-
-fn expect_trimmed_to_verse(edit sender: Client, edit producer: Client) {
-  expect sender.ask("erasable 1 0") == "ok\n0-1\n2-4\n6-10\n"
-  expect sender.ask("erasable 2 0") == "ok"
-  expect sender.ask("wanted 1") == "ok\n3\n"
-  expect producer.ask("left") == "ok\n0 13 0 8931 0\n"
-  rough = singer.samples(1, 0).map(sample => sample.floor_div(4096) * 4096)
-  expect producer.ask_for_bytes("listen 1 0") == concat(["ok\nrough\n", singer.pcm(rough)])
-}
-
-test "a trim rejects what's outside the cuts, can be repeated, and outlasts a restart" {
-  with_two_rough_takes((sender, producer) => {
-    producer.expect_ok([two_cut_verse])
-    for _ in 0..2 {
-      producer.expect_ok(["trim 1"])
-      expect_trimmed_to_verse(edit sender, edit producer)
-    }
-
-    power_loss()
-    start([])
-    expect_trimmed_to_verse(edit sender, edit producer)
-  })
-}
-
-test "only what a trim kept is requested, and that finishes the passage and the take" {
-  with_two_rough_takes((sender, producer) => {
-    producer.expect_ok([two_cut_verse, "trim 1"])
-    expect sender.ask("poll 1000000") == "ok"  // Nothing has been earned yet.
-    wait(100ms)
-    expect sender.ask("poll 1000000") == "ok\nlower 1 1-2\nlower 1 4-6\nlower 2 0-10\n"
-
-    sender.sing("lower", 1, [1, 4, 5])
-    expect producer.ask("report") == "ok\nverse finished 1 1 48000 1 1152\n"
-    expect producer.ask("takes")
-      == "ok\n1 finished 48000 1 12 3840 10 3\n2 collecting 48000 1 12 3840 10 0\n"
-  })
-}
-
-test "a trim goes by frames, and earlier rejections stand" {
-  with_two_rough_takes((sender, producer) => {
-    producer.expect_ok(["reject 1 0-100", "passage verse 1 1:400-800", "trim 1"])
-    expect sender.ask("erasable 1 0") == "ok\n0-1\n3-10\n"
-    for cut in ["1:399-800", "1:400-801"] {
-      expect producer.ask("passage tag 2 {cut}") == "refused rejected"
-    }
-
-    producer.expect_ok(["passage tag 2 1:400-800"])
-  })
-}
-
-test "a trim goes by the whole list as it stands" {
-  with_two_rough_takes((sender, producer) => {
-    producer.expect_ok([
-      "passage verse 1 1:0-768 2:1536-1920",
-      "passage chorus 9 1:3456-3840 1:700-1152",
-      "trim 1",
-    ])
-    expect sender.ask("erasable 1 0") == "ok\n3-9\n"
-    producer.expect_ok(["trim 2"])
-    expect sender.ask("erasable 2 0") == "ok\n0-4\n5-10\n"
-    producer.expect_ok(["drop chorus"])
-    expect sender.ask("erasable 1 0") == "ok\n3-9\n"
-    producer.expect_ok(["trim 1"])
-    expect sender.ask("erasable 1 0") == "ok\n2-10\n"
-  })
-}
-
-test "only the producer can trim, and only an ended take that a passage uses" {
-  with_two_rough_takes((sender, producer) => {
-    producer.expect_ok(["passage verse 1 1:0-3840"])
-    sender.expect_ok(["begin 3 48000 1 12 100000"])
-    for (request, reason) in [
-      ("trim 9", "no_such_take"),
-      ("trim 3", "still_live"),
-      ("trim 2", "unused"),
-      ("trim", "malformed"),
-      ("trim 1 2", "malformed"),
-    ] {
-      expect producer.ask(request) == "refused {reason}"
-    }
-
-    expect sender.ask("trim 1") == "refused not_allowed"
-    producer.expect_ok(["trim 1"])
-    expect producer.ask("left") == "ok\n0 20 0 13740 0\n"
-  })
-}
-
-// Lists 1,024 cuts of take 1, of every other frame from `first` on.
-fn list_every_other_frame(edit producer: Client, first: Int) {
-  starts = List.filled_by(1024, at => first + 2 * at)
-  for at, group in starts.chunks(32).list() {
-    cuts = group.map(frame => "1:{frame}-{frame + 1}")
-    producer.expect_ok(["passage p{at} 1 {cuts.join(" ")}"])
-  }
-}
-
-test "a trim that would leave too many runs rejects nothing" {
-  with_two_rough_takes((sender, producer) => {
-    list_every_other_frame(edit producer, first: 1)
-    expect producer.ask("trim 1") == "refused too_many"
-    expect sender.ask("erasable 1 0") == "ok"
-    producer.expect_ok(["passage head 1 1:0-1", "trim 1"])
-    expect sender.ask("erasable 1 0") == "ok\n6-10\n"
-  })
-}
-
-test "earlier rejections that a trim joins up count as one run" {
-  with_two_rough_takes((sender, producer) => {
-    list_every_other_frame(edit producer, first: 0)
-    producer.expect_ok(["reject 1 3000-3001", "reject 1 3002-3003", "trim 1"])
-    expect sender.ask("erasable 1 0") == "ok\n6-10\n"
-  })
-}
-
-test "a trim keeps both sides of a crossfade, and not a frame more" {
-  with_two_rough_takes((sender, producer) => {
-    producer.expect_ok(["passage verse 1 1:0-768 ~2 2:768-1152", "trim 1", "trim 2"])
-    expect sender.ask("erasable 1 0") == "ok\n3-10\n"
-    expect sender.ask("erasable 2 0") == "ok\n0-1\n3-10\n"
-    for cut in ["1:770-771", "2:765-766"] {
-      expect producer.ask("passage tag 2 {cut}") == "refused rejected"
-    }
-
-    producer.expect_ok(["passage tag 2 1:768-770 2:766-768", "drop tag"])
-    deliver(edit sender, seconds: 3)
-    expect producer.ask("report") == "ok\nverse finished 1 1 48000 1 1152\n"
-  })
-}
-
-test "whatever fails, a trim happens whole or not at all" {
-  with_two_rough_takes((sender, producer) => {
-    producer.expect_ok([two_cut_verse])
-    reply = simulate(() => producer.ask("trim 1"))
-
-    power_loss()
-    start([])
-    if reply != "ok" and sender.ask("erasable 1 0") == "ok" {
-      expect producer.ask("left") == "ok\n0 20 0 13740 0\n"
-    } else {
-      expect_trimmed_to_verse(edit sender, edit producer)
-    }
-  })
-}
-
-test "when one producer lists what another trims, the passage is whole or refused" {
-  with_two_rough_takes((sender, producer) => {
-    producer.expect_ok([two_cut_verse])
-    requests = ["passage tag 2 1:3456-3840", "trim 1"]
-    replies = simulate(only: [], () => tasks.map_index(2, at => {
-      var other = clients.producer("producer-{at}")
-      other.ask(requests[at])
-    }))
-
-    erasable = sender.ask("erasable 1 0")
-    expect (replies == ["ok", "ok"] and erasable == "ok\n0-1\n2-4\n6-9\n")
-      or (replies == ["refused rejected", "ok"] and erasable == "ok\n0-1\n2-4\n6-10\n")
-  })
-}
-
 // ## Masters
 
 test "a master is the exact cuts, blended across each crossfade" {
@@ -891,23 +574,6 @@ test "a master is the exact cuts, blended across each crossfade" {
 }
 
 // ## Hearing a passage before it's exact
-
-const first_voice = Voice { level: 0x123456 }
-const second_voice = Voice { level: 0x20ffff, live_bits: 8 }
-
-// Take 1's blocks are exact, rough and rough. Take 2's have nothing, lower bits and upper bits.
-fn with_patchy_verse(scene: fn(edit Client, edit Client)) {
-  with_server((sender, producer) => {
-    sender.record(1, frames: 1152, heard: [], voice: first_voice)
-    sender.record(2, frames: 1152, heard: [], voice: second_voice)
-    sender.sing("upper", 1, [0, 1, 2], first_voice)
-    sender.sing("lower", 1, [0], first_voice)
-    sender.sing("lower", 2, [1], second_voice)
-    sender.sing("upper", 2, [2], second_voice)
-    producer.expect_ok(["passage verse 1 1:0-768 ~2 2:768-1152"])
-    scene(edit sender, edit producer)
-  })
-}
 
 fn expect_audition(edit producer: Client, from: Int, quality: Str, runs: [(Size, Int)]) {
   expect producer.ask_for_bytes("audition verse 1 {from}")
