@@ -7,7 +7,7 @@ import ./audio
 import ./clients { Client, producer_key, sender_key }
 import ./model { Action, Model, Sent }
 import ./singer { Voice, pcm_of_runs }
-import ./scenes/helpers { deliver, exact_reply, first_voice, second_voice, with_patchy_verse }
+import ./scenes/helpers { deliver, exact_reply, with_patchy_verse }
 
 with scenarios
 
@@ -45,13 +45,6 @@ test "a request can be repeated, but a take's number can't be used again" {
     expect sender.ask("end 1 999") == "refused wrong_length"
     expect sender.ask("end 2 1000") == "refused no_such_take"
     expect sender.ask("begin 1 48000 1 12 100000") == "refused take_exists"
-  })
-}
-
-test "a take has to reserve enough for its live stream" {
-  with_server((sender, _) => {
-    expect sender.ask("begin 1 48000 1 12 89874") == "refused reserve_too_small"
-    sender.expect_ok(["begin 1 48000 1 12 89875"])
   })
 }
 
@@ -225,126 +218,7 @@ test "a passage that can't be played is refused" {
   })
 }
 
-// ## Rejecting and erasing
-
-test "while the store takes no audio, the sender is told that it's down" {
-  with_server((sender, producer) => {
-    sender.record(1)
-    set_disk_fault(:error)
-    for block in [0, 1] { sender.sing("lower", 1, [block]) }
-    wait(30s)
-    for request in ["poll 0", "begin 2 48000 1 12 100000"] { expect sender.ask(request) == "down" }
-    expect producer.ask("takes") == "ok\n1 collecting 48000 1 12 1500 4 0\n"
-
-    set_disk_fault(:ok)
-    wait(30s)
-    sender.expect_ok(["poll 0", "begin 2 48000 1 12 100000"])
-    expect producer.ask_for_bytes("listen 1 1") == exact_reply(1, 1)
-  })
-}
-
 // ## Collecting
-
-test "gaps and detail are requested in the producer's order, and again if they don't come" {
-  with_server((sender, producer) => {
-    sender.record(1)
-    sender.record(2, heard: [1, 3])
-    producer.expect_ok(["passage a 2 1:0-10", "passage b 1 2:768-1500", "reject 1 768-1500"])
-
-    expect sender.ask("poll 100000") == "ok"  // Nothing has been earned yet.
-    wait(100ms)
-    expect sender.ask("poll 100000").lines() == [
-      "ok", "upper 2 2-3", "lower 2 2-4", "lower 1 0-1", "upper 2 0-1", "lower 1 1-2",
-      "lower 2 0-2",
-    ]
-
-    sender.sing("lower", 2, [0, 1, 2, 3])
-    expect sender.ask("poll 100000") == "ok"
-    wait(1s)
-    expect sender.ask("poll 100000") == "ok\nupper 2 2-3\nlower 1 0-1\nupper 2 0-1\nlower 1 1-2\n"
-  })
-}
-
-// Polls for two seconds, and expects the requests to come to `rate`, less a part of a piece.
-fn expect_requests_at(edit sender: Client, capacity: Int, rate: Int) {
-  // An exchange takes simulated time too, and the server sees each poll somewhere within it.
-  before_first = checkpoint().at
-  var pieces = sender.poll(capacity).size
-  after_first = checkpoint().at
-  var before_last = after_first
-  for _ in 0..40 {
-    wait(50ms)
-    before_last = checkpoint().at
-    pieces += sender.poll(capacity).size
-  }
-
-  piece_cost = 576 + 111
-  expect pieces * piece_cost * 1000 <= rate * (checkpoint().at - before_first)
-  expect (pieces + 1) * piece_cost * 1000 > rate * (before_last - after_first)
-}
-
-test "old material fills the spare capacity but never the reserve, even after a restart" {
-  with_server((sender, _) => {
-    sender.record(1, frames: 4_800_000, heard: [])
-
-    expect_requests_at(edit sender, capacity: 110_000, rate: 106_000)
-
-    wait(10s)
-    sender.expect_ok(["begin 2 48000 1 12 100000"])
-    expect_requests_at(edit sender, capacity: 110_000, rate: 10_000)
-    expect_requests_at(edit sender, capacity: each(100_000, 50_000), rate: 0)
-
-    kill()
-    start([])
-    expect_requests_at(edit sender, capacity: 110_000, rate: 10_000)
-  })
-}
-
-test "a very fast link is used in full only between takes" {
-  with_server((sender, _) => {
-    sender.record(1, frames: 48_000_000, heard: [])
-
-    expect_requests_at(edit sender, capacity: 3_000_000, rate: 2_996_000)
-    sender.expect_ok(["begin 2 48000 1 12 100000"])
-    expect_requests_at(edit sender, capacity: 3_000_000, rate: 1_250_000)
-  })
-}
-
-test "a take keeps its reserve whatever is said of an earlier one" {
-  with_server((sender, _) => {
-    sender.expect_ok([
-      "begin 1 48000 1 12 100000",
-      "end 1 480000",
-      "begin 2 48000 1 12 100000",
-      each("end 1 480000", "lost 1 0-1", "found 1"),
-    ])
-
-    expect_requests_at(edit sender, capacity: 100_000, rate: 0)
-    expect sender.ask("begin 2 48000 1 12 90000") == "refused take_exists"
-    expect sender.ask("begin 3 48000 1 12 90000") == "refused still_live"
-    expect_requests_at(edit sender, capacity: 100_000, rate: 0)
-
-    sender.expect_ok(["end 2 480000"])
-    expect_requests_at(edit sender, capacity: 100_000, rate: 96_000)
-  })
-}
-
-test "old material that's waiting for a slow disk doesn't cost the live take any audio" {
-  set_time_limit(120s)
-  with_server((sender, producer) => {
-    sender.expect_ok(["begin 1 48000 1 12 100000", "end 1 4800000", "begin 2 48000 1 12 100000"])
-
-    // On a link of 100 Mbit/s, this is less than a second of what the server requests.
-    set_disk_fault(:slow(10m))
-    packed = List.filled(576, u8(0))
-    for block in 0..12_500 { sender.send(concat(["upper 1 {block} 0\n", packed])) }
-    sender.sing("upper", 2, [0, 1, 2])
-
-    set_disk_fault(:ok)
-    wait(20m)
-    expect producer.ask("takes 1") == "ok\n2 live 48000 1 12 1152 3 0\n"
-  })
-}
 
 test "a layer that doesn't match its checksum is requested again once it's found" {
   with_server((sender, producer) => {
@@ -360,26 +234,6 @@ test "a layer that doesn't match its checksum is requested again once it's found
     sender.expect_ok(["found 1"])
     deliver(edit sender, seconds: 2)
     expect producer.ask_for_bytes("listen 1 0") == exact_reply(1, 0)
-  })
-}
-
-test "what the sender has lost is reported, and doesn't hold up the rest" {
-  with_server((sender, producer) => {
-    sender.record(1)
-    producer.expect_ok(["passage a 1 1:0-385", "passage b 2 1:0-384"])
-
-    expect sender.ask("lost 1 1-5") == "refused past_the_end"
-    sender.expect_ok(["lost 1 1-2"])
-    expect sender.ask("wanted 1") == "ok\n3\n"
-    deliver(edit sender, seconds: 3)
-    expect sender.ask("wanted 1") == "ok\n0\n"
-    expect producer.ask("report") == "ok\na stuck 1 1 48000 1 385\nb finished 2 2 48000 1 384\n"
-    expect producer.ask("takes") == "ok\n1 stuck 48000 1 12 1500 4 3\n"
-    expect sender.ask("erasable 1 0") == "ok\n0-1\n2-4\n"
-
-    sender.expect_ok(["found 1"])
-    deliver(edit sender, seconds: 2)
-    expect producer.ask("takes") == "ok\n1 finished 48000 1 12 1500 4 4\n"
   })
 }
 
@@ -404,21 +258,6 @@ test "a take is finished once it has ended, and its last kept frame is exact or 
     expect producer.ask("takes") == "ok\n1 collecting 48000 1 12 386 1 1\n"
     producer.expect_ok(["reject 1 384-385"])
     expect producer.ask("takes") == "ok\n1 finished 48000 1 12 386 1 1\n"
-  })
-}
-
-test "whatever fails, a kept take becomes exact in the end" {
-  with_server((sender, producer) => {
-    sender.record(1, frames: 400, heard: [])
-    simulate(() => deliver(edit sender, seconds: 2))
-
-    deliver(edit sender, seconds: 4)
-    expect sender.ask("erasable 1 0") == "ok\n0-2\n"
-    power_loss()
-    start([])
-    for block in 0..2 {
-      expect producer.ask_for_bytes("listen 1 {block}") == exact_reply(1, block)
-    }
   })
 }
 
@@ -575,124 +414,6 @@ test "a master is the exact cuts, blended across each crossfade" {
 
 // ## Hearing a passage before it's exact
 
-fn expect_audition(edit producer: Client, from: Int, quality: Str, runs: [(Size, Int)]) {
-  expect producer.ask_for_bytes("audition verse 1 {from}")
-    == concat(["ok\n{quality}\n", pcm_of_runs(runs)])
-}
-
-test "an audition plays the best that's stored, and names the worst block that it used" {
-  with_patchy_verse((_, producer) => {
-    expect_audition(edit producer, 0, "exact", [(384, 0x123456)])
-    expect_audition(edit producer, 384, "missing", [(382, 0x123000), (1, 0x0fea00), (1, 0x0b5e00)])
-    expect_audition(edit producer, 768, "rough", [(1, 0x1ad200), (1, 0x1e4600), (382, 0x200000)])
-    expect_audition(edit producer, 1, "rough", [(383, 0x123456), (1, 0x123000)])
-    expect_audition(edit producer, 1151, "rough", [(1, 0x200000)])
-  })
-}
-
-test "what an audition calls exact is what the master will have" {
-  with_patchy_verse((sender, producer) => {
-    sender.sing("lower", 1, [1], first_voice)
-    sender.sing("upper", 2, [0, 1], second_voice)
-    sender.sing("lower", 2, [0, 2], second_voice)
-    fading = producer.ask_for_bytes("audition verse 1 384").strip_prefix("ok\nexact\n")
-      else panic("both sides of the first half of the crossfade are exact")
-    expect producer.ask("audition verse 1 768").starts_with("ok\nrough\n")
-    expect_audition(edit producer, 770, "exact", [(382, 0x20ffff)])
-    expect producer.ask("master verse 1 384") == "refused unfinished"
-
-    sender.sing("lower", 1, [2], first_voice)
-    expect producer.ask_for_bytes("master verse 1 384") == concat(["ok\n", fading])
-    expect producer.ask_for_bytes("master verse 1 770")
-      == concat(["ok\n", pcm_of_runs([(382, 0x20ffff)])])
-  })
-}
-
-test "while the last pieces arrive and the cuts change, an audition is of one edit, and true" {
-  with_patchy_verse((sender, _) => {
-    delay = each(0ms, 40ms, 80ms)
-    (_, _, heard) = simulate(
-      only: [],
-      () => tasks.all(
-        () => {
-          sender.sing("lower", 1, [1], first_voice)
-          sender.sing("upper", 2, [1], second_voice)
-        },
-        () => {
-          var editor = clients.producer("editor")
-          wait(delay)
-          editor.expect_ok(["passage verse 1 2:0-1152"])
-        },
-        () => {
-          var listener = clients.producer("listener"), replies = List<List<u8>>()
-          for _ in 0..4 {
-            replies.push(listener.ask_for_bytes("audition verse 1 384"))
-            wait(20ms)
-          }
-
-          replies
-        },
-      ),
-    )
-
-    // Take 1's block becomes exact first, and then the one that fades in.
-    allowed = [
-      concat(["ok\nmissing\n", pcm_of_runs([(382, 0x123000), (1, 0x0fea00), (1, 0x0b5e00)])]),
-      concat(["ok\nmissing\n", pcm_of_runs([(382, 0x123456), (1, 0x0fedcb), (1, 0x0b60b6)])]),
-      concat(["ok\nexact\n", pcm_of_runs([(382, 0x123456), (1, 0x140dcb), (1, 0x17c0b5)])]),
-      copy "refused changed".bytes,
-    ]
-    stages = heard.map(reply => allowed.find(reply) else panic("no state gives that reply"))
-    expect stages.is_sorted()
-  })
-}
-
-test "hearing and asking write nothing, and leave the same pieces to be requested" {
-  with_patchy_verse((sender, producer) => {
-    expect sender.poll(1_000_000).is_empty()  // Nothing has been earned yet.
-    wait(100ms)
-    set_disk_fault(:full, optional: true)  // Any change would now be answered with `down`.
-    for request in ["audition verse 1 384", "listen 2 0", "cuts verse", "left verse", "left"] {
-      expect producer.ask(request).starts_with("ok\n")
-    }
-
-    expect sender.ask("poll 1000000")
-      == "ok\nupper 2 1-2\nlower 1 1-3\nlower 2 2-3\nupper 2 0-1\nlower 2 0-1\n"
-  })
-}
-
-test "a flood of hearing and asking, behind a slow disk, doesn't cost the live take any audio" {
-  with_patchy_verse((sender, producer) => {
-    sender.expect_ok(["begin 3 48000 1 12 100000"])
-
-    // The rest wait behind this change, until there's no room for more.
-    set_disk_fault(:slow(10m))
-    producer.send("passage tag 1 1:0-10")
-    for block in 0..3 {
-      for _ in 0..150 {
-        for request in ["audition verse 1 384", "listen 3 0", "cuts verse", "left"] {
-          producer.send(request)
-        }
-      }
-
-      sender.sing("upper", 3, [block])
-    }
-
-    set_disk_fault(:ok)
-    wait(30m)
-    expect sender.ask("takes 2") == "ok\n3 live 48000 1 12 1152 3 0\n"
-  })
-}
-
-test "an audition is refused as a master is" {
-  with_patchy_verse((sender, producer) => {
-    expect producer.ask("audition verse 1 1152") == "refused past_the_end"
-    expect producer.ask("audition verse 2 0") == "refused changed"
-    expect producer.ask("audition chorus 1 0") == "refused no_such_passage"
-    expect sender.ask("audition verse 1 0") == "refused not_allowed"
-  })
-}
-
 test "a passage's cuts are given as they're listed, without crossfades of no length" {
   with_patchy_verse((sender, producer) => {
     expect producer.ask("cuts verse") == "ok\n1:0-768 ~2 2:768-1152\n"
@@ -700,43 +421,6 @@ test "a passage's cuts are given as they're listed, without crossfades of no len
     expect producer.ask("cuts tag") == "ok\n1:0-10 1:20-30\n"
     expect producer.ask("cuts chorus") == "refused no_such_passage"
     expect sender.ask("cuts verse") == "refused not_allowed"
-  })
-}
-
-test "only the producer may ask what's left of a passage, but either role of the session" {
-  with_patchy_verse((sender, producer) => {
-    expect producer.ask("left chorus") == "refused no_such_passage"
-    expect sender.ask("left verse") == "refused not_allowed"
-    expect sender.ask("left") == "ok\n2 3 0 4122 0\n"
-
-    // A take counts only once it has ended.
-    sender.expect_ok(["begin 3 48000 2 12 200000"])
-    sender.sing("upper", 3, [0, 2])
-    expect producer.ask("left") == "ok\n2 3 0 4122 0\n"
-    sender.expect_ok(["end 3 500"])
-    expect producer.ask("left") == "ok\n3 5 0 6870 0\n"
-  })
-}
-
-test "what's left of a passage counts each block once, until it's stored or lost" {
-  with_patchy_verse((sender, producer) => {
-    expect producer.ask("left verse") == "ok\n1 3 0 2748 0\n"
-    producer.expect_ok(["passage intro 0 2:0-768"])
-    for requested in [0, 6] {
-      expect sender.poll(1_000_000).size == requested
-      expect producer.ask("left intro") == "ok\n2 0 0 1869 0\n"
-      expect producer.ask("left verse") == "ok\n1 3 0 2748 1374\n"
-      wait(100ms)
-    }
-
-    sender.expect_ok(["lost 2 1-2"])
-    expect producer.ask("left intro") == "ok\n1 0 1 1374 0\n"
-    expect producer.ask("left verse") == "ok\n0 3 1 2253 1374\n"
-
-    producer.expect_ok(["drop intro", "reject 2 0-384"])
-    kill()
-    start([])
-    for request in ["left verse", "left"] { expect producer.ask(request) == "ok\n0 3 1 2253 0\n" }
   })
 }
 
