@@ -116,7 +116,7 @@ All of these share two limits:
 - That damage on the studio's disk doesn't stop the server or cost the live take any audio, and makes just the blocks that can't be read count as lost, and only for as long as it lasts (test/damaged_disk.py and slow/damaged_take.py). That the server says `down` once it can save no audio, and that a file from a backup mends it (slow/damage_stops_saving.py).
 - That old material doesn't cost the live take any audio inside the server, on a slow disk (src/server.tests) or a fast link (slow/fast_link.py).
 - That it doesn't on the sender's uplink either, with a queue of 50 ms (test/short_queue.py) or the shortest that's allowed (slow/shortest_queue.py). How much of the queue it takes is measured on drawn links (test/short_queue_drawn.py).
-- That hearing and asking don't either, behind a slow disk (src/main.tests) or at full speed in a studio with half a million gaps (slow/busy_producer.py).
+- That hearing and asking don't either, behind a slow disk (src/scenes/reserve.tests) or at full speed in a studio with half a million gaps (slow/busy_producer.py).
 - The replies to `cuts` and `left`, and the samples of an audition that's `rough` or `missing`. That it says the right one of those, and does say `exact` when it could.
 - That a valid request is accepted, and which reason a refusal gives. Which role may make the requests that neither change nor play anything, such as `poll` and `report`.
 - That `passage` and `drop` leave the other passages on the list, which a later `trim` relies on. That `drop`, `lost` and `found` do what they say.
