@@ -114,3 +114,20 @@ test "what's left of a passage counts each block once, until it's stored or lost
     for request in ["left verse", "left"] { expect producer.ask(request) == "ok\n0 3 1 2253 0\n" }
   })
 }
+
+test "`wanted`, `left` and `poll` all leave out what's stored, lost or rejected" {
+  with_server((sender, producer) => {
+    sender.record(1, frames: 3840, heard: [0, 1, 3, 4, 5, 6, 7])
+    sender.sing("lower", 1, [0, 2])
+    sender.expect_ok(["lost 1 3-5"])
+    producer.expect_ok(["reject 1 2304-3500"])
+
+    expect sender.ask("wanted 1") == "ok\n4\n"
+    expect sender.ask("left") == "ok\n2 2 2 3435 0\n"
+    expect sender.ask("erasable 1 0") == "ok\n0-1\n6-9\n"
+    expect sender.ask("poll 1000000") == "ok"  // Nothing has been earned yet.
+    wait(100ms)
+    expect sender.ask("poll 1000000")
+      == "ok\nupper 1 2-3\nupper 1 9-10\nlower 1 1-2\nlower 1 5-6\nlower 1 9-10\n"
+  })
+}

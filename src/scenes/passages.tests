@@ -1,5 +1,5 @@
 // A passage is finished only when all of it is exact, and its master follows its cuts.
-import server/scenarios { checkpoint, wait }
+import server/scenarios { checkpoint, kill, start, wait }
 import ../main { with_server }
 import ../singer
 import ./helpers { deliver, with_patchy_verse }
@@ -33,6 +33,30 @@ test "a passage is finished only when both sides of its crossfade are exact" {
 
     for _ in 0..2 { producer.expect_ok(["drop verse"]) }
     expect producer.ask("report") == "ok"
+  })
+}
+
+test "each revision is announced once, and again after a restart" {
+  with_server((sender, producer) => {
+    sender.record(1)
+    sender.sing("lower", 1, [0, 1, 2, 3])
+    since = checkpoint()
+    announced = ["finished: verse, revision 1", `finished: "it's", revision 2`]
+    for (request, count) in [
+      ("verse 1 1:0-100", 1),
+      ("it's 2 1:100-200", 2),
+      ("verse 9 1:0-100", 2),
+    ] {
+      producer.expect_ok(["passage {request}"])
+      wait(3s)
+      expect since.output().lines() == announced[..count]
+    }
+
+    kill()
+    restarted = checkpoint()
+    start([])
+    wait(5s)
+    expect restarted.output().lines()[1..].sorted() == announced.sorted()
   })
 }
 

@@ -72,6 +72,31 @@ test "audio has to fit its take, and a take its audio" {
   })
 }
 
+test "the log says why pieces were dropped, but only once of those that are malformed" {
+  with_server((sender, producer) => {
+    sender.record(1, frames: 384, heard: [])
+    since = checkpoint()
+    for body in [
+      Voice {}.piece("upper", 2, 0),
+      Voice {}.piece("upper", 1, 1),
+      Voice { live_bits: 8 }.piece("upper", 1, 0),
+      copy "upper 1 0\n".bytes,
+      copy "lower x 0 0\n".bytes,
+    ] {
+      sender.send(body)
+      wait(1s)
+    }
+
+    expect since.log_lines() == [
+      "dropped 1 pieces, the first for no_such_take",
+      "dropped 1 pieces, the first for past_the_end",
+      "dropped 1 pieces, the first for wrong_size",
+      "dropped a piece whose first line is malformed, and won't log any more of those",
+    ]
+    expect producer.ask("takes") == "ok\n1 collecting 48000 1 12 384 0 0\n"
+  })
+}
+
 test "no piece, good or bad, is answered or uses up a sequence number" (
   layer: audio.Layer,
   numbers: List<Int>,
