@@ -37,19 +37,20 @@ def an_unfinished_header_is_refused():
         assert harness.producer().ask("takes") == b""
 
 
-def expect_sung_whole(take, **layout):
-    write_wav("a.wav", os.urandom(3 * 96_000), **layout)
+def expect_sung_whole(take, blocks=250, **layout):
+    write_wav("a.wav", os.urandom(1152 * blocks), **layout)
     sent = run("send", "2000000", "a.wav")
     assert sent.returncode == 0, sent.stderr
     assert sent.stdout == f"take {take} is live\ntake {take} may be erased\n"
     line = harness.producer().ask(f"takes {take - 1}")
-    assert line == b"%d finished 48000 1 12 96000 250 250\n" % take
+    assert line == b"%d finished 48000 1 12 %d %d %d\n" % (take, 384 * blocks, blocks, blocks)
 
 
 with harness.server():
     an_unfinished_header_is_refused()
-    expect_sung_whole(1, after=chunk(b"LIST", b"INFO" + chunk(b"INAM", b"verse")))
-    expect_sung_whole(2, size=4_294_967_295)
+    expect_sung_whole(1, blocks=0)
+    expect_sung_whole(2, after=chunk(b"LIST", b"INFO" + chunk(b"INAM", b"verse")))
+    expect_sung_whole(3, size=4_294_967_295)
 
     for guid in [None, PCM_GUID]:
         for rate, channels in [(8000, 1), (192_000, 2)]:
