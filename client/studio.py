@@ -10,17 +10,13 @@
 
 The first two need SENDER_KEY, and the others PRODUCER_KEY.
 """
-import contextlib
 import hashlib
-import hmac
 import itertools
 import math
 import os
 import pathlib
 import queue
 import re
-import select
-import socket
 import struct
 import sys
 import threading
@@ -28,11 +24,16 @@ import time
 import wave
 import zlib
 
+# Python doesn't look beside this file if it's run with -P, or by another program.
+sys.path.insert(0, os.path.dirname(os.path.realpath(__file__)))
+from live_take.connection import Client, Refused, parse_range
+from live_take.pacing import PacedClient
+from live_take.pipeline import Pipeline
+
 BLOCK_SAMPLES = 384
 BLOCK_BYTES = 3 * BLOCK_SAMPLES
 MAX_BLOCKS = 1 << 20
 PIECE_OVERHEAD = 111
-IP_AND_UDP_HEADERS = 48
 CONTROL_RATE = 4000
 POLL_INTERVAL = 0.05
 MAX_UNSENT = 512  # Polls wait for any more pieces than this, or they'd be requested twice.
@@ -42,200 +43,8 @@ DIGEST_BYTES = 32
 EXTENSIBLE_PCM = (0xFFFE, bytes.fromhex("0100000000001000800000aa00389b71"))
 
 
-class Refused(Exception):
-    pass
-
-
-class Unanswered(TimeoutError):
-    def __init__(self):
-        super().__init__("the server is down or unreachable, or the key is wrong")
-
-
 class Unchecked(Exception):
     """There's no telling whether a file is as it was sung."""
-
-
-class Uplink:
-    """Works out how many bytes are queued on a link that carries `capacity` of them a second."""
-
-    # Old material may queue for this long. That keeps the link busy if its thread wakes late.
-    old_seconds = 0.004
-
-    def __init__(self, capacity):
-        self.capacity, self.lock = capacity, threading.Lock()
-        self.bytes, self.since = 0, time.monotonic()
-
-    def queued(self):
-        now = time.monotonic()
-        self.bytes, self.since = max(0, self.bytes - self.capacity * (now - self.since)), now
-        return self.bytes
-
-    def carry(self, transmit, datagram):
-        with self.lock:
-            transmit(datagram)
-            self.bytes = self.queued() + len(datagram) + IP_AND_UDP_HEADERS
-
-    def await_room_for_old(self):
-        while True:
-            with self.lock:
-                wait = self.queued() / self.capacity - self.old_seconds
-            if wait <= 0:
-                return
-            time.sleep(wait)
-
-
-class Client:
-    """Signs datagrams, and repeats each request until it's answered. The role is b"S" or b"P"."""
-
-    reply_timeout = 0.5
-    patience = 32  # After a break of 30 seconds, there has to be time to ask again.
-
-    def __init__(self, address, role, key):
-        family, kind, _, _, peer = self.look_up(address)
-        self.socket, self.peer = socket.socket(family, kind), peer
-        self.socket.settimeout(self.reply_timeout)
-        self.role, self.key = role, key.encode()
-        self.epoch = self.sequence = 0
-        self.uplink = Uplink(0)  # Only a Sender knows the capacity, or waits for room.
-        self.last_asked, self.round_trip = -math.inf, math.inf  # That's the shortest yet seen.
-
-    def look_up(self, address):
-        deadline = time.monotonic() + self.patience
-        while time.monotonic() < deadline:
-            try:
-                return socket.getaddrinfo(*address, type=socket.SOCK_DGRAM)[0]
-            except socket.gaierror as error:
-                if error.errno != socket.EAI_AGAIN:
-                    raise
-            time.sleep(self.reply_timeout)
-        raise Unanswered
-
-    def tag(self, message):
-        return hmac.digest(self.key, message, "sha256")[:16]
-
-    def transmit(self, datagram):
-        """A datagram that can't be sent, as when Wi-Fi drops, is lost like any other."""
-        with contextlib.suppress(OSError):
-            self.socket.sendto(datagram, self.peer)
-
-    def send(self, body):
-        message = self.role + struct.pack(">QQ", self.epoch, self.sequence) + body
-        tag = self.tag(message)
-        self.uplink.carry(self.transmit, message + tag)
-        return tag
-
-    def send_request(self, request):
-        # The clock keeps this above the numbers that earlier runs used, answered or not.
-        self.sequence = max(self.sequence + 1, time.time_ns())
-        self.last_asked = time.monotonic()
-        return self.send(request.encode())
-
-    def await_reply(self, request_tags):
-        """Returns the tag of the request that was answered, or None, and then the reply's status
-        and details. Those are empty if the request was stale or no reply came."""
-        deadline = time.monotonic() + self.reply_timeout
-        while (time_left := deadline - time.monotonic()) > 0:
-            if not select.select([self.socket], [], [], time_left)[0]:
-                break
-            reply = self.socket.recv(1232)
-            for tag in request_tags:
-                if hmac.compare_digest(reply[-16:], self.tag(reply[:-16] + tag)):
-                    self.epoch, highest = struct.unpack(">QQ", reply[1:17])
-                    self.sequence = max(self.sequence, highest)
-                    status, _, details = reply[17:-16].partition(b"\n")
-                    if status not in (b"ok", b"down", b""):
-                        raise Refused(status.decode())
-                    return tag, status, details
-        return None, b"", b""
-
-    def ask(self, request):
-        """Returns what follows `ok`."""
-        deadline = time.monotonic() + self.patience
-        tries = []  # On a slow link, the reply may be to an earlier one.
-        while time.monotonic() < deadline:
-            tries.append(self.send_request(request))
-            _, status, details = self.await_reply(tries)
-            self.round_trip = min(self.round_trip, time.monotonic() - self.last_asked)
-            if status == b"ok":
-                return details
-            if status == b"down":
-                time.sleep(self.reply_timeout)
-        raise Unanswered
-
-    def ask_lines(self, request):
-        return [line.split() for line in self.ask(request).decode().splitlines()]
-
-    def ask_pages(self, request):
-        """Returns every line of `report` or `takes`."""
-        lines = []
-        while page := self.ask_lines(f"{request} {lines[-1][0] if lines else ''}"):
-            lines += page
-        return lines
-
-
-class Pipeline:
-    """Yields what follows `ok` for each request in turn, with many on their way at once. They may
-    be carried out in any order, so they must only read."""
-
-    # Over a 100 ms round trip, this is 2.5 times what 48 kHz stereo needs. Many more could overflow
-    # the server's socket, which would drop live pieces too.
-    window = 64
-
-    def __init__(self, client, requests):
-        self.client, self.unsent = client, enumerate(requests)
-        self.awaited = {}  # each place's request and its tries' tags, in the order last sent
-        self.answers = {}
-
-    def __iter__(self):
-        for place in itertools.count():
-            deadline = time.monotonic() + self.client.patience
-            while place not in self.answers:
-                self.fill_window()
-                if not self.awaited:
-                    return
-                if time.monotonic() >= deadline:
-                    raise Unanswered
-                self.take_reply()
-            yield self.answers.pop(place)
-
-    def send(self, request):
-        """Requests are spread out, since those in a burst can overtake each other and be stale."""
-        spacing = min(self.client.round_trip, 0.1) / self.window
-        if (wait := self.client.last_asked + spacing - time.monotonic()) > 0:
-            time.sleep(wait)
-        return self.client.send_request(request)
-
-    def fill_window(self):
-        for place, request in itertools.islice(self.unsent, self.window - len(self.awaited)):
-            self.awaited[place] = request, [self.send(request)]
-
-    def repeat(self, place):
-        request, tags = self.awaited.pop(place)
-        self.awaited[place] = request, tags + [self.send(request)]
-
-    def take_reply(self):
-        places = {tag: place for place, (_, tags) in self.awaited.items() for tag in tags}
-        tag, status, details = self.client.await_reply(places)
-        if tag is None:
-            # The server or the link may be struggling, so only one is repeated until it's answered.
-            return self.repeat(next(iter(self.awaited)))
-        if status == b"down":
-            return  # It's repeated as if it had been lost.
-
-        # The server answers in order, so whatever was sent before this has probably been lost.
-        place = places[tag]
-        is_latest_try = tag == self.awaited[place][1][-1]
-        while is_latest_try and (earlier := next(iter(self.awaited))) != place:
-            self.repeat(earlier)
-        if status == b"ok":
-            del self.awaited[place]
-            self.answers[place] = details
-        elif is_latest_try:
-            self.repeat(place)
-
-
-def parse_range(word):
-    return range(*map(int, word.split("-")))
 
 
 def seek_chunk(file, name):
@@ -391,9 +200,8 @@ class Copy(Recording):
 class Sender:
     """Keeps each recording until the server says that all of it may be erased."""
 
-    def __init__(self, client, capacity):
-        self.client, self.capacity, self.kept = client, capacity, {}
-        client.uplink = Uplink(capacity)
+    def __init__(self, client):
+        self.client, self.kept = client, {}
 
         # A poll asks for more at once than the link may queue, so a thread spreads that out while
         # the next poll is on its way.
@@ -430,13 +238,13 @@ class Sender:
         while True:
             recording, layer, take, block = self.requested.get()
             piece = recording.piece(layer, take, block)
-            self.client.uplink.await_room_for_old()
+            self.client.await_room_for_old()
             self.client.send(piece)
             self.requested.task_done()
 
     def poll(self):
         next_poll = time.monotonic() + POLL_INTERVAL
-        for layer, take, blocks in self.client.ask_lines(f"poll {self.capacity}"):
+        for layer, take, blocks in self.client.ask_lines(f"poll {self.client.capacity}"):
             if recording := self.kept.get(int(take)):
                 self.supply(recording, layer, take, parse_range(blocks))
             else:
@@ -532,10 +340,23 @@ def save_as_heard(path, replies, rate, channels, frames):
         print(run)
 
 
-def connect(address, role, key_name):
+def read_key(name):
+    return os.environ.get(name) or sys.exit(f"{name} isn't set")
+
+
+def parse_address(address):
     host, _, port = address.rpartition(":")
-    key = os.environ.get(key_name) or sys.exit(f"{key_name} isn't set")
-    return Client((host.strip("[]"), int(port)), role, key)
+    return host.strip("[]"), int(port)
+
+
+def sender_at(address, capacity):
+    key = read_key("SENDER_KEY")
+    return PacedClient(parse_address(address), key, int(capacity))
+
+
+def producer_at(address):
+    key = read_key("PRODUCER_KEY")
+    return Client(parse_address(address), b"P", key)
 
 
 def read_whole(path):
@@ -545,9 +366,9 @@ def read_whole(path):
     return recording
 
 
-def send_files(client, capacity, paths):
+def send_files(client, paths):
     recordings = [read_whole(path) for path in paths]  # Nothing changes unless all can be sung.
-    sender = Sender(client, capacity)
+    sender = Sender(client)
     latest = 0
     for take, progress, _, _, _, frames, _, _ in client.ask_pages("takes"):
         latest = int(take)
@@ -581,8 +402,8 @@ def open_copies(client, arguments):
     return copies
 
 
-def resume_files(client, capacity, arguments):
-    sender = Sender(client, capacity)
+def resume_files(client, arguments):
+    sender = Sender(client)
     copies = open_copies(client, arguments)
     for take, copy in copies.items():
         sender.resume(take, copy)
@@ -600,18 +421,18 @@ def resume_files(client, capacity, arguments):
 def main(arguments):
     match arguments:
         case [address, "send", capacity, *paths]:
-            send_files(connect(address, b"S", "SENDER_KEY"), int(capacity), paths)
+            send_files(sender_at(address, capacity), paths)
         case [address, "resume", capacity, *files] if files:
-            resume_files(connect(address, b"S", "SENDER_KEY"), int(capacity), files)
+            resume_files(sender_at(address, capacity), files)
         case [address, "ask", request]:
-            sys.stdout.buffer.write(connect(address, b"P", "PRODUCER_KEY").ask(request))
+            sys.stdout.buffer.write(producer_at(address).ask(request))
         case [address, "master", name, path]:
-            save(fetch_master(connect(address, b"P", "PRODUCER_KEY"), name), path)
+            save(fetch_master(producer_at(address), name), path)
         case [address, "audition", name, path]:
-            fetched = fetch_passage(connect(address, b"P", "PRODUCER_KEY"), "audition", name)
+            fetched = fetch_passage(producer_at(address), "audition", name)
             save_as_heard(path, *fetched)
         case [address, "hear", take, path]:
-            save_as_heard(path, *fetch_take(connect(address, b"P", "PRODUCER_KEY"), take))
+            save_as_heard(path, *fetch_take(producer_at(address), take))
         case _:
             sys.exit(__doc__)
 

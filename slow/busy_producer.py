@@ -16,6 +16,7 @@ sys.path.append(str(pathlib.Path(__file__).resolve().parent.parent / "test"))
 from helpers import harness
 from helpers.harness import studio
 from helpers.repeated import RepeatedBlock
+from live_take.pipeline import Pipeline
 
 OLD_TAKES = 500
 LIVE_BLOCKS = 4000  # four seconds
@@ -56,7 +57,7 @@ with harness.server():
         live = multiprocessing.get_context("fork").Process(target=sing, args=(take, fullest))
         live.start()
         asking = itertools.takewhile(lambda _: live.is_alive(), itertools.repeat(request))
-        replies = sum(1 for _ in studio.Pipeline(producer, asking))
+        replies = sum(1 for _ in Pipeline(producer, asking))
 
         time.sleep(1)
         sender.ask(f"end {take} {192 * LIVE_BLOCKS}")

@@ -12,6 +12,7 @@ sys.path.append(str(pathlib.Path(__file__).resolve().parent.parent / "test"))
 from helpers import disk, harness
 from helpers.harness import studio
 from helpers.repeated import RepeatedBlock
+from live_take.connection import parse_range
 
 BLOCKS = 100_000
 
@@ -64,7 +65,7 @@ with harness.server():
     sender.ask("found 1")
     while producer.ask_lines("takes")[0][1] != "finished":
         for layer, number, blocks in sender.ask_lines("poll 1000000"):
-            for block in studio.parse_range(blocks):
+            for block in parse_range(blocks):
                 sender.send(noise.piece(layer, int(number), block))
         time.sleep(0.05)
     assert sing(take + 1)

@@ -13,6 +13,7 @@ sys.path.append(str(pathlib.Path(__file__).resolve().parent.parent / "test"))
 from helpers import harness
 from helpers.harness import studio
 from helpers.repeated import RepeatedBlock
+from live_take.connection import parse_range
 
 CAPACITY = 125_000_000
 LIVE_BLOCKS = 1250  # ten seconds
@@ -36,7 +37,7 @@ with harness.server():
     while live.is_alive():
         next_poll = time.monotonic() + studio.POLL_INTERVAL
         for layer, _, blocks in sender.ask_lines(f"poll {CAPACITY}"):
-            for block in studio.parse_range(blocks):
+            for block in parse_range(blocks):
                 sender.send(noise.piece(layer, 1, block))
         time.sleep(max(0, next_poll - time.monotonic()))
 

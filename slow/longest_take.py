@@ -13,6 +13,7 @@ sys.path.append(str(pathlib.Path(__file__).resolve().parent.parent / "test"))
 from helpers import harness
 from helpers.harness import studio
 from helpers.repeated import RepeatedBlock
+from live_take.connection import parse_range
 
 BLOCKS = 1 << 20
 
@@ -46,7 +47,7 @@ with harness.server():
 
     while producer.ask_lines("takes 9998")[0][1] != "finished":
         for layer, _, blocks in sender.ask_lines("poll 12500000"):
-            for block in studio.parse_range(blocks):
+            for block in parse_range(blocks):
                 sender.send(noise.piece(layer, 9999, block))
     show("collected")
 

@@ -10,6 +10,7 @@ import time
 
 from helpers import disk, harness
 from helpers.harness import studio
+from live_take.connection import parse_range
 
 dice = random.Random(1)
 old = studio.Recording(dice.randbytes(1152 * 30_000))  # enough to reach a table file
@@ -23,7 +24,7 @@ def store_rough():
     sender.ask(f"end 1 {old.frames}")
     while not list(pathlib.Path("data/store").glob("*.table")):
         for layer, _, blocks in sender.ask_lines("poll 5000000"):
-            for block in studio.parse_range(blocks) if layer == "upper" else []:
+            for block in parse_range(blocks) if layer == "upper" else []:
                 sender.send(old.piece(layer, 1, block))
         time.sleep(0.05)
     time.sleep(2)  # The file is still being written.
@@ -50,7 +51,7 @@ def expect_borne(server, share, damage, seconds):
     if seconds:
         threading.Timer(seconds, disk.overwrite, (table, share, replaced)).start()
 
-    sender = studio.Sender(harness.sender(), 1_500_000)
+    sender = studio.Sender(harness.paced_sender(1_500_000))
     sender.kept[1] = old
     sender.sing(2, live)
     assert server.poll() is None, "the server has stopped"

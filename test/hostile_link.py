@@ -7,11 +7,12 @@ import time
 
 from helpers import harness
 from helpers.harness import studio
+from live_take.connection import Client
 
 dice = random.Random(1)
 
 
-class Tapped(studio.Client):
+class Tapped(Client):
     """Notes the reply to each request. `to_server` and `to_client` send as the stranger."""
 
     reply_timeout = 0.02

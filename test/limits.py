@@ -6,6 +6,7 @@ import time
 from helpers import harness
 from helpers.harness import erasable_runs, studio
 from helpers.repeated import RepeatedBlock
+from live_take.connection import Refused
 
 MAX_BLOCKS = 1 << 20
 MAX_FRAMES = 384 * MAX_BLOCKS
@@ -14,7 +15,7 @@ MAX_FRAMES = 384 * MAX_BLOCKS
 def is_refused(client, request, reason):
     try:
         client.ask(request)
-    except studio.Refused as refusal:
+    except Refused as refusal:
         return str(refusal) == f"refused {reason}"
     return False
 

@@ -5,12 +5,14 @@ import time
 
 from helpers import harness
 from helpers.harness import studio
+from live_take.connection import Client
+from live_take.pacing import PacedClient
 
 CAPACITY = 130_000  # Full quality would take 144,000 before any headers.
 dice = random.Random(1)
 
 
-class BadLink(studio.Client):
+class BadLink(Client):
     reply_timeout = 0.1
 
     def __init__(self, *arguments):
@@ -30,13 +32,17 @@ class BadLink(studio.Client):
             super().transmit(each)
 
 
+class PacedBadLink(PacedClient, BadLink):
+    """The sender paces what it sends, and can't see what then becomes of it."""
+
+
 def sample(recording, frame):
     return int.from_bytes(recording.pcm[3 * frame : 3 * frame + 3], "little", signed=True)
 
 
 first, second = (studio.Recording(dice.randbytes(3 * 96_100)) for _ in range(2))
-link, producer = harness.sender(BadLink), harness.producer()
-sender = studio.Sender(link, CAPACITY)
+link, producer = harness.paced_sender(CAPACITY, kind=PacedBadLink), harness.producer()
+sender = studio.Sender(link)
 
 with harness.server():
     sender.sing(1, first)

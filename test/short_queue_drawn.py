@@ -38,8 +38,7 @@ with harness.server():
 
         for request in [f"begin {take} 48000 1 12 {old.reserve}", f"end {take} {old.frames}"]:
             harness.sender().ask(request)
-        client = studio.Client(link.address, b"S", harness.KEYS["SENDER_KEY"])
-        sender = studio.Sender(client, capacity)
+        sender = studio.Sender(harness.paced_sender(capacity, link.address))
         sender.kept[take] = old
         sender.sing(take + 1, live)
 

@@ -7,6 +7,8 @@ import time
 
 import studio
 from helpers import CLIENT
+from live_take.connection import Client, parse_range
+from live_take.pacing import PacedClient
 
 ADDRESS = ("127.0.0.1", int(os.environ["PORT"]))
 KEYS = {"SENDER_KEY": os.urandom(16).hex(), "PRODUCER_KEY": os.urandom(16).hex()}
@@ -50,11 +52,15 @@ def run(*arguments, timeout=30, **options):
         return outcome(process, timeout)
 
 
-def sender(kind=studio.Client):
+def sender(kind=Client):
     return kind(ADDRESS, b"S", KEYS["SENDER_KEY"])
 
 
-def producer(kind=studio.Client):
+def paced_sender(capacity, address=ADDRESS, kind=PacedClient):
+    return kind(address, KEYS["SENDER_KEY"], capacity)
+
+
+def producer(kind=Client):
     return kind(ADDRESS, b"P", KEYS["PRODUCER_KEY"])
 
 
@@ -68,7 +74,7 @@ def wait_until(is_done, meanwhile=lambda: time.sleep(0.01), why=lambda: "it took
 def erasable_runs(sender, take):
     runs = []
     while page := sender.ask_lines(f"erasable {take} {runs[-1].stop if runs else 0}"):
-        runs += [studio.parse_range(word) for (word,) in page]
+        runs += [parse_range(word) for (word,) in page]
     return runs
 
 
@@ -81,5 +87,5 @@ def store_exact(take, recording):
     while client.ask(f"wanted {take}") != b"0\n":
         for layer, requested, blocks in client.ask_lines("poll 2000000"):
             if int(requested) == take:
-                for block in studio.parse_range(blocks):
+                for block in parse_range(blocks):
                     client.send(recording.piece(layer, take, block))
