@@ -12,7 +12,6 @@ The first two need SENDER_KEY, and the others PRODUCER_KEY.
 """
 import hashlib
 import itertools
-import math
 import os
 import pathlib
 import queue
@@ -22,102 +21,23 @@ import sys
 import threading
 import time
 import wave
-import zlib
 
 # Python doesn't look beside this file if it's run with -P, or by another program.
 sys.path.insert(0, os.path.dirname(os.path.realpath(__file__)))
+from live_take.audio import BLOCK_BYTES, BLOCK_SAMPLES, Audio, Recording, count_blocks
 from live_take.connection import Client, Refused, parse_range
 from live_take.pacing import PacedClient
 from live_take.pipeline import Pipeline
+from live_take.wav import MAX_WAV_BYTES, read_declared, read_whole, save
 
-BLOCK_SAMPLES = 384
-BLOCK_BYTES = 3 * BLOCK_SAMPLES
-MAX_BLOCKS = 1 << 20
-PIECE_OVERHEAD = 111
-CONTROL_RATE = 4000
 POLL_INTERVAL = 0.05
 MAX_UNSENT = 512  # Polls wait for any more pieces than this, or they'd be requested twice.
-MAX_WAV_BYTES = (1 << 32) - 1 - 36  # Its header gives the size in 32 bits.
 RECORD_HEADER = struct.Struct(">IBBI")  # rate, channels, live bits and frames
 DIGEST_BYTES = 32
-EXTENSIBLE_PCM = (0xFFFE, bytes.fromhex("0100000000001000800000aa00389b71"))
 
 
 class Unchecked(Exception):
     """There's no telling whether a file is as it was sung."""
-
-
-def seek_chunk(file, name):
-    """Moves to the contents of a WAV file's chunk, and returns how many bytes of it are there."""
-    file.seek(0)
-    start = file.read(12)
-    while start[:4] + start[8:] == b"RIFFWAVE" and len(header := file.read(8)) == 8:
-        size = int.from_bytes(header[4:], "little")
-        if header[:4] == name:
-            return min(size, os.path.getsize(file.name) - file.tell())
-        file.seek(size + size % 2, os.SEEK_CUR)
-    raise wave.Error(f"{file.name} isn't a WAV file")
-
-
-def has_no_more_audio(file, at):
-    """Whether all that follows `at` is whole chunks of other things, which the header counts."""
-    size = os.path.getsize(file.name)
-    file.seek(4)
-    counted = 8 + int.from_bytes(file.read(4), "little")
-    while (at := at + at % 2) < size:
-        file.seek(at)
-        name = file.read(4)
-        at += 8 + int.from_bytes(file.read(4), "little")
-        if name == b"data" or not re.fullmatch(b"[ -~]{4}", name) or at > min(size, counted):
-            return False
-    return True
-
-
-class Recording:
-    is_all_of_file = True  # It's false if the file may hold more audio than its header says.
-
-    def __init__(self, pcm, rate=48000, channels=1, live_bits=12):
-        self.pcm, self.rate, self.channels, self.live_bits = pcm, rate, channels, live_bits
-        self.frames = len(pcm) // (3 * channels)
-        self.blocks = math.ceil(len(pcm) / BLOCK_BYTES)
-        self.blocks_per_second = rate * channels / BLOCK_SAMPLES
-        piece_cost = BLOCK_SAMPLES // 8 * live_bits + PIECE_OVERHEAD
-        self.reserve = math.ceil(piece_cost * self.blocks_per_second) + CONTROL_RATE
-
-    @staticmethod
-    def read(path):
-        """Before Python 3.12, the wave module can't read an extensible header."""
-        with open(path, "rb") as file:
-            layout = file.read(seek_chunk(file, b"fmt ")).ljust(16, b"\0")
-            kind, channels, rate, _, frame_size, bits = struct.unpack("<HHIIHH", layout[:16])
-            if bits != 24 or (kind != 1 and (kind, layout[24:40]) != EXTENSIBLE_PCM):
-                raise wave.Error(f"{path} isn't 24-bit")
-            if not (8000 <= rate <= 192_000 and channels in (1, 2)):
-                raise wave.Error(f"{path} isn't mono or stereo at 8 to 192 kHz")
-            if frame_size > 3 * channels:
-                raise wave.Error(f"{path} has more than three bytes for each sample")
-            size = seek_chunk(file, b"data")
-            end = file.tell() + size
-            size -= size % (3 * channels)  # A file that was cut short may end within a frame.
-            if size > MAX_BLOCKS * BLOCK_BYTES:
-                raise wave.Error(f"{path} is too long for one take")
-            recording = Recording(file.read(size), rate, channels)
-            recording.is_all_of_file = has_no_more_audio(file, end)
-            return recording
-
-    def block_pcm(self, block):
-        return self.pcm[block * BLOCK_BYTES : (block + 1) * BLOCK_BYTES].ljust(BLOCK_BYTES, b"\0")
-
-    def is_as_sung(self, block):
-        return True
-
-    def piece(self, layer, take, block):
-        pcm = self.block_pcm(block)
-        bits = slice(self.live_bits) if layer == "upper" else slice(self.live_bits, 24)
-        samples = (int.from_bytes(pcm[at : at + 3], "little") for at in range(0, BLOCK_BYTES, 3))
-        digits = "".join(f"{sample:024b}"[bits] for sample in samples)
-        packed = int(digits, 2).to_bytes(len(digits) // 8, "big")
-        return f"{layer} {take} {block} {zlib.crc32(pcm)}\n".encode() + packed
 
 
 def digest(data):
@@ -172,10 +92,10 @@ class Copy(Recording):
         (rate, channels, live_bits, sung_frames), self.digests = record
         *take_format, take_frames = map(int, line[2:6])
         sung_blocks = len(self.digests) // DIGEST_BYTES
-        take_blocks = math.ceil(take_frames * channels / BLOCK_SAMPLES)
+        take_blocks = count_blocks(take_frames, channels)
         if take_format != [rate, channels, live_bits] or take_blocks > sung_blocks:
             raise Unchecked("its record is of some other take")
-        found = Recording.read(path)
+        found, is_all_of_file = read_declared(path)
         if (found.rate, found.channels) != (rate, channels):
             raise Unchecked(f"{path} isn't in the format that was sung")
         super().__init__(found.pcm[: 3 * channels * sung_frames], rate, channels, live_bits)
@@ -186,7 +106,7 @@ class Copy(Recording):
         else:
             self.frames, self.blocks = take_frames, take_blocks
         self.path = path
-        self.fits_take = found.is_all_of_file and found.frames == sung_frames <= self.frames
+        self.fits_take = is_all_of_file and found.frames == sung_frames <= self.frames
 
     def is_as_sung(self, block):
         sung = self.digests[block * DIGEST_BYTES : (block + 1) * DIGEST_BYTES]
@@ -309,20 +229,14 @@ def fetch_take(producer, number):
     if not page or int(page[0][0]) != take:
         raise Refused("refused no_such_take")
     rate, channels, _, frames = map(int, page[0][2:6])
-    blocks = range(math.ceil(frames * channels / BLOCK_SAMPLES))
+    blocks = range(count_blocks(frames, channels))
     replies = Pipeline(producer, (f"listen {take} {block}" for block in blocks))
     return replies, rate, channels, frames
 
 
 def fetch_master(producer, name):
     replies, rate, channels, _ = fetch_passage(producer, "master", name)
-    return Recording(b"".join(replies), rate, channels)
-
-
-def save(recording, path):
-    with wave.open(path, "wb") as file:
-        file.setparams((recording.channels, 3, recording.rate, recording.frames, "NONE", ""))
-        file.writeframes(recording.pcm)
+    return Audio(b"".join(replies), rate, channels)
 
 
 def save_as_heard(path, replies, rate, channels, frames):
@@ -335,7 +249,7 @@ def save_as_heard(path, replies, rate, channels, frames):
             pcm += samples or bytes(BLOCK_BYTES)
         del pcm[3 * channels * frames :]  # A take's last block is padded.
         runs.append(f"{start}-{len(pcm) // (3 * channels)} {quality.decode()}")
-    save(Recording(pcm, rate, channels), path)
+    save(Audio(pcm, rate, channels), path)
     for run in runs:
         print(run)
 
@@ -359,15 +273,9 @@ def producer_at(address):
     return Client(parse_address(address), b"P", key)
 
 
-def read_whole(path):
-    recording = Recording.read(path)
-    if not recording.is_all_of_file:
-        raise wave.Error(f"{path} may hold more audio than its header says")
-    return recording
-
-
 def send_files(client, paths):
-    recordings = [read_whole(path) for path in paths]  # Nothing changes unless all can be sung.
+    files = [read_whole(path) for path in paths]  # Nothing changes unless all can be sung.
+    recordings = [Recording(audio.pcm, audio.rate, audio.channels) for audio in files]
     sender = Sender(client)
     latest = 0
     for take, progress, _, _, _, frames, _, _ in client.ask_pages("takes"):

@@ -14,8 +14,8 @@ import time
 
 sys.path.append(str(pathlib.Path(__file__).resolve().parent.parent / "test"))
 from helpers import harness
-from helpers.harness import studio
 from helpers.repeated import RepeatedBlock
+from live_take.audio import Recording
 from live_take.pipeline import Pipeline
 
 OLD_TAKES = 500
@@ -41,7 +41,7 @@ def sing(take, fullest):
 
 
 with harness.server():
-    harness.store_exact(1, studio.Recording(os.urandom(3 * 48_000)))
+    harness.store_exact(1, Recording(os.urandom(3 * 48_000)))
     cuts = " ~6 ".join(f"1:{1500 * at + 100}-{1500 * at + 112}" for at in range(32))
     producer.ask(f"passage choppy 1 {cuts}")
     for take in range(2, 2 + OLD_TAKES):

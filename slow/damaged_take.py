@@ -10,12 +10,13 @@ import sys
 
 sys.path.append(str(pathlib.Path(__file__).resolve().parent.parent / "test"))
 from helpers import disk, harness
-from helpers.harness import studio
 from helpers.links import Relay
+from live_take.audio import Audio, Recording
+from live_take.wav import save
 
-a = studio.Recording(os.urandom(6 * 192_000 * 40), rate=192_000, channels=2)
-studio.save(a, "a.wav")
-studio.save(studio.Recording(os.urandom(3 * 48_000 * 60)), "b.wav")
+a = Recording(os.urandom(6 * 192_000 * 40), rate=192_000, channels=2)
+save(a, "a.wav")
+save(Audio(os.urandom(3 * 48_000 * 60)), "b.wav")
 link, producer = Relay(), harness.producer()
 
 with open("server.log", "w") as log, harness.server(log) as server:

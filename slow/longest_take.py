@@ -11,9 +11,9 @@ import time
 
 sys.path.append(str(pathlib.Path(__file__).resolve().parent.parent / "test"))
 from helpers import harness
-from helpers.harness import studio
 from helpers.repeated import RepeatedBlock
 from live_take.connection import parse_range
+from live_take.wav import read_whole
 
 BLOCKS = 1 << 20
 
@@ -62,7 +62,7 @@ with harness.server():
         done = harness.run(command, source, "all.wav", timeout=None)
         printed = "" if command == "master" else f"0-{384 * BLOCKS} exact\n"
         assert (done.returncode, done.stdout) == (0, printed), done
-        saved = studio.Recording.read("all.wav")
+        saved = read_whole("all.wav")
         assert saved.blocks == BLOCKS
         assert all(saved.block_pcm(block) == noise.recording.pcm for block in range(BLOCKS))
         os.remove("all.wav")

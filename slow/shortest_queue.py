@@ -10,8 +10,9 @@ import pathlib
 import sys
 
 sys.path.append(str(pathlib.Path(__file__).resolve().parent.parent / "test"))
-from helpers.harness import studio
 from helpers.two_takes import send_two_takes
+from live_take.audio import Recording
+from live_take.wav import save
 
 for capacity, rate, channels, round_trip in [
     (25_000, 8000, 1, 0.1),
@@ -21,9 +22,9 @@ for capacity, rate, channels, round_trip in [
     (800_000, 192_000, 2, 0.1),
     (2_000_000, 192_000, 2, 0.02),
 ]:
-    recording = studio.Recording(os.urandom(3 * channels * rate * 10), rate, channels)
+    recording = Recording(os.urandom(3 * channels * rate * 10), rate, channels)
     for path in ["a.wav", "b.wav"]:
-        studio.save(recording, path)
+        save(recording, path)
     exact, live = send_two_takes(capacity, max(0.02, 2600 / capacity), round_trip)
     print(f"{capacity}: {live} of {recording.blocks} live pieces arrived, and {exact} old ones")
     assert live == recording.blocks and exact > 0

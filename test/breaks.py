@@ -5,12 +5,13 @@ import shutil
 import time
 
 from helpers import broken_network, harness
-from helpers.harness import studio
 from helpers.links import Relay
+from live_take.audio import Audio, Recording
+from live_take.wav import read_whole, save
 
-a = studio.Recording(os.urandom(3 * 8 * 48_000))
-studio.save(a, "a.wav")
-studio.save(studio.Recording(os.urandom(3 * 48_000)), "b.wav")
+a = Recording(os.urandom(3 * 8 * 48_000))
+save(a, "a.wav")
+save(Audio(os.urandom(3 * 48_000)), "b.wav")
 
 for seconds in [0.012, 0.2, 3]:
     shutil.rmtree("data", ignore_errors=True)
@@ -30,4 +31,4 @@ for seconds in [0.012, 0.2, 3]:
         assert a.piece("upper", 1, 250) not in while_live
         assert all(a.piece("upper", 1, block) in while_live for block in range(6 * 125, 8 * 125))
         assert harness.run("hear", "1", "heard.wav").stdout == "0-384000 exact\n"
-        assert studio.Recording.read("heard.wav").pcm == a.pcm
+        assert read_whole("heard.wav").pcm == a.pcm

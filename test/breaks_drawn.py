@@ -8,13 +8,15 @@ from concurrent.futures import ThreadPoolExecutor
 
 from helpers import broken_network, harness
 from helpers.harness import studio
+from live_take.audio import Recording
+from live_take.wav import read_whole, save
 
 dice = random.Random(1)
 ERRORS = ["ENETUNREACH", "EHOSTUNREACH", "ENETDOWN", "EADDRNOTAVAIL", "ENOBUFS", "EPERM", "EINVAL"]
-short = studio.Recording(dice.randbytes(3 * 4000))
-long = studio.Recording(dice.randbytes(3 * 8000 * 32), rate=8000)
-studio.save(short, "short.wav")
-studio.save(long, "long.wav")
+short = Recording(dice.randbytes(3 * 4000))
+long = Recording(dice.randbytes(3 * 8000 * 32), rate=8000)
+save(short, "short.wav")
+save(long, "long.wav")
 sender, producer = harness.sender(), harness.producer()
 
 
@@ -24,7 +26,7 @@ def expect_printed(arguments, broken, printed):
 
 
 def expect_saved(path, recording):
-    assert studio.Recording.read(path).pcm == recording.pcm
+    assert read_whole(path).pcm == recording.pcm
     os.remove(path)
 
 

@@ -10,11 +10,12 @@ import time
 
 from helpers import disk, harness
 from helpers.harness import studio
+from live_take.audio import Recording
 from live_take.connection import parse_range
 
 dice = random.Random(1)
-old = studio.Recording(dice.randbytes(1152 * 30_000))  # enough to reach a table file
-live = studio.Recording(dice.randbytes(3 * 48_000 * 2))
+old = Recording(dice.randbytes(1152 * 30_000))  # enough to reach a table file
+live = Recording(dice.randbytes(3 * 48_000 * 2))
 producer = harness.producer()
 
 

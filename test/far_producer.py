@@ -9,15 +9,17 @@ import time
 from helpers import harness
 from helpers.harness import studio
 from helpers.links import FarLink
+from live_take.audio import Recording
+from live_take.wav import read_whole
 
 FRAMES = 480_000
-song = studio.Recording(os.urandom(6 * FRAMES), channels=2)
+song = Recording(os.urandom(6 * FRAMES), channels=2)
 producer = harness.producer()
 wav = pathlib.Path("v.wav")
 
 
 def expect_saved(pcm):
-    saved = studio.Recording.read(wav)
+    saved = read_whole(wav)
     assert (saved.rate, saved.channels) == (48000, 2) and saved.pcm == pcm
     wav.unlink()
 

@@ -3,8 +3,9 @@
 import os
 
 from helpers import harness
-from helpers.harness import run, studio
+from helpers.harness import run
 from helpers.wavs import PCM_GUID, chunk, write_wav
+from live_take.wav import read_whole
 
 
 def expect_exact_master(pcm, **layout):
@@ -14,7 +15,7 @@ def expect_exact_master(pcm, **layout):
     take, _, _, _, _, frames, _, _ = harness.producer().ask_pages("takes")[-1]
     assert run("ask", f"passage all 1 {take}:0-{frames}").returncode == 0
     assert run("master", "all", "master.wav").returncode == 0
-    master = studio.Recording.read("master.wav")
+    master = read_whole("master.wav")
     assert (master.pcm, master.rate, master.channels) == (pcm, layout["rate"], layout["channels"])
 
 

@@ -3,7 +3,9 @@
 import pathlib
 
 from helpers import harness
-from helpers.harness import run, studio
+from helpers.harness import run
+from live_take.audio import Recording
+from live_take.wav import read_whole
 
 sender, producer = harness.sender(), harness.producer()
 wav = pathlib.Path("t.wav")
@@ -26,7 +28,7 @@ def sing(take, recording, pieces, until):
 def expect_saved(command, source, lines, pcm, rate=48000, channels=1):
     result = run(command, source, wav)
     assert (result.returncode, result.stdout.splitlines()) == (0, lines), result
-    saved = studio.Recording.read(wav)
+    saved = read_whole(wav)
     assert (saved.pcm, saved.rate, saved.channels) == (pcm, rate, channels)
 
 
@@ -39,10 +41,10 @@ def expect_refused(command, source, reason):
 
 
 with harness.server():
-    first = studio.Recording(pcm_of((1152, 0x123456)))
+    first = Recording(pcm_of((1152, 0x123456)))
     sing(1, first, [("lower", 0), ("upper", 0), ("upper", 1), ("upper", 2)], until="1152 3 1")
     sender.ask("end 1 1152")
-    second = studio.Recording(pcm_of((1152, 0x20FFFF)), live_bits=8)
+    second = Recording(pcm_of((1152, 0x20FFFF)), live_bits=8)
     sing(2, second, [("lower", 1), ("upper", 2)], until="1152 1 0")
     sender.ask("end 2 1152")
     producer.ask("passage verse 1 1:0-768 ~2 2:768-1152")
@@ -69,7 +71,7 @@ with harness.server():
     expect_saved("hear", "2", *second_heard)
 
     # A live take goes as far as it has got, and an ended one has its true length.
-    third = studio.Recording(pcm_of((1152, 0x123456)), channels=2)
+    third = Recording(pcm_of((1152, 0x123456)), channels=2)
     sing(3, third, [("upper", 0), ("upper", 2)], until="576 2 0")
     heard = pcm_of((384, 0x123000), (384, 0), (384, 0x123000))
     lines = ["0-192 rough", "192-384 missing"]
@@ -78,7 +80,7 @@ with harness.server():
     expect_saved("hear", "3", lines + ["384-500 rough"], heard[: 6 * 500], channels=2)
 
     # Nothing has arrived of this take, and no take has the number before it.
-    sing(5, studio.Recording(b"", rate=8000), [], until="0 0 0")
+    sing(5, Recording(b"", rate=8000), [], until="0 0 0")
     expect_saved("hear", "5", [], b"", rate=8000)
     sender.ask("end 5 385")
     expect_saved("hear", "5", ["0-385 missing"], pcm_of((385, 0)), rate=8000)

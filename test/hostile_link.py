@@ -6,7 +6,7 @@ import threading
 import time
 
 from helpers import harness
-from helpers.harness import studio
+from live_take.audio import Recording
 from live_take.connection import Client
 
 dice = random.Random(1)
@@ -148,7 +148,7 @@ with harness.server():
     sender.ask("end 1 768")
     while not sender.ask("erasable 1 0"):
         for layer in ["upper", "lower"]:
-            sender.send(studio.Recording(bytes(1152)).piece(layer, 1, 0))
+            sender.send(Recording(bytes(1152)).piece(layer, 1, 0))
 
     the_last_change_to_be_answered_always_stands()
     a_late_drop_does_not_undo_a_later_passage()

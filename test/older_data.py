@@ -7,12 +7,13 @@ import pathlib
 import shutil
 
 from helpers import harness
-from helpers.harness import studio
+from live_take.audio import Recording
+from live_take.wav import read_whole, save
 
 shutil.unpack_archive(pathlib.Path(__file__).parent / "samples" / "interrupted_take.tar.xz")
 harness.KEYS.update(SENDER_KEY="the-sender's-own-key", PRODUCER_KEY="the-producer's-own-key")
-a = studio.Recording((bytes(range(255)) * 1200)[: 3 * 96_000])
-studio.save(a, "a.wav")
+a = Recording((bytes(range(255)) * 1200)[: 3 * 96_000])
+save(a, "a.wav")
 [record] = pathlib.Path("state").glob("live-take/*/1@*")
 assert record.stat().st_size == 8042
 
@@ -21,7 +22,7 @@ with harness.server():
     resumed = harness.run("resume", "2000000", "1=a.wav")
     assert (resumed.returncode, resumed.stdout) == (0, "take 1 may be erased\n"), resumed
     assert harness.run("hear", "1", "h.wav").stdout == "0-96000 exact\n"
-    assert studio.Recording.read("h.wav").pcm == a.pcm
+    assert read_whole("h.wav").pcm == a.pcm
 
     # The same file still gets the same record.
     assert harness.run("send", "2000000", "a.wav").returncode == 0

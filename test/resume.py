@@ -9,10 +9,12 @@ from helpers import harness
 from helpers.harness import studio
 from helpers.links import Relay
 from helpers.wavs import write_wav
+from live_take.audio import Audio, Recording
+from live_take.wav import save
 
 dice = random.Random(1)
 link = Relay()
-a, b = (studio.Recording(dice.randbytes(3 * 96_000)) for _ in range(2))
+a, b = (Recording(dice.randbytes(3 * 96_000)) for _ in range(2))
 ENDED, ONE_SECOND_IN = "end 1 ", "upper 1 124 "
 
 
@@ -56,7 +58,7 @@ def a_live_take_is_ended_only_if_every_take_exists():
 
 def interrupt_ten_seconds():
     """Kills `send` two seconds into a ten-second a.wav."""
-    studio.save(studio.Recording(dice.randbytes(3 * 480_000)), "a.wav")
+    save(Audio(dice.randbytes(3 * 480_000)), "a.wav")
     link.interrupt("send", "2000000", "a.wav", after="upper 1 249 ")
 
 
@@ -106,10 +108,10 @@ def one_changed_bit_leaves_one_block_stuck():
         link.interrupt("send", "89875", "a.wav", after=ENDED)
         changed = bytearray(a.pcm)
         changed[-3] ^= 1
-        studio.save(studio.Recording(changed), "a.wav")
+        save(Audio(changed), "a.wav")
         assert resume("1=a.wav") == (1, "take 1 is stuck\n")
         assert takes() == "1 stuck 48000 1 12 96000 250 249\n"
-        studio.save(a, "a.wav")
+        save(a, "a.wav")
         expect_finished()
 
 
@@ -122,7 +124,7 @@ def expect_refused(files, start, through=link):
 def nothing_changes_unless_every_file_can_be_checked():
     with harness.server():
         link.interrupt("send", "89875", "a.wav", after="poll ")
-        studio.save(studio.Recording(a.pcm, rate=44_100), "slower.wav")
+        save(Audio(a.pcm, rate=44_100), "slower.wav")
         pathlib.Path("text.wav").write_text("no audio")
         for path in ["missing.wav", "text.wav", "slower.wav", "."]:
             expect_refused([f"1={path}"], f"take 1 can't be resumed from {path}: ")
@@ -174,8 +176,8 @@ def sing_short_takes(count):
     """Each has three blocks, of which none has arrived."""
     sender = harness.sender()
     for take in range(1, count + 1):
-        recording = studio.Recording(dice.randbytes(3 * 1000))
-        studio.save(recording, f"{take}.wav")
+        recording = Recording(dice.randbytes(3 * 1000))
+        save(recording, f"{take}.wav")
         studio.write_record(sender, take, recording)
         for request in [f"begin {take} 48000 1 12 89875", f"end {take} 1000"]:
             sender.ask(request)
@@ -212,7 +214,7 @@ def a_wrong_first_piece_is_stuck_but_the_rest_is_collected():
 def a_take_is_sung_even_if_its_record_can_not_be_saved():
     with harness.server():
         pathlib.Path("state").touch()
-        studio.save(studio.Recording(bytes(3)), "a.wav")
+        save(Audio(bytes(3)), "a.wav")
         sent = link.run("send", "400000", "a.wav")
         assert (sent.returncode, sent.stdout) == (0, "take 1 is live\ntake 1 may be erased\n")
         assert sent.stderr.startswith("take 1 won't be resumable")
@@ -236,6 +238,6 @@ for case in [
 ]:
     for folder in ["data", "state"]:
         shutil.rmtree(folder, ignore_errors=True)
-    studio.save(a, "a.wav")
-    studio.save(b, "b.wav")
+    save(a, "a.wav")
+    save(b, "b.wav")
     case()

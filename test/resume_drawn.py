@@ -4,9 +4,10 @@ that's as it was sung, and no other. It lets the file be erased only if the stud
 import random
 
 from helpers import harness
-from helpers.harness import studio
 from helpers.links import Relay
 from helpers.wavs import write_wav
+from live_take.audio import Audio, Recording
+from live_take.wav import read_whole, save
 
 dice = random.Random(1)
 link = Relay()
@@ -49,7 +50,7 @@ def exact_blocks(take, sung, blocks):
 
 def studio_has(take, pcm):
     assert harness.run("hear", str(take), "heard.wav").returncode == 0
-    return studio.Recording.read("heard.wav").pcm.startswith(pcm)
+    return read_whole("heard.wav").pcm.startswith(pcm)
 
 
 def expect_resumed(take, sung, frames, pcm, hidden=b""):
@@ -84,8 +85,8 @@ with harness.server():
         take = len(harness.producer().ask_pages("takes")) + 1
         rate, channels = dice.choice([(44_100, 1), (96_000, 2)])
         pcm = dice.randbytes(3 * channels * dice.randint(1000, 3000))
-        sung = studio.Recording(pcm, rate, channels)
-        studio.save(sung, "take.wav")
+        sung = Recording(pcm, rate, channels)
+        save(sung, "take.wav")
 
         # A poll comes just after `begin` has been answered.
         last = dice.choice(["poll ", "upper {} 1 ", "upper {} %d " % (sung.blocks - 1), "end {} "])
@@ -94,7 +95,7 @@ with harness.server():
 
         frames = sung.frames
         if dice.random() < 0.4:  # Another `send` ends the take, and says that it's lost.
-            studio.save(studio.Recording(dice.randbytes(3)), "take.wav")
+            save(Audio(dice.randbytes(3)), "take.wav")
             assert link.run("send", "2000000", "take.wav").returncode == 0
             frames = int(harness.producer().ask_pages("takes")[take - 1][5])
 

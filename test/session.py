@@ -5,6 +5,7 @@ import time
 
 from helpers import harness
 from helpers.harness import studio
+from live_take.audio import Recording
 from live_take.connection import Client
 from live_take.pacing import PacedClient
 
@@ -40,7 +41,7 @@ def sample(recording, frame):
     return int.from_bytes(recording.pcm[3 * frame : 3 * frame + 3], "little", signed=True)
 
 
-first, second = (studio.Recording(dice.randbytes(3 * 96_100)) for _ in range(2))
+first, second = (Recording(dice.randbytes(3 * 96_100)) for _ in range(2))
 link, producer = harness.paced_sender(CAPACITY, kind=PacedBadLink), harness.producer()
 sender = studio.Sender(link)
 

@@ -8,6 +8,7 @@ import random
 from helpers import harness
 from helpers.harness import studio
 from helpers.links import NarrowLink, Queue
+from live_take.audio import Recording
 
 dice = random.Random(1)
 
@@ -29,10 +30,10 @@ class Compared(NarrowLink):
 
 
 with harness.server():
-    old = studio.Recording(dice.randbytes(1152) * 20_000)
+    old = Recording(dice.randbytes(1152) * 20_000)
     for at, spare in enumerate([10_000, 40_000, 160_000, 410_000, 1_250_000, 5_000_000] * 2):
         rate, channels = dice.choice([(8000, 1), (44_100, 1), (48_000, 2), (192_000, 2)])
-        live = studio.Recording(dice.randbytes(3 * channels * rate * 3 // 2), rate, channels)
+        live = Recording(dice.randbytes(3 * channels * rate * 3 // 2), rate, channels)
         capacity, take = live.reserve + spare, 2 * at + 1
         link = Compared(capacity, dice.choice([0, 0.02, 0.1, 0.2]), take)
 

@@ -1,14 +1,14 @@
 """Takes of any length, without the time that packing each of their blocks would take."""
 import os
 
-from helpers.harness import studio
+from live_take.audio import Recording
 
 
 class RepeatedBlock:
     """Every block of every take has the samples of `recording`, which is one block of noise."""
 
     def __init__(self, **layout):
-        self.recording = studio.Recording(os.urandom(1152), **layout)
+        self.recording = Recording(os.urandom(1152), **layout)
         self.after_numbers = {
             layer: self.recording.piece(layer, 1, 0).split(b" ", 3)[3]
             for layer in ["upper", "lower"]
