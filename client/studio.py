@@ -24,11 +24,12 @@ import wave
 
 # Python doesn't look beside this file if it's run with -P, or by another program.
 sys.path.insert(0, os.path.dirname(os.path.realpath(__file__)))
-from live_take.audio import BLOCK_BYTES, BLOCK_SAMPLES, Audio, Recording, count_blocks
+from live_take.audio import Recording, count_blocks
 from live_take.connection import Client, Refused, parse_range
+from live_take.fetching import fetch_audition, fetch_master, fetch_take
+from live_take.listings import list_takes
 from live_take.pacing import PacedClient
-from live_take.pipeline import Pipeline
-from live_take.wav import MAX_WAV_BYTES, read_declared, read_whole, save
+from live_take.wav import read_declared, read_whole, save
 
 POLL_INTERVAL = 0.05
 MAX_UNSENT = 512  # Polls wait for any more pieces than this, or they'd be requested twice.
@@ -87,12 +88,11 @@ def read_record(client, take):
 class Copy(Recording):
     """An earlier take, from a file that may have changed since it was sung."""
 
-    def __init__(self, path, record, line):
-        """`line` is what `takes` says of the take."""
+    def __init__(self, path, record, take):
         (rate, channels, live_bits, sung_frames), self.digests = record
-        *take_format, take_frames = map(int, line[2:6])
+        take_format = [take.rate, take.channels, take.live_bits]
         sung_blocks = len(self.digests) // DIGEST_BYTES
-        take_blocks = count_blocks(take_frames, channels)
+        take_blocks = count_blocks(take.frames, channels)
         if take_format != [rate, channels, live_bits] or take_blocks > sung_blocks:
             raise Unchecked("its record is of some other take")
         found, is_all_of_file = read_declared(path)
@@ -101,10 +101,10 @@ class Copy(Recording):
         super().__init__(found.pcm[: 3 * channels * sung_frames], rate, channels, live_bits)
 
         # The length is the take's, however much is left of the file.
-        if line[1] == "live":
+        if take.progress == "live":
             self.frames, self.blocks = sung_frames, sung_blocks
         else:
-            self.frames, self.blocks = take_frames, take_blocks
+            self.frames, self.blocks = take.frames, take_blocks
         self.path = path
         self.fits_take = is_all_of_file and found.frames == sung_frames <= self.frames
 
@@ -200,58 +200,10 @@ class Sender:
                     yield take
 
 
-def find_passage(producer, name):
-    """Returns its revision, rate, channels and frames."""
-    if re.fullmatch("[!-~]{1,32}", name):
-        # No name can come between this and the passage's, so one page is enough.
-        before = name[:-1] + ("" if name[-1] == "!" else chr(ord(name[-1]) - 1) + "~" * 32)
-        for line in producer.ask_lines(f"report {before}"):
-            if line[0] == name:
-                return map(int, line[3:])
-    raise Refused("refused no_such_passage")
-
-
-def fetch_passage(producer, verb, name):
-    """Returns the replies to `master` or `audition`, and then the rate, channels and frames. Every
-    request names the same revision, so they can't mix two edits."""
-    revision, rate, channels, frames = find_passage(producer, name)
-    if 3 * channels * frames > MAX_WAV_BYTES:
-        raise wave.Error(f"{name} is too long for a WAV file")
-    starts = range(0, frames, BLOCK_SAMPLES // channels)
-    replies = Pipeline(producer, (f"{verb} {name} {revision} {start}" for start in starts))
-    return replies, rate, channels, frames
-
-
-def fetch_take(producer, number):
-    """Returns the replies to `listen`, and then the rate, channels and frames."""
-    take = int(number) if re.fullmatch("0*[0-9]{1,4}", number) else 0
-    page = producer.ask_lines(f"takes {take - 1}") if take else []
-    if not page or int(page[0][0]) != take:
-        raise Refused("refused no_such_take")
-    rate, channels, _, frames = map(int, page[0][2:6])
-    blocks = range(count_blocks(frames, channels))
-    replies = Pipeline(producer, (f"listen {take} {block}" for block in blocks))
-    return replies, rate, channels, frames
-
-
-def fetch_master(producer, name):
-    replies, rate, channels, _ = fetch_passage(producer, "master", name)
-    return Audio(b"".join(replies), rate, channels)
-
-
-def save_as_heard(path, replies, rate, channels, frames):
-    """Each reply has a line for its quality, and then its samples, if it has any."""
-    pcm, runs = bytearray(), []
-    parts = (reply.split(b"\n", 1) for reply in replies)
-    for quality, run in itertools.groupby(parts, lambda part: part[0]):
-        start = len(pcm) // (3 * channels)
-        for _, samples in run:
-            pcm += samples or bytes(BLOCK_BYTES)
-        del pcm[3 * channels * frames :]  # A take's last block is padded.
-        runs.append(f"{start}-{len(pcm) // (3 * channels)} {quality.decode()}")
-    save(Audio(pcm, rate, channels), path)
+def save_as_heard(audio, runs, path):
+    save(audio, path)
     for run in runs:
-        print(run)
+        print(f"{run.start}-{run.end} {run.quality}")
 
 
 def read_key(name):
@@ -278,10 +230,10 @@ def send_files(client, paths):
     recordings = [Recording(audio.pcm, audio.rate, audio.channels) for audio in files]
     sender = Sender(client)
     latest = 0
-    for take, progress, _, _, _, frames, _, _ in client.ask_pages("takes"):
-        latest = int(take)
-        if progress == "live":  # An earlier run was interrupted.
-            client.ask(f"end {take} {frames}")
+    for earlier in list_takes(client):
+        latest = earlier.number
+        if earlier.progress == "live":  # An earlier run was interrupted.
+            client.ask(f"end {earlier.number} {earlier.frames}")
     for take, recording in enumerate(recordings, latest + 1):
         write_record(client, take, recording)
         print(f"take {take} is live", flush=True)
@@ -292,19 +244,19 @@ def send_files(client, paths):
 
 def open_copies(client, arguments):
     """Checks each TAKE=WAV, and changes nothing."""
-    lines = {int(line[0]): line for line in client.ask_pages("takes")}
+    takes = {take.number: take for take in list_takes(client)}
     copies = {}
     for argument in arguments:
         number, _, path = argument.partition("=")
         if not (number.isdecimal() and path):
             sys.exit(f"{argument} isn't TAKE=WAV")
         take = int(number)
-        if take not in lines:
+        if take not in takes:
             sys.exit(f"take {take} doesn't exist")
         if take in copies:
             sys.exit(f"take {take} is named twice")
         try:
-            copies[take] = Copy(path, read_record(client, take), lines[take])
+            copies[take] = Copy(path, read_record(client, take), takes[take])
         except (Unchecked, OSError, wave.Error) as error:
             sys.exit(f"take {take} can't be resumed from {path}: {error}")
     return copies
@@ -337,10 +289,10 @@ def main(arguments):
         case [address, "master", name, path]:
             save(fetch_master(producer_at(address), name), path)
         case [address, "audition", name, path]:
-            fetched = fetch_passage(producer_at(address), "audition", name)
-            save_as_heard(path, *fetched)
+            save_as_heard(*fetch_audition(producer_at(address), name), path)
         case [address, "hear", take, path]:
-            save_as_heard(path, *fetch_take(producer_at(address), take))
+            number = int(take) if re.fullmatch("0*[0-9]{1,4}", take) else 0  # No take has that.
+            save_as_heard(*fetch_take(producer_at(address), number), path)
         case _:
             sys.exit(__doc__)
 

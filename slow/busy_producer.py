@@ -16,6 +16,7 @@ sys.path.append(str(pathlib.Path(__file__).resolve().parent.parent / "test"))
 from helpers import harness
 from helpers.repeated import RepeatedBlock
 from live_take.audio import Recording
+from live_take.listings import find_take
 from live_take.pipeline import Pipeline
 
 OLD_TAKES = 500
@@ -61,7 +62,7 @@ with harness.server():
 
         time.sleep(1)
         sender.ask(f"end {take} {192 * LIVE_BLOCKS}")
-        arrived = int(sender.ask_lines(f"takes {take - 1}")[0][6])
+        arrived = find_take(sender, take).audible
         print(f"{request}: {replies} replies, {arrived} live pieces, {fullest.value} bytes waiting")
         assert arrived == LIVE_BLOCKS
         assert fullest.value < 128 * 1024  # Linux gives a socket 208 kB by default.

@@ -10,9 +10,10 @@ import time
 
 sys.path.append(str(pathlib.Path(__file__).resolve().parent.parent / "test"))
 from helpers import disk, harness
-from helpers.harness import studio
 from helpers.repeated import RepeatedBlock
 from live_take.connection import parse_range
+from live_take.fetching import fetch_master
+from live_take.listings import find_take, list_takes
 
 BLOCKS = 100_000
 
@@ -38,7 +39,7 @@ def sing(take):
             time.sleep(0.003)
     time.sleep(1)
     sender.ask(f"end {take} {384 * BLOCKS}")
-    return int(producer.ask_lines(f"takes {take - 1}")[0][6]) > 0.99 * BLOCKS
+    return find_take(producer, take).audible > 0.99 * BLOCKS
 
 
 with open("server.log", "w") as log, harness.server(log) as server:
@@ -53,17 +54,17 @@ with open("server.log", "w") as log, harness.server(log) as server:
     )
     assert is_down(f"begin {take + 1} 48000 1 12 100000")
     assert f"{table.name} is damaged" in pathlib.Path("server.log").read_text()
-    heard = sum(int(line[6]) for line in producer.ask_lines("takes 1"))
+    heard = sum(later.audible for later in list_takes(producer)[1:])
     print(f"saving stopped {heard} blocks after the damage")
 
     # The producer can still save what's exact.
     producer.ask("passage verse 1 1:0-384")
-    assert studio.fetch_master(producer, "verse").pcm == noise.recording.pcm
+    assert fetch_master(producer, "verse").pcm == noise.recording.pcm
 
 table.write_bytes(backup)
 with harness.server():
     sender.ask("found 1")
-    while producer.ask_lines("takes")[0][1] != "finished":
+    while find_take(producer, 1).progress != "finished":
         for layer, number, blocks in sender.ask_lines("poll 1000000"):
             for block in parse_range(blocks):
                 sender.send(noise.piece(layer, int(number), block))

@@ -14,6 +14,7 @@ from helpers import harness
 from helpers.harness import studio
 from helpers.repeated import RepeatedBlock
 from live_take.connection import parse_range
+from live_take.listings import list_takes
 
 CAPACITY = 125_000_000
 LIVE_BLOCKS = 1250  # ten seconds
@@ -42,6 +43,6 @@ with harness.server():
         time.sleep(max(0, next_poll - time.monotonic()))
 
     time.sleep(2)
-    old_blocks, live_blocks = (int(line[6]) for line in sender.ask_lines("takes"))
+    old_blocks, live_blocks = (take.audible for take in list_takes(sender))
     print(f"{live_blocks} of {LIVE_BLOCKS} live pieces arrived, and {old_blocks} old ones")
     assert live_blocks == LIVE_BLOCKS and old_blocks > 10 * LIVE_BLOCKS

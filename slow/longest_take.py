@@ -13,6 +13,7 @@ sys.path.append(str(pathlib.Path(__file__).resolve().parent.parent / "test"))
 from helpers import harness
 from helpers.repeated import RepeatedBlock
 from live_take.connection import parse_range
+from live_take.listings import find_take
 from live_take.wav import read_whole
 
 BLOCKS = 1 << 20
@@ -45,7 +46,7 @@ with harness.server():
     sender.ask(f"end 9999 {384 * BLOCKS}")
     show("sung")
 
-    while producer.ask_lines("takes 9998")[0][1] != "finished":
+    while find_take(producer, 9999).progress != "finished":
         for layer, _, blocks in sender.ask_lines("poll 12500000"):
             for block in parse_range(blocks):
                 sender.send(noise.piece(layer, 9999, block))

@@ -12,6 +12,7 @@ from helpers import disk, harness
 from helpers.harness import studio
 from live_take.audio import Recording
 from live_take.connection import parse_range
+from live_take.listings import find_take
 
 dice = random.Random(1)
 old = Recording(dice.randbytes(1152 * 30_000))  # enough to reach a table file
@@ -59,7 +60,7 @@ def expect_borne(server, share, damage, seconds):
 
     # Nothing is requested without a poll, so these are the pieces that came live.
     harness.wait_until(
-        lambda: int(producer.ask_lines("takes 1")[0][6]) >= live.blocks,
+        lambda: find_take(producer, 2).audible >= live.blocks,
         why=lambda: "the live take lost audio",
     )
 
@@ -67,7 +68,7 @@ def expect_borne(server, share, damage, seconds):
     collect_until(sender, lambda: disk.erasable_blocks(2) == set(range(live.blocks)))
     collect_until(sender, lambda: sender.client.ask("wanted 1") == b"0\n")
     collect_until(sender, lambda: disk.erasable_blocks(1) == set(range(old.blocks)) - lost)
-    assert producer.ask_lines("takes")[0][1] == ("stuck" if lost else "finished")
+    assert find_take(producer, 1).progress == ("stuck" if lost else "finished")
     for block in set(kept) - lost:
         assert producer.ask(f"listen 1 {block}") == b"exact\n" + old.block_pcm(block)
     logged = pathlib.Path("server.log").read_text()

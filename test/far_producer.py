@@ -7,9 +7,9 @@ import pathlib
 import time
 
 from helpers import harness
-from helpers.harness import studio
 from helpers.links import FarLink
 from live_take.audio import Recording
+from live_take.fetching import fetch_master
 from live_take.wav import read_whole
 
 FRAMES = 480_000
@@ -79,7 +79,7 @@ def finds_any_name_in_one_page():
     for frames, name in enumerate(names, 1):
         producer.ask(f"passage {name} 1 1:0-{frames}")
     for frames, name in enumerate(names, 1):
-        assert studio.fetch_master(producer, name).pcm == song.pcm[: 6 * frames], name
+        assert fetch_master(producer, name).pcm == song.pcm[: 6 * frames], name
     for name in ["", "#", "a b", "é", "~" * 33]:
         result = harness.run("master", name, wav)
         assert (result.returncode, result.stderr) == (1, "refused no_such_passage\n"), result

@@ -5,6 +5,7 @@ import os
 from helpers import harness
 from helpers.harness import run
 from helpers.wavs import PCM_GUID, chunk, write_wav
+from live_take.listings import list_takes
 from live_take.wav import read_whole
 
 
@@ -12,8 +13,8 @@ def expect_exact_master(pcm, **layout):
     write_wav("take.wav", pcm, **layout)
     sent = run("send", "2000000", "take.wav")
     assert sent.returncode == 0, sent.stderr
-    take, _, _, _, _, frames, _, _ = harness.producer().ask_pages("takes")[-1]
-    assert run("ask", f"passage all 1 {take}:0-{frames}").returncode == 0
+    take = list_takes(harness.producer())[-1]
+    assert run("ask", f"passage all 1 {take.number}:0-{take.frames}").returncode == 0
     assert run("master", "all", "master.wav").returncode == 0
     master = read_whole("master.wav")
     assert (master.pcm, master.rate, master.channels) == (pcm, layout["rate"], layout["channels"])

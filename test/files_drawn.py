@@ -6,6 +6,7 @@ import random
 
 from helpers import harness
 from helpers.wavs import PCM_GUID, chunk, write_wav
+from live_take.listings import list_takes
 
 dice = random.Random(1)
 wav = pathlib.Path("take.wav")
@@ -78,7 +79,7 @@ def expect_safe(record, sound):
     if sent.returncode == 0 or record in PROPER:
         assert sent.stdout.endswith(f"take {take} may be erased\n"), (record, sent)
         pcm = start + rest
-        frames = int(producer.ask_pages("takes")[-1][5])
+        frames = list_takes(producer)[-1].frames
         assert 3 * channels * frames == len(pcm), (record, frames)
         for block, at in enumerate(range(0, len(pcm), 1152)):
             heard = producer.ask(f"listen {take} {block}")

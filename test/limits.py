@@ -4,9 +4,11 @@ import os
 import time
 
 from helpers import harness
-from helpers.harness import erasable_runs, studio
+from helpers.harness import erasable_runs
 from helpers.repeated import RepeatedBlock
 from live_take.connection import Refused
+from live_take.fetching import fetch_master
+from live_take.listings import list_takes
 
 MAX_BLOCKS = 1 << 20
 MAX_FRAMES = 384 * MAX_BLOCKS
@@ -26,7 +28,7 @@ with harness.server():
         sender.ask(f"begin {take} 192000 1 23 125000000")
         assert is_refused(sender, f"end {take} {MAX_FRAMES + 1}", "malformed")
         sender.ask(f"end {take} {MAX_FRAMES}")
-    assert [int(line[0]) for line in producer.ask_pages("takes")] == list(range(9950, 10_000))
+    assert [take.number for take in list_takes(producer)] == list(range(9950, 10_000))
 
     names = [f"{number:032}" for number in range(256)]
     cuts = " ~9999999 ".join(f"{take}:100000000-300000000" for take in range(9960, 9992))
@@ -71,7 +73,7 @@ with harness.server():
 
     producer.ask(f"passage {names[0]} 0 9999:{384 * blocks[0]}-{MAX_FRAMES}")
     producer.ask(f"passage {names[1]} 0 9999:{384 * blocks[-1]}-{384 * blocks[-1] + 384}")
-    assert studio.fetch_master(producer, names[1]).pcm == noise.recording.pcm
+    assert fetch_master(producer, names[1]).pcm == noise.recording.pcm
     time.sleep(0.1)
     assert len(sender.ask_lines("poll 125000000")) == 40
 

@@ -10,6 +10,7 @@ from helpers.harness import studio
 from helpers.links import Relay
 from helpers.wavs import write_wav
 from live_take.audio import Audio, Recording
+from live_take.fetching import fetch_master
 from live_take.wav import save
 
 dice = random.Random(1)
@@ -30,7 +31,7 @@ def resume(*files, capacity=400_000, through=link):
 def expect_master(recording):
     producer = harness.producer()
     producer.ask(f"passage verse 1 1:0-{recording.frames}")
-    assert studio.fetch_master(producer, "verse").pcm == recording.pcm
+    assert fetch_master(producer, "verse").pcm == recording.pcm
 
 
 def expect_finished():

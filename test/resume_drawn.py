@@ -7,6 +7,7 @@ from helpers import harness
 from helpers.links import Relay
 from helpers.wavs import write_wav
 from live_take.audio import Audio, Recording
+from live_take.listings import find_take
 from live_take.wav import read_whole, save
 
 dice = random.Random(1)
@@ -38,7 +39,7 @@ def block_of(pcm, block):
 def await_live_pieces(take):
     """The server answers requests while it's still saving what came before them."""
     count = sum(piece.startswith(b"upper %d " % take) for piece in link.pieces())
-    harness.wait_until(lambda: int(harness.producer().ask_pages("takes")[take - 1][6]) >= count)
+    harness.wait_until(lambda: find_take(harness.producer(), take).audible >= count)
 
 
 def exact_blocks(take, sung, blocks):
@@ -77,7 +78,7 @@ def expect_resumed(take, sung, frames, pcm, hidden=b""):
         layer, _, block = piece.split()[:3]
         assert piece == sung.piece(layer.decode(), take, int(block))
     assert exact_blocks(take, sung, blocks) == expected
-    assert int(harness.producer().ask_pages("takes")[take - 1][5]) == frames
+    assert find_take(harness.producer(), take).frames == frames
 
 
 with harness.server():
@@ -97,7 +98,7 @@ with harness.server():
         if dice.random() < 0.4:  # Another `send` ends the take, and says that it's lost.
             save(Audio(dice.randbytes(3)), "take.wav")
             assert link.run("send", "2000000", "take.wav").returncode == 0
-            frames = int(harness.producer().ask_pages("takes")[take - 1][5])
+            frames = find_take(harness.producer(), take).frames
 
         expect_resumed(take, sung, frames, damage(pcm))
         if dice.random() < 0.2:

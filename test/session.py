@@ -7,6 +7,7 @@ from helpers import harness
 from helpers.harness import studio
 from live_take.audio import Recording
 from live_take.connection import Client
+from live_take.fetching import fetch_master
 from live_take.pacing import PacedClient
 
 CAPACITY = 130_000  # Full quality would take 144,000 before any headers.
@@ -61,7 +62,7 @@ with harness.server() as process:
 
 # The sender has erased everything, and the server has been killed twice.
 with harness.server() as process:
-    master = studio.fetch_master(producer, "verse")
+    master = fetch_master(producer, "verse")
     assert master.pcm[: 3 * 47_520] == first.pcm[: 3 * 47_520]
     assert master.pcm[3 * 48_480 :] == second.pcm[3 * 47_480 :]
     for step in range(960):

@@ -4,6 +4,7 @@ import time
 
 from helpers import harness
 from helpers.links import NarrowLink
+from live_take.listings import list_takes
 
 
 def send_two_takes(capacity, limit, round_trip=0.1):
@@ -14,6 +15,6 @@ def send_two_takes(capacity, limit, round_trip=0.1):
         with harness.client("send", str(capacity), "a.wav", "b.wav", address=link.address):
             assert link.was_cut.wait(120)
         time.sleep(2)  # What's on its way is saved.
-        first, second = harness.producer().ask_lines("takes")
+        first, second = list_takes(harness.producer())
     shutil.rmtree("data")
-    return int(first[7]), int(second[6])
+    return first.exact, second.audible
