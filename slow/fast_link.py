@@ -11,10 +11,10 @@ import time
 
 sys.path.append(str(pathlib.Path(__file__).resolve().parent.parent / "test"))
 from helpers import harness
-from helpers.harness import studio
 from helpers.repeated import RepeatedBlock
 from live_take.connection import parse_range
 from live_take.listings import list_takes
+from live_take.sending import POLL_INTERVAL
 
 CAPACITY = 125_000_000
 LIVE_BLOCKS = 1250  # ten seconds
@@ -36,7 +36,7 @@ with harness.server():
     live = multiprocessing.get_context("fork").Process(target=sing)
     live.start()
     while live.is_alive():
-        next_poll = time.monotonic() + studio.POLL_INTERVAL
+        next_poll = time.monotonic() + POLL_INTERVAL
         for layer, _, blocks in sender.ask_lines(f"poll {CAPACITY}"):
             for block in parse_range(blocks):
                 sender.send(noise.piece(layer, 1, block))

@@ -7,8 +7,8 @@ import time
 from concurrent.futures import ThreadPoolExecutor
 
 from helpers import broken_network, harness
-from helpers.harness import studio
 from live_take.audio import Recording
+from live_take.records import write_record
 from live_take.wav import read_whole, save
 
 dice = random.Random(1)
@@ -42,7 +42,7 @@ def every_command_bears_a_short_break(take):
     if take % 2:
         expect_borne(["send", "2000000", "short.wav"], f"take {take} is live\n" + erased, 30)
     else:
-        studio.write_record(sender, take, short)
+        write_record(sender, take, short)
         sender.ask(f"begin {take} 48000 1 12 {short.reserve}")
         expect_borne(["resume", "2000000", f"{take}=short.wav"], erased, 30)
     expect_borne(["ask", f"passage all 1 {take}:0-4000"], "", 2)

@@ -9,10 +9,10 @@ import threading
 import time
 
 from helpers import disk, harness
-from helpers.harness import studio
 from live_take.audio import Recording
 from live_take.connection import parse_range
 from live_take.listings import find_take
+from live_take.sending import Singer
 
 dice = random.Random(1)
 old = Recording(dice.randbytes(1152 * 30_000))  # enough to reach a table file
@@ -53,7 +53,7 @@ def expect_borne(server, share, damage, seconds):
     if seconds:
         threading.Timer(seconds, disk.overwrite, (table, share, replaced)).start()
 
-    sender = studio.Sender(harness.paced_sender(1_500_000))
+    sender = Singer(harness.paced_sender(1_500_000))
     sender.kept[1] = old
     sender.sing(2, live)
     assert server.poll() is None, "the server has stopped"

@@ -6,11 +6,11 @@ import random
 import shutil
 
 from helpers import harness
-from helpers.harness import studio
 from helpers.links import Relay
 from helpers.wavs import write_wav
 from live_take.audio import Audio, Recording
 from live_take.fetching import fetch_master
+from live_take.records import write_record
 from live_take.wav import save
 
 dice = random.Random(1)
@@ -179,7 +179,7 @@ def sing_short_takes(count):
     for take in range(1, count + 1):
         recording = Recording(dice.randbytes(3 * 1000))
         save(recording, f"{take}.wav")
-        studio.write_record(sender, take, recording)
+        write_record(sender, take, recording)
         for request in [f"begin {take} 48000 1 12 89875", f"end {take} 1000"]:
             sender.ask(request)
 

@@ -4,11 +4,11 @@ import random
 import time
 
 from helpers import harness
-from helpers.harness import studio
 from live_take.audio import Recording
 from live_take.connection import Client
 from live_take.fetching import fetch_master
 from live_take.pacing import PacedClient
+from live_take.sending import Singer
 
 CAPACITY = 130_000  # Full quality would take 144,000 before any headers.
 dice = random.Random(1)
@@ -44,7 +44,7 @@ def sample(recording, frame):
 
 first, second = (Recording(dice.randbytes(3 * 96_100)) for _ in range(2))
 link, producer = harness.paced_sender(CAPACITY, kind=PacedBadLink), harness.producer()
-sender = studio.Sender(link)
+sender = Singer(link)
 
 with harness.server():
     sender.sing(1, first)

@@ -6,9 +6,9 @@ import math
 import random
 
 from helpers import harness
-from helpers.harness import studio
 from helpers.links import NarrowLink, Queue
 from live_take.audio import Recording
+from live_take.sending import Singer
 
 dice = random.Random(1)
 
@@ -39,7 +39,7 @@ with harness.server():
 
         for request in [f"begin {take} 48000 1 12 {old.reserve}", f"end {take} {old.frames}"]:
             harness.sender().ask(request)
-        sender = studio.Sender(harness.paced_sender(capacity, link.address))
+        sender = Singer(harness.paced_sender(capacity, link.address))
         sender.kept[take] = old
         sender.sing(take + 1, live)
 

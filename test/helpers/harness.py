@@ -5,7 +5,6 @@ import subprocess
 import sys
 import time
 
-import studio
 from helpers import CLIENT
 from live_take.connection import Client, parse_range
 from live_take.pacing import PacedClient
