@@ -24,12 +24,7 @@ pub type Block = partial(Half) | exact(Pcm)
 
 // **Exact means checked.** Whether a block may be stored as `kept`, if the studio had `held` and
 // then received `pieces`. To become exact it needs both layers, each sent with its samples' CRC-32.
-pub spec fn comes_from(
-  kept: Block?,
-  held: Block?,
-  pieces: [Piece],
-  key: (TakeId, BlockNumber),
-) -> Bool {
+pub spec fn comes_from(kept: Block?, held: Block?, pieces: [Piece], key: BlockKey) -> Bool {
   opaque
   kept == held or match kept {
     some(:exact(pcm)) => every layer: Layer {
@@ -43,7 +38,7 @@ pub spec fn comes_from(
 spec fn was_sent(
   held: Block?,
   pieces: [Piece],
-  key: (TakeId, BlockNumber),
+  key: BlockKey,
   layer: Layer,
   checksum: u32,
 ) -> Bool {

@@ -1,7 +1,7 @@
 // Plays a passage from the best that's stored, with linear crossfades. Once all of it is exact,
 // that's its master.
 import ./audio { BlockNumber, Channels, TakeId }
-import ./blocks { Quality, Sample, Sound }
+import ./blocks { BlockKey, Quality, Sample, Sound }
 import ./passages { Cut, Passage }
 import ./spans { Position, Span }
 import ./state { State }
@@ -14,7 +14,7 @@ type Mix = only(Source) | crossfade(outgoing: Source, incoming: Source, step: In
 // The blocks that have been played from, and the worst of their qualities.
 type BlockCache {
   channels: Channels,
-  loaded: Map<(TakeId, BlockNumber), Sound> = Map(),
+  loaded: Map<BlockKey, Sound> = Map(),
   worst: Quality = :exact,
 }
 

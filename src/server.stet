@@ -170,9 +170,7 @@ fn save_batch(batch: [Piece], damaged: Set<BlockKey>, disagreeing: DroppedQueue)
   for piece in dropped {
     if piece.reason is :disagrees { _ = queue.try_put(disagreeing, piece) }
     if piece.reason is :damaged {
-      Log.line(
-        "dropped a piece whose stored audio is damaged: take {piece.take_id} block {piece.block}"
-      )
+      Log.line("dropped a piece whose stored audio is damaged: {name_of(piece.key)}")
     }
   }
 
@@ -184,13 +182,15 @@ fn save_batch(batch: [Piece], damaged: Set<BlockKey>, disagreeing: DroppedQueue)
 
 fn log_disagreements(disagreeing: DroppedQueue) {
   while queue.wait_for_item(disagreeing) {
-    keys = Set.of(queue.drain(disagreeing).map(piece => (piece.take_id, piece.block))).keys()
-    var names = keys.first_items(max_blocks_named).map(key => "take {key.0} block {key.1}")
+    keys = Set.of(queue.drain(disagreeing).map(piece => piece.key)).keys()
+    var names = keys.first_items(max_blocks_named).map(key => "{name_of(key)}")
     if keys.size > max_blocks_named { names.push("and more") }
     Log.line("dropped a piece that disagrees with what's stored: {unquoted_line(names.join(", "))}")
     _ = tasks.sleep(disagreement_interval)
   }
 }
+
+fn name_of(key: BlockKey) -> LogLine { "take {key.0} block {key.1}" }
 
 // Requests take turns, so no poll is answered while a take is halfway through beginning.
 fn answer(

@@ -4,7 +4,7 @@ part state_rules
 
 import server/saved_state
 import server/store
-import ./audio { BlockNumber, Format, Frames, TakeId }
+import ./audio { Format, Frames, TakeId }
 import ./blocks { Block, BlockKey, Piece }
 import ./lines
 import ./link { Rate }
@@ -23,7 +23,7 @@ pub data Listing { passage: Passage, priority: Priority, revision: Int }
 
 pub type State {
   pub readonly takes: store.Table<TakeId, Take> = store.Table(),
-  pub readonly blocks: store.Table<(TakeId, BlockNumber), Block, store.OnDisk> = store.Table(),
+  pub readonly blocks: store.Table<BlockKey, Block, store.OnDisk> = store.Table(),
   pub readonly live: Live? = none,
   pub readonly list: store.Table<Text, Listing> = store.Table(),
   last_revision: Int = 0,
@@ -87,7 +87,8 @@ pub fn State.mark_found(edit self, take_id: TakeId) {
 pub fn State.mark_readable(edit self, key: BlockKey) {
   claim if (old self).keeps_listed_audio() { @keeps_listed_audio() }
 
-  _ = @takes.update(key.0, recording => recording.mark_readable(key.1))
+  (take_id, block) = key
+  _ = @takes.update(take_id, recording => recording.mark_readable(block))
 }
 
 // How much of the sender's link old material mustn't use.
@@ -96,23 +97,23 @@ pub fn State.reserve(self) -> Rate { @live?.reserve else link.control_rate }
 // ## Audio
 
 spec fn State.keeps_exact_audio_of(self, earlier: State) -> Bool {
-  every key: (TakeId, BlockNumber) {
+  every key: BlockKey {
     if earlier.blocks.row(key) is some(:exact(_)) { @blocks.row(key) == earlier.blocks.row(key) }
   }
 }
 
 pub spec fn State.has_same_audio_as(self, earlier: State) -> Bool {
-  every key: (TakeId, BlockNumber) { @blocks.row(key) == earlier.blocks.row(key) }
+  every key: BlockKey { @blocks.row(key) == earlier.blocks.row(key) }
 }
 
 pub spec fn State.stores_only_checked(self, earlier: State, pieces: [Piece]) -> Bool {
-  every key: (TakeId, BlockNumber) {
+  every key: BlockKey {
     blocks.comes_from(@blocks.row(key), earlier.blocks.row(key), pieces, key)
   }
 }
 
 // A piece that was left out, and why.
-pub data Dropped { take_id: TakeId, block: BlockNumber, reason: Refusal }
+pub data Dropped { key: BlockKey, reason: Refusal }
 
 // Stores pieces, whether they came live or were requested. The `damaged` blocks aren't read.
 pub fn State.receive_all(edit self, pieces: [Piece], damaged: Set<BlockKey>) -> List<Dropped> {
@@ -130,9 +131,7 @@ pub fn State.receive_all(edit self, pieces: [Piece], damaged: Set<BlockKey>) -> 
     invariant @stores_only_checked(old self, pieces)
     invariant if (old self).keeps_listed_audio() { @keeps_listed_audio() }
 
-    @receive(piece, damaged) catch reason {
-      dropped.push(Dropped { take_id: piece.take_id, block: piece.block, reason })
-    }
+    @receive(piece, damaged) catch reason { dropped.push(Dropped { key: piece.key(), reason }) }
   }
 
   dropped

@@ -30,7 +30,7 @@ pub spec fn State.stores_exact(self, take_id: TakeId, block: Int) -> Bool {
 
 // **Stored audio is only ever replaced by the exact block that it's part of.**
 pub spec fn State.keeps_stored_audio_of(self, earlier: State) -> Bool {
-  every key: (TakeId, BlockNumber) {
+  every key: BlockKey {
     if earlier.blocks.row(key) is some(held) and @blocks.row(key) != held {
       held is :partial(half)
         and @blocks.row(key) is some(:exact(pcm))
