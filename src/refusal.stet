@@ -8,9 +8,6 @@ pub type Refusal =
   | still_live         // A take has to end first.
   | wrong_length       // The take can't have that many frames.
   | past_the_end       // The take isn't that long.
-  | wrong_size         // A piece has too many or too few bytes for its take's format.
-  | disagrees          // A piece doesn't fit the one that's stored for its block.
-  | damaged            // The disk has damaged what's stored for a piece's block.
   | no_such_passage
   | bad_cut        // A cut is empty, or has no room for its crossfades.
   | mixed_formats  // A passage's takes differ in their sample rate or channels.

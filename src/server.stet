@@ -11,12 +11,13 @@ import server/saved_state
 import ./audio
 import ./blocks { BlockKey, Piece }
 import ./damage { KeyQueue }
+import ./drops { Dropped }
 import ./envelope { Keyring, ReplayFilter, Signed }
 import ./link
 import ./protocol
 import ./requests { Responder }
 import ./stalls { StalledTasks, Stalls }
-import ./state { database, Dropped, State }
+import ./state { database, State }
 
 // When a queue is full its datagrams are dropped, which the protocol treats like any other loss.
 const max_queued_pieces = 8192

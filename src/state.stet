@@ -6,6 +6,7 @@ import server/saved_state
 import server/store
 import ./audio { Format, Frames, TakeId }
 import ./blocks { Block, BlockKey, Piece }
+import ./drops { Dropped, DropReason }
 import ./lines
 import ./link { Rate }
 import ./passages { Name, Passage, Priority }
@@ -112,10 +113,8 @@ pub spec fn State.stores_only_checked(self, earlier: State, pieces: [Piece]) -> 
   }
 }
 
-// A piece that was left out, and why.
-pub data Dropped { key: BlockKey, reason: Refusal }
-
-// Stores pieces, whether they came live or were requested. The `damaged` blocks aren't read.
+// Stores pieces, whether they came live or were requested, and returns those that it leaves out.
+// The `damaged` blocks aren't read.
 pub fn State.receive_all(edit self, pieces: [Piece], damaged: Set<BlockKey>) -> List<Dropped> {
   claim @keeps_exact_audio_of(old self) and @stores_only_checked(old self, pieces)
   claim @keeps_stored_audio_of(old self)
@@ -131,23 +130,24 @@ pub fn State.receive_all(edit self, pieces: [Piece], damaged: Set<BlockKey>) -> 
     invariant @stores_only_checked(old self, pieces)
     invariant if (old self).keeps_listed_audio() { @keeps_listed_audio() }
 
-    @receive(piece, damaged) catch reason { dropped.push(Dropped { key: piece.key(), reason }) }
+    if @receive(piece, damaged) is some(reason) {
+      dropped.push(Dropped { key: piece.key(), reason })
+    }
   }
 
   dropped
 }
 
-fn State.receive(edit self, piece: Piece, damaged: Set<BlockKey>) {
-  var recording = @takes.get(piece.take_id) else fail Refusal.no_such_take
-  if piece.block >= recording.block_limit() { fail Refusal.past_the_end }
-  if piece.half.packed.size != recording.format.layer_size(piece.half.layer) {
-    fail Refusal.wrong_size
-  }
+// Returns why the piece is dropped, if it is.
+fn State.receive(edit self, piece: Piece, damaged: Set<BlockKey>) -> DropReason? {
+  var recording = @takes.get(piece.take_id) else return :no_such_take
+  if piece.block >= recording.block_limit() { return :past_the_end }
+  if piece.half.packed.size != recording.format.layer_size(piece.half.layer) { return :wrong_size }
 
   key = piece.key()
   if damaged.has(key) {
     @count_as_lost(piece, recording)
-    fail Refusal.damaged
+    return :damaged
   }
 
   match @blocks.get(key) {
@@ -160,21 +160,21 @@ fn State.receive(edit self, piece: Piece, damaged: Set<BlockKey>) {
         @blocks.put(key, :exact(pcm))
         recording.mark_exact(piece.block)
       }
-      :repeats => return
+      :repeats => return none
       :disagrees => {
         @count_as_lost(piece, recording)
-        fail Refusal.disagrees
+        return :disagrees
       }
     }
-    some(:exact(_)) => return
+    some(:exact(_)) => return none
   }
 
   @takes.put(piece.take_id, recording)
+  none
 }
 
-// The mark stays though the piece is then dropped, since a failure undoes nothing.
 fn State.count_as_lost(edit self, piece: Piece, take recording: Take) {
-  recording.mark_lost(Span.at(piece.block))
+  recording.mark_block_lost(piece.block)
   @takes.put(piece.take_id, recording)
 }
 

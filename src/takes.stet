@@ -154,6 +154,8 @@ pub fn Take.mark_lost(edit self, blocks: Span) {
   @lost.add(blocks)
 }
 
+pub fn Take.mark_block_lost(edit self, block: BlockNumber) { @lost.add(Span.at(block)) }
+
 pub fn Take.mark_found(edit self) { @lost = Spans() }
 
 pub fn Take.mark_readable(edit self, block: BlockNumber) { @lost.remove(Span.at(block)) }
