@@ -14,27 +14,29 @@ import system
 import tasks
 import server/saved_state
 import server/saved_state_disk
+import ./announcer
 import ./damage
 import ./envelope { Keyring }
 import ./requests
+import ./saving
 import ./server
 import ./state { database }
 
 // These three say what their changes may do, so a fourth way to save would need claims of its own.
 claim never uses saved_state.Database.change except [
-  server.save_batch,
+  saving.save_batch,
   requests.save_command,
   damage.save_readable,
 ]
 
 // Each has one caller, so there's no way round the checks of who is asking.
 claim never uses requests.save_command except [requests.Responder.carry_out]
-claim never uses server.save_batch except [server.save]
+claim never uses saving.save_batch except [saving.save]
 
 // Nothing is sent but the answers to requests, and nothing else announces a passage.
 claim never uses Udp.reply except [server.answer]
 claim never uses Udp.send
-claim never uses Console except [serve_until_stopped, server.announce_finished, cli.read]
+claim never uses Console except [serve_until_stopped, announcer.announce_finished, cli.read]
 
 data Options is cli.Cli {
   listen: net.Address,  // where the sender and the producer send their datagrams

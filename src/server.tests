@@ -1,5 +1,6 @@
 // These tests run the server with room for only a few pieces, so that its queues fill.
 import serving
+import server/saved_state
 import server/saved_state_disk
 import server/scenarios { checkpoint, set_disk_fault, start, wait }
 import ./audio
