@@ -5,6 +5,7 @@ import server/rules
 import server/saved_state
 import server/store
 import ./blocks { BlockKey, Piece }
+import ./drops
 import ./state { database, State }
 
 pub type KeyQueue = concurrent fn(take queue.Request<BlockKey>) -> queue.Response<BlockKey>
@@ -23,9 +24,7 @@ pub fn read_ahead(batch: [Piece]) -> (List<Piece>, Set<BlockKey>) {
     }
   }
 
-  if unread.size > 0 {
-    Log.line("dropped the pieces of {unread.size} blocks that couldn't be read")
-  }
+  if unread.size > 0 { drops.log_unread(unread.size) }
 
   (batch.filter(piece => not unread.has(piece.key())), damaged)
 }

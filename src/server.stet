@@ -5,6 +5,7 @@ import queue
 import tasks
 import ./announcer
 import ./blocks { Piece }
+import ./drops
 import ./envelope { Keyring, ReplayFilter, Signed }
 import ./link
 import ./protocol
@@ -76,7 +77,7 @@ fn receive(
       // Audio may come twice or out of order, so its sequence number doesn't matter.
       if signed.stamp.epoch == epoch { queue_piece(live, older, piece) }
     } else if not has_seen_malformed {
-      Log.line("dropped a piece whose first line is malformed, and won't log any more of those")
+      drops.log_first_malformed()
       has_seen_malformed = true
     }
   }
