@@ -1,5 +1,4 @@
 // Finds the blocks whose stored audio the disk can't give back.
-import queue
 import tasks
 import server/rules
 import server/saved_state
@@ -7,8 +6,6 @@ import server/store
 import ./blocks { BlockKey, Piece }
 import ./drops
 import ./state { database, State }
-
-pub type KeyQueue = concurrent fn(take queue.Request<BlockKey>) -> queue.Response<BlockKey>
 
 // One read that fails would stop a whole change, and all other changes wait for one that's slow. So
 // this reads the pieces' blocks first, and returns the pieces and the blocks that are damaged. It
@@ -33,16 +30,25 @@ fn read_blocks(keys: [BlockKey]) {
   _ = store.read_state(database.state(), state => keys.count(key => state.blocks.has(key)))
 }
 
+// The damaged blocks that `recheck` hasn't yet heard of.
+pub shared port Suspects = NewSuspects { add, take_new }
+
+pub data NewSuspects { keys: Set<BlockKey> = Set() }
+
+fn NewSuspects.add(edit self, keys: Set<BlockKey>) { @keys.add_all(keys) }
+
+fn NewSuspects.take_new(edit self) -> Set<BlockKey> { replace(edit @keys, Set()) }
+
 // When a damaged block was last read, and how long to wait after that.
 type Suspect { since: MonotonicTime, wait: Duration }
 
 // The store reports a read that fails only for a while just as it does damage. So each damaged
 // block is read again after a second, and then after twice as long each time, until that works.
-pub fn recheck(damaged: KeyQueue) {
+pub fn recheck() {
   var suspects = Map<BlockKey, Suspect>()
   while tasks.sleep(1s) is :woke {
     now = Clock.monotonic()
-    for key in queue.drain(damaged) { suspects[key] = Suspect { since: now, wait: 1s } }
+    for key in Suspects.take_new() { suspects[key] = Suspect { since: now, wait: 1s } }
 
     var readable = List<BlockKey>()
     for key, edit suspect in suspects {

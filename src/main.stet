@@ -31,7 +31,7 @@ claim never uses saved_state.Database.change except [
 
 // Each has one caller, so there's no way round the checks of who is asking.
 claim never uses requests.save_command except [requests.Responder.carry_out]
-claim never uses saving.save_batch except [saving.save]
+claim never uses saving.save_batch except [saving.save_from]
 
 // Nothing is sent but the answers to requests, and nothing else announces a passage.
 claim never uses Udp.reply except [server.answer]

@@ -12,7 +12,7 @@ import ./passages { Passage }
 import ./protocol { Command, Query }
 import ./queries
 import ./refusal { Refusal }
-import ./stalls { Stalls }
+import ./saving { Stalls }
 import ./state { database, Live, State }
 
 pub type Responder { collector: Collector, started: MonotonicTime }

@@ -10,8 +10,7 @@ import ./envelope { Keyring, ReplayFilter, Signed }
 import ./link
 import ./protocol
 import ./requests { Responder }
-import ./saving { PieceQueue }
-import ./stalls { StalledTasks, Stalls }
+import ./saving { PieceQueue, StalledTasks, Stalls }
 import ./state { database }
 
 // When a queue is full its datagrams are dropped, which the protocol treats like any other loss.
@@ -33,7 +32,7 @@ pub fn serve(socket: net.Socket, keyring: Keyring, queue_size: Size = max_queued
           () => {
             with Stalls = StalledTasks {} {
               _ = tasks.all(
-                () => saving.save_and_log(live, older),
+                () => saving.run(live, older),
                 () => answer(socket, keyring, epoch, asked),
                 announcer.announce_finished,
               )
