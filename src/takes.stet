@@ -101,25 +101,33 @@ pub fn Take.unfinished_frames(self) -> List<Span> {
   @rejected.gaps_in(Span { start: 0, end: length }).filter(frames => not @is_exact_in(frames))
 }
 
-// Lost blocks are left out, or asking for them over and over could take all the spare capacity.
-pub fn Take.to_request(self, layer: Layer, blocks: Span) -> List<Span> {
-  missing = match layer {
-    :upper => @upper.gaps_in(blocks)
-    :lower => @lower.gaps_in(blocks)
-  }
+// ## What's still wanted
 
-  missing.flat_map(gap => @lost.gaps_in(gap))
+// The blocks that can be asked for. What's still wanted is whatever the studio lacks of them.
+type Obtainable { runs: List<Span> }
+
+// Lost blocks are left out, or asking for them over and over could take all the spare capacity.
+fn Take.obtainable(self, blocks: Span) -> Obtainable { Obtainable { runs: @lost.gaps_in(blocks) } }
+
+fn Obtainable.lacking_from(self, had: Spans) -> List<Span> {
+  @runs.flat_map(run => had.gaps_in(run))
+}
+
+fn Obtainable.count_lacking_from(self, had: Spans) -> Size {
+  amount(@runs.sum(run => i128(had.count_lacking(run))))
+}
+
+pub fn Take.to_request(self, layer: Layer, blocks: Span) -> List<Span> {
+  match layer {
+    :upper => @obtainable(blocks).lacking_from(@upper)
+    :lower => @obtainable(blocks).lacking_from(@lower)
+  }
 }
 
 // How many blocks are kept, and neither exact nor lost.
 pub fn Take.count_wanted(self) -> Int {
   if @length is none { fail Refusal.still_live }
-  var wanted = Spans()
-  for unfinished in @erasable().gaps_in(Span { start: 0, end: @block_limit() }) {
-    for blocks in @lost.gaps_in(unfinished) { wanted.add(blocks) }
-  }
-
-  wanted.count()
+  @obtainable(Span { start: 0, end: @block_limit() }).count_lacking_from(@erasable())
 }
 
 // Counts of blocks that aren't exact. Those that don't count as lost are `missing` without their
@@ -136,18 +144,21 @@ pub fn Shortfall.add(edit self, other: Shortfall) {
 }
 
 pub fn Take.shortfall_in(self, blocks: Span) -> Shortfall {
-  wanted = @lost.gaps_in(blocks)
-  inexact = wanted.sum(run => i128(@exact.count_lacking(run)))
-  uppers = wanted.sum(run => i128(@upper.count_lacking(run)))
-  lowers = wanted.sum(run => i128(@lower.count_lacking(run)))
-  bytes = uppers * link.piece_cost(@format, :upper) + lowers * link.piece_cost(@format, :lower)
+  obtainable = @obtainable(blocks)
+  inexact = obtainable.count_lacking_from(@exact)
+  uppers = obtainable.count_lacking_from(@upper)
+  lowers = obtainable.count_lacking_from(@lower)
+  bytes = i128(uppers) * link.piece_cost(@format, :upper)
+    + i128(lowers) * link.piece_cost(@format, :lower)
   Shortfall {
-    missing: amount(uppers),
+    missing: uppers,
     rough: amount(inexact - uppers),
     lost: amount(@exact.count_lacking(blocks) - inexact),
     bytes: amount(bytes),
   }
 }
+
+// ## What's lost
 
 pub fn Take.mark_lost(edit self, blocks: Span) {
   if blocks.end > @block_limit() { fail Refusal.past_the_end }
