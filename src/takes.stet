@@ -113,7 +113,8 @@ fn Obtainable.lacking_from(self, had: Spans) -> List<Span> {
   @runs.flat_map(run => had.gaps_in(run))
 }
 
-fn Obtainable.count_lacking_from(self, had: Spans) -> Size {
+// `left` calls this three times for each stretch that's kept, and is 5% slower if it isn't inline.
+inline fn Obtainable.count_lacking_from(self, had: Spans) -> Size {
   amount(@runs.sum(run => i128(had.count_lacking(run))))
 }
 
