@@ -16,8 +16,9 @@ Once the sender erases a take, the data folder has the only copy, so back it up.
 
 A long, lossy take is hard on the disk, because every save rewrites that take's whole list of gaps, up to 50 times a second. In mono at 48 kHz with 5% of the live pieces lost, the server was measured writing about 1.2 MB/s after five minutes, 7 MB/s after an hour and 16 MB/s after two hours. With about 20% missing, it was 27 MB/s after two hours. The live audio itself is 72 kB/s.
 
-client/studio.py is a small client for both roles. Given two 24-bit WAV files of three seconds or more, in mono at 48 kHz, this sings them over a link of 130,000 bytes a second, where the raw audio alone would need 144,000. It then joins them with a crossfade, gives up the rest of the first, and saves the master.
+client/studio.py is a small client for both roles. This makes two 24-bit WAV files of three seconds, in mono at 48 kHz, and sings them over a link of 130,000 bytes a second, where the raw audio alone would need 144,000. It then joins them with a crossfade, gives up the rest of the first, and saves the master.
 
+    example/tones.py
     client/studio.py 127.0.0.1:9000 send 130000 first.wav second.wav
     client/studio.py 127.0.0.1:9000 ask 'passage verse 1 1:0-48000 ~480 2:48000-144000'
     client/studio.py 127.0.0.1:9000 ask 'trim 1'
