@@ -1,7 +1,7 @@
 # Notes
 
 ## Rules that must always hold
-1. Fetching old material never takes capacity that's reserved for the live take, and that reserve lasts until that take ends. Nor does collecting old material, damaged or not, or hearing or asking, cost the live take any audio, in the sender's uplink or in the server.
+1. Fetching old material never takes capacity that's reserved for the live take, and that reserve lasts until that take ends. Nor does collecting old material, damaged or not, or hearing or asking, cost the live take any audio, in the sender's uplink or in the server. README.md's limits say where the shortest uplink queue has fallen short of that.
 2. A passage is called finished only when every sample in it is exact, on both sides of each crossfade: the take that fades out and the take that fades in.
 3. The sender is only told to erase what's exact and synced to the studio's disk, or what the producer rejected. For a file, that means every sample in it, as it was when read. A permission to erase is never taken back, even if the disk damages that audio later.
 4. A rejection is final, and never takes anything that a listed passage needs.
@@ -18,7 +18,7 @@
 ## Other rules
 ### The server
 - A take whose sender never comes back stays live.
-- A take's lost packets are requested only once it has ended, and only then can it be cut or rejected.
+- A take's lost packets are requested only once it has ended, and only then can any of it be rejected.
 - Passages with the same priority are collected in the order of their names. What no passage uses comes last, by its take's number. Within each of those, dropouts are requested before lower bits.
 - A trim's limit of 1,024 runs goes by what the take would be left with, so earlier rejections that it joins up count as one.
 - Audio that arrives as the server stops, or faster than it can be saved, is dropped and requested later. So is a piece whose block can't be read in time.

@@ -1,5 +1,5 @@
-// A slow, plain studio, written from PROTOCOL.md and NOTES.md. It shares no code with the server.
-// Every take is in stereo, and has three blocks.
+// A slow, plain studio, written from PROTOCOL.md, README.md and NOTES.md. It shares no code with
+// the server. Every take is in stereo, and has three blocks.
 import ./singer
 
 const length = 400
