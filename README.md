@@ -23,7 +23,9 @@ The server warns that it has no data yet and knows of no backup. Next, make firs
     client/studio.py 127.0.0.1:9000 ask report
     client/studio.py 127.0.0.1:9000 master verse verse.wav
 
-A *passage* is a named series of cuts from takes that have ended. This one is called `verse`, and has priority 1, where lower numbers are collected first. It has the first 48,000 frames of take 1, then a crossfade that reaches 480 frames to each side of the join, and then the rest of take 2. A *frame* is one sample for each channel, and audio travels in *blocks* of 384 samples. A block is *missing* until its upper bits arrive, *rough* once they have, and *exact* when it has all 24.
+A *passage* is a named series of cuts from takes that have ended. This one is called `verse`, and has priority 1, where lower numbers are collected first. It has the first 48,000 frames of take 1, then a crossfade that reaches 480 frames to each side of the join, and then the rest of take 2.
+
+A *frame* is one sample for each channel, and a take is divided into *blocks* of 384 samples. Each block has two *layers*, its upper bits and its lower bits, and each of those travels as one *piece*. A block is *missing* until its upper bits arrive, *rough* once they have, and *exact* when it has all 24.
 
 In a real session, the producer lists passages while `send` is still running, so that they're collected first. The server prints `finished: verse, revision 1` within a second of the verse becoming exact.
 
